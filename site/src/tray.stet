@@ -1,0 +1,107 @@
+// A tray of jelly, and the books that it keeps. Other modules can only change a Tray through these
+// methods, so its rules hold whatever they do.
+import ./cell { Capacity, Cell, Dose, Ease, Liquid }
+
+pub type Side = Int where 2 <= it <= 1024
+
+// The cells come in rows from the top.
+pub type Tray {
+  pub readonly width: Side,
+  pub readonly height: Side,
+  pub readonly cells: List<Cell>,
+  pub readonly acid_poured: Size,
+  pub readonly alkali_poured: Size,
+}
+  claim @cells.size == @width * @height
+  // Every unit that was ever poured is still in the tray, or made salt with one of the other kind.
+  claim @acid_poured == @cells.sum(Cell.all_acid)
+  claim @alkali_poured == @cells.sum(Cell.all_alkali)
+
+// What a cell of fresh jelly is like, before anything is dripped on it.
+pub data Grain { capacity: Capacity, ease: Ease }
+
+pub fn Tray.new(width: Side, height: Side, grain_at: fn(Int, Int) -> Grain) -> Tray {
+  claim result.acid_poured == 0 and result.alkali_poured == 0
+
+  var cells = List<Cell>()
+  for index in 0..width * height {
+    grain = grain_at(index % width, index / width)
+    cells.push(Cell(grain.capacity, grain.ease))
+  }
+
+  Tray { width, height, cells, acid_poured: 0, alkali_poured: 0 }
+}
+
+// The acid in the whole tray, less the alkali.
+pub spec fn difference(tray: Tray) -> Int {
+  tray.cells.sum(Cell.acid) - tray.cells.sum(Cell.alkali)
+}
+
+pub data Totals { acid: Int, alkali: Int, salt: Int }
+
+// What's in the jelly now, counted cell by cell.
+pub fn Tray.totals(self) -> Totals {
+  claim result.acid == @cells.sum(Cell.acid) and result.alkali == @cells.sum(Cell.alkali)
+  claim result.acid + result.salt == @acid_poured and result.alkali + result.salt == @alkali_poured
+
+  var totals = Totals { acid: 0, alkali: 0, salt: 0 }
+  for index, cell in @cells {
+    invariant totals.acid + totals.salt == @cells[..index].sum(Cell.all_acid)
+    invariant totals.alkali + totals.salt == @cells[..index].sum(Cell.all_alkali)
+
+    totals.acid += cell.acid()
+    totals.alkali += cell.alkali()
+    totals.salt += cell.salt
+  }
+
+  totals
+}
+
+// Returns how much of the dose went in.
+pub fn Tray.pour(edit self, index: Size, liquid: Liquid, dose: Dose) -> Dose {
+  require index < @cells.size
+  claim result == dose or (result < dose and @cells[index].tint().abs() == cell.max_strength)
+  claim difference(self) == old difference(self) + (if liquid == :acid { result } else { -result })
+  claim every other in 0..@cells.size { other == index or @cells[other] == (old @cells)[other] }
+
+  taken = @cells[index].pour(liquid, dose)
+  match liquid {
+    :acid => @acid_poured += taken
+    :alkali => @alkali_poured += taken
+  }
+
+  taken
+}
+
+pub fn Tray.paint_buffer(edit self, index: Size, capacity: Capacity) {
+  require index < @cells.size
+  claim @cells[index].capacity == max(old @cells[index].capacity, capacity)
+  claim difference(self) == old difference(self)
+  claim every other in 0..@cells.size { other == index or @cells[other] == (old @cells)[other] }
+
+  @cells[index].paint_buffer(capacity)
+}
+
+// Lets every cell trade once with each of its four neighbors. Pairs that share no cell go together,
+// like the bricks in a row, so that nothing drifts the way that the loops run.
+pub fn Tray.spread(edit self) {
+  claim difference(self) == old difference(self)
+  claim @acid_poured == old @acid_poured and @alkali_poured == old @alkali_poured
+  claim every index in 0..@cells.size { @cells[index].capacity == (old @cells)[index].capacity }
+
+  for first in 0..2 {
+    for y in 0..@height {
+      for x in first..@width - 1 by 2 { @seep(y * @width + x, y * @width + x + 1) }
+    }
+
+    for y in first..@height - 1 by 2 {
+      for x in 0..@width { @seep(y * @width + x, (y + 1) * @width + x) }
+    }
+  }
+}
+
+inline fn Tray.seep(edit self, from: Size, to: Size) {
+  require from < to < @cells.size
+
+  @cells.edit_two(from, to, (edit a, edit b) => cell.seep(edit a, edit b))
+}
