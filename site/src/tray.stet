@@ -1,5 +1,6 @@
 // A tray of jelly, and the books that it keeps. Other modules can only change a Tray through these
 // methods, so its rules hold whatever they do.
+import shading { Vec2, vec2 }
 import ./cell { Capacity, Cell, Dose, Ease, Liquid }
 
 pub type Side = Int where 2 <= it <= 1024
@@ -31,6 +32,8 @@ pub fn Tray.new(width: Side, height: Side, grain_at: fn(Int, Int) -> Grain) -> T
 
   Tray { width, height, cells, acid_poured: 0, alkali_poured: 0 }
 }
+
+pub fn Tray.size(self) -> Vec2 { vec2(F32(@width), F32(@height)) }
 
 // The acid in the whole tray, less the alkali.
 pub spec fn difference(tray: Tray) -> Int {

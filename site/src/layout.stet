@@ -1,0 +1,35 @@
+// Where the tray sits in the window. Windows are measured in CSS pixels, and trays in cells.
+import shading { Camera2d, Vec2, clamp, sqrt, vec2 }
+import ./tray { Side }
+
+// A tray has about this many cells, whatever its shape.
+const cell_count: F32 = 38_000
+
+// How far the tray's rim reaches beyond the jelly, in cells.
+pub const rim_width: F32 = 6
+
+// The part of the window that style.css leaves clear of the heading and the tools.
+fn clear_area(window: Vec2) -> Camera2d {
+  is_narrow = window.x <= 760
+  top_left = if is_narrow { vec2(6, 84) } else { vec2(24, 72) }
+  bottom_right = window - (if is_narrow { vec2(6, 128) } else { vec2(24, 88) })
+  Camera2d { top_left, size: (bottom_right - top_left).max(vec2(60, 60)) }
+}
+
+// The width and height of a new tray that suits this window.
+pub fn tray_shape(window: Vec2) -> (Side, Side) {
+  room = clear_area(window).size
+  aspect = clamp(room.x / room.y, 0.55, 2.2)
+  (
+    sqrt(cell_count * aspect).to_int_clamped(2, 1024),
+    sqrt(cell_count / aspect).to_int_clamped(2, 1024),
+  )
+}
+
+// The part of the table that the window shows, with the whole tray centered in the clear area.
+pub fn camera(window: Vec2, tray_size: Vec2) -> Camera2d {
+  room = clear_area(window)
+  cells_per_pixel = ((tray_size + rim_width * 2) / room.size).max_abs_component()
+  center = room.top_left + room.size / 2
+  Camera2d { top_left: tray_size / 2 - center * cells_per_pixel, size: window * cells_per_pixel }
+}

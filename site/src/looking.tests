@@ -1,0 +1,38 @@
+// What the page's tests share: a tab that has a GPU, and names for the colors in its picture.
+import test_tabs { BrowserTab, TestColor, css, open_blank_tab, wait }
+
+pub type Hue = purple | pink | green | blue | yellow | pale | other
+
+// In a window of this size, the jelly reaches from about (42, 88) to (758, 416).
+pub fn open_garden(width: Int = 800, height: Int = 520) -> BrowserTab {
+  tab = open_blank_tab()
+  tab.add_gpu()
+  tab.resize(width, height)
+  tab.visit("/")
+
+  // Drawing in software is slow, so it's only turned on for a look.
+  tab.set_gpu_drawing(false)
+  wait(100ms)
+  tab
+}
+
+// Draws a new picture, for the questions below.
+pub fn look(tab: BrowserTab) {
+  tab.set_gpu_drawing(true)
+  wait(34ms)
+  tab.set_gpu_drawing(false)
+}
+
+pub fn pixel(tab: BrowserTab, x: Int, y: Int) -> TestColor {
+  tab.color_at(css("canvas"), F64(x), F64(y))
+}
+
+pub fn hue_at(tab: BrowserTab, x: Int, y: Int) -> Hue {
+  TestColor { r, g, b, .. } = pixel(tab, x, y)
+  if 40 < r < 120 and g < 65 and r + 15 < b < 155 { return :purple }
+  if r > 170 and r > g + 40 and b > g { return :pink }
+  if g > 140 and g > r + 20 and g > b - 15 { return :green }
+  if b > r + 70 and b > g { return :blue }
+  if min(r, g) > 180 and b < g - 60 { return :yellow }
+  if min(r, min(g, b)) > 175 { :pale } else { :other }
+}

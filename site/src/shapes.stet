@@ -1,0 +1,12 @@
+// Each shape is a function from a point to its distance from the outline, which is negative inside.
+// So `min` joins two shapes, and `max(a, -b)` cuts one out of the other.
+import shading { Vec2, smoothstep }
+
+// How much of a pixel of this size is inside a shape, from 0 to 1.
+pub fn coverage(distance: F32, pixel: F32) -> F32 { smoothstep(pixel, -pixel, distance) }
+
+// A box round the origin, with rounded corners.
+pub fn box(at: Vec2, half_size: Vec2, corner: F32) -> F32 {
+  beyond = at.abs() - half_size + corner
+  beyond.max(Vec2.zero()).length() + min(max(beyond.x, beyond.y), 0) - corner
+}

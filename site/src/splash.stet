@@ -1,0 +1,30 @@
+// How liquid from above is shared out among the cells that it lands on. Places and sizes are
+// measured in cells, from the tray's top left corner.
+import shading { Vec2, cos, vec2 }
+import ./cell { Liquid, max_strength }
+import ./tray { Tray }
+
+// Calls `visit` with the index and the center of each cell in a circle. The part that's outside the
+// tray has no cells.
+pub fn each_cell_near(size: Vec2, center: Vec2, radius: F32, visit: fn(Size, Vec2)) {
+  (width, height) = (size.x.to_int_clamped(0, 1024), size.y.to_int_clamped(0, 1024))
+  (first, last) = (center - radius, center + radius + 1)
+  for y in first.y.to_int_clamped(0, height)..last.y.to_int_clamped(0, height) {
+    for x in first.x.to_int_clamped(0, width)..last.x.to_int_clamped(0, width) {
+      at = vec2(F32(x), F32(y)) + 0.5
+      if (at - center).length() <= radius { visit(y * width + x, at) }
+    }
+  }
+}
+
+// A splash is shaped like a flower. `strength` is the dose at its center, and `turn` is in radians.
+pub data Splash { at: Vec2, radius: F32, strength: F32, petals: u8 = 0, turn: F32 = 0 }
+
+pub fn pour(edit tray: Tray, liquid: Liquid, splash: Splash) {
+  each_cell_near(tray.size(), splash.at, splash.radius, (index, at) => {
+    offset = at - splash.at
+    petal = cos(offset.y.atan2(offset.x) * F32(splash.petals) + splash.turn)
+    share = 1 - offset.length() / (splash.radius * (0.8 + 0.2 * petal))
+    _ = tray.pour(index, liquid, (splash.strength * share).to_int_clamped(0, max_strength))
+  })
+}

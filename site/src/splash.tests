@@ -1,0 +1,11 @@
+import ./tray { Grain }
+
+test "a splash colors the cells under it, and what's over the edge is lost" {
+  var tray = Tray.new(30, 20, (_, _) => Grain { capacity: 0, ease: 64 })
+  pour(edit tray, :alkali, Splash { at: vec2(28.5, 5.5), radius: 4, strength: 1000 })
+  expect [28, 26, 24, 0].map(x => tray.cells[5 * 30 + x].tint()) == [-1000, -500, 0, 0]
+
+  poured = tray.alkali_poured
+  pour(edit tray, :alkali, Splash { at: vec2(-50, 900), radius: 4, strength: 1000 })
+  expect tray.alkali_poured == poured
+}
