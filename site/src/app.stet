@@ -3,6 +3,9 @@ import browser
 import gpu
 import graphics
 import shading { Vec2, vec2 }
+import widgets/tooltips
+import ./controls
+import ./input
 import ./scene
 import ./world { World, step_seconds }
 
@@ -38,6 +41,8 @@ task play {
     // Steps are all the same length. A hidden tab gets no frames, so the gap is limited.
     unspent = min(unspent + F32(now - last_frame) / 1000, 4.25 * step_seconds)
     last_frame = now
+    world.player.tool = controls.chosen_tool
+    input.pass_to(edit world, size_of(canvas))
     if @has_gpu != true { continue }
 
     while unspent >= step_seconds {
@@ -51,12 +56,24 @@ task play {
 }
 
 view Page() {
-  <main>
+  <main class="light">
     <canvas
       role="img"
       aria-label="A tray of purple cabbage jelly"
       on.mount={@screen = element}
+      on.pointerdown={input.pointer_down(event)}
+      on.pointermove={input.pointer_move(event)}
+      on.pointerup={input.pointer_up(event)}
+      on.pointercancel={input.pointer_leave(event)}
+      on.pointerleave={input.pointer_leave(event)}
     ></canvas>
-    if @has_gpu == false { <p>"This page needs WebGPU."</p> }
+    <header>
+      <h1>"Red Cabbage Garden"</h1>
+    </header>
+    if @has_gpu == false { <p class="alert">"This page needs WebGPU."</p> }
+    <footer>
+      <controls.Tools/>
+    </footer>
+    <tooltips.Tooltips/>
   </main>
 }

@@ -6,7 +6,7 @@ pub const purple = srgb(0x47196f)
 
 // Each ramp has five colors, from the faintest trace of a liquid to its full strength.
 const acid_ramp: [Rgb; 5] = [
-  srgb(0xa62cae), srgb(0xe6359a), srgb(0xff649c), srgb(0xffa0b4), srgb(0xffe3d2),
+  srgb(0xa62cae), srgb(0xe6359a), srgb(0xff649c), srgb(0xff9cba), srgb(0xffcfe0),
 ]
 
 const alkali_ramp: [Rgb; 5] = [

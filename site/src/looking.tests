@@ -36,3 +36,10 @@ pub fn hue_at(tab: BrowserTab, x: Int, y: Int) -> Hue {
   if min(r, g) > 180 and b < g - 60 { return :yellow }
   if min(r, min(g, b)) > 175 { :pale } else { :other }
 }
+
+pub fn press_at(tab: BrowserTab, x: Int, y: Int, time: Duration = 20ms) {
+  tab.point_at(css("canvas"), F64(x), F64(y))
+  tab.pointer_down()
+  wait(time)
+  tab.pointer_up()
+}

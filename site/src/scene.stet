@@ -1,8 +1,9 @@
 // Draws the world, from the tablecloth up.
 import browser
 import gpu
-import graphics { Frame }
-import shading { Vec2 }
+import graphics { Frame, RenderPass, Texture }
+import shading { Quad, Vec2 }
+import ./dropper
 import ./jelly
 import ./kitchen
 import ./layout
@@ -18,16 +19,36 @@ pub fn draw(world: World, canvas: HTMLCanvasElement, window: Vec2) {
 
   frame.render_to_screen(shading.white, (edit pass) => {
     pass.camera = camera
-    pass.fill(pixel => {
-      at = pixel.position_2d()
-      inside = shapes.coverage(kitchen.beyond_jelly(at, size), pixel_size)
-      var color = shading.black
-      if inside > 0 { color += jelly.color_at(at, chart) * inside }
-      if inside < 1 {
-        color += kitchen.color_at(at, size, pixel_size) * (1 - inside)
-      }
-
-      color
-    })
+    draw_tray(edit pass, size, chart, pixel_size)
+    draw_hands(edit pass, world, pixel_size)
   })
+}
+
+fn draw_tray(edit pass: RenderPass, size: Vec2, chart: Texture, pixel_size: F32) {
+  pass.fill(pixel => {
+    at = pixel.position_2d()
+    inside = shapes.coverage(kitchen.beyond_jelly(at, size), pixel_size)
+    var color = shading.black
+    if inside > 0 { color += jelly.color_at(at, chart) * inside }
+    if inside < 1 {
+      color += kitchen.color_at(at, size, pixel_size) * (1 - inside)
+    }
+
+    color
+  })
+}
+
+fn draw_hands(edit pass: RenderPass, world: World, pixel_size: F32) {
+  pass.draw_quads(
+    gpu.Buffer.of(world.drops.map(drop => drop.bead())),
+    :alpha,
+    bead => Quad.square(bead.center, bead.radius + 1),
+    (pixel, bead) => bead.color_at(pixel.position_2d(), pixel_size),
+  )
+  pass.draw_quads(
+    gpu.Buffer.of(dropper.held_by(world.player)),
+    :alpha,
+    held => held.quad(),
+    (pixel, held) => held.color_at(pixel.position_2d(), pixel_size),
+  )
 }

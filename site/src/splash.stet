@@ -1,5 +1,7 @@
 // How liquid from above is shared out among the cells that it lands on. Places and sizes are
 // measured in cells, from the tray's top left corner.
+import math { tau }
+import random { Rng }
 import shading { Vec2, cos, vec2 }
 import ./cell { Liquid, max_strength }
 import ./tray { Tray }
@@ -19,6 +21,16 @@ pub fn each_cell_near(size: Vec2, center: Vec2, radius: F32, visit: fn(Size, Vec
 
 // A splash is shaped like a flower. `strength` is the dose at its center, and `turn` is in radians.
 pub data Splash { at: Vec2, radius: F32, strength: F32, petals: u8 = 0, turn: F32 = 0 }
+
+pub fn of_drop(at: Vec2, edit rng: Rng) -> Splash {
+  Splash {
+    at,
+    radius: 13,
+    strength: 24_000,
+    petals: u8(5 + rng.below(3)),
+    turn: F32(rng.float() * tau),
+  }
+}
 
 pub fn pour(edit tray: Tray, liquid: Liquid, splash: Splash) {
   each_cell_near(tray.size(), splash.at, splash.radius, (index, at) => {

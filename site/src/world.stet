@@ -1,7 +1,10 @@
 // The tray and everything that happens on it. Places are measured in cells, from its top left
 // corner.
+import random { Rng }
 import shading { Vec2, vec2 }
+import ./dropper { Drop }
 import ./grain
+import ./hand { Hand, Use }
 import ./layout
 import ./splash { Splash }
 import ./tray { Tray }
@@ -10,7 +13,13 @@ pub const step_seconds: F32 = 1.0 / 60.0
 const spreads_per_step = 2
 
 // `veins` has a number for each cell, which only the picture needs.
-pub type World { pub readonly tray: Tray, pub readonly veins: List<F32> }
+pub type World {
+  pub readonly tray: Tray,
+  pub readonly veins: List<F32>,
+  pub player: Hand = Hand(),
+  pub readonly drops: List<Drop> = [],
+  rng: Rng,
+}
 
 pub fn World.new(window: Vec2, seed: u16) -> World {
   (width, height) = layout.tray_shape(window)
@@ -31,9 +40,32 @@ pub fn World.new(window: Vec2, seed: u16) -> World {
     petals: 6,
   })
 
-  World { tray, veins }
+  World { tray, veins, rng: random.new(seed) }
 }
 
 pub fn World.step(edit self) {
+  if @player.step(step_seconds) is some(use) { @apply(use) }
+  @land_drops()
   for _ in 0..spreads_per_step { @tray.spread() }
+}
+
+fn World.apply(edit self, use: Use) {
+  if use.tool.liquid is some(liquid) and @is_on_jelly(use.at) {
+    @drops.push(Drop { at: use.at, liquid })
+  }
+}
+
+fn World.is_on_jelly(self, at: Vec2) -> Bool {
+  0 <= at.x < F32(@tray.width) and 0 <= at.y < F32(@tray.height)
+}
+
+fn World.land_drops(edit self) {
+  for edit drop in @drops {
+    drop.age += step_seconds
+    if drop.age >= dropper.fall_seconds {
+      splash.pour(edit @tray, drop.liquid, splash.of_drop(drop.at, edit @rng))
+    }
+  }
+
+  @drops.retain(drop => drop.age < dropper.fall_seconds)
 }

@@ -1,0 +1,29 @@
+import shading { vec2 }
+
+fn uses_in(edit hand: Hand, steps: Size) -> Int {
+  var uses = 0
+  for _ in 0..steps {
+    if hand.step(0.02) is not none { uses += 1 }
+  }
+
+  uses
+}
+
+test "a tap that's over before the next step still drips once" {
+  var hand = Hand()
+  hand.aim(vec2(5, 5))
+  expect uses_in(edit hand, 50) == 0
+
+  hand.press()
+  hand.leave()
+  expect uses_in(edit hand, 50) == 1
+}
+
+test "a held dropper drips steadily, and sooner when it's moved on" {
+  var hand = Hand()
+  hand.press()
+  expect uses_in(edit hand, 50) == 5
+
+  hand.aim(vec2(20, 0))
+  expect hand.step(0.02) == Use { tool: :juice, from: vec2(0, 0), at: vec2(20, 0) }
+}

@@ -1,0 +1,50 @@
+// What the person does with the pointer. It's saved up here until the world's next frame.
+import shading { Vec2, vec2 }
+import ./layout
+import ./world { World }
+
+// A place is in CSS pixels, from the window's top left corner.
+type Move = aim(Vec2) | press | release | leave
+
+var moves: List<Move> = []
+
+// While one finger is down, any others are ignored.
+var pressed_pointer: Int? = none
+
+pub fn pointer_down(event: PointerEvent) {
+  if event.button != 0 or @pressed_pointer is not none { return }
+  @pressed_pointer = event.id
+  pointer_move(event)
+  @moves.push(:press)
+}
+
+pub fn pointer_move(event: PointerEvent) {
+  if is_followed(event) { @moves.push(:aim(vec2(F32(event.x), F32(event.y)))) }
+}
+
+pub fn pointer_up(event: PointerEvent) {
+  if is_followed(event) { let_go(:release) }
+}
+
+pub fn pointer_leave(event: PointerEvent) {
+  if is_followed(event) { let_go(:leave) }
+}
+
+fn is_followed(event: PointerEvent) -> Bool { (@pressed_pointer else event.id) == event.id }
+
+fn let_go(move: Move) {
+  @pressed_pointer = none
+  @moves.push(move)
+}
+
+pub fn pass_to(edit world: World, window: Vec2) {
+  camera = layout.camera(window, world.tray.size())
+  for move in replace(edit @moves, []) {
+    match move {
+      :aim(at) => world.player.aim(camera.top_left + at / window * camera.size)
+      :press => world.player.press()
+      :release => world.player.release()
+      :leave => world.player.leave()
+    }
+  }
+}
