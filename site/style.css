@@ -31,3 +31,4 @@ h1 { margin: 0; font-size: clamp(1.25rem, 2.4vw, 1.9rem); font-style: italic; co
 .tool[aria-pressed="true"] svg { color: white; }
 .tool-juice { --tool: #d6246e; }
 .tool-suds { --tool: #0d8552; }
+.tool-buffer { --tool: #7a45c7; }

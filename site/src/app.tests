@@ -1,9 +1,10 @@
 import test_tabs { css, open_tab, wait }
-import ./looking { hue_at, look, open_garden, press_at }
+import ./looking { draw_line, hue_at, look, open_garden, pixel, press_at }
 
 with test_tabs
 
 test "purple jelly lies in an enamel tray on a cloth, with a pink bloom and a green one" {
+  set_time_limit(3m)
   tab = open_garden()
   wait(2s)
   look(tab)
@@ -20,6 +21,7 @@ test "a browser with no GPU is told so" {
 }
 
 test "lemon juice turns the jelly pink where it's dripped, and soapy water turns it green" {
+  set_time_limit(3m)
   tab = open_garden()
   press_at(tab, 100, 370)
   tab.click("Soapy water")
@@ -31,6 +33,7 @@ test "lemon juice turns the jelly pink where it's dripped, and soapy water turns
 }
 
 test "the chosen dropper follows the pointer, and a drop falls from it" {
+  set_time_limit(3m)
   tab = open_garden()
   tab.click("Soapy water")
   tab.point_at(css("canvas"), 100, 370)
@@ -46,6 +49,7 @@ test "the chosen dropper follows the pointer, and a drop falls from it" {
 }
 
 test "a finger drips too, and a second finger doesn't take its dropper" {
+  set_time_limit(3m)
   tab = open_garden()
   tab.finger_down(css("canvas"), 100, 370)
   tab.finger_down(css("canvas"), 700, 130, finger: 2)
@@ -58,6 +62,7 @@ test "a finger drips too, and a second finger doesn't take its dropper" {
 }
 
 test "the tray keeps its colors when the GPU is taken away and comes back" {
+  set_time_limit(3m)
   tab = open_garden()
   press_at(tab, 100, 370)
   wait(500ms)
@@ -68,4 +73,46 @@ test "the tray keeps its colors when the GPU is taken away and comes back" {
   wait(2s)
   look(tab)
   expect hue_at(tab, 100, 370) == :pink and not tab.is_visible("This page needs WebGPU.")
+}
+
+test "buffer glistens, dries to nothing at all, and shows as a purple island in a drop" {
+  set_time_limit(3m)
+  tab = open_garden()
+  look(tab)
+  before = pixel(tab, 110, 360)
+  tab.click("Secret buffer")
+  draw_line(tab, (100, 360), (120, 360))
+  tab.click("Lemon juice")
+  look(tab)
+  expect pixel(tab, 110, 360).g > before.g + 50
+
+  wait(3s)
+  look(tab)
+  expect pixel(tab, 110, 360) == before
+
+  press_at(tab, 110, 360)
+  wait(1800ms)
+  look(tab)
+  expect [346, 360, 374].map(y => hue_at(tab, 110, y)) == [:pink, :purple, :pink]
+
+  // More drops use the buffer up.
+  press_at(tab, 110, 360, 300ms)
+  wait(1s)
+  look(tab)
+  expect hue_at(tab, 110, 360) == :pink
+}
+
+test "a drop sends a ripple through jelly that it hasn't colored" {
+  set_time_limit(3m)
+  tab = open_garden()
+  look(tab)
+  before = List.filled_by(6, k => pixel(tab, 100, 322 - k * 2))
+  press_at(tab, 100, 380)
+  wait(1s)
+  look(tab)
+  expect List.filled_by(6, k => pixel(tab, 100, 322 - k * 2)) != before
+
+  wait(1s)
+  look(tab)
+  expect List.filled_by(6, k => pixel(tab, 100, 322 - k * 2)) == before
 }

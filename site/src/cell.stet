@@ -9,7 +9,7 @@ const ease_parts = 256
 pub const max_ease = 112
 
 // Buffer is a paste, which slows whatever seeps through it. Ease times capacity stays below this.
-const paste_limit = 180_000
+const paste_limit = 90_000
 
 pub type Liquid = acid | alkali
 pub type Dose = Int where 0 <= it <= 60_000

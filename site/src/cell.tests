@@ -43,8 +43,8 @@ test "liquid seeps slowly into buffer" {
   painted.paint_buffer(45_000)
   _ = source.pour(:acid, 2560)
   seep(edit source, edit painted)
-  expect painted.acid() == 40
+  expect painted.acid() == 20
 
   seep(edit source, edit plain)
-  expect plain.acid() == 630
+  expect plain.acid() == 635
 }

@@ -4,7 +4,7 @@ import ./tool { Tool }
 
 pub var chosen_tool = Tool.juice
 
-table icon_of(tool: Tool) -> icons.Drawing { :juice or :suds => icons.pipette }
+table icon_of(tool: Tool) -> icons.Drawing { :juice or :suds or :buffer => icons.pipette }
 
 pub view Tools() {
   <div class="tools" role="group" aria-label="Tools">

@@ -23,8 +23,9 @@ pub data Dropper {
 }
 
 table rubber_of(tool: Tool) -> u32 {
-  :juice => 0xf0417f
-  :suds  => 0x23b573
+  :juice  => 0xf0417f
+  :suds   => 0x23b573
+  :buffer => 0xb48cf0
 }
 
 table contents_of(liquid: Liquid?) -> u32 {
@@ -35,7 +36,9 @@ table contents_of(liquid: Liquid?) -> u32 {
 
 // A hand's dropper comes after its shadow, which is the order to draw them in.
 pub fn held_by(hand: Hand) -> [Dropper; 2] {
-  lift = hover * (2 - hand.presence - hand.squeeze * 0.1)
+  // Buffer is drawn on, so its tip comes down to the jelly.
+  dip = if hand.tool == :buffer { min(hand.squeeze * 1.7, 1) } else { hand.squeeze * 0.1 }
+  lift = hover * (2 - hand.presence - dip)
   dropper = Dropper {
     tip: hand.at + lift,
     lean: vec2(0.6, -0.8),

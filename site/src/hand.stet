@@ -47,5 +47,8 @@ pub fn Hand.step(edit self, seconds: F32) -> Use? {
 }
 
 fn Hand.is_due(self) -> Bool {
-  @seconds_unused >= drip_seconds or (@at - @used_at).length() >= drip_spacing
+  match @tool {
+    :juice | :suds => @seconds_unused >= drip_seconds or (@at - @used_at).length() >= drip_spacing
+    :buffer => true
+  }
 }

@@ -43,3 +43,12 @@ pub fn press_at(tab: BrowserTab, x: Int, y: Int, time: Duration = 20ms) {
   wait(time)
   tab.pointer_up()
 }
+
+pub fn draw_line(tab: BrowserTab, from: (Int, Int), to: (Int, Int)) {
+  tab.point_at(css("canvas"), F64(from.0), F64(from.1))
+  tab.pointer_down()
+  wait(20ms)
+  tab.point_at(css("canvas"), F64(to.0), F64(to.1))
+  wait(20ms)
+  tab.pointer_up()
+}

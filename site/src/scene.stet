@@ -8,6 +8,7 @@ import ./jelly
 import ./kitchen
 import ./layout
 import ./shapes
+import ./surface
 import ./world { World }
 
 pub fn draw(world: World, canvas: HTMLCanvasElement, window: Vec2) {
@@ -15,21 +16,29 @@ pub fn draw(world: World, canvas: HTMLCanvasElement, window: Vec2) {
   size = world.tray.size()
   camera = layout.camera(window, size)
   pixel_size = camera.size.y / F32(frame.height)
-  chart = jelly.chart(edit frame, world.tray, gpu.Buffer.of(world.veins))
+  dyes = jelly.chart(edit frame, world.tray, gpu.Buffer.of(world.veins))
+  top = world.surface.chart(edit frame, size)
 
   frame.render_to_screen(shading.white, (edit pass) => {
     pass.camera = camera
-    draw_tray(edit pass, size, chart, pixel_size)
+    draw_tray(edit pass, size, dyes, top, pixel_size)
     draw_hands(edit pass, world, pixel_size)
   })
 }
 
-fn draw_tray(edit pass: RenderPass, size: Vec2, chart: Texture, pixel_size: F32) {
+fn draw_tray(edit pass: RenderPass, size: Vec2, dyes: Texture, top: Texture, pixel_size: F32) {
   pass.fill(pixel => {
     at = pixel.position_2d()
-    inside = shapes.coverage(kitchen.beyond_jelly(at, size), pixel_size)
+    beyond = kitchen.beyond_jelly(at, size)
+    inside = shapes.coverage(beyond, pixel_size)
     var color = shading.black
-    if inside > 0 { color += jelly.color_at(at, chart) * inside }
+    if inside > 0 {
+      // A ripple bends the light, so the colors below it seem to move.
+      skin = top.sample(at / size)
+      below = jelly.color_at(at + skin.rg() * 1.2, dyes)
+      color += surface.shine(below, at, skin, -beyond, size) * inside
+    }
+
     if inside < 1 {
       color += kitchen.color_at(at, size, pixel_size) * (1 - inside)
     }

@@ -4,7 +4,13 @@ import math { tau }
 import random { Rng }
 import shading { Vec2, cos, vec2 }
 import ./cell { Liquid, max_strength }
+import ./shapes
 import ./tray { Tray }
+
+pub const brush_radius: F32 = 2.3
+
+// This is enough to soak up one drop that lands right on it, but not two.
+pub const painted_capacity = 30_000
 
 // Calls `visit` with the index and the center of each cell in a circle. The part that's outside the
 // tray has no cells.
@@ -38,5 +44,13 @@ pub fn pour(edit tray: Tray, liquid: Liquid, splash: Splash) {
     petal = cos(offset.y.atan2(offset.x) * F32(splash.petals) + splash.turn)
     share = 1 - offset.length() / (splash.radius * (0.8 + 0.2 * petal))
     _ = tray.pour(index, liquid, (splash.strength * share).to_int_clamped(0, max_strength))
+  })
+}
+
+// Paints buffer along a line.
+pub fn paint(edit tray: Tray, from: Vec2, to: Vec2) {
+  reach = (to - from).length() / 2 + brush_radius
+  each_cell_near(tray.size(), from.mix(to, 0.5), reach, (index, at) => {
+    if shapes.line(at, from, to) <= brush_radius { tray.paint_buffer(index, painted_capacity) }
   })
 }

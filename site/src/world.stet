@@ -7,6 +7,7 @@ import ./grain
 import ./hand { Hand, Use }
 import ./layout
 import ./splash { Splash }
+import ./surface { Surface }
 import ./tray { Tray }
 
 pub const step_seconds: F32 = 1.0 / 60.0
@@ -18,6 +19,7 @@ pub type World {
   pub readonly veins: List<F32>,
   pub player: Hand = Hand(),
   pub readonly drops: List<Drop> = [],
+  pub readonly surface: Surface = Surface(),
   rng: Rng,
 }
 
@@ -46,13 +48,18 @@ pub fn World.new(window: Vec2, seed: u16) -> World {
 pub fn World.step(edit self) {
   if @player.step(step_seconds) is some(use) { @apply(use) }
   @land_drops()
+  @surface.step(step_seconds)
   for _ in 0..spreads_per_step { @tray.spread() }
 }
 
 fn World.apply(edit self, use: Use) {
-  if use.tool.liquid is some(liquid) and @is_on_jelly(use.at) {
-    @drops.push(Drop { at: use.at, liquid })
+  liquid = use.tool.liquid else {
+    splash.paint(edit @tray, use.from, use.at)
+    @surface.wet(use.from, use.at)
+    return
   }
+
+  if @is_on_jelly(use.at) { @drops.push(Drop { at: use.at, liquid }) }
 }
 
 fn World.is_on_jelly(self, at: Vec2) -> Bool {
@@ -64,6 +71,7 @@ fn World.land_drops(edit self) {
     drop.age += step_seconds
     if drop.age >= dropper.fall_seconds {
       splash.pour(edit @tray, drop.liquid, splash.of_drop(drop.at, edit @rng))
+      @surface.disturb(drop.at)
     }
   }
 
