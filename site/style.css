@@ -24,11 +24,22 @@ main > header { top: 0; height: 70px; }
 main > footer { bottom: 0; height: 82px; }
 h1 { margin: 0; font-size: clamp(1.25rem, 2.4vw, 1.9rem); font-style: italic; color: #47196f; white-space: nowrap; }
 
-.tools { display: flex; gap: 6px; }
-.tool { height: 46px; border-radius: 23px; font-weight: 600; transition: translate 0.15s; }
+.tools, .extras { display: flex; gap: 6px; }
+.tool, .extras > button { height: 44px; border-radius: 22px; background: #fffdf8; box-shadow: 0 1px 3px #5a3c2840; }
+.tool { font-weight: 600; transition: translate 0.15s; }
 .tool svg { width: 20px; height: 20px; color: var(--tool); }
 .tool[aria-pressed="true"] { background: var(--tool); border-color: var(--tool); color: white; translate: 0 -3px; }
 .tool[aria-pressed="true"] svg { color: white; }
 .tool-juice { --tool: #d6246e; }
 .tool-suds { --tool: #0d8552; }
 .tool-buffer { --tool: #7a45c7; }
+
+.secrets { display: flex; align-items: center; gap: 12px; color: #47196f; white-space: nowrap; }
+.secrets p { margin: 0; }
+.secrets ul { display: flex; gap: 5px; margin: 0; padding: 0; list-style: none; }
+.secrets li { min-width: 28px; border: 1.5px dashed #9b7bb5; border-radius: 14px; line-height: 25px; text-align: center; }
+.secrets .found { padding-inline: 10px; border: 1.5px solid #47196f; background: #47196f; color: white; animation: pop 0.9s; }
+@keyframes pop {
+  from { scale: 0.3; }
+  30% { scale: 1.35; background: #d6246e; }
+}

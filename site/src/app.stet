@@ -6,6 +6,7 @@ import shading { Vec2, vec2 }
 import widgets/tooltips
 import ./controls
 import ./input
+import ./notes
 import ./scene
 import ./world { World, step_seconds }
 
@@ -32,9 +33,10 @@ fn size_of(canvas: HTMLCanvasElement) -> Vec2 {
 // The world is kept on the CPU, so it outlasts a GPU that's taken away.
 task play {
   run while @screen is some(canvas)
+  restart on controls.tray_number
 
   var last_frame = await Window.next_frame(), unspent = step_seconds / 4
-  var world = World.new(size_of(canvas), 1)
+  var world = World.new(size_of(canvas), controls.recipe, u16(Random.below(65_536)))
   loop {
     now = await Window.next_frame()
 
@@ -50,6 +52,7 @@ task play {
       unspent -= step_seconds
     }
 
+    notes.take_from(world)
     graphics.resize_to_display(canvas)
     scene.draw(world, canvas, size_of(canvas))
   }
@@ -69,10 +72,14 @@ view Page() {
     ></canvas>
     <header>
       <h1>"Red Cabbage Garden"</h1>
+      <notes.Secrets/>
     </header>
     if @has_gpu == false { <p class="alert">"This page needs WebGPU."</p> }
     <footer>
       <controls.Tools/>
+      <div class="extras">
+        <controls.FreshTray/>
+      </div>
     </footer>
     <tooltips.Tooltips/>
   </main>

@@ -1,5 +1,7 @@
 import test_tabs { css, open_tab, wait }
-import ./looking { draw_line, hue_at, look, open_garden, pixel, press_at }
+import ./looking {
+  draw_line, hue_at, look, open_garden, open_plain_tray, pour_fresh, pixel, press_at,
+}
 
 with test_tabs
 
@@ -22,7 +24,7 @@ test "a browser with no GPU is told so" {
 
 test "lemon juice turns the jelly pink where it's dripped, and soapy water turns it green" {
   set_time_limit(3m)
-  tab = open_garden()
+  tab = open_plain_tray()
   press_at(tab, 100, 370)
   tab.click("Soapy water")
   press_at(tab, 700, 130)
@@ -34,7 +36,7 @@ test "lemon juice turns the jelly pink where it's dripped, and soapy water turns
 
 test "the chosen dropper follows the pointer, and a drop falls from it" {
   set_time_limit(3m)
-  tab = open_garden()
+  tab = open_plain_tray()
   tab.click("Soapy water")
   tab.point_at(css("canvas"), 100, 370)
   wait(1s)
@@ -50,7 +52,7 @@ test "the chosen dropper follows the pointer, and a drop falls from it" {
 
 test "a finger drips too, and a second finger doesn't take its dropper" {
   set_time_limit(3m)
-  tab = open_garden()
+  tab = open_plain_tray()
   tab.finger_down(css("canvas"), 100, 370)
   tab.finger_down(css("canvas"), 700, 130, finger: 2)
   wait(500ms)
@@ -63,7 +65,7 @@ test "a finger drips too, and a second finger doesn't take its dropper" {
 
 test "the tray keeps its colors when the GPU is taken away and comes back" {
   set_time_limit(3m)
-  tab = open_garden()
+  tab = open_plain_tray()
   press_at(tab, 100, 370)
   wait(500ms)
   tab.lose_gpu(missing_for: 3s)
@@ -77,7 +79,7 @@ test "the tray keeps its colors when the GPU is taken away and comes back" {
 
 test "buffer glistens, dries to nothing at all, and shows as a purple island in a drop" {
   set_time_limit(3m)
-  tab = open_garden()
+  tab = open_plain_tray()
   look(tab)
   before = pixel(tab, 110, 360)
   tab.click("Secret buffer")
@@ -104,7 +106,7 @@ test "buffer glistens, dries to nothing at all, and shows as a purple island in 
 
 test "a drop sends a ripple through jelly that it hasn't colored" {
   set_time_limit(3m)
-  tab = open_garden()
+  tab = open_plain_tray()
   look(tab)
   before = List.filled_by(6, k => pixel(tab, 100, 322 - k * 2))
   press_at(tab, 100, 380)
@@ -115,4 +117,26 @@ test "a drop sends a ripple through jelly that it hasn't colored" {
   wait(1s)
   look(tab)
   expect List.filled_by(6, k => pixel(tab, 100, 322 - k * 2)) == before
+}
+
+test "dripping over a secret drawing finds it, and a fresh tray hides new ones" {
+  set_time_limit(3m)
+  tab = open_garden()
+  expect tab.texts(css(".secrets p")) == ["0 of 6 secret drawings found"]
+
+  for y in [110, 170, 230] {
+    for x in [70, 130, 190, 250] { press_at(tab, x, y) }
+  }
+
+  wait(2s)
+  expect tab.texts(css(".secrets p")) == ["1 of 6 secret drawings found"]
+  expect tab.texts(css(".secrets li")) == ["bird", "?", "?", "?", "?", "?"]
+
+  pour_fresh(tab, "Secret garden")
+  look(tab)
+  expect tab.texts(css(".secrets p")) == ["0 of 6 secret drawings found"]
+  expect hue_at(tab, 70, 110) == :purple
+
+  pour_fresh(tab, "Plain jelly")
+  expect tab.count(css(".secrets")) == 0
 }

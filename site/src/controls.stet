@@ -1,8 +1,16 @@
 // The buttons below the tray.
 import icons { Icon }
+import widgets/menus
+import ./recipes { Recipe }
 import ./tool { Tool }
 
 pub var chosen_tool = Tool.juice
+
+// The world starts over whenever `tray_number` changes.
+pub var recipe = Recipe.garden
+pub var tray_number = 1
+
+fn pour_fresh(choice: Recipe) { (@recipe, @tray_number) = (choice, @tray_number + 1) }
 
 table icon_of(tool: Tool) -> icons.Drawing { :juice or :suds or :buffer => icons.pipette }
 
@@ -21,4 +29,15 @@ pub view Tools() {
       </button>
     }
   </div>
+}
+
+pub view FreshTray() {
+  <menus.Menu aria-label="Fresh tray">
+    view label() {
+      <Icon name={icons.refresh_cw}/><span class="roomy-only">"Fresh tray"</span>
+    }
+    for choice in Recipe.all {
+      <menus.MenuItem on.click={pour_fresh(choice)}>{choice.label}</menus.MenuItem>
+    }
+  </menus.Menu>
 }

@@ -3,7 +3,7 @@ import test_tabs { BrowserTab, TestColor, css, open_blank_tab, wait }
 
 pub type Hue = purple | pink | green | blue | yellow | pale | other
 
-// In a window of this size, the jelly reaches from about (42, 88) to (758, 416).
+// In a window of this size, the jelly reaches from about (54, 87) to (746, 416).
 pub fn open_garden(width: Int = 800, height: Int = 520) -> BrowserTab {
   tab = open_blank_tab()
   tab.add_gpu()
@@ -13,6 +13,18 @@ pub fn open_garden(width: Int = 800, height: Int = 520) -> BrowserTab {
   // Drawing in software is slow, so it's only turned on for a look.
   tab.set_gpu_drawing(false)
   wait(100ms)
+  tab
+}
+
+pub fn pour_fresh(tab: BrowserTab, recipe: Str) {
+  tab.click("Fresh tray")
+  tab.click(recipe)
+  wait(100ms)
+}
+
+pub fn open_plain_tray() -> BrowserTab {
+  tab = open_garden()
+  pour_fresh(tab, "Plain jelly")
   tab
 }
 

@@ -10,7 +10,7 @@ import ./tray { Tray }
 pub const brush_radius: F32 = 2.3
 
 // This is enough to soak up one drop that lands right on it, but not two.
-pub const painted_capacity = 30_000
+pub const painted_capacity = 40_000
 
 // Calls `visit` with the index and the center of each cell in a circle. The part that's outside the
 // tray has no cells.

@@ -6,7 +6,9 @@ import ./dropper { Drop }
 import ./grain
 import ./hand { Hand, Use }
 import ./layout
-import ./splash { Splash }
+import ./recipes { Recipe }
+import ./secrets { Secret }
+import ./splash
 import ./surface { Surface }
 import ./tray { Tray }
 
@@ -17,32 +19,21 @@ const spreads_per_step = 2
 pub type World {
   pub readonly tray: Tray,
   pub readonly veins: List<F32>,
+  pub readonly secrets: List<Secret>,
   pub player: Hand = Hand(),
   pub readonly drops: List<Drop> = [],
   pub readonly surface: Surface = Surface(),
   rng: Rng,
 }
 
-pub fn World.new(window: Vec2, seed: u16) -> World {
+pub fn World.new(window: Vec2, recipe: Recipe, seed: u16) -> World {
   (width, height) = layout.tray_shape(window)
   veins =
     List.filled_by(width * height, k => grain.vein_at(vec2(F32(k % width), F32(k / width)), seed))
   var tray = Tray.new(width, height, (x, y) => grain.of_vein(veins[y * width + x]))
-  splash.pour(edit tray, :acid, Splash {
-    at: tray.size() * vec2(0.4, 0.5),
-    radius: 22,
-    strength: 50_000,
-    petals: 5,
-  })
-
-  splash.pour(edit tray, :alkali, Splash {
-    at: tray.size() * vec2(0.6, 0.5),
-    radius: 22,
-    strength: 50_000,
-    petals: 6,
-  })
-
-  World { tray, veins, rng: random.new(seed) }
+  var rng = random.new(seed)
+  secrets = recipe.prepare(edit tray, edit rng)
+  World { tray, veins, secrets, rng }
 }
 
 pub fn World.step(edit self) {
@@ -50,6 +41,7 @@ pub fn World.step(edit self) {
   @land_drops()
   @surface.step(step_seconds)
   for _ in 0..spreads_per_step { @tray.spread() }
+  for edit secret in @secrets { secret.look_in(@tray) }
 }
 
 fn World.apply(edit self, use: Use) {

@@ -1,0 +1,74 @@
+// The drawings that are hidden in a new tray, in buffer.
+import random { Rng }
+import shading { Vec2, direction, vec2 }
+import ./garden_drawings
+import ./splash { painted_capacity }
+import ./tray { Tray }
+
+// Only a drawing's outline is painted, so a drop that lands inside it colors it in.
+const outline_width: F32 = 3.3
+
+pub type Drawing = butterfly | flower | snail | toadstool | bird | rabbit
+
+table distance_to(drawing: Drawing, at: Vec2) -> F32 {
+  :butterfly | _ => garden_drawings.butterfly(at)
+  :flower    | _ => garden_drawings.flower(at)
+  :snail     | _ => garden_drawings.snail(at)
+  :toadstool | _ => garden_drawings.toadstool(at)
+  :bird      | _ => garden_drawings.bird(at)
+  :rabbit    | _ => garden_drawings.rabbit(at)
+}
+
+// `outline` has the indexes of the painted cells, and `surround` of those just outside them.
+pub type Secret {
+  pub readonly drawing: Drawing,
+  pub readonly center: Vec2,
+  pub readonly is_found: Bool = false,
+  outline: List<Size> = [],
+  surround: List<Size> = [],
+}
+
+// Gives each drawing its own part of the tray, in a random order.
+pub fn hide(edit tray: Tray, take drawings: List<Drawing>, edit rng: Rng) -> List<Secret> {
+  rng.shuffle(edit drawings)
+  columns = if tray.width > tray.height { 3 } else { 2 }
+  plot = tray.size() / vec2(F32(columns), F32(6 / columns))
+  radius = min(plot.x, plot.y) * 0.41
+
+  var secrets = List<Secret>()
+  for k, drawing in drawings {
+    stray = (vec2(F32(rng.float()), F32(rng.float())) - 0.5) * (plot - radius * 2.3)
+    center = (vec2(F32(k % columns), F32(k / columns)) + 0.5) * plot + stray
+    secrets.push(
+      paint(edit tray, drawing, center, direction(F32(rng.float() - 0.5) * 0.5) / radius)
+    )
+  }
+
+  secrets
+}
+
+// Rotating an offset in cells by `turn` also scales it to the drawing's own units.
+fn paint(edit tray: Tray, drawing: Drawing, center: Vec2, turn: Vec2) -> Secret {
+  var secret = Secret { drawing, center }
+  radius = 1 / turn.length()
+  splash.each_cell_near(tray.size(), center, radius * 1.5, (index, at) => {
+    distance = distance_to(drawing, (at - center).rotate(turn)) * radius
+    if -outline_width <= distance <= 0 {
+      tray.paint_buffer(index, painted_capacity)
+      secret.outline.push(index)
+    } else if 1 < distance < 3 {
+      secret.surround.push(index)
+    }
+  })
+
+  secret
+}
+
+// A secret is found once most of its outline stands out in purple, with color most of the way
+// round.
+pub fn Secret.look_in(edit self, tray: Tray) {
+  if @is_found { return }
+  purple = @outline.count(index => tray.cells[index].tint() == 0)
+  colored = @surround.count(index => tray.cells[index].tint() != 0)
+  @is_found = purple * 10 >= @outline.size * 6 and colored * 10 >= @surround.size * 8
+}

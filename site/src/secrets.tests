@@ -1,0 +1,38 @@
+import ./cell { Dose, Liquid }
+import ./tray { Grain }
+
+fn wash(edit tray: Tray, liquid: Liquid, dose: Dose) {
+  for index in 0..tray.cells.size { _ = tray.pour(index, liquid, dose) }
+}
+
+fn is_found_in(take secret: Secret, tray: Tray) -> Bool {
+  secret.look_in(tray)
+  secret.is_found
+}
+
+test "a secret is found while it's an island: not before, nor once its buffer is used up" {
+  (width, height) = each((289, 131), (195, 195), (144, 262))
+  var tray = Tray.new(width, height, (_, _) => Grain { capacity: 0, ease: 64 })
+  var rng = random.new(each(1, 2))
+  hidden = hide(edit tray, Drawing.all, edit rng)
+  expect hidden.size == 6 and hidden.all(secret => not is_found_in(secret, tray))
+
+  wash(edit tray, :acid, 5000)
+  expect hidden.all(secret => is_found_in(secret, tray))
+
+  wash(edit tray, :acid, 36_000)
+  expect hidden.all(secret => not is_found_in(secret, tray))
+
+  // The other liquid brings the drawings back.
+  wash(edit tray, :alkali, 50_000)
+  expect hidden.all(secret => is_found_in(secret, tray))
+}
+
+test "no drawing touches another, or the tray's wall" {
+  (width, height) = each((289, 131), (195, 195), (196, 194), (144, 262))
+  var tray = Tray.new(width, height, (_, _) => Grain { capacity: 0, ease: 64 })
+  var rng = random.new(each(0..4))
+  painted = hide(edit tray, Drawing.all, edit rng).flat_map(secret => secret.outline)
+  expect Set.of(painted).size == painted.size > 2000
+  expect painted.all(index => 0 < index % width < width - 1 and 0 < index / width < height - 1)
+}
