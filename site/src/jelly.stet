@@ -2,48 +2,69 @@
 import gpu
 import graphics { Frame, Texture }
 import shading {
-  Rgb, Rgba, Vec2, abs, floor, fract, noise, rgba, sign, smoothstep, sqrt, srgb, vec2,
+  Rgb, Rgba, Vec2, abs, clamp, floor, fract, noise, rgb, sign, smoothstep, sqrt, srgb, transparent,
+  vec2,
 }
 import ./colors
 import ./kitchen { beyond_jelly, shadow_direction }
+import ./shapes { coverage }
 import ./tray { Tray }
 
 const pith = srgb(0x40224e)
-const ring_count: F32 = 9
+const ring_count: F32 = 10
+const blur: F32 = 0.4
 
-// A picture with a pixel for each cell. Red has its level, green whether it has any color, and blue
-// its vein. Those blend well between cells, which tints wouldn't, as they span four powers of ten.
+// A picture with a pixel for each cell. Red has its level, green whether it has any color, blue its
+// vein, and alpha how steeply the level changes there.
 pub fn chart(edit frame: Frame, tray: Tray, veins: gpu.Buffer<F32>) -> Texture {
   tints = gpu.Buffer.of(tray.cells.map(cell => F32(cell.tint())))
   width = u32(tray.width)
-  frame.render_to_texture(tray.width, tray.height, shading.transparent, (edit pass) => {
-    pass.fill_with_alpha(:replace, pixel => {
+
+  // Levels blend well between cells, which tints wouldn't, as they span four powers of ten.
+  exact = frame.render_to_texture(tray.width, tray.height, transparent, (edit pass) => {
+    pass.fill(pixel => {
       index = u32(pixel.row()) * width + u32(pixel.column())
       tint = tints.items()[index]
-      rgba(colors.level_of(tint), min(abs(tint) / 90, 1), veins.items()[index], 1)
+      rgb(colors.level_of(tint), min(abs(tint) / 90, 1), veins.items()[index])
     })
+  })
+
+  size = tray.size()
+  frame.render_to_texture(tray.width, tray.height, transparent, (edit pass) => {
+    pass.fill_with_alpha(:replace, pixel => soften(exact, pixel.uv, vec2(blur, blur) / size))
   })
 }
 
-pub fn color_at(at: Vec2, chart: Texture) -> Rgb {
+// Blurs a cell a little into its neighbors, and measures the steepness on the way.
+fn soften(exact: Texture, uv: Vec2, reach: Vec2) -> Rgba {
+  flipped = reach * vec2(1, -1)
+  (a, b) = (exact.sample(uv + reach).rgb(), exact.sample(uv - reach).rgb())
+  (c, d) = (exact.sample(uv + flipped).rgb(), exact.sample(uv - flipped).rgb())
+  ((a + b + c + d) / 4).with_alpha(vec2(a.r - b.r, c.r - d.r).length() / (blur * 2.83))
+}
+
+// `pixel` is the size of one pixel, in cells.
+pub fn color_at(at: Vec2, chart: Texture, pixel: F32) -> Rgb {
   size = vec2(F32(chart.width), F32(chart.height))
   here = sample_smoothly(chart, at, size)
   (stain, vein) = (here.g, here.b)
   plain = colors.purple * (0.8 + noise(at * 0.035) * 0.4) + pith * (vein * vein)
-  dyed = dye_at(at, here.r / max(stain, 0.3), vein)
+  dyed =
+    dye_at(at, here.r / max(stain, 0.3), here.a, pixel) * (0.97 + vein * 0.1) + vein * vein * 0.015
   wall_shadow = smoothstep(-5, 1, beyond_jelly(at - shadow_direction * 2, size))
-  plain.mix(dyed, smoothstep(0.42, 0.58, stain)) * (1 - wall_shadow * 0.5)
+  plain.mix(dyed, coverage(0.52 - stain, 0.02 + pixel * 0.3)) * (1 - wall_shadow * 0.4)
 }
 
 // Dye gathers in ruffled rings, as it does on blotting paper. Each ring is pale at its outer edge
 // and shaded where the next one begins, so a drop looks like a flower's layers of petals.
-fn dye_at(at: Vec2, level: F32, vein: F32) -> Rgb {
-  ruffle = abs(noise(at * 0.16) - 0.5) * 1.1 + noise(at * 0.45) * 0.12 - 0.25
-  rings = abs(level) * ring_count + ruffle * smoothstep(0.1, 0.4, abs(level))
-  across = fract(rings) * smoothstep(1, 0.95, fract(rings))
-  color = colors.at_level(sign(level) * max(rings - across * 0.75 + 0.3, 0) / ring_count)
-  shaded = color.mix(color * color.map(sqrt) * 0.85, across * across * 0.55)
-  shaded * (0.97 + vein * 0.1) + vein * vein * 0.015
+fn dye_at(at: Vec2, level: F32, steepness: F32, pixel: F32) -> Rgb {
+  // Ruffles are scaled by the steepness, so that they move a ring's edge and don't mottle a plain.
+  ruffle = (abs(noise(at * 0.16) - 0.5) * 11 + noise(at * 0.45) * 1.2 - 2.6) * min(steepness, 0.014)
+  rings = (abs(level) + ruffle * smoothstep(0.1, 0.4, abs(level))) * ring_count
+  edge_width = clamp(steepness * ring_count * pixel * 2, 0.002, 0.5)
+  across = fract(rings) * smoothstep(1, 1 - edge_width, fract(rings))
+  color = colors.at_level(sign(level) * max(rings - across * 0.75 + 0.35, 0) / ring_count)
+  color.mix(color * color.map(sqrt) * 0.85, across * across * 0.55)
 }
 
 // Blends the nearest 16 cells by a cubic B-spline, so that borders are curves and not staircases.

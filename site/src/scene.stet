@@ -35,7 +35,7 @@ fn draw_tray(edit pass: RenderPass, size: Vec2, dyes: Texture, top: Texture, pix
     if inside > 0 {
       // A ripple bends the light, so the colors below it seem to move.
       skin = top.sample(at / size)
-      below = jelly.color_at(at + skin.rg() * 1.2, dyes)
+      below = jelly.color_at(at + skin.rg() * 1.2, dyes, pixel_size)
       color += surface.shine(below, at, skin, -beyond, size) * inside
     }
 

@@ -79,14 +79,6 @@ pub fn shine(color: Rgb, at: Vec2, chart_pixel: Rgba, depth: F32, size: Vec2) ->
   wetness = chart_pixel.b * (0.75 + noise(at * 1.3) * 0.5)
   climb = smoothstep(0.7, 0.1, abs(depth - 1.3))
     * smoothstep(0.2, 0.5, (at / size - 0.5).dot(shadow_direction))
-  sheen = lilac * (window_at(at + chart_pixel.rg() * 5, size) * 0.06 + climb * 0.3)
+  sheen = lilac * (climb * 0.3)
   (color * (1 + facing * 0.22)).mix(lilac, wetness * 0.45) + sheen + max(facing, 0).powi(3) * 0.35
-}
-
-// The reflection of the kitchen window's four panes, bent by the jelly's gentle swell.
-fn window_at(at: Vec2, size: Vec2) -> F32 {
-  swell = vec2(noise(at * 0.045), noise(at * 0.045 + 17)) * 9
-  offset = (at + swell - size * vec2(0.2, 0.27)).rotate(vec2(0.97, -0.24))
-  panes = shapes.box(offset.abs() - vec2(11.5, 13.5), vec2(10, 12), 2)
-  shapes.coverage(panes, 1) * smoothstep(45, -30, offset.x + offset.y)
 }
