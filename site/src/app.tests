@@ -1,4 +1,4 @@
-import test_tabs { css, open_tab, wait }
+import test_tabs { BrowserTab, css, open_tab, wait }
 import ./looking {
   draw_line, hue_at, look, open_garden, open_plain_tray, pour_fresh, pixel, press_at,
 }
@@ -139,4 +139,28 @@ test "dripping over a secret drawing finds it, and a fresh tray hides new ones" 
 
   pour_fresh(tab, "Plain jelly")
   expect tab.count(css(".secrets")) == 0
+}
+
+// Green jelly has less blue in it than foam does, and pink has less green.
+fn has_foam(tab: BrowserTab) -> Bool {
+  List.filled_by(30, k => pixel(tab, 385 + k, 256)).any(color => color.b > 190 and color.g > 220)
+}
+
+test "soapy water fizzes in pink jelly, and not in purple" {
+  set_time_limit(3m)
+  tab = open_plain_tray()
+  tab.click("Soapy water")
+  press_at(tab, 400, 252)
+  wait(700ms)
+  look(tab)
+  expect not has_foam(tab)
+
+  pour_fresh(tab, "Plain jelly")
+  tab.click("Lemon juice")
+  press_at(tab, 400, 252)
+  tab.click("Soapy water")
+  press_at(tab, 400, 252, 300ms)
+  wait(700ms)
+  look(tab)
+  expect has_foam(tab)
 }

@@ -22,6 +22,7 @@ pub fn draw(world: World, canvas: HTMLCanvasElement, window: Vec2) {
   frame.render_to_screen(shading.white, (edit pass) => {
     pass.camera = camera
     draw_tray(edit pass, size, dyes, top, pixel_size)
+    draw_bubbles(edit pass, world, pixel_size)
     draw_hands(edit pass, world, pixel_size)
   })
 }
@@ -45,6 +46,15 @@ fn draw_tray(edit pass: RenderPass, size: Vec2, dyes: Texture, top: Texture, pix
 
     color
   })
+}
+
+fn draw_bubbles(edit pass: RenderPass, world: World, pixel_size: F32) {
+  pass.draw_quads(
+    gpu.Buffer.of(world.fizz.bubbles),
+    :alpha,
+    bubble => bubble.quad(),
+    (pixel, bubble) => bubble.color_at(pixel.position_2d(), pixel_size),
+  )
 }
 
 fn draw_hands(edit pass: RenderPass, world: World, pixel_size: F32) {

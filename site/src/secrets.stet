@@ -1,6 +1,7 @@
 // The drawings that are hidden in a new tray, in buffer.
 import random { Rng }
 import shading { Vec2, direction, vec2 }
+import ./chance
 import ./garden_drawings
 import ./splash { painted_capacity }
 import ./tray { Tray }
@@ -34,13 +35,14 @@ pub fn hide(edit tray: Tray, take drawings: List<Drawing>, edit rng: Rng) -> Lis
   columns = if tray.width > tray.height { 3 } else { 2 }
   plot = tray.size() / vec2(F32(columns), F32(6 / columns))
   radius = min(plot.x, plot.y) * 0.41
+  leeway = plot - radius * 2.3
 
   var secrets = List<Secret>()
   for k, drawing in drawings {
-    stray = (vec2(F32(rng.float()), F32(rng.float())) - 0.5) * (plot - radius * 2.3)
+    stray = chance.point(edit rng, leeway) - leeway / 2
     center = (vec2(F32(k % columns), F32(k / columns)) + 0.5) * plot + stray
     secrets.push(
-      paint(edit tray, drawing, center, direction(F32(rng.float() - 0.5) * 0.5) / radius)
+      paint(edit tray, drawing, center, direction(chance.between(edit rng, -0.25, 0.25)) / radius)
     )
   }
 

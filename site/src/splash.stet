@@ -4,6 +4,7 @@ import math { tau }
 import random { Rng }
 import shading { Vec2, cos, vec2 }
 import ./cell { Liquid, max_strength }
+import ./chance
 import ./shapes
 import ./tray { Tray }
 
@@ -34,7 +35,7 @@ pub fn of_drop(at: Vec2, edit rng: Rng) -> Splash {
     radius: 13,
     strength: 24_000,
     petals: u8(5 + rng.below(3)),
-    turn: F32(rng.float() * tau),
+    turn: chance.between(edit rng, 0, tau),
   }
 }
 

@@ -3,6 +3,7 @@
 import random { Rng }
 import shading { Vec2, vec2 }
 import ./dropper { Drop }
+import ./fizz { Fizz }
 import ./grain
 import ./hand { Hand, Use }
 import ./layout
@@ -23,6 +24,7 @@ pub type World {
   pub player: Hand = Hand(),
   pub readonly drops: List<Drop> = [],
   pub readonly surface: Surface = Surface(),
+  pub readonly fizz: Fizz,
   rng: Rng,
 }
 
@@ -33,7 +35,7 @@ pub fn World.new(window: Vec2, recipe: Recipe, seed: u16) -> World {
   var tray = Tray.new(width, height, (x, y) => grain.of_vein(veins[y * width + x]))
   var rng = random.new(seed)
   secrets = recipe.prepare(edit tray, edit rng)
-  World { tray, veins, secrets, rng }
+  World { fizz: Fizz(tray), tray, veins, secrets, rng }
 }
 
 pub fn World.step(edit self) {
@@ -41,6 +43,7 @@ pub fn World.step(edit self) {
   @land_drops()
   @surface.step(step_seconds)
   for _ in 0..spreads_per_step { @tray.spread() }
+  @fizz.step(@tray, step_seconds, edit @rng)
   for edit secret in @secrets { secret.look_in(@tray) }
 }
 
