@@ -30,8 +30,8 @@ h1 { margin: 0; font-size: clamp(1.25rem, 2.4vw, 1.9rem); font-style: italic; co
 .tool svg { width: 20px; height: 20px; color: var(--tool); }
 .tool[aria-pressed="true"] { background: var(--tool); border-color: var(--tool); color: white; translate: 0 -3px; }
 .tool[aria-pressed="true"] svg { color: white; }
-.tool-juice { --tool: #d6246e; }
-.tool-suds { --tool: #0d8552; }
+.tool-juice, .tool-slice { --tool: #d6246e; }
+.tool-suds, .tool-bar { --tool: #0d8552; }
 .tool-buffer { --tool: #7a45c7; }
 
 .secrets { display: flex; align-items: center; gap: 12px; color: #47196f; white-space: nowrap; }

@@ -6,6 +6,7 @@ import shading { Vec2, vec2 }
 import widgets/tooltips
 import ./controls
 import ./input
+import ./layout
 import ./notes
 import ./scene
 import ./world { World, step_seconds }
@@ -36,7 +37,8 @@ task play {
   restart on controls.tray_number
 
   var last_frame = await Window.next_frame(), unspent = step_seconds / 4
-  var world = World.new(size_of(canvas), controls.recipe, u16(Random.below(65_536)))
+  (width, height) = layout.tray_shape(size_of(canvas))
+  var world = World.new(width, height, controls.recipe, u16(Random.below(65_536)))
   loop {
     now = await Window.next_frame()
 

@@ -164,3 +164,20 @@ test "soapy water fizzes in pink jelly, and not in purple" {
   look(tab)
   expect has_foam(tab)
 }
+
+test "a lemon slice and a bar of soap lie where they're put, and each colors the jelly round it" {
+  set_time_limit(3m)
+  tab = open_plain_tray()
+  tab.click("Lemon slice")
+  press_at(tab, 200, 252)
+  tab.click("Bar of soap")
+  press_at(tab, 600, 252)
+  tab.point_at(css("canvas"), 400, 130)
+  wait(2s)
+  look(tab)
+  expect [hue_at(tab, 217, 252), hue_at(tab, 200, 282)] == [:yellow, :pink]
+  expect [hue_at(tab, 600, 252), hue_at(tab, 600, 282)] == [:pale, :green]
+
+  // The next bar is in the hand, and colors nothing.
+  expect [hue_at(tab, 400, 130), hue_at(tab, 400, 100)] == [:pale, :purple]
+}

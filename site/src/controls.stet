@@ -12,7 +12,11 @@ pub var tray_number = 1
 
 fn pour_fresh(choice: Recipe) { (@recipe, @tray_number) = (choice, @tray_number + 1) }
 
-table icon_of(tool: Tool) -> icons.Drawing { :juice or :suds or :buffer => icons.pipette }
+table icon_of(tool: Tool) -> icons.Drawing {
+  :juice or :suds or :buffer => icons.pipette
+  :slice                     => icons.citrus
+  :bar                       => icons.bubbles
+}
 
 pub view Tools() {
   <div class="tools" role="group" aria-label="Tools">

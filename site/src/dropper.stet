@@ -4,7 +4,6 @@ import ./cell { Liquid }
 import ./hand { Hand }
 import ./kitchen { shadow_direction }
 import ./shapes { coverage }
-import ./tool { Tool }
 
 // The tip hovers this far from the place that it's aimed at.
 const hover = vec2(2, -8)
@@ -22,10 +21,10 @@ pub data Dropper {
   is_shadow: Bool = false,
 }
 
-table rubber_of(tool: Tool) -> u32 {
-  :juice  => 0xf0417f
-  :suds   => 0x23b573
-  :buffer => 0xb48cf0
+table rubber_of(liquid: Liquid?) -> u32 {
+  some(:acid)   => 0xf0417f
+  some(:alkali) => 0x23b573
+  none          => 0xb48cf0
 }
 
 table contents_of(liquid: Liquid?) -> u32 {
@@ -34,16 +33,21 @@ table contents_of(liquid: Liquid?) -> u32 {
   none          => 0xe9defa
 }
 
-// A hand's dropper comes after its shadow, which is the order to draw them in.
-pub fn held_by(hand: Hand) -> [Dropper; 2] {
+// The hand's dropper, if it has one, after its shadow. That's the order to draw them in.
+pub fn held_by(hand: Hand) -> List<Dropper> {
+  liquid: Liquid? = match hand.tool.effect {
+    :drip(dripped) => dripped
+    :paint => none
+    :lay(_) => return []
+  }
+
   // Buffer is drawn on, so its tip comes down to the jelly.
-  dip = if hand.tool == :buffer { min(hand.squeeze * 1.7, 1) } else { hand.squeeze * 0.1 }
-  lift = hover * (2 - hand.presence - dip)
+  dip = if liquid is none { min(hand.squeeze * 1.7, 1) } else { hand.squeeze * 0.1 }
   dropper = Dropper {
-    tip: hand.at + lift,
+    tip: hand.at + hover * (2 - hand.presence - dip),
     lean: vec2(0.6, -0.8),
-    rubber: srgb(rubber_of(hand.tool)),
-    contents: srgb(contents_of(hand.tool.liquid)),
+    rubber: srgb(rubber_of(liquid)),
+    contents: srgb(contents_of(liquid)),
     squeeze: hand.squeeze,
     opacity: hand.presence,
   }

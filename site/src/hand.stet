@@ -47,8 +47,9 @@ pub fn Hand.step(edit self, seconds: F32) -> Use? {
 }
 
 fn Hand.is_due(self) -> Bool {
-  match @tool {
-    :juice | :suds => @seconds_unused >= drip_seconds or (@at - @used_at).length() >= drip_spacing
-    :buffer => true
+  match @tool.effect {
+    :drip(_) => @seconds_unused >= drip_seconds or (@at - @used_at).length() >= drip_spacing
+    :paint => true
+    :lay(_) => false
   }
 }

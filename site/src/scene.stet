@@ -7,6 +7,7 @@ import ./dropper
 import ./jelly
 import ./kitchen
 import ./layout
+import ./lump
 import ./shapes
 import ./surface
 import ./world { World }
@@ -23,6 +24,7 @@ pub fn draw(world: World, canvas: HTMLCanvasElement, window: Vec2) {
     pass.camera = camera
     draw_tray(edit pass, size, dyes, top, pixel_size)
     draw_bubbles(edit pass, world, pixel_size)
+    draw_lumps(edit pass, world, pixel_size)
     draw_hands(edit pass, world, pixel_size)
   })
 }
@@ -54,6 +56,15 @@ fn draw_bubbles(edit pass: RenderPass, world: World, pixel_size: F32) {
     :alpha,
     bubble => bubble.quad(),
     (pixel, bubble) => bubble.color_at(pixel.position_2d(), pixel_size),
+  )
+}
+
+fn draw_lumps(edit pass: RenderPass, world: World, pixel_size: F32) {
+  pass.draw_quads(
+    gpu.Buffer.of(world.lumps + [world.player].filter_map(lump.held_by)),
+    :alpha,
+    item => item.quad(),
+    (pixel, item) => item.color_at(pixel.position_2d(), pixel_size),
   )
 }
 

@@ -58,7 +58,7 @@ fn paint(edit tray: Tray, drawing: Drawing, center: Vec2, turn: Vec2) -> Secret 
     if -outline_width <= distance <= 0 {
       tray.paint_buffer(index, painted_capacity)
       secret.outline.push(index)
-    } else if 1 < distance < 3 {
+    } else if 2 < distance < 4 {
       secret.surround.push(index)
     }
   })
@@ -66,11 +66,11 @@ fn paint(edit tray: Tray, drawing: Drawing, center: Vec2, turn: Vec2) -> Secret 
   secret
 }
 
-// A secret is found once most of its outline stands out in purple, with color most of the way
+// A secret is found once most of its outline stands out in purple, with color nearly all the way
 // round.
 pub fn Secret.look_in(edit self, tray: Tray) {
   if @is_found { return }
   purple = @outline.count(index => tray.cells[index].tint() == 0)
   colored = @surround.count(index => tray.cells[index].tint() != 0)
-  @is_found = purple * 10 >= @outline.size * 6 and colored * 10 >= @surround.size * 8
+  @is_found = purple * 10 >= @outline.size * 6 and colored * 10 >= @surround.size * 9
 }

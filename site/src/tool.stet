@@ -1,8 +1,12 @@
 // The things that a hand can hold.
 import ./cell { Liquid }
 
-pub table Tool | label: Str      | hint: Str                                    | liquid: Liquid? {
-  juice        | "Lemon juice"   | "An acid, which turns the jelly pink"        | :acid
-  suds         | "Soapy water"   | "An alkali, which turns the jelly green"     | :alkali
-  buffer       | "Secret buffer" | "It dries clear, and holds both colors back" | none
+pub type Effect = drip(Liquid) | paint | lay(Liquid)
+
+pub table Tool | label: Str      | hint: Str                                    | effect: Effect {
+  juice        | "Lemon juice"   | "An acid, which turns the jelly pink"        | :drip(:acid)
+  suds         | "Soapy water"   | "An alkali, which turns the jelly green"     | :drip(:alkali)
+  buffer       | "Secret buffer" | "It dries clear, and holds both colors back" | :paint
+  slice        | "Lemon slice"   | "It leaks acid until it's all gone"          | :lay(:acid)
+  bar          | "Bar of soap"   | "It leaks alkali until it's all gone"        | :lay(:alkali)
 }

@@ -2,19 +2,23 @@
 // corner.
 import random { Rng }
 import shading { Vec2, vec2 }
+import ./chance
 import ./dropper { Drop }
 import ./fizz { Fizz }
 import ./grain
 import ./hand { Hand, Use }
-import ./layout
+import ./lump { Lump }
 import ./recipes { Recipe }
 import ./secrets { Secret }
 import ./splash
 import ./surface { Surface }
-import ./tray { Tray }
+import ./tray { Side, Tray }
 
 pub const step_seconds: F32 = 1.0 / 60.0
 const spreads_per_step = 2
+
+// When there are this many, laying another takes the oldest away.
+const max_lumps = 16
 
 // `veins` has a number for each cell, which only the picture needs.
 pub type World {
@@ -23,13 +27,13 @@ pub type World {
   pub readonly secrets: List<Secret>,
   pub player: Hand = Hand(),
   pub readonly drops: List<Drop> = [],
+  pub readonly lumps: List<Lump> = [],
   pub readonly surface: Surface = Surface(),
   pub readonly fizz: Fizz,
   rng: Rng,
 }
 
-pub fn World.new(window: Vec2, recipe: Recipe, seed: u16) -> World {
-  (width, height) = layout.tray_shape(window)
+pub fn World.new(width: Side, height: Side, recipe: Recipe, seed: u16) -> World {
   veins =
     List.filled_by(width * height, k => grain.vein_at(vec2(F32(k % width), F32(k / width)), seed))
   var tray = Tray.new(width, height, (x, y) => grain.of_vein(veins[y * width + x]))
@@ -41,6 +45,7 @@ pub fn World.new(window: Vec2, recipe: Recipe, seed: u16) -> World {
 pub fn World.step(edit self) {
   if @player.step(step_seconds) is some(use) { @apply(use) }
   @land_drops()
+  @dissolve_lumps()
   @surface.step(step_seconds)
   for _ in 0..spreads_per_step { @tray.spread() }
   @fizz.step(@tray, step_seconds, edit @rng)
@@ -48,13 +53,19 @@ pub fn World.step(edit self) {
 }
 
 fn World.apply(edit self, use: Use) {
-  liquid = use.tool.liquid else {
-    splash.paint(edit @tray, use.from, use.at)
-    @surface.wet(use.from, use.at)
-    return
+  match use.tool.effect {
+    :paint => {
+      splash.paint(edit @tray, use.from, use.at)
+      @surface.wet(use.from, use.at)
+    }
+    _ if not @is_on_jelly(use.at) => {}
+    :drip(liquid) => @drops.push(Drop { at: use.at, liquid })
+    :lay(liquid) => {
+      if @lumps.size == max_lumps { _ = @lumps.remove(0) }
+      @lumps.push(Lump { at: use.at, liquid, turn: chance.between(edit @rng, -0.6, 0.6) })
+      @surface.disturb(use.at)
+    }
   }
-
-  if @is_on_jelly(use.at) { @drops.push(Drop { at: use.at, liquid }) }
 }
 
 fn World.is_on_jelly(self, at: Vec2) -> Bool {
@@ -71,4 +82,12 @@ fn World.land_drops(edit self) {
   }
 
   @drops.retain(drop => drop.age < dropper.fall_seconds)
+}
+
+fn World.dissolve_lumps(edit self) {
+  for edit laid in @lumps {
+    splash.pour(edit @tray, laid.liquid, laid.dissolve(step_seconds))
+  }
+
+  @lumps.retain(laid => laid.age < lump.lifetime)
 }
