@@ -43,3 +43,25 @@ h1 { margin: 0; font-size: clamp(1.25rem, 2.4vw, 1.9rem); font-style: italic; co
   from { scale: 0.3; }
   30% { scale: 1.35; background: #d6246e; }
 }
+
+.extras > [aria-pressed="true"] { background: #47196f; color: white; }
+
+@media (max-width: 1270px) {
+  .roomy-only { display: none; }
+  .extras > button { width: 44px; padding: 0; }
+}
+
+@media (max-width: 1130px) {
+  .tool { flex-direction: column; gap: 2px; height: 54px; padding: 0 4px; border-radius: 14px; font-size: 11px; }
+  .secrets { font-size: 12px; }
+}
+
+/* This is the width at which layout.stet leaves room for two rows above the tray and two below. */
+@media (max-width: 760px) {
+  main > header, main > footer { inset-inline: 10px; flex-wrap: wrap; align-content: center; }
+  main > header { height: 82px; flex-direction: column; justify-content: center; }
+  main > footer { height: 124px; gap: 8px; }
+  .tools { width: 100%; gap: 4px; }
+  .tool { flex: 1; min-width: 0; padding: 0; font-size: 10px; }
+  .secrets ul { display: none; }
+}

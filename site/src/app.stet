@@ -46,6 +46,7 @@ task play {
     unspent = min(unspent + F32(now - last_frame) / 1000, 4.25 * step_seconds)
     last_frame = now
     world.player.tool = controls.chosen_tool
+    world.may_child_play = controls.may_child_play
     input.pass_to(edit world, size_of(canvas))
     if @has_gpu != true { continue }
 
@@ -80,6 +81,7 @@ view Page() {
     <footer>
       <controls.Tools/>
       <div class="extras">
+        <controls.ChildSwitch/>
         <controls.FreshTray/>
       </div>
     </footer>

@@ -143,7 +143,9 @@ test "dripping over a secret drawing finds it, and a fresh tray hides new ones" 
 
 // Green jelly has less blue in it than foam does, and pink has less green.
 fn has_foam(tab: BrowserTab) -> Bool {
-  List.filled_by(30, k => pixel(tab, 385 + k, 256)).any(color => color.b > 190 and color.g > 220)
+  List
+    .filled_by(100, k => pixel(tab, 386 + k % 10 * 3, 238 + k / 10 * 3))
+    .any(color => color.b > 190 and color.g > 220)
 }
 
 test "soapy water fizzes in pink jelly, and not in purple" {
@@ -180,4 +182,22 @@ test "a lemon slice and a bar of soap lie where they're put, and each colors the
 
   // The next bar is in the hand, and colors nothing.
   expect [hue_at(tab, 400, 130), hue_at(tab, 400, 100)] == [:pale, :purple]
+}
+
+fn colored_spots(tab: BrowserTab) -> Int {
+  look(tab)
+  List
+    .filled_by(40, k => hue_at(tab, 85 + k % 10 * 70, 125 + k / 10 * 85))
+    .count(hue => hue != :purple)
+}
+
+test "the child plays only while it's allowed to" {
+  set_time_limit(3m)
+  tab = open_plain_tray()
+  wait(5s)
+  expect colored_spots(tab) == 0
+
+  tab.click("Play by itself")
+  wait(7s)
+  expect colored_spots(tab) > 5
 }

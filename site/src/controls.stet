@@ -5,6 +5,7 @@ import ./recipes { Recipe }
 import ./tool { Tool }
 
 pub var chosen_tool = Tool.juice
+pub var may_child_play = true
 
 // The world starts over whenever `tray_number` changes.
 pub var recipe = Recipe.garden
@@ -44,4 +45,17 @@ pub view FreshTray() {
       <menus.MenuItem on.click={pour_fresh(choice)}>{choice.label}</menus.MenuItem>
     }
   </menus.Menu>
+}
+
+pub view ChildSwitch() {
+  <button
+    aria-label="Play by itself"
+    aria-pressed={@may_child_play}
+    data-tip="A child takes a turn whenever you stop"
+    data-tip-side="top"
+    on.click={@may_child_play = not @may_child_play}
+  >
+    <Icon name={icons.hand}/>
+    <span class="roomy-only">"Play by itself"</span>
+  </button>
 }

@@ -7,8 +7,10 @@ import ./kitchen { shadow_direction }
 import ./shapes { coverage }
 import ./tray { Tray }
 
-// On average, there's one bubble for this much new salt.
-const salt_per_bubble = 14_000.0
+// On average, there's one bubble for this much new salt. But a cell's odds are limited, or foam
+// would hide the colors wherever a drop lands.
+const salt_per_bubble: F32 = 10_000
+const best_odds: F32 = 0.35
 const max_bubbles = 2500
 
 // Each step looks at only one cell in this many. It's a prime, so that they don't line up.
@@ -32,9 +34,8 @@ pub fn Fizz.step(edit self, tray: Tray, seconds: F32, edit rng: Rng) {
   @turn = (@turn + 1) % stride
   for index in @turn..tray.cells.size by stride {
     new_salt = tray.cells[index].salt - replace(edit @salt_seen[index], tray.cells[index].salt)
-    if new_salt > 0
-        and @bubbles.size < max_bubbles
-        and chance.between(edit rng, 0, salt_per_bubble) < F32(new_salt) {
+    odds = min(F32(new_salt) / salt_per_bubble, best_odds)
+    if odds > 0 and @bubbles.size < max_bubbles and chance.between(edit rng, 0, 1) < odds {
       @bubbles.push(new_bubble(vec2(F32(index % tray.width), F32(index / tray.width)), edit rng))
     }
   }

@@ -3,7 +3,8 @@ import test_tabs { BrowserTab, TestColor, css, open_blank_tab, wait }
 
 pub type Hue = purple | pink | green | blue | yellow | pale | other
 
-// In a window of this size, the jelly reaches from about (54, 87) to (746, 416).
+// In a window of this size, the jelly reaches from about (54, 87) to (746, 416). The child is
+// told not to play, so that only the test touches the tray.
 pub fn open_garden(width: Int = 800, height: Int = 520) -> BrowserTab {
   tab = open_blank_tab()
   tab.add_gpu()
@@ -13,6 +14,7 @@ pub fn open_garden(width: Int = 800, height: Int = 520) -> BrowserTab {
   // Drawing in software is slow, so it's only turned on for a look.
   tab.set_gpu_drawing(false)
   wait(100ms)
+  tab.click("Play by itself")
   tab
 }
 

@@ -19,7 +19,7 @@ pub view Secrets() {
 
   <div class="secrets">
     <p role="status">"{@found.size} of {@secret_count} secret drawings found"</p>
-    <ul class="wide-only">
+    <ul>
       for drawing in @found { <li class="found">{drawing.name}</li> }
       for _ in @found.size..@secret_count { <li aria-hidden="true">"?"</li> }
     </ul>

@@ -61,7 +61,7 @@ fn draw_bubbles(edit pass: RenderPass, world: World, pixel_size: F32) {
 
 fn draw_lumps(edit pass: RenderPass, world: World, pixel_size: F32) {
   pass.draw_quads(
-    gpu.Buffer.of(world.lumps + [world.player].filter_map(lump.held_by)),
+    gpu.Buffer.of(world.lumps + world.hands().filter_map(lump.held_by)),
     :alpha,
     item => item.quad(),
     (pixel, item) => item.color_at(pixel.position_2d(), pixel_size),
@@ -76,7 +76,7 @@ fn draw_hands(edit pass: RenderPass, world: World, pixel_size: F32) {
     (pixel, bead) => bead.color_at(pixel.position_2d(), pixel_size),
   )
   pass.draw_quads(
-    gpu.Buffer.of(dropper.held_by(world.player)),
+    gpu.Buffer.of(world.hands().flat_map(dropper.held_by)),
     :alpha,
     held => held.quad(),
     (pixel, held) => held.color_at(pixel.position_2d(), pixel_size),

@@ -1,9 +1,10 @@
 // The drawings that are hidden in a new tray, in buffer.
 import random { Rng }
 import shading { Vec2, direction, vec2 }
+import ./cell { max_capacity }
 import ./chance
 import ./garden_drawings
-import ./splash { painted_capacity }
+import ./splash
 import ./tray { Tray }
 
 // Only a drawing's outline is painted, so a drop that lands inside it colors it in.
@@ -56,7 +57,7 @@ fn paint(edit tray: Tray, drawing: Drawing, center: Vec2, turn: Vec2) -> Secret 
   splash.each_cell_near(tray.size(), center, radius * 1.5, (index, at) => {
     distance = distance_to(drawing, (at - center).rotate(turn)) * radius
     if -outline_width <= distance <= 0 {
-      tray.paint_buffer(index, painted_capacity)
+      tray.paint_buffer(index, max_capacity)
       secret.outline.push(index)
     } else if 2 < distance < 4 {
       secret.surround.push(index)

@@ -20,7 +20,7 @@ test "a secret is found while it's an island: not before, nor once its buffer is
   wash(edit tray, :acid, 5000)
   expect hidden.all(secret => is_found_in(secret, tray))
 
-  wash(edit tray, :acid, 36_000)
+  wash(edit tray, :acid, 56_000)
   expect hidden.all(secret => not is_found_in(secret, tray))
 
   // The other liquid brings the drawings back.

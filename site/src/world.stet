@@ -3,6 +3,7 @@
 import random { Rng }
 import shading { Vec2, vec2 }
 import ./chance
+import ./child { Child }
 import ./dropper { Drop }
 import ./fizz { Fizz }
 import ./grain
@@ -26,6 +27,8 @@ pub type World {
   pub readonly veins: List<F32>,
   pub readonly secrets: List<Secret>,
   pub player: Hand = Hand(),
+  pub readonly child: Child,
+  pub may_child_play: Bool = false,
   pub readonly drops: List<Drop> = [],
   pub readonly lumps: List<Lump> = [],
   pub readonly surface: Surface = Surface(),
@@ -39,11 +42,11 @@ pub fn World.new(width: Side, height: Side, recipe: Recipe, seed: u16) -> World 
   var tray = Tray.new(width, height, (x, y) => grain.of_vein(veins[y * width + x]))
   var rng = random.new(seed)
   secrets = recipe.prepare(edit tray, edit rng)
-  World { fizz: Fizz(tray), tray, veins, secrets, rng }
+  World { child: Child(tray.size() / 2), fizz: Fizz(tray), tray, veins, secrets, rng }
 }
 
 pub fn World.step(edit self) {
-  if @player.step(step_seconds) is some(use) { @apply(use) }
+  @move_hands()
   @land_drops()
   @dissolve_lumps()
   @surface.step(step_seconds)
@@ -51,6 +54,19 @@ pub fn World.step(edit self) {
   @fizz.step(@tray, step_seconds, edit @rng)
   for edit secret in @secrets { secret.look_in(@tray) }
 }
+
+fn World.move_hands(edit self) {
+  if @player.step(step_seconds) is some(use) {
+    @apply(use)
+    @child.step_aside(child.patience)
+  }
+
+  if not @may_child_play { @child.step_aside(0.5) }
+  @child.step(@tray, @lumps.size, step_seconds, edit @rng)
+  if @child.hand.step(step_seconds) is some(use) { @apply(use) }
+}
+
+pub fn World.hands(self) -> [Hand; 2] { [@child.hand, @player] }
 
 fn World.apply(edit self, use: Use) {
   match use.tool.effect {

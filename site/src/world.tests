@@ -57,3 +57,31 @@ test "one lump too many takes the oldest away" {
   for k in 0..=max_lumps { world.tap(:bar, F32(k), 20) }
   expect world.lumps.size == max_lumps and world.lumps[0].at.x == 1
 }
+
+fn World.share_of(self, is_counted: fn(Int) -> Bool) -> F64 {
+  F64(@tray.cells.count(cell => is_counted(cell.tint()))) / F64(@tray.cells.size)
+}
+
+test "the child waits while someone else plays, and does nothing when it may not" {
+  var world = small_world()
+  world.run_for(5)
+  world.may_child_play = true
+  world.tap(:buffer, 30, 20)
+  world.run_for(9)
+  expect world.tray.acid_poured + world.tray.alkali_poured == 0
+
+  world.run_for(4)
+  expect world.tray.acid_poured + world.tray.alkali_poured > 0
+}
+
+test "left alone, the child keeps both colors in the tray, and doodles only a few times" {
+  set_time_limit(5m)
+  var world = World.new(140, 80, :plain, 1)
+  world.may_child_play = true
+  for _ in 0..6 {
+    world.run_for(30)
+    expect world.share_of(tint => tint > 0) > 0.05 and world.share_of(tint => tint < 0) > 0.05
+  }
+
+  expect 100 < world.tray.cells.count(cell => cell.capacity == splash.painted_capacity) < 1500
+}

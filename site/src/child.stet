@@ -1,0 +1,100 @@
+// A child who plays with the tray whenever nobody else does. It has the same tools as anyone, and
+// no other way to change the jelly.
+import random { Rng }
+import shading { Vec2, fract }
+import ./errands { Errand }
+import ./hand { Hand }
+import ./tray { Tray }
+
+// It waits this long after someone else's turn.
+pub const patience: F32 = 10
+
+// After each thing that it makes, it stops to watch.
+const watching_seconds: F32 = 1.8
+
+// Buffer never goes away, so a child who doodled for ever would fill the tray with it.
+const max_doodles = 3
+const lumps_wanted = 2
+
+// `plan` is what's left to do. `progress` runs from 0 to 1 along the first errand, and is none
+// while the hand is on its way there.
+pub type Child {
+  pub hand: Hand,
+  plan: List<Errand> = [],
+  progress: F32? = none,
+  seconds_to_wait: F32 = 2,
+  doodles: Size = 0,
+  time: F32 = 0,
+}
+
+pub fn Child.new(at: Vec2) -> Child {
+  var hand = Hand()
+  hand.aim(at)
+  hand.leave()
+  Child { hand }
+}
+
+pub fn Child.step_aside(edit self, seconds: F32) {
+  (@plan, @progress, @seconds_to_wait) = ([], none, seconds)
+  @hand.leave()
+}
+
+pub fn Child.step(edit self, tray: Tray, lump_count: Size, seconds: F32, edit rng: Rng) {
+  @time = shading.modulo(@time + seconds, errands.tide_seconds)
+  @seconds_to_wait = max(@seconds_to_wait - seconds, 0)
+  if @seconds_to_wait > 0 { return }
+
+  if @plan.is_empty() { @plan = @make_plan(tray, lump_count, edit rng) }
+  if @progress is some(progress) { @carry_on(progress, seconds) } else { @reach(seconds) }
+}
+
+fn Child.make_plan(edit self, tray: Tray, lump_count: Size, edit rng: Rng) -> List<Errand> {
+  need = errands.find_need(tray, @time, edit rng)
+  if lump_count < lumps_wanted { return errands.lay_lump(need) }
+
+  whim = rng.below(10)
+  if whim < 4 and @doodles < max_doodles and errands.has_room_to_doodle(tray, need.at) {
+    @doodles += 1
+    return errands.doodle(need, @doodles % 2 == 1)
+  }
+
+  match whim {
+    8 => errands.blossom(need)
+    9 => errands.vine(need, tray)
+    else => errands.bud(need)
+  }
+}
+
+// Moves the hand toward the start of the first errand, and presses once it's there.
+fn Child.reach(edit self, seconds: F32) {
+  @hand.tool = @plan[0].tool
+  way = @plan[0].path[0] - @hand.at
+  speed = min(12 + way.length() * 4, 170)
+  if way.length() > speed * seconds {
+    @hand.aim(@hand.at + way.normalize_or_zero() * (speed * seconds))
+    return
+  }
+
+  @hand.aim(@plan[0].path[0])
+  @hand.press()
+  @progress = 0
+}
+
+fn Child.carry_on(edit self, progress: F32, seconds: F32) {
+  if progress >= 1 {
+    @hand.release()
+    _ = @plan.remove(0)
+    (@progress, @seconds_to_wait) = (none, if @plan.is_empty() { watching_seconds } else { 0.3 })
+    return
+  }
+
+  next = min(progress + seconds / @plan[0].seconds, 1)
+  @hand.aim(point_along(@plan[0].path, next))
+  @progress = next
+}
+
+fn point_along(path: [Vec2], progress: F32) -> Vec2 {
+  position = progress * F32(path.size - 1)
+  before = position.to_int_clamped(0, path.size - 2)
+  path[before].mix(path[before + 1], position - F32(before))
+}
