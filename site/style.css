@@ -46,6 +46,13 @@ h1 { margin: 0; font-size: clamp(1.25rem, 2.4vw, 1.9rem); font-style: italic; co
 
 .extras > [aria-pressed="true"] { background: #47196f; color: white; }
 
+.ledger { display: flex; gap: 0; margin: 0; color: #47196f; text-align: center; line-height: 1.25; }
+.ledger div { min-width: 58px; }
+.ledger dt { margin: 0; font-size: 11px; color: inherit; }
+.ledger dd { margin: 0; font-size: 17px; font-weight: 700; font-variant-numeric: tabular-nums; }
+.ledger .acid { color: #bd1259; }
+.ledger .alkali { color: #08693f; }
+
 @media (max-width: 1270px) {
   .roomy-only { display: none; }
   .extras > button { width: 44px; padding: 0; }

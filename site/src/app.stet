@@ -37,6 +37,7 @@ task play {
   restart on controls.tray_number
 
   var last_frame = await Window.next_frame(), unspent = step_seconds / 4
+  var last_count = 0.0
   (width, height) = layout.tray_shape(size_of(canvas))
   var world = World.new(width, height, controls.recipe, u16(Random.below(65_536)))
   loop {
@@ -55,7 +56,12 @@ task play {
       unspent -= step_seconds
     }
 
-    notes.take_from(world)
+    // Counting takes a pass over every cell, and nobody can read 60 figures a second.
+    if now - last_count >= 100 {
+      notes.take_from(world)
+      last_count = now
+    }
+
     graphics.resize_to_display(canvas)
     scene.draw(world, canvas, size_of(canvas))
   }
@@ -80,6 +86,7 @@ view Page() {
     if @has_gpu == false { <p class="alert">"This page needs WebGPU."</p> }
     <footer>
       <controls.Tools/>
+      <notes.Ledger/>
       <div class="extras">
         <controls.ChildSwitch/>
         <controls.FreshTray/>

@@ -201,3 +201,20 @@ test "the child plays only while it's allowed to" {
   wait(7s)
   expect colored_spots(tab) > 5
 }
+
+test "acid and alkali count down together, and their difference waits for the next drop" {
+  set_time_limit(3m)
+  tab = open_plain_tray()
+  expect tab.texts(css(".ledger dt")) == ["Acid", "Alkali", "Difference"]
+  expect tab.texts(css(".ledger dd")) == ["0.0", "0.0", "0.0"]
+
+  press_at(tab, 360, 252)
+  tab.click("Soapy water")
+  for y in [200, 252, 304] { press_at(tab, 440, y) }
+  wait(400ms)
+  expect tab.texts(css(".ledger dd")) == ["1.0", "3.0", "−2.0"]
+
+  wait(10s)
+  [acid, alkali, difference] = tab.texts(css(".ledger dd")) else panic("there are three figures")
+  expect acid < "1.0" and alkali == "2" + acid[1..] and difference == "−2.0"
+}

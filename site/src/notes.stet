@@ -1,12 +1,16 @@
 // What the page says about the world.
 import ./secrets { Drawing }
+import ./splash { units_per_drop }
+import ./tray { Totals }
 import ./world { World }
 
 // These are in the order that they were found.
 var found: List<Drawing> = []
 var secret_count = 0
+var totals = Totals { acid: 0, alkali: 0, salt: 0 }
 
 pub fn take_from(world: World) {
+  @totals = world.tray.totals()
   @secret_count = world.secrets.size
   if not world.secrets.any(secret => secret.is_found) { @found = [] }
   for secret in world.secrets {
@@ -25,3 +29,21 @@ pub view Secrets() {
     </ul>
   </div>
 }
+
+// The first two fall together as they cancel, and the third stays still until something is added.
+pub view Ledger() {
+  difference = @totals.acid - @totals.alkali
+
+  <dl class="ledger" data-tip="How many drops of each are in the jelly now" data-tip-side="top">
+    <div class="acid"><dt>"Acid"</dt><dd>{in_drops(@totals.acid)}</dd></div>
+    <div class="alkali"><dt>"Alkali"</dt><dd>{in_drops(@totals.alkali)}</dd></div>
+    <div><dt>"Difference"</dt><dd>{in_drops(difference)}</dd></div>
+  </dl>
+}
+
+fn in_drops(units: Int) -> Text {
+  tenths = (units.abs() * 10 + units_per_drop / 2) / units_per_drop
+  "{if units < 0 and tenths > 0 { "−" } else { "" }}{tenths / 10}.{tenths % 10}"
+}
+
+expect [0, -1, 2_800_000, -7_000_000].map(in_drops) == ["0.0", "0.0", "1.0", "−2.5"]

@@ -29,6 +29,9 @@ pub fn each_cell_near(size: Vec2, center: Vec2, radius: F32, visit: fn(Size, Vec
 // A splash is shaped like a flower. `strength` is the dose at its center, and `turn` is in radians.
 pub data Splash { at: Vec2, radius: F32, strength: F32, petals: u8 = 0, turn: F32 = 0 }
 
+// A drop holds this much, to within a fraction of a percent.
+pub const units_per_drop = 2_803_000
+
 pub fn of_drop(at: Vec2, edit rng: Rng) -> Splash {
   Splash {
     at,

@@ -17,3 +17,10 @@ test "a quick stroke of buffer has no gaps, and paints nothing beside it" {
   expect painted[8 * 60..13 * 60].chunks(60).all(row => not row[..50].has(false))
   expect not painted[..8 * 60].has(true) and not painted[13 * 60..].has(true)
 }
+
+test "every drop holds about the same" (seed: u8) {
+  var tray = Tray.new(40, 40, (_, _) => Grain { capacity: 0, ease: 64 })
+  var rng = random.new(seed)
+  pour(edit tray, :acid, of_drop(vec2(15, 15) + chance.point(edit rng, vec2(10, 10)), edit rng))
+  expect (tray.acid_poured - units_per_drop).abs() < units_per_drop / 200
+}
