@@ -37,9 +37,10 @@ task play {
   restart on controls.tray_number
 
   var last_frame = await Window.next_frame(), unspent = step_seconds / 4
-  var last_count = 0.0
+  var next_count = last_frame
   (width, height) = layout.tray_shape(size_of(canvas))
   var world = World.new(width, height, controls.recipe, u16(Random.below(65_536)))
+  notes.start_over()
   loop {
     now = await Window.next_frame()
 
@@ -57,9 +58,9 @@ task play {
     }
 
     // Counting takes a pass over every cell, and nobody can read 60 figures a second.
-    if now - last_count >= 100 {
+    if now >= next_count {
       notes.take_from(world)
-      last_count = now
+      next_count = now + 100
     }
 
     graphics.resize_to_display(canvas)

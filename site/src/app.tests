@@ -5,15 +5,14 @@ import ./looking {
 
 with test_tabs
 
-test "purple jelly lies in an enamel tray on a cloth, with a pink bloom and a green one" {
+test "the first screen has blooms and a purple rabbit, in an enamel tray on a cloth" {
   set_time_limit(3m)
   tab = open_garden()
-  wait(2s)
   look(tab)
-  expect [hue_at(tab, 100, 380), hue_at(tab, 330, 252), hue_at(tab, 470, 252)]
+  expect [(100, 380), (330, 150), (490, 190)].map(((x, y)) => hue_at(tab, x, y))
     == [:purple, :pink, :green]
-  expect [hue_at(tab, 400, 421), hue_at(tab, 400, 430), hue_at(tab, 8, 252)]
-    == [:pale, :blue, :pale]
+  expect [hue_at(tab, 386, 228), hue_at(tab, 400, 200)] == [:purple, :green]
+  expect [421, 430, 445].map(y => hue_at(tab, 400, y)) == [:pale, :blue, :pale]
 }
 
 test "a browser with no GPU is told so" {
@@ -122,19 +121,21 @@ test "a drop sends a ripple through jelly that it hasn't colored" {
 test "dripping over a secret drawing finds it, and a fresh tray hides new ones" {
   set_time_limit(3m)
   tab = open_garden()
-  expect tab.texts(css(".secrets p")) == ["0 of 6 secret drawings found"]
+  wait(3s)
+  expect tab.texts(css(".secrets p")) == ["1 of 6 secret drawings found"]
 
   for y in [110, 170, 230] {
     for x in [70, 130, 190, 250] { press_at(tab, x, y) }
   }
 
   wait(2s)
-  expect tab.texts(css(".secrets p")) == ["1 of 6 secret drawings found"]
-  expect tab.texts(css(".secrets li")) == ["bird", "?", "?", "?", "?", "?"]
+  expect tab.texts(css(".secrets p")) == ["2 of 6 secret drawings found"]
+  expect tab.texts(css(".secrets li")) == ["rabbit", "bird", "?", "?", "?", "?"]
 
-  pour_fresh(tab, "Secret garden")
+  pour_fresh(tab, "Secret sea")
+  wait(3s)
   look(tab)
-  expect tab.texts(css(".secrets p")) == ["0 of 6 secret drawings found"]
+  expect tab.texts(css(".secrets p")) == ["1 of 6 secret drawings found"]
   expect hue_at(tab, 70, 110) == :purple
 
   pour_fresh(tab, "Plain jelly")
@@ -217,4 +218,13 @@ test "acid and alkali count down together, and their difference waits for the ne
   wait(10s)
   [acid, alkali, difference] = tab.texts(css(".ledger dd")) else panic("there are three figures")
   expect acid < "1.0" and alkali == "2" + acid[1..] and difference == "−2.0"
+}
+
+test "stained glass begins as a rose, with purple leads between its colors" {
+  set_time_limit(3m)
+  tab = open_garden()
+  pour_fresh(tab, "Stained glass")
+  look(tab)
+  expect [400, 430, 480, 600].map(x => hue_at(tab, x, 252)) == [:green, :purple, :pink, :purple]
+  expect hue_at(tab, 510, 297) == :green
 }

@@ -20,6 +20,7 @@ const lumps_wanted = 2
 // while the hand is on its way there.
 pub type Child {
   pub hand: Hand,
+  is_coloring_in: Bool,
   plan: List<Errand> = [],
   progress: F32? = none,
   seconds_to_wait: F32 = 2,
@@ -27,11 +28,11 @@ pub type Child {
   time: F32 = 0,
 }
 
-pub fn Child.new(at: Vec2) -> Child {
+pub fn Child.new(at: Vec2, is_coloring_in: Bool) -> Child {
   var hand = Hand()
   hand.aim(at)
   hand.leave()
-  Child { hand }
+  Child { hand, is_coloring_in }
 }
 
 pub fn Child.step_aside(edit self, seconds: F32) {
@@ -49,6 +50,8 @@ pub fn Child.step(edit self, tray: Tray, lump_count: Size, seconds: F32, edit rn
 }
 
 fn Child.make_plan(edit self, tray: Tray, lump_count: Size, edit rng: Rng) -> List<Errand> {
+  if @is_coloring_in { return errands.color_in(tray, edit rng) }
+
   need = errands.find_need(tray, @time, edit rng)
   if lump_count < lumps_wanted { return errands.lay_lump(need) }
 

@@ -2,7 +2,7 @@
 import math { tau }
 import random { Rng }
 import shading { Vec2, cos, direction, sin, vec2 }
-import ./cell { Liquid }
+import ./cell { Liquid, Tint }
 import ./chance
 import ./splash
 import ./tool { Tool }
@@ -23,17 +23,17 @@ pub data Need { at: Vec2, liquid: Liquid }
 // Looks at a few places, and picks the one that's furthest from the color that the tide should
 // have.
 pub fn find_need(tray: Tray, time: F32, edit rng: Rng) -> Need {
-  places = List.filled_by(4, _ => somewhere(tray, edit rng))
+  places = List.filled_by(4, _ => somewhere(tray, 10, edit rng))
   at = places.max_by(place => shortfall(tray, place, time).abs()) else panic("there are four")
   Need { at, liquid: if shortfall(tray, at, time) > 0 { :acid } else { :alkali } }
 }
 
 // The child knows where the drawings are, and tries not to drip right on them.
-fn somewhere(tray: Tray, edit rng: Rng) -> Vec2 {
+fn somewhere(tray: Tray, room: F32, edit rng: Rng) -> Vec2 {
   var place = Vec2.zero()
   for _ in 0..12 {
-    place = chance.point(edit rng, tray.size() - 20) + 10
-    if has_room(tray, place, 10) { break }
+    place = chance.point(edit rng, tray.size() - room * 2) + room
+    if has_room(tray, place, room) { break }
   }
 
   place
@@ -42,9 +42,12 @@ fn somewhere(tray: Tray, edit rng: Rng) -> Vec2 {
 // How much more acid this place should have. Less than none means more alkali.
 fn shortfall(tray: Tray, at: Vec2, time: F32) -> F32 {
   side = (at / tray.size() - 0.5).dot(direction(time / tide_seconds * tau))
-  index =
-    at.y.to_int_clamped(0, tray.height - 1) * tray.width + at.x.to_int_clamped(0, tray.width - 1)
-  shading.tanh(side * -8) * tide_strength - F32(tray.cells[index].tint())
+  shading.tanh(side * -8) * tide_strength - F32(tint_at(tray, at))
+}
+
+fn tint_at(tray: Tray, at: Vec2) -> Tint {
+  (x, y) = (at.x.to_int_clamped(0, tray.width - 1), at.y.to_int_clamped(0, tray.height - 1))
+  tray.cells[y * tray.width + x].tint()
 }
 
 table dropper_of(liquid: Liquid) -> Tool {
@@ -85,6 +88,24 @@ fn ring(need: Need, radius: F32) -> Errand {
 // A ring of petals, with a center of the other color.
 pub fn blossom(need: Need) -> List<Errand> {
   [ring(need, 21), drip(need.at, opposite(need.liquid), 0.8)]
+}
+
+// A drop or two in each of a few panes of stained glass, in whichever color takes the child's
+// fancy.
+pub fn color_in(tray: Tray, edit rng: Rng) -> List<Errand> {
+  var plan = List<Errand>()
+  for _ in 0..4 {
+    at = somewhere(tray, 5, edit rng)
+    is_pink = if tint_at(tray, at) == 0 or rng.chance(0.25) {
+      rng.chance(0.5)
+    } else {
+      tint_at(tray, at) > 0
+    }
+
+    plan.push(drip(at, if is_pink { :acid } else { :alkali }, 0.5))
+  }
+
+  plan
 }
 
 // A wavy line of drops, which heads toward the middle of the tray.

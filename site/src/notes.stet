@@ -9,10 +9,11 @@ var found: List<Drawing> = []
 var secret_count = 0
 var totals = Totals { acid: 0, alkali: 0, salt: 0 }
 
+pub fn start_over() { @found = [] }
+
 pub fn take_from(world: World) {
   @totals = world.tray.totals()
   @secret_count = world.secrets.size
-  if not world.secrets.any(secret => secret.is_found) { @found = [] }
   for secret in world.secrets {
     if secret.is_found and not @found.has(secret.drawing) { @found.push(secret.drawing) }
   }

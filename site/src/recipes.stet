@@ -1,21 +1,74 @@
 // The kinds of fresh tray, and what's in each to begin with.
+import math
 import random { Rng }
-import shading { vec2 }
+import shading { Vec2, direction, vec2 }
+import ./cell { Liquid }
 import ./secrets { Drawing, Secret }
 import ./splash { Splash }
+import ./stained_glass
 import ./tray { Tray }
 
 pub table Recipe | label: Str {
   garden         | "Secret garden"
+  sea            | "Secret sea"
+  glass          | "Stained glass"
   plain          | "Plain jelly"
 }
 
-pub fn Recipe.prepare(self, edit tray: Tray, edit rng: Rng) -> List<Secret> {
-  if self == :plain { return [] }
+pub table drawings_in(recipe: Recipe) -> List<Drawing> {
+  :garden          => [:butterfly, :flower, :snail, :toadstool, :bird, :rabbit]
+  :sea             => [:fish, :starfish, :crab, :boat, :whale, :jellyfish]
+  :glass or :plain => []
+}
 
-  hidden = secrets.hide(edit tray, Drawing.all, edit rng)
-  bloom = Splash { at: tray.size() * vec2(0.4, 0.5), radius: 22, strength: 50_000, petals: 5 }
-  splash.pour(edit tray, :acid, bloom)
-  splash.pour(edit tray, :alkali, Splash { ..bloom, at: tray.size() * vec2(0.6, 0.5) })
+// Paints a new tray's buffer, and gives it a start, so that there's something to see at once.
+pub fn Recipe.prepare(self, edit tray: Tray, edit rng: Rng) -> List<Secret> {
+  hidden = secrets.hide(edit tray, drawings_in(self), edit rng)
+  match self {
+    :garden | :sea => give_away(edit tray, hidden[1])
+    :glass => {
+      stained_glass.paint(edit tray)
+      color_rose(edit tray)
+    }
+    :plain => return hidden
+  }
+
+  for _ in 0..90 { tray.spread() }
   hidden
+}
+
+fn bloom(edit tray: Tray, liquid: Liquid, at: Vec2, radius: F32, strength: F32 = 26_000) {
+  splash.pour(edit tray, liquid, Splash { at, radius, strength, petals: 5, turn: at.x })
+}
+
+// The first drawing is shown between a pink bloom and a green one, to hint that there are more.
+fn give_away(edit tray: Tray, secret: Secret) {
+  bloom(edit tray, :acid, secret.center + vec2(-17, -4), 46)
+  bloom(edit tray, :alkali, secret.center + vec2(19, 8), 46)
+  bloom(edit tray, :alkali, tray.size() * vec2(0.14, 0.52), 15)
+  bloom(edit tray, :acid, tray.size() * vec2(0.7, 0.8), 17)
+  bloom(edit tray, :acid, tray.size() * vec2(0.9, 0.47), 11)
+  bloom(edit tray, :alkali, tray.size() * vec2(0.33, 0.83), 12)
+}
+
+// The rose's petals are pink, and its center and the panes between them are green.
+fn color_rose(edit tray: Tray) {
+  center = tray.size() / 2
+  radius = stained_glass.radius_in(tray)
+  bloom(edit tray, :alkali, center, radius * 0.22, strength: 55_000)
+  for k in 0..16 {
+    (liquid, reach) = if k % 2 == 0 {
+      (Liquid.acid, radius * 0.54)
+    } else {
+      (Liquid.alkali, radius * 0.82)
+    }
+
+    bloom(
+      edit tray,
+      liquid,
+      center + direction(F32(k) * math.tau / 16) * reach,
+      radius * 0.22,
+      strength: 55_000,
+    )
+  }
 }

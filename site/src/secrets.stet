@@ -4,13 +4,26 @@ import shading { Vec2, direction, vec2 }
 import ./cell { max_capacity }
 import ./chance
 import ./garden_drawings
+import ./sea_drawings
 import ./splash
 import ./tray { Tray }
 
 // Only a drawing's outline is painted, so a drop that lands inside it colors it in.
 const outline_width: F32 = 3.3
 
-pub type Drawing = butterfly | flower | snail | toadstool | bird | rabbit
+pub type Drawing =
+  | butterfly
+  | flower
+  | snail
+  | toadstool
+  | bird
+  | rabbit
+  | fish
+  | starfish
+  | crab
+  | boat
+  | whale
+  | jellyfish
 
 table distance_to(drawing: Drawing, at: Vec2) -> F32 {
   :butterfly | _ => garden_drawings.butterfly(at)
@@ -19,6 +32,12 @@ table distance_to(drawing: Drawing, at: Vec2) -> F32 {
   :toadstool | _ => garden_drawings.toadstool(at)
   :bird      | _ => garden_drawings.bird(at)
   :rabbit    | _ => garden_drawings.rabbit(at)
+  :fish      | _ => sea_drawings.fish(at)
+  :starfish  | _ => sea_drawings.starfish(at)
+  :crab      | _ => sea_drawings.crab(at)
+  :boat      | _ => sea_drawings.boat(at)
+  :whale     | _ => sea_drawings.whale(at)
+  :jellyfish | _ => sea_drawings.jellyfish(at)
 }
 
 // `outline` has the indexes of the painted cells, and `surround` of those just outside them.
@@ -30,8 +49,10 @@ pub type Secret {
   surround: List<Size> = [],
 }
 
-// Gives each drawing its own part of the tray, in a random order.
+// Gives each of up to six drawings its own part of the tray, in a random order.
 pub fn hide(edit tray: Tray, take drawings: List<Drawing>, edit rng: Rng) -> List<Secret> {
+  require drawings.size <= 6
+
   rng.shuffle(edit drawings)
   columns = if tray.width > tray.height { 3 } else { 2 }
   plot = tray.size() / vec2(F32(columns), F32(6 / columns))

@@ -14,7 +14,7 @@ test "a secret is found while it's an island: not before, nor once its buffer is
   (width, height) = each((289, 131), (195, 195), (144, 262))
   var tray = Tray.new(width, height, (_, _) => Grain { capacity: 0, ease: 64 })
   var rng = random.new(each(1, 2))
-  hidden = hide(edit tray, Drawing.all, edit rng)
+  hidden = hide(edit tray, each(Drawing.all[..6], Drawing.all[6..]), edit rng)
   expect hidden.size == 6 and hidden.all(secret => not is_found_in(secret, tray))
 
   wash(edit tray, :acid, 5000)
@@ -32,7 +32,8 @@ test "no drawing touches another, or the tray's wall" {
   (width, height) = each((289, 131), (195, 195), (196, 194), (144, 262))
   var tray = Tray.new(width, height, (_, _) => Grain { capacity: 0, ease: 64 })
   var rng = random.new(each(0..4))
-  painted = hide(edit tray, Drawing.all, edit rng).flat_map(secret => secret.outline)
+  painted = hide(edit tray, each(Drawing.all[..6], Drawing.all[6..]), edit rng)
+    .flat_map(secret => secret.outline)
   expect Set.of(painted).size == painted.size > 2000
   expect painted.all(index => 0 < index % width < width - 1 and 0 < index / width < height - 1)
 }

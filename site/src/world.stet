@@ -42,7 +42,14 @@ pub fn World.new(width: Side, height: Side, recipe: Recipe, seed: u16) -> World 
   var tray = Tray.new(width, height, (x, y) => grain.of_vein(veins[y * width + x]))
   var rng = random.new(seed)
   secrets = recipe.prepare(edit tray, edit rng)
-  World { child: Child(tray.size() / 2), fizz: Fizz(tray), tray, veins, secrets, rng }
+  World {
+    child: Child(tray.size() / 2, recipe == :glass),
+    fizz: Fizz(tray),
+    tray,
+    veins,
+    secrets,
+    rng,
+  }
 }
 
 pub fn World.step(edit self) {

@@ -85,3 +85,12 @@ test "left alone, the child keeps both colors in the tray, and doodles only a fe
 
   expect 100 < world.tray.cells.count(cell => cell.capacity == splash.painted_capacity) < 1500
 }
+
+test "each pane of stained glass keeps its color to itself for a while" {
+  set_time_limit(5m)
+  var world = World.new(289, 131, :glass, 1)
+  world.tap(:suds, 222, 65)
+  world.run_for(3)
+  row = world.tray.cells[65 * 289..66 * 289].map(cell => cell.tint())
+  expect row[176] > 0 and row[212] < 0 and row[232] < 0 and row[250..].all(tint => tint == 0)
+}
