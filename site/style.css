@@ -10,6 +10,10 @@ html, body { height: 100%; overflow: hidden; background: #f3e8d2; }
 canvas { position: fixed; inset: 0; width: 100%; height: 100%; touch-action: none; cursor: crosshair; }
 .alert { position: fixed; top: 45%; left: 50%; translate: -50%; }
 
+/* Each fresh tray fades in. */
+.veil { position: fixed; inset: 0; background: #f3e8d2; opacity: 0; pointer-events: none; animation: lift 0.7s; }
+@keyframes lift { from { opacity: 1; } }
+
 /* The canvas lies under these two bars, and layout.stet keeps the tray clear of them. */
 main > header, main > footer {
   position: fixed;

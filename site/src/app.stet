@@ -8,6 +8,7 @@ import ./controls
 import ./input
 import ./layout
 import ./notes
+import ./recipes
 import ./scene
 import ./world { World, step_seconds }
 
@@ -57,6 +58,8 @@ task play {
       unspent -= step_seconds
     }
 
+    if world.is_played_out() { controls.pour_fresh(recipes.after(controls.recipe)) }
+
     // Counting takes a pass over every cell, and nobody can read 60 figures a second.
     if now >= next_count {
       notes.take_from(world)
@@ -80,6 +83,7 @@ view Page() {
       on.pointercancel={input.pointer_leave(event)}
       on.pointerleave={input.pointer_leave(event)}
     ></canvas>
+    <div class="veil" key={controls.tray_number}></div>
     <header>
       <h1>"Red Cabbage Garden"</h1>
       <notes.Secrets/>

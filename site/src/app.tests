@@ -228,3 +228,20 @@ test "stained glass begins as a rose, with purple leads between its colors" {
   expect [400, 430, 480, 600].map(x => hue_at(tab, x, 252)) == [:green, :purple, :pink, :purple]
   expect hue_at(tab, 510, 297) == :green
 }
+
+test "left alone, the child finds the garden's secrets, and moves on to the stained glass" {
+  set_time_limit(10m)
+  tab = open_garden()
+  tab.click("Play by itself")
+  tab.set_frame_rate(15)
+  wait(175s)
+  expect tab.texts(css(".secrets p")) == ["6 of 6 secret drawings found"]
+
+  // A frame takes at most four steps, so at this rate the world's three minutes run a little over.
+  wait(10s)
+  tab.set_frame_rate(60)
+  wait(100ms)
+  look(tab)
+  expect [400, 430, 480].map(x => hue_at(tab, x, 252)) == [:green, :purple, :pink]
+  expect tab.count(css(".secrets")) == 0
+}

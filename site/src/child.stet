@@ -9,6 +9,8 @@ import ./tray { Tray }
 // It waits this long after someone else's turn.
 pub const patience: F32 = 10
 
+const attention_span = 180.0
+
 // After each thing that it makes, it stops to watch.
 const watching_seconds: F32 = 1.8
 
@@ -25,7 +27,7 @@ pub type Child {
   progress: F32? = none,
   seconds_to_wait: F32 = 2,
   doodles: Size = 0,
-  time: F32 = 0,
+  seconds_played: F64 = 0,
 }
 
 pub fn Child.new(at: Vec2, is_coloring_in: Bool) -> Child {
@@ -35,13 +37,15 @@ pub fn Child.new(at: Vec2, is_coloring_in: Bool) -> Child {
   Child { hand, is_coloring_in }
 }
 
+pub fn Child.is_bored(self) -> Bool { @seconds_played > attention_span }
+
 pub fn Child.step_aside(edit self, seconds: F32) {
   (@plan, @progress, @seconds_to_wait) = ([], none, seconds)
   @hand.leave()
 }
 
 pub fn Child.step(edit self, tray: Tray, lump_count: Size, seconds: F32, edit rng: Rng) {
-  @time = shading.modulo(@time + seconds, errands.tide_seconds)
+  @seconds_played += seconds
   @seconds_to_wait = max(@seconds_to_wait - seconds, 0)
   if @seconds_to_wait > 0 { return }
 
@@ -52,7 +56,7 @@ pub fn Child.step(edit self, tray: Tray, lump_count: Size, seconds: F32, edit rn
 fn Child.make_plan(edit self, tray: Tray, lump_count: Size, edit rng: Rng) -> List<Errand> {
   if @is_coloring_in { return errands.color_in(tray, edit rng) }
 
-  need = errands.find_need(tray, @time, edit rng)
+  need = errands.find_need(tray, F32(@seconds_played), edit rng)
   if lump_count < lumps_wanted { return errands.lay_lump(need) }
 
   whim = rng.below(10)

@@ -11,7 +11,7 @@ pub var may_child_play = true
 pub var recipe = Recipe.garden
 pub var tray_number = 1
 
-fn pour_fresh(choice: Recipe) { (@recipe, @tray_number) = (choice, @tray_number + 1) }
+pub fn pour_fresh(choice: Recipe) { (@recipe, @tray_number) = (choice, @tray_number + 1) }
 
 table icon_of(tool: Tool) -> icons.Drawing {
   :juice or :suds or :buffer => icons.pipette

@@ -10,7 +10,7 @@ import ./tray { Tray }
 
 // The child would like the tray to be pink on one side and green on the other. The two sides circle
 // once in this time, so each drawing is washed by one color and then by the other.
-pub const tide_seconds: F32 = 150
+const tide_seconds: F32 = 150
 const tide_strength: F32 = 5000
 const doodle_radius: F32 = 14
 

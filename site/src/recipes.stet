@@ -15,6 +15,13 @@ pub table Recipe | label: Str {
   plain          | "Plain jelly"
 }
 
+// The tray that the child asks for once it's bored with this one.
+pub table after(recipe: Recipe) -> Recipe {
+  :garden        => :glass
+  :glass         => :sea
+  :sea or :plain => :garden
+}
+
 pub table drawings_in(recipe: Recipe) -> List<Drawing> {
   :garden          => [:butterfly, :flower, :snail, :toadstool, :bird, :rabbit]
   :sea             => [:fish, :starfish, :crab, :boat, :whale, :jellyfish]

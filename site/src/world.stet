@@ -33,6 +33,7 @@ pub type World {
   pub readonly lumps: List<Lump> = [],
   pub readonly surface: Surface = Surface(),
   pub readonly fizz: Fizz,
+  pub readonly is_touched: Bool = false,
   rng: Rng,
 }
 
@@ -66,12 +67,20 @@ fn World.move_hands(edit self) {
   if @player.step(step_seconds) is some(use) {
     @apply(use)
     @child.step_aside(child.patience)
+    @is_touched = true
   }
 
-  if not @may_child_play { @child.step_aside(0.5) }
-  @child.step(@tray, @lumps.size, step_seconds, edit @rng)
+  if @may_child_play {
+    @child.step(@tray, @lumps.size, step_seconds, edit @rng)
+  } else {
+    @child.step_aside(0.5)
+  }
+
   if @child.hand.step(step_seconds) is some(use) { @apply(use) }
 }
+
+// A tray that only the child has played with may be thrown out. One that a person touched never is.
+pub fn World.is_played_out(self) -> Bool { @child.is_bored() and not @is_touched }
 
 pub fn World.hands(self) -> [Hand; 2] { [@child.hand, @player] }
 

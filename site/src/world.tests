@@ -94,3 +94,17 @@ test "each pane of stained glass keeps its color to itself for a while" {
   row = world.tray.cells[65 * 289..66 * 289].map(cell => cell.tint())
   expect row[176] > 0 and row[212] < 0 and row[232] < 0 and row[250..].all(tint => tint == 0)
 }
+
+test "the child tires of a tray after three minutes, but never of one that a person touched" {
+  set_time_limit(5m)
+  var alone = small_world(), shared = small_world(), still = small_world()
+  (alone.may_child_play, shared.may_child_play) = (true, true)
+  shared.tap(:juice, 30, 20)
+  alone.run_for(175)
+  expect not alone.is_played_out()
+
+  alone.run_for(10)
+  shared.run_for(200)
+  still.run_for(200)
+  expect alone.is_played_out() and not shared.is_played_out() and not still.is_played_out()
+}
