@@ -7,6 +7,7 @@
 }
 
 html, body { height: 100%; overflow: hidden; background: #f3e8d2; }
+canvas:focus-visible { outline-offset: -3px; }
 canvas { position: fixed; inset: 0; width: 100%; height: 100%; touch-action: none; cursor: crosshair; }
 .alert { position: fixed; top: 45%; left: 50%; translate: -50%; }
 
@@ -29,7 +30,7 @@ main > footer { bottom: 0; height: 82px; }
 h1 { margin: 0; font-size: clamp(1.25rem, 2.4vw, 1.9rem); font-style: italic; color: #47196f; white-space: nowrap; }
 
 .tools, .extras { display: flex; gap: 6px; }
-.tool, .extras > button { height: 44px; border-radius: 22px; background: #fffdf8; box-shadow: 0 1px 3px #5a3c2840; }
+.tool, .extras > button { min-width: 44px; height: 44px; border-radius: 22px; background: #fffdf8; box-shadow: 0 1px 3px #5a3c2840; }
 .tool { font-weight: 600; transition: translate 0.15s; }
 .tool svg { width: 20px; height: 20px; color: var(--tool); }
 .tool[aria-pressed="true"] { background: var(--tool); border-color: var(--tool); color: white; translate: 0 -3px; }
@@ -57,13 +58,39 @@ h1 { margin: 0; font-size: clamp(1.25rem, 2.4vw, 1.9rem); font-style: italic; co
 .ledger .acid { color: #bd1259; }
 .ledger .alkali { color: #08693f; }
 
-@media (max-width: 1270px) {
+dialog .scale {
+  display: flex;
+  justify-content: space-between;
+  padding: 6px 14px;
+  border-radius: 16px;
+  font-weight: 600;
+  background: linear-gradient(90deg, #f8f48a, #9be05e, #2fc67e, #12a3ac, #2f5cc4, #47196f, #a62cae, #e6359a, #ff649c, #ff9cba, #ffcfe0);
+}
+dialog .scale :nth-child(2) { color: white; }
+
+.invitation {
+  position: fixed;
+  left: 50%;
+  bottom: 132px;
+  translate: -50%;
+  margin: 0;
+  padding: 7px 16px;
+  border-radius: 18px;
+  background: #fffdf8e8;
+  color: #47196f;
+  white-space: nowrap;
+  pointer-events: none;
+  animation: retire 2s 20s forwards;
+}
+@keyframes retire { to { opacity: 0; } }
+
+@media (max-width: 1330px) {
   .roomy-only { display: none; }
   .extras > button { width: 44px; padding: 0; }
 }
 
 @media (max-width: 1130px) {
-  .tool { flex-direction: column; gap: 2px; height: 54px; padding: 0 4px; border-radius: 14px; font-size: 11px; }
+  .tool { flex-direction: column; gap: 2px; height: 54px; padding: 0 4px; border-radius: 14px; font-size: 11px; font-weight: 500; }
   .secrets { font-size: 12px; }
 }
 
@@ -74,5 +101,8 @@ h1 { margin: 0; font-size: clamp(1.25rem, 2.4vw, 1.9rem); font-style: italic; co
   main > footer { height: 124px; gap: 8px; }
   .tools { width: 100%; gap: 4px; }
   .tool { flex: 1; min-width: 0; padding: 0; font-size: 10px; }
+  .ledger div { min-width: 50px; }
+  .extras { gap: 2px; }
   .secrets ul { display: none; }
+  .invitation { bottom: 156px; font-size: 12px; }
 }

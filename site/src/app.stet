@@ -5,7 +5,9 @@ import graphics
 import shading { Vec2, vec2 }
 import widgets/tooltips
 import ./controls
+import ./help
 import ./input
+import ./keys
 import ./layout
 import ./notes
 import ./recipes
@@ -72,29 +74,38 @@ task play {
 }
 
 view Page() {
-  <main class="light">
+  <main class="light" on.keydown={keys.press(event)}>
     <canvas
-      role="img"
-      aria-label="A tray of purple cabbage jelly"
+      role="application"
+      tabindex="0"
+      aria-label="A tray of purple cabbage jelly. Aim with the arrows, and hold Space to drip."
       on.mount={@screen = element}
       on.pointerdown={input.pointer_down(event)}
       on.pointermove={input.pointer_move(event)}
       on.pointerup={input.pointer_up(event)}
       on.pointercancel={input.pointer_leave(event)}
       on.pointerleave={input.pointer_leave(event)}
+      on.keydown={input.key_down(event)}
+      on.keyup={input.key_up(event)}
+      on.blur={input.lose_focus()}
     ></canvas>
     <div class="veil" key={controls.tray_number}></div>
     <header>
       <h1>"Red Cabbage Garden"</h1>
       <notes.Secrets/>
     </header>
-    if @has_gpu == false { <p class="alert">"This page needs WebGPU."</p> }
+    if @has_gpu == false {
+      <p class="alert">"This page needs WebGPU."</p>
+    } else {
+      <notes.Invitation/>
+    }
     <footer>
       <controls.Tools/>
       <notes.Ledger/>
       <div class="extras">
         <controls.ChildSwitch/>
         <controls.FreshTray/>
+        <help.Help/>
       </div>
     </footer>
     <tooltips.Tooltips/>

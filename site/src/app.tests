@@ -245,3 +245,40 @@ test "left alone, the child finds the garden's secrets, and moves on to the stai
   expect [400, 430, 480].map(x => hue_at(tab, x, 252)) == [:green, :purple, :pink]
   expect tab.count(css(".secrets")) == 0
 }
+
+test "the tray can be played with the keyboard alone" {
+  set_time_limit(3m)
+  tab = open_plain_tray()
+  expect tab.is_visible("Press on the jelly to drip. What's hidden in it?")
+
+  tab.focus(css("canvas"))
+  tab.press("2")
+  for _ in 0..12 { tab.press("left") }
+  tab.press("space")
+  wait(1s)
+  look(tab)
+  expect [hue_at(tab, 280, 252), hue_at(tab, 400, 252)] == [:green, :purple]
+  expect tab.texts(css(".ledger dd")) == ["0.0", "1.0", "−1.0"]
+  expect not tab.is_visible("Press on the jelly to drip. What's hidden in it?")
+}
+
+test "the help opens and closes" {
+  tab = open_tab("/")
+  tab.press("?")
+  expect tab.has_text(css("dialog"), "they cancel, one for one")
+  tab.click("Back to the jelly")
+  expect tab.count(css("dialog")) == 0
+}
+
+test "every control is on the screen and clear of its neighbors, in any window" {
+  set_time_limit(3m)
+  tab = open_garden()
+  for (width, height) in [(320, 640), (760, 900), (761, 390), (1131, 700), (1331, 800)] {
+    tab.resize(width, height)
+    var boxes = [".tools", ".ledger", ".extras"].map(name => tab.bounding_box(css(name)))
+    boxes += [tab.bounding_box("Bar of soap"), tab.bounding_box("How it works")]
+    expect boxes.all(box => box.x >= 0 and box.x + box.width <= F64(width))
+    expect boxes.all(box => box.y + box.height <= F64(height))
+    expect boxes[1].x + boxes[1].width <= boxes[2].x
+  }
+}

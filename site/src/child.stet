@@ -31,10 +31,7 @@ pub type Child {
 }
 
 pub fn Child.new(at: Vec2, is_coloring_in: Bool) -> Child {
-  var hand = Hand()
-  hand.aim(at)
-  hand.leave()
-  Child { hand, is_coloring_in }
+  Child { hand: Hand(at), is_coloring_in }
 }
 
 pub fn Child.is_bored(self) -> Bool { @seconds_played > attention_span }

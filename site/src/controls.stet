@@ -11,6 +11,10 @@ pub var may_child_play = true
 pub var recipe = Recipe.garden
 pub var tray_number = 1
 
+pub fn choose(tool: Tool) { @chosen_tool = tool }
+
+pub fn toggle_child() { @may_child_play = not @may_child_play }
+
 pub fn pour_fresh(choice: Recipe) { (@recipe, @tray_number) = (choice, @tray_number + 1) }
 
 table icon_of(tool: Tool) -> icons.Drawing {
@@ -27,7 +31,7 @@ pub view Tools() {
         aria-pressed={choice == @chosen_tool}
         data-tip={choice.hint}
         data-tip-side="top"
-        on.click={@chosen_tool = choice}
+        on.click={choose(choice)}
       >
         <Icon name={icon_of(choice)}/>
         {choice.label}
@@ -53,7 +57,7 @@ pub view ChildSwitch() {
     aria-pressed={@may_child_play}
     data-tip="A child takes a turn whenever you stop"
     data-tip-side="top"
-    on.click={@may_child_play = not @may_child_play}
+    on.click={toggle_child()}
   >
     <Icon name={icons.hand}/>
     <span class="roomy-only">"Play by itself"</span>

@@ -10,7 +10,7 @@ const drip_spacing: F32 = 11
 // picture.
 pub type Hand {
   pub tool: Tool = :juice,
-  pub readonly at: Vec2 = Vec2.zero(),
+  pub readonly at: Vec2,
   pub readonly presence: F32 = 0,
   pub readonly squeeze: F32 = 0,
   is_present: Bool = false,
@@ -20,7 +20,7 @@ pub type Hand {
   seconds_unused: F32 = 0,
 }
 
-pub fn Hand.new() -> Hand { Hand {} }
+pub fn Hand.new(at: Vec2) -> Hand { Hand { at } }
 
 pub fn Hand.aim(edit self, at: Vec2) { (@at, @is_present) = (at, true) }
 

@@ -10,7 +10,7 @@ fn uses_in(edit hand: Hand, steps: Size) -> Int {
 }
 
 test "a tap that's over before the next step still drips once" {
-  var hand = Hand()
+  var hand = Hand(vec2(0, 0))
   hand.aim(vec2(5, 5))
   expect uses_in(edit hand, 50) == 0
 
@@ -20,7 +20,7 @@ test "a tap that's over before the next step still drips once" {
 }
 
 test "a held dropper drips steadily, and sooner when it's moved on" {
-  var hand = Hand()
+  var hand = Hand(vec2(0, 0))
   hand.press()
   expect uses_in(edit hand, 50) == 5
 

@@ -1,10 +1,14 @@
-// What the person does with the pointer. It's saved up here until the world's next frame.
+// What the person does with the pointer and the arrows. It's saved up here until the world's next
+// frame.
 import shading { Vec2, vec2 }
 import ./layout
 import ./world { World }
 
-// A place is in CSS pixels, from the window's top left corner.
-type Move = aim(Vec2) | press | release | leave
+// Each press of an arrow moves the hand this many cells.
+const nudge_cells: F32 = 4
+
+// `aim` has a place in the window, in CSS pixels, and `nudge` has a direction.
+type Move = aim(Vec2) | nudge(Vec2) | press | release | leave
 
 var moves: List<Move> = []
 
@@ -30,6 +34,26 @@ pub fn pointer_leave(event: PointerEvent) {
   if is_followed(event) { let_go(:leave) }
 }
 
+pub fn key_down(event: KeyEvent) {
+  match event.key {
+    "ArrowLeft" => @moves.push(:nudge(vec2(-1, 0)))
+    "ArrowRight" => @moves.push(:nudge(vec2(1, 0)))
+    "ArrowUp" => @moves.push(:nudge(vec2(0, -1)))
+    "ArrowDown" => @moves.push(:nudge(vec2(0, 1)))
+    " " => if not event.repeat { @moves += [:nudge(Vec2.zero()), :press] }
+    else => return
+  }
+
+  event.prevent_default()
+}
+
+pub fn key_up(event: KeyEvent) {
+  if event.key == " " { @moves.push(:release) }
+}
+
+// A key that's let go somewhere else is never reported.
+pub fn lose_focus() { let_go(:leave) }
+
 fn is_followed(event: PointerEvent) -> Bool { (@pressed_pointer else event.id) == event.id }
 
 fn let_go(move: Move) {
@@ -42,6 +66,9 @@ pub fn pass_to(edit world: World, window: Vec2) {
   for move in replace(edit @moves, []) {
     match move {
       :aim(at) => world.player.aim(camera.top_left + at / window * camera.size)
+      :nudge(way) => world.player.aim(
+        (world.player.at + way * nudge_cells).max(vec2(1, 1)).min(world.tray.size() - 1)
+      )
       :press => world.player.press()
       :release => world.player.release()
       :leave => world.player.leave()

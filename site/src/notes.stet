@@ -7,15 +7,23 @@ import ./world { World }
 // These are in the order that they were found.
 var found: List<Drawing> = []
 var secret_count = 0
+var has_played = false
 var totals = Totals { acid: 0, alkali: 0, salt: 0 }
 
 pub fn start_over() { @found = [] }
 
 pub fn take_from(world: World) {
   @totals = world.tray.totals()
+  if world.is_touched { @has_played = true }
   @secret_count = world.secrets.size
   for secret in world.secrets {
     if secret.is_found and not @found.has(secret.drawing) { @found.push(secret.drawing) }
+  }
+}
+
+pub view Invitation() {
+  if not @has_played {
+    <p class="invitation">"Press on the jelly to drip. What's hidden in it?"</p>
   }
 }
 

@@ -26,7 +26,7 @@ pub type World {
   pub readonly tray: Tray,
   pub readonly veins: List<F32>,
   pub readonly secrets: List<Secret>,
-  pub player: Hand = Hand(),
+  pub player: Hand,
   pub readonly child: Child,
   pub may_child_play: Bool = false,
   pub readonly drops: List<Drop> = [],
@@ -44,6 +44,7 @@ pub fn World.new(width: Side, height: Side, recipe: Recipe, seed: u16) -> World 
   var rng = random.new(seed)
   secrets = recipe.prepare(edit tray, edit rng)
   World {
+    player: Hand(tray.size() / 2),
     child: Child(tray.size() / 2, recipe == :glass),
     fizz: Fizz(tray),
     tray,

@@ -1,0 +1,33 @@
+// The sheet that explains the experiment.
+import icons { Icon }
+import widgets/dialog
+import widgets/shortcuts
+import ./keys
+
+var is_open = false
+
+pub fn open() { @is_open = true }
+
+pub view Help() {
+  <button aria-label="How it works" data-tip="How it works" data-tip-side="top" on.click={open()}>
+    <Icon name={icons.circle_question_mark}/>
+  </button>
+  if @is_open {
+    <dialog.Dialog aria-label="About the experiment" on.close={@is_open = false}>
+      <h2>"How it works"</h2>
+      <p>"Red cabbage juice turns pink in acid, and blue, green and then yellow in alkali."</p>
+      <div class="scale"><span>"Soapy"</span><span>"Neither"</span><span>"Sour"</span></div>
+      <p>
+        "Where the two meet they cancel, one for one, and fizz. The stronger side pushes the border back."
+      </p>
+      <p>
+        "Buffer soaks up either liquid until it's full, and stays purple until then. "
+        "Draw something in it, let it dry, and ask a friend to find it. "
+        "Once a drawing has melted away, the other liquid brings it back."
+      </p>
+      <p>"With a keyboard, Tab to the tray, aim with the arrows, and hold Space."</p>
+      <shortcuts.Sheet commands={keys.commands}/>
+      <button class="primary" on.click={@is_open = false}>"Back to the jelly"</button>
+    </dialog.Dialog>
+  }
+}
