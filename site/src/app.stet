@@ -10,7 +10,6 @@ import ./input
 import ./keys
 import ./layout
 import ./notes
-import ./recipes
 import ./scene
 import ./world { World, step_seconds }
 
@@ -34,24 +33,26 @@ fn size_of(canvas: HTMLCanvasElement) -> Vec2 {
   vec2(F32(max(canvas.client_width, 1)), F32(max(canvas.client_height, 1)))
 }
 
+fn fresh_world(window: Vec2) -> World {
+  (width, height) = layout.tray_shape(window)
+  notes.start_over()
+  World.new(width, height, controls.recipe, u16(Random.below(65_536)))
+}
+
 // The world is kept on the CPU, so it outlasts a GPU that's taken away.
 task play {
   run while @screen is some(canvas)
   restart on controls.tray_number
 
   var last_frame = await Window.next_frame(), unspent = step_seconds / 4
-  var next_count = last_frame
-  (width, height) = layout.tray_shape(size_of(canvas))
-  var world = World.new(width, height, controls.recipe, u16(Random.below(65_536)))
-  notes.start_over()
+  var world = fresh_world(size_of(canvas))
   loop {
     now = await Window.next_frame()
 
     // Steps are all the same length. A hidden tab gets no frames, so the gap is limited.
     unspent = min(unspent + F32(now - last_frame) / 1000, 4.25 * step_seconds)
     last_frame = now
-    world.player.tool = controls.chosen_tool
-    world.may_child_play = controls.may_child_play
+    controls.pass_to(edit world)
     input.pass_to(edit world, size_of(canvas))
     if @has_gpu != true { continue }
 
@@ -60,14 +61,7 @@ task play {
       unspent -= step_seconds
     }
 
-    if world.is_played_out() { controls.pour_fresh(recipes.after(controls.recipe)) }
-
-    // Counting takes a pass over every cell, and nobody can read 60 figures a second.
-    if now >= next_count {
-      notes.take_from(world)
-      next_count = now + 100
-    }
-
+    notes.take_from(world, now)
     graphics.resize_to_display(canvas)
     scene.draw(world, canvas, size_of(canvas))
   }
@@ -75,20 +69,7 @@ task play {
 
 view Page() {
   <main class="light" on.keydown={keys.press(event)}>
-    <canvas
-      role="application"
-      tabindex="0"
-      aria-label="A tray of purple cabbage jelly. Aim with the arrows, and hold Space to drip."
-      on.mount={@screen = element}
-      on.pointerdown={input.pointer_down(event)}
-      on.pointermove={input.pointer_move(event)}
-      on.pointerup={input.pointer_up(event)}
-      on.pointercancel={input.pointer_leave(event)}
-      on.pointerleave={input.pointer_leave(event)}
-      on.keydown={input.key_down(event)}
-      on.keyup={input.key_up(event)}
-      on.blur={input.lose_focus()}
-    ></canvas>
+    <Tabletop/>
     <div class="veil" key={controls.tray_number}></div>
     <header>
       <h1>"Red Cabbage Garden"</h1>
@@ -110,4 +91,21 @@ view Page() {
     </footer>
     <tooltips.Tooltips/>
   </main>
+}
+
+view Tabletop() {
+  <canvas
+    role="application"
+    tabindex="0"
+    aria-label="A tray of purple cabbage jelly. Aim with the arrows, and hold Space to drip."
+    on.mount={@screen = element}
+    on.pointerdown={input.pointer_down(event)}
+    on.pointermove={input.pointer_move(event)}
+    on.pointerup={input.pointer_up(event)}
+    on.pointercancel={input.pointer_leave(event)}
+    on.pointerleave={input.pointer_leave(event)}
+    on.keydown={input.key_down(event)}
+    on.keyup={input.key_up(event)}
+    on.blur={input.lose_focus()}
+  ></canvas>
 }

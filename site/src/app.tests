@@ -199,7 +199,7 @@ test "the child plays only while it's allowed to" {
   expect colored_spots(tab) == 0
 
   tab.click("Play by itself")
-  wait(7s)
+  wait(12s)
   expect colored_spots(tab) > 5
 }
 

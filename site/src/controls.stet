@@ -3,19 +3,25 @@ import icons { Icon }
 import widgets/menus
 import ./recipes { Recipe }
 import ./tool { Tool }
+import ./world { World }
 
-pub var chosen_tool = Tool.juice
-pub var may_child_play = true
+var chosen_tool = Tool.juice
+var may_child_play = true
 
 // The world starts over whenever `tray_number` changes.
 pub var recipe = Recipe.garden
 pub var tray_number = 1
 
+pub fn pass_to(edit world: World) {
+  (world.player.tool, world.may_child_play) = (@chosen_tool, @may_child_play)
+  if world.is_played_out() { pour_fresh(recipes.after(@recipe)) }
+}
+
 pub fn choose(tool: Tool) { @chosen_tool = tool }
 
 pub fn toggle_child() { @may_child_play = not @may_child_play }
 
-pub fn pour_fresh(choice: Recipe) { (@recipe, @tray_number) = (choice, @tray_number + 1) }
+fn pour_fresh(choice: Recipe) { (@recipe, @tray_number) = (choice, @tray_number + 1) }
 
 table icon_of(tool: Tool) -> icons.Drawing {
   :juice or :suds or :buffer => icons.pipette

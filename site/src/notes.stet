@@ -10,9 +10,16 @@ var secret_count = 0
 var has_played = false
 var totals = Totals { acid: 0, alkali: 0, salt: 0 }
 
-pub fn start_over() { @found = [] }
+// The frame time of the next count, in milliseconds.
+var next_count = 0.0
 
-pub fn take_from(world: World) {
+pub fn start_over() { (@found, @next_count) = ([], 0.0) }
+
+pub fn take_from(world: World, now: F64) {
+  // Counting takes a pass over every cell, and nobody can read 60 figures a second.
+  if now < @next_count { return }
+  @next_count = now + 100
+
   @totals = world.tray.totals()
   if world.is_touched { @has_played = true }
   @secret_count = world.secrets.size

@@ -108,3 +108,28 @@ test "the child tires of a tray after three minutes, but never of one that a per
   still.run_for(200)
   expect alone.is_played_out() and not shared.is_played_out() and not still.is_played_out()
 }
+
+data Stroke { tool: Tool, from: (i8, i8), to: (i8, i8) }
+
+// The strokes may be anywhere on the tray or off it, and they interrupt the child's own.
+test "whatever is done to it, the tray settles to a difference that stays put" (
+  strokes: [Stroke; 4],
+) {
+  var world = World.new(24, 16, :plain, 1)
+  world.may_child_play = true
+  world.run_for(3)
+  for stroke in strokes {
+    world.tap(stroke.tool, F32(stroke.from.0), F32(stroke.from.1))
+    world.player.press()
+    world.player.aim(vec2(F32(stroke.to.0), F32(stroke.to.1)))
+    world.step()
+  }
+
+  world.player.leave()
+  world.may_child_play = false
+  world.lumps = []
+  world.run_for(1)
+  settled = world.difference()
+  world.run_for(1)
+  expect world.difference() == settled == world.tray.acid_poured - world.tray.alkali_poured
+}
