@@ -110,6 +110,8 @@ pub inline fn seep(edit a: Cell, edit b: Cell) {
   claim if old (a.tint() == 0 and b.tint() == 0) { a.balance == old a.balance }
 
   flow = (a.tint() - b.tint()) * min(a.ease, b.ease) / ease_parts
+  if flow == 0 { return }
+
   acid_before = a.acid() + b.acid()
   a.balance -= flow
   b.balance += flow
