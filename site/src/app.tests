@@ -12,6 +12,11 @@ test "the first screen has blooms and a purple rabbit, in an enamel tray on a cl
   expect [(100, 380), (330, 150), (490, 190)].map(((x, y)) => hue_at(tab, x, y))
     == [:purple, :pink, :green]
   expect [hue_at(tab, 386, 228), hue_at(tab, 400, 200)] == [:purple, :green]
+
+  // Bare jelly has pale veins.
+  greens = List.filled_by(25, k => pixel(tab, 570 + k * 3, 130).g)
+  expect greens.any(green => green < 28) and greens.any(green => green > 34)
+
   expect [421, 430, 445].map(y => hue_at(tab, 400, y)) == [:pale, :blue, :pale]
 }
 
@@ -227,6 +232,13 @@ test "stained glass begins as a rose, with purple leads between its colors" {
   look(tab)
   expect [400, 430, 480, 600].map(x => hue_at(tab, x, 252)) == [:green, :purple, :pink, :purple]
   expect hue_at(tab, 510, 297) == :green
+
+  // The child colors in another pane. The second place is its dropper's bulb.
+  tab.click("Play by itself")
+  wait(1600ms)
+  look(tab)
+  expect [hue_at(tab, 545, 345), hue_at(tab, 618, 248), hue_at(tab, 618, 300)]
+    == [:pink, :pink, :purple]
 }
 
 test "left alone, the child finds the garden's secrets, and moves on to the stained glass" {
