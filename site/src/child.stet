@@ -1,14 +1,15 @@
 // A child who plays with the tray whenever nobody else does. It has the same tools as anyone, and
 // no other way to change the jelly.
 import random { Rng }
-import shading { Vec2, fract }
+import shading { Vec2 }
 import ./errands { Errand }
 import ./hand { Hand }
 import ./tray { Tray }
 
-// It waits this long after someone else's turn.
+// It waits this many seconds after someone else's turn.
 pub const patience: F32 = 10
 
+// It tires of a tray after this many seconds.
 const attention_span = 180.0
 
 // After each thing that it makes, it stops to watch.

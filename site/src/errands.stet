@@ -90,7 +90,7 @@ pub fn blossom(need: Need) -> List<Errand> {
   [ring(need, 21), drip(need.at, opposite(need.liquid), 0.8)]
 }
 
-// A drop or two in each of a few panes of stained glass, in whichever color takes the child's
+// A few drops in each of four panes of stained glass, in whichever color takes the child's
 // fancy.
 pub fn color_in(tray: Tray, edit rng: Rng) -> List<Errand> {
   var plan = List<Errand>()
