@@ -33,15 +33,37 @@ pub type Cell {
   claim -max_strength - @capacity <= @balance <= max_strength + @capacity
 
 pub fn Cell.new(capacity: Capacity, ease: Ease) -> Cell {
+  claim result.capacity == capacity and result.ease == ease
+  claim result.balance == 0 and result.salt == 0
+
   Cell { balance: 0, capacity, ease, salt: 0 }
 }
 
-pub inline fn Cell.acid(self) -> Int { max(@balance, 0) }
-pub inline fn Cell.alkali(self) -> Int { max(-@balance, 0) }
+pub inline fn Cell.acid(self) -> Int {
+  claim result == (if @balance > 0 { @balance } else { 0 })
+
+  max(@balance, 0)
+}
+
+pub inline fn Cell.alkali(self) -> Int {
+  claim result == (if @balance < 0 { -@balance } else { 0 })
+
+  max(-@balance, 0)
+}
 
 // These also count what has been turned into salt.
 pub fn Cell.all_acid(self) -> Int { @acid() + @salt }
 pub fn Cell.all_alkali(self) -> Int { @alkali() + @salt }
+
+// How much of each liquid the buffer has soaked up.
+pub spec fn Cell.held_acid(self) -> Int { min(@acid(), @capacity) }
+pub spec fn Cell.held_alkali(self) -> Int { min(@alkali(), @capacity) }
+
+// Whether a buffer still has all that it had soaked up, apart from `canceled` units at most.
+pub spec fn still_holds(was: Cell, now: Cell, canceled: Int) -> Bool {
+  now.held_acid() >= was.held_acid() - canceled
+    and now.held_alkali() >= was.held_alkali() - canceled
+}
 
 // Only what the buffer can't hold colors the jelly, and only that can move.
 pub inline fn Cell.tint(self) -> Tint {
@@ -61,7 +83,8 @@ pub fn Cell.pour(edit self, liquid: Liquid, dose: Dose) -> Dose {
   // Each unit either stays, or makes salt with one unit of the other liquid.
   claim @all_acid() == old @all_acid() + (if liquid == :acid { result } else { 0 })
   claim @all_alkali() == old @all_alkali() + (if liquid == :alkali { result } else { 0 })
-  claim @capacity == old @capacity
+  claim @capacity == old @capacity and @ease == old @ease
+  claim @salt >= old @salt and still_holds(old self, self, @salt - old @salt)
 
   // A dose that the buffer has room for never shows, so it can't give a secret drawing away.
   claim if old (@acid() + @alkali()) + dose <= @capacity { @tint() == 0 }
@@ -88,6 +111,10 @@ pub fn Cell.paint_buffer(edit self, capacity: Capacity) {
   claim @capacity == max(old @capacity, capacity)
   claim @balance == old @balance and @salt == old @salt
 
+  // Fresh buffer slows the cell, and any other coat changes nothing.
+  claim if capacity > old @capacity { @ease <= old @ease and @ease * capacity <= paste_limit }
+  claim if capacity <= old @capacity { self == old self }
+
   if capacity <= @capacity { return }
   @capacity = capacity
   @ease = min(@ease, paste_limit / capacity)
@@ -100,6 +127,7 @@ pub inline fn seep(edit a: Cell, edit b: Cell) {
   claim a.all_alkali() + b.all_alkali() == old (a.all_alkali() + b.all_alkali())
   claim a.salt >= old a.salt and b.salt >= old b.salt
   claim a.capacity == old a.capacity and b.capacity == old b.capacity
+  claim a.ease == old a.ease and b.ease == old b.ease
 
   // Colors only even out. They never overshoot, and a clear difference always moves something.
   claim if old (a.tint() >= b.tint()) { old b.tint() <= b.tint() <= a.tint() <= old a.tint() }
@@ -109,6 +137,11 @@ pub inline fn seep(edit a: Cell, edit b: Cell) {
   // What a buffer holds doesn't leak out into purple jelly.
   claim if old (a.tint() == 0 and b.tint() == 0) { a.balance == old a.balance }
 
+  // A buffer only loses what's canceled, and only to a neighbor that shows the other color.
+  claim still_holds(old a, a, a.salt + b.salt - old (a.salt + b.salt))
+  claim still_holds(old b, b, a.salt + b.salt - old (a.salt + b.salt))
+  claim lets_go_only_to(old a, a, old b.tint()) and lets_go_only_to(old b, b, old a.tint())
+
   flow = (a.tint() - b.tint()) * min(a.ease, b.ease) / ease_parts
   if flow == 0 { return }
 
@@ -116,4 +149,9 @@ pub inline fn seep(edit a: Cell, edit b: Cell) {
   a.balance -= flow
   b.balance += flow
   a.salt += acid_before - a.acid() - b.acid()
+}
+
+spec fn lets_go_only_to(was: Cell, now: Cell, neighbor: Int) -> Bool {
+  (now.held_acid() >= was.held_acid() or neighbor < 0)
+    and (now.held_alkali() >= was.held_alkali() or neighbor > 0)
 }

@@ -48,3 +48,20 @@ test "liquid seeps slowly into buffer" {
   seep(edit source, edit plain)
   expect plain.acid() == 635
 }
+
+test "a buffer gives a purple neighbor only its excess, however much room that has" {
+  var full = Cell(1000, 64), empty = Cell(60_000, 64)
+  _ = full.pour(:acid, 1400)
+  for _ in 0..100 { seep(edit full, edit empty) }
+
+  // The last three units are too few to flow.
+  expect (full.acid(), empty.acid()) == (1003, 397)
+}
+
+test "a green neighbor draws acid out of a buffer, and all of it makes salt" {
+  var holder = Cell(1000, 64), green = Cell(0, 64)
+  _ = holder.pour(:acid, 1000)
+  _ = green.pour(:alkali, 400)
+  seep(edit holder, edit green)
+  expect (holder.acid(), green.alkali(), holder.salt + green.salt) == (900, 300, 100)
+}

@@ -40,6 +40,27 @@ pub spec fn difference(tray: Tray) -> Int {
   tray.cells.sum(Cell.acid) - tray.cells.sum(Cell.alkali)
 }
 
+spec fn salt_in(tray: Tray) -> Int { tray.cells.sum(cell => cell.salt) }
+
+// No buffer has lost more than the salt that was made meanwhile. Where only one color showed,
+// that's still so, and no buffer has lost any of that liquid.
+spec fn buffers_held(was: Tray, now: Tray) -> Bool {
+  was.cells.size == now.cells.size and every index, later in now.cells {
+    earlier = was.cells[index]
+    cell.still_holds(earlier, later, salt_in(now) - salt_in(was))
+      and (has_green(was) or (later.tint() >= 0 and later.held_acid() >= earlier.held_acid()))
+      and (has_pink(was) or (later.tint() <= 0 and later.held_alkali() >= earlier.held_alkali()))
+  }
+}
+
+spec fn has_pink(tray: Tray) -> Bool {
+  any cell in tray.cells { cell.tint() > 0 }
+}
+
+spec fn has_green(tray: Tray) -> Bool {
+  any cell in tray.cells { cell.tint() < 0 }
+}
+
 pub data Totals { acid: Int, alkali: Int, salt: Int }
 
 // What's in the jelly now, counted cell by cell.
@@ -91,14 +112,29 @@ pub fn Tray.spread(edit self) {
   claim difference(self) == old difference(self)
   claim @acid_poured == old @acid_poured and @alkali_poured == old @alkali_poured
   claim every index in 0..@cells.size { @cells[index].capacity == (old @cells)[index].capacity }
+  claim buffers_held(old self, self)
 
   for first in 0..2 {
+    invariant buffers_held(old self, self)
+
     for y in 0..@height {
-      for x in first..@width - 1 by 2 { @seep(y * @width + x, y * @width + x + 1) }
+      invariant buffers_held(old self, self)
+
+      for x in first..@width - 1 by 2 {
+        invariant buffers_held(old self, self)
+
+        @seep(y * @width + x, y * @width + x + 1)
+      }
     }
 
     for y in first..@height - 1 by 2 {
-      for x in 0..@width { @seep(y * @width + x, (y + 1) * @width + x) }
+      invariant buffers_held(old self, self)
+
+      for x in 0..@width {
+        invariant buffers_held(old self, self)
+
+        @seep(y * @width + x, (y + 1) * @width + x)
+      }
     }
   }
 }
