@@ -17,12 +17,21 @@ pub type Tray {
   // Every unit that was ever poured is still in the tray, or made salt with one of the other kind.
   claim @acid_poured == @cells.sum(Cell.all_acid)
   claim @alkali_poured == @cells.sum(Cell.all_alkali)
+  // Only `pour` adds liquid, and only `paint_buffer` changes a capacity.
+  claim every method except [pour] { has_same_liquid(old self, self) }
+  claim every method except [paint_buffer] { has_same_buffer(old self, self) }
+  claim every method { @width == old @width and @height == old @height }
 
 // What a cell of fresh jelly is like, before anything is dripped on it.
 pub data Grain { capacity: Capacity, ease: Ease }
 
 pub fn Tray.new(width: Side, height: Side, grain_at: fn(Int, Int) -> Grain) -> Tray {
   claim result.acid_poured == 0 and result.alkali_poured == 0
+  claim result.width == width and result.height == height
+  claim every index, cell in result.cells {
+    grain = grain_at(index % width, index / width)
+    cell.capacity == grain.capacity and cell.ease == grain.ease and cell.balance == 0
+  }
 
   var cells = List<Cell>()
   for index in 0..width * height {
@@ -38,6 +47,16 @@ pub fn Tray.size(self) -> Vec2 { vec2(F32(@width), F32(@height)) }
 // The acid in the whole tray, less the alkali.
 pub spec fn difference(tray: Tray) -> Int {
   tray.cells.sum(Cell.acid) - tray.cells.sum(Cell.alkali)
+}
+
+// Nothing was added, though some may have moved or made salt.
+pub spec fn has_same_liquid(was: Tray, now: Tray) -> Bool {
+  now.acid_poured == was.acid_poured and now.alkali_poured == was.alkali_poured
+}
+
+pub spec fn has_same_buffer(was: Tray, now: Tray) -> Bool {
+  was.cells.size == now.cells.size
+    and every index in 0..now.cells.size { now.cells[index].capacity == was.cells[index].capacity }
 }
 
 spec fn salt_in(tray: Tray) -> Int { tray.cells.sum(cell => cell.salt) }
@@ -86,6 +105,13 @@ pub fn Tray.pour(edit self, index: Size, liquid: Liquid, dose: Dose) -> Dose {
   require index < @cells.size
   claim result == dose or (result < dose and @cells[index].tint().abs() == cell.max_strength)
   claim difference(self) == old difference(self) + (if liquid == :acid { result } else { -result })
+  claim @acid_poured == old @acid_poured + (if liquid == :acid { result } else { 0 })
+  claim @alkali_poured == old @alkali_poured + (if liquid == :alkali { result } else { 0 })
+  claim cell.still_holds(
+    old @cells[index],
+    @cells[index],
+    @cells[index].salt - old @cells[index].salt,
+  )
   claim every other in 0..@cells.size { other == index or @cells[other] == (old @cells)[other] }
 
   taken = @cells[index].pour(liquid, dose)
@@ -100,6 +126,7 @@ pub fn Tray.pour(edit self, index: Size, liquid: Liquid, dose: Dose) -> Dose {
 pub fn Tray.paint_buffer(edit self, index: Size, capacity: Capacity) {
   require index < @cells.size
   claim @cells[index].capacity == max(old @cells[index].capacity, capacity)
+  claim @cells[index].balance == old @cells[index].balance
   claim difference(self) == old difference(self)
   claim every other in 0..@cells.size { other == index or @cells[other] == (old @cells)[other] }
 
@@ -110,8 +137,13 @@ pub fn Tray.paint_buffer(edit self, index: Size, capacity: Capacity) {
 // like the bricks in a row, so that nothing drifts the way that the loops run.
 pub fn Tray.spread(edit self) {
   claim difference(self) == old difference(self)
-  claim @acid_poured == old @acid_poured and @alkali_poured == old @alkali_poured
-  claim every index in 0..@cells.size { @cells[index].capacity == (old @cells)[index].capacity }
+
+  // Cells only trade with those that they touch, so nothing passes through a wall.
+  claim before Tray.seep(tray, from, to) {
+    to == from + tray.width or (to == from + 1 and to % tray.width != 0)
+  }
+
+  claim never uses cell.seep except [Tray.seep]
   claim buffers_held(old self, self)
 
   for first in 0..2 {

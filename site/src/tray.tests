@@ -70,3 +70,9 @@ test "a wall of buffer holds a color back until it's used up" {
   spread_times(edit strip, 200)
   expect strip.cells[4].tint() > 0 and strip.cells[8].tint() > 0
 }
+
+test "a fresh tray has its grain, in rows from the top" {
+  tray = Tray.new(3, 2, (x, y) => Grain { capacity: 100 * y + x, ease: 1 + x })
+  expect tray.cells.map(cell => cell.capacity) == [0, 1, 2, 100, 101, 102]
+  expect tray.cells.map(cell => cell.ease) == [1, 2, 3, 1, 2, 3]
+}
