@@ -11,7 +11,13 @@ import ./keys
 import ./layout
 import ./notes
 import ./scene
+import ./tray { Tray }
 import ./world { World, step_seconds }
+
+// Once a tray is poured, only the world's step changes it, so the step's claims cover the whole
+// page.
+claim never uses Tray.pour except [World.new, World.step]
+claim never uses Tray.paint_buffer except [World.new, World.step]
 
 var screen: HTMLCanvasElement? = none
 var has_gpu: Bool? = none

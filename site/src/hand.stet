@@ -22,6 +22,9 @@ pub type Hand {
 
 pub fn Hand.new(at: Vec2) -> Hand { Hand { at } }
 
+// Whether it has let go, and has no tap waiting for the next step.
+pub spec fn Hand.is_idle(self) -> Bool { not @is_pressed and not @is_newly_pressed }
+
 pub fn Hand.aim(edit self, at: Vec2) { (@at, @is_present) = (at, true) }
 
 // The press is remembered, since a quick tap may be over before the next step.
@@ -37,6 +40,10 @@ pub fn Hand.leave(edit self) { (@is_pressed, @is_present) = (false, false) }
 pub data Use { tool: Tool, from: Vec2, at: Vec2 }
 
 pub fn Hand.step(edit self, seconds: F32) -> Use? {
+  claim if old @is_idle() { result is none }
+  claim @is_idle() == not old @is_pressed
+  claim if result is some(use) { use.tool == @tool }
+
   @presence = mix(@presence, if @is_present { 1 } else { 0 }, seconds * 9)
   @squeeze = mix(@squeeze, if @is_pressed { 0.6 } else { 0 }, seconds * 14)
   @seconds_unused += seconds

@@ -6,7 +6,7 @@ import shading { Vec2, cos, vec2 }
 import ./cell { Liquid, max_strength }
 import ./chance
 import ./shapes
-import ./tray { Tray }
+import ./tray { Tray, adds_only, has_same_buffer, has_same_liquid }
 
 pub const brush_radius: F32 = 2.3
 
@@ -43,6 +43,9 @@ pub fn of_drop(at: Vec2, edit rng: Rng) -> Splash {
 }
 
 pub fn pour(edit tray: Tray, liquid: Liquid, splash: Splash) {
+  claim has_same_buffer(old tray, tray)
+  claim adds_only(old tray, tray, liquid == :acid, liquid == :alkali)
+
   each_cell_near(tray.size(), splash.at, splash.radius, (index, at) => {
     offset = at - splash.at
     petal = cos(offset.y.atan2(offset.x) * F32(splash.petals) + splash.turn)
@@ -53,6 +56,8 @@ pub fn pour(edit tray: Tray, liquid: Liquid, splash: Splash) {
 
 // Paints buffer along a line.
 pub fn paint(edit tray: Tray, from: Vec2, to: Vec2) {
+  claim has_same_liquid(old tray, tray)
+
   reach = (to - from).length() / 2 + brush_radius
   each_cell_near(tray.size(), from.mix(to, 0.5), reach, (index, at) => {
     if shapes.line(at, from, to) <= brush_radius { tray.paint_buffer(index, painted_capacity) }

@@ -17,6 +17,7 @@ pub type Tray {
   // Every unit that was ever poured is still in the tray, or made salt with one of the other kind.
   claim @acid_poured == @cells.sum(Cell.all_acid)
   claim @alkali_poured == @cells.sum(Cell.all_alkali)
+  claim difference(self) == @acid_poured - @alkali_poured
   // Only `pour` adds liquid, and only `paint_buffer` changes a capacity.
   claim every method except [pour] { has_same_liquid(old self, self) }
   claim every method except [paint_buffer] { has_same_buffer(old self, self) }
@@ -52,6 +53,12 @@ pub spec fn difference(tray: Tray) -> Int {
 // Nothing was added, though some may have moved or made salt.
 pub spec fn has_same_liquid(was: Tray, now: Tray) -> Bool {
   now.acid_poured == was.acid_poured and now.alkali_poured == was.alkali_poured
+}
+
+// Nothing was taken away, and a liquid was only added if it's allowed.
+pub spec fn adds_only(was: Tray, now: Tray, may_add_acid: Bool, may_add_alkali: Bool) -> Bool {
+  (acid, alkali) = (now.acid_poured - was.acid_poured, now.alkali_poured - was.alkali_poured)
+  (acid == 0 or (acid > 0 and may_add_acid)) and (alkali == 0 or (alkali > 0 and may_add_alkali))
 }
 
 pub spec fn has_same_buffer(was: Tray, now: Tray) -> Bool {

@@ -2,6 +2,7 @@
 // corner.
 import random { Rng }
 import shading { Vec2, vec2 }
+import ./cell { Liquid }
 import ./chance
 import ./child { Child }
 import ./dropper { Drop }
@@ -13,7 +14,7 @@ import ./recipes { Recipe }
 import ./secrets { Secret }
 import ./splash
 import ./surface { Surface }
-import ./tray { Side, Tray }
+import ./tray { Side, Tray, adds_only, difference, has_same_liquid }
 
 pub const step_seconds: F32 = 1.0 / 60.0
 const spreads_per_step = 2
@@ -36,6 +37,7 @@ pub type World {
   pub readonly is_touched: Bool = false,
   rng: Rng,
 }
+  claim @lumps.size <= 16
 
 pub fn World.new(width: Side, height: Side, recipe: Recipe, seed: u16) -> World {
   veins =
@@ -55,6 +57,18 @@ pub fn World.new(width: Side, height: Side, recipe: Recipe, seed: u16) -> World 
 }
 
 pub fn World.step(edit self) {
+  // Liquid only comes from a drop that lands or a lump that lies on the tray. So the difference can
+  // only rise by acid from one of those, and fall by alkali.
+  claim adds_only(
+    old @tray,
+    @tray,
+    has_source(old self, self, :acid),
+    has_source(old self, self, :alkali),
+  )
+  claim difference(@tray) <= old difference(@tray) or has_source(old self, self, :acid)
+  claim difference(@tray) >= old difference(@tray) or has_source(old self, self, :alkali)
+  claim never uses Tray.pour except [World.land_drops, World.dissolve_lumps]
+
   @move_hands()
   @land_drops()
   @dissolve_lumps()
@@ -64,7 +78,38 @@ pub fn World.step(edit self) {
   for edit secret in @secrets { secret.look_in(@tray) }
 }
 
+spec fn is_landing(drop: Drop) -> Bool { drop.age + step_seconds >= dropper.fall_seconds }
+
+spec fn has_landing(drops: [Drop], liquid: Liquid) -> Bool {
+  any drop in drops { drop.liquid == liquid and is_landing(drop) }
+}
+
+spec fn has_lump(lumps: [Lump], liquid: Liquid) -> Bool {
+  any laid in lumps { laid.liquid == liquid }
+}
+
+spec fn has_new_lump(lumps: [Lump], liquid: Liquid) -> Bool {
+  any laid in lumps { laid.liquid == liquid and laid.age == 0 }
+}
+
+// A lump adds some in the step that lays it, and in the one that finishes it.
+spec fn has_source(was: World, now: World, liquid: Liquid) -> Bool {
+  has_landing(was.drops, liquid) or has_lump(was.lumps, liquid) or has_lump(now.lumps, liquid)
+}
+
+// The hands add no liquid themselves. Their drops have yet to fall, and their lumps are whole.
+spec fn only_set_out(was: World, now: World) -> Bool {
+  has_same_liquid(was.tray, now.tray) and every liquid: Liquid {
+    has_landing(now.drops, liquid) == has_landing(was.drops, liquid)
+      and (not has_lump(now.lumps, liquid)
+        or has_lump(was.lumps, liquid)
+        or has_new_lump(now.lumps, liquid))
+  }
+}
+
 fn World.move_hands(edit self) {
+  claim only_set_out(old self, self)
+
   if @player.step(step_seconds) is some(use) {
     @apply(use)
     @child.step_aside(child.patience)
@@ -106,6 +151,25 @@ fn World.is_on_jelly(self, at: Vec2) -> Bool {
 }
 
 fn World.land_drops(edit self) {
+  claim adds_only(
+    old @tray,
+    @tray,
+    old has_landing(@drops, :acid),
+    old has_landing(@drops, :alkali),
+  )
+  claim identical(@lumps, old @lumps)
+
+  // Each drop that lands is poured once, where it was aimed, and is then gone.
+  claim before splash.pour(_, liquid, poured) {
+    any drop in old @drops {
+      is_landing(drop) and drop.liquid == liquid and identical(drop.at, poured.at)
+    }
+  }
+
+  claim splash.pour.calls.size == (old @drops).count(is_landing)
+  claim @drops.size <= (old @drops).count(drop => not is_landing(drop))
+  claim never uses Tray.pour except [splash.pour]
+
   for edit drop in @drops {
     drop.age += step_seconds
     if drop.age >= dropper.fall_seconds {
@@ -118,6 +182,19 @@ fn World.land_drops(edit self) {
 }
 
 fn World.dissolve_lumps(edit self) {
+  claim adds_only(old @tray, @tray, old has_lump(@lumps, :acid), old has_lump(@lumps, :alkali))
+  claim every liquid: Liquid {
+    if old has_new_lump(@lumps, liquid) { has_lump(@lumps, liquid) }
+  }
+
+  // Each lump is poured from once, where it lies.
+  claim before splash.pour(_, liquid, poured) {
+    any laid in old @lumps { laid.liquid == liquid and identical(laid.at, poured.at) }
+  }
+
+  claim splash.pour.calls.size == (old @lumps).size
+  claim never uses Tray.pour except [splash.pour]
+
   for edit laid in @lumps {
     splash.pour(edit @tray, laid.liquid, laid.dissolve(step_seconds))
   }

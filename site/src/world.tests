@@ -17,6 +17,38 @@ fn World.tap(edit self, tool: Tool, x: F32, y: F32) {
 
 fn World.difference(self) -> Int { @tray.totals().acid - @tray.totals().alkali }
 
+// How much the difference moves in each of the next steps.
+fn World.changes(edit self, steps: Size) -> List<Int> {
+  var changes = List<Int>()
+  for _ in 0..steps {
+    before = @difference()
+    @step()
+    changes.push(@difference() - before)
+  }
+
+  changes
+}
+
+test "a drop adds nothing while it falls, and then one drop's worth, once" {
+  (tool, sign) = each((Tool.juice, 1), (Tool.suds, -1))
+  var world = small_world()
+  world.tap(tool, 30, 20)
+  expect world.difference() == 0
+
+  changes = world.changes(60)
+  expect changes.count(change => change != 0) == 1
+  expect (changes[8] * sign - splash.units_per_drop).abs() < splash.units_per_drop / 200
+}
+
+test "a lump adds a little at every step for 40 seconds, and less as it shrinks" {
+  (tool, sign) = each((Tool.slice, 1), (Tool.bar, -1))
+  var world = small_world()
+  world.tap(tool, 30, 20)
+  changes = world.changes(41 * 60).map(change => change * sign)
+  expect changes[..2398].all(change => change > 0) and changes[2401..].all(change => change == 0)
+  expect changes[0] > changes[30 * 60] > changes[39 * 60]
+}
+
 test "a lump adds its liquid until it's gone, and then the difference stays as it is" {
   var world = small_world()
   world.tap(:slice, 10, 20)
