@@ -7,7 +7,7 @@ const drip_seconds: F32 = 0.22
 const drip_spacing: F32 = 11
 
 // `at` is the place that it's aiming at. `presence` and `squeeze` ease between 0 and 1, for the
-// picture.
+// picture. `held_at` is the last place where it was pressed down or dragged.
 pub type Hand {
   pub tool: Tool = :juice,
   pub readonly at: Vec2,
@@ -16,20 +16,29 @@ pub type Hand {
   is_present: Bool = false,
   is_pressed: Bool = false,
   is_newly_pressed: Bool = false,
+  held_at: Vec2 = Vec2.zero(),
   used_at: Vec2 = Vec2.zero(),
   seconds_unused: F32 = 0,
 }
+  claim if @is_pressed { identical(@held_at, @at) }
+  // A hand that has let go may move on before the next step, and its tap stays where it was made.
+  claim every method except [press] {
+    if not old @is_pressed { identical(@held_at, old @held_at) }
+  }
 
 pub fn Hand.new(at: Vec2) -> Hand { Hand { at } }
 
 // Whether it has let go, and has no tap waiting for the next step.
 pub spec fn Hand.is_idle(self) -> Bool { not @is_pressed and not @is_newly_pressed }
 
-pub fn Hand.aim(edit self, at: Vec2) { (@at, @is_present) = (at, true) }
+pub fn Hand.aim(edit self, at: Vec2) {
+  (@at, @is_present) = (at, true)
+  if @is_pressed { @held_at = at }
+}
 
 // The press is remembered, since a quick tap may be over before the next step.
 pub fn Hand.press(edit self) {
-  (@is_pressed, @is_newly_pressed, @used_at) = (true, true, @at)
+  (@is_pressed, @is_newly_pressed, @used_at, @held_at) = (true, true, @at, @at)
 }
 
 pub fn Hand.release(edit self) { @is_pressed = false }
@@ -42,7 +51,7 @@ pub data Use { tool: Tool, from: Vec2, at: Vec2 }
 pub fn Hand.step(edit self, seconds: F32) -> Use? {
   claim if old @is_idle() { result is none }
   claim @is_idle() == not old @is_pressed
-  claim if result is some(use) { use.tool == @tool }
+  claim if result is some(use) { use.tool == @tool and identical(use.at, @held_at) }
 
   @presence = mix(@presence, if @is_present { 1 } else { 0 }, seconds * 9)
   @squeeze = mix(@squeeze, if @is_pressed { 0.6 } else { 0 }, seconds * 14)
@@ -50,7 +59,7 @@ pub fn Hand.step(edit self, seconds: F32) -> Use? {
   if not (replace(edit @is_newly_pressed, false) or (@is_pressed and @is_due())) { return none }
 
   (@squeeze, @presence, @seconds_unused) = (1, 1, 0)
-  Use { tool: @tool, from: replace(edit @used_at, @at), at: @at }
+  Use { tool: @tool, from: replace(edit @used_at, @held_at), at: @held_at }
 }
 
 fn Hand.is_due(self) -> Bool {
