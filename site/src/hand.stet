@@ -28,8 +28,10 @@ pub type Hand {
 
 pub fn Hand.new(at: Vec2) -> Hand { Hand { at } }
 
-// Whether it has let go, and has no tap waiting for the next step.
-pub spec fn Hand.is_idle(self) -> Bool { not @is_pressed and not @is_newly_pressed }
+// Whether it has been pressed since the last step.
+pub spec fn Hand.has_tap_waiting(self) -> Bool { @is_newly_pressed }
+
+pub spec fn Hand.is_idle(self) -> Bool { not @is_pressed and not @has_tap_waiting() }
 
 pub fn Hand.aim(edit self, at: Vec2) {
   (@at, @is_present) = (at, true)
@@ -50,6 +52,8 @@ pub data Use { tool: Tool, from: Vec2, at: Vec2 }
 
 pub fn Hand.step(edit self, seconds: F32) -> Use? {
   claim if old @is_idle() { result is none }
+  claim if old @has_tap_waiting() { result is not none }
+  claim not @has_tap_waiting() and @tool == old @tool
   claim @is_idle() == not old @is_pressed
   claim if result is some(use) { use.tool == @tool and identical(use.at, @held_at) }
 

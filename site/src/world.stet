@@ -14,7 +14,7 @@ import ./recipes { Recipe }
 import ./secrets { Secret }
 import ./splash
 import ./surface { Surface }
-import ./tray { Side, Tray, adds_only, difference, has_same_liquid }
+import ./tray { Side, Tray, adds_only, difference, has_same_buffer, has_same_liquid }
 
 pub const step_seconds: F32 = 1.0 / 60.0
 const spreads_per_step = 2
@@ -38,6 +38,7 @@ pub type World {
   rng: Rng,
 }
   claim @lumps.size <= 16
+  claim not @child.hand.has_tap_waiting()
 
 pub fn World.new(width: Side, height: Side, recipe: Recipe, seed: u16) -> World {
   veins =
@@ -69,6 +70,22 @@ pub fn World.step(edit self) {
   claim difference(@tray) >= old difference(@tray) or has_source(old self, self, :alkali)
   claim never uses Tray.pour except [World.land_drops, World.dissolve_lumps]
 
+  // Each new drop or lump takes a use of a tool, which only a hand makes.
+  claim before World.apply(_, use) { last Hand.step returned some(made) and identical(made, use) }
+  claim @drops.size + @lumps.size <= old (@drops.size + @lumps.size) + World.apply.calls.size
+
+  // Once the last of them has gone, nothing is added until a hand acts.
+  claim if old is_left_alone(self) { is_left_alone(self) and World.apply never called }
+  claim if old is_at_rest(self) {
+    is_at_rest(self) and difference(@tray) == old difference(@tray)
+  }
+
+  // Capacities only change under a dropper of buffer.
+  claim has_same_buffer(old @tray, @tray) or may_paint(old self, self)
+
+  // A person's press always counts as a touch, and that's never forgotten.
+  claim if old (@is_touched or @player.has_tap_waiting()) { @is_touched }
+
   @move_hands()
   @land_drops()
   @dissolve_lumps()
@@ -95,6 +112,18 @@ spec fn has_new_lump(lumps: [Lump], liquid: Liquid) -> Bool {
 // A lump adds some in the step that lays it, and in the one that finishes it.
 spec fn has_source(was: World, now: World, liquid: Liquid) -> Bool {
   has_landing(was.drops, liquid) or has_lump(was.lumps, liquid) or has_lump(now.lumps, liquid)
+}
+
+spec fn is_left_alone(world: World) -> Bool { world.player.is_idle() and not world.may_child_play }
+
+spec fn is_at_rest(world: World) -> Bool {
+  is_left_alone(world) and world.drops.is_empty() and world.lumps.is_empty()
+}
+
+// The child may change its tool during the step.
+spec fn may_paint(was: World, now: World) -> Bool {
+  (was.player.tool == :buffer and not was.player.is_idle())
+    or (was.may_child_play and now.child.hand.tool == :buffer)
 }
 
 // The hands add no liquid themselves. Their drops have yet to fall, and their lumps are whole.
@@ -126,11 +155,31 @@ fn World.move_hands(edit self) {
 }
 
 // A tray that only the child has played with may be thrown out. One that a person touched never is.
-pub fn World.is_played_out(self) -> Bool { @child.is_bored() and not @is_touched }
+pub fn World.is_played_out(self) -> Bool {
+  claim if @is_touched { not result }
+
+  @child.is_bored() and not @is_touched
+}
 
 pub fn World.hands(self) -> [Hand; 2] { [@child.hand, @player] }
 
 fn World.apply(edit self, use: Use) {
+  // A drop or a lump goes where the tool was used. Only the oldest lump gives way, and only to a
+  // 17th.
+  claim match use.tool.effect {
+    :drip(liquid) if old @is_on_jelly(use.at) =>
+      identical(@drops, old @drops + [Drop { at: use.at, liquid }])
+    _ => identical(@drops, old @drops)
+  }
+
+  claim match use.tool.effect {
+    :lay(liquid) if old @is_on_jelly(use.at) => @lumps.last() is some(laid)
+      and laid.liquid == liquid
+      and identical(laid.at, use.at)
+      and identical(@lumps[..@lumps.size - 1], (old @lumps)[max(old @lumps.size - 15, 0)..])
+    _ => identical(@lumps, old @lumps)
+  }
+
   match use.tool.effect {
     :paint => {
       splash.paint(edit @tray, use.from, use.at)
@@ -186,6 +235,8 @@ fn World.dissolve_lumps(edit self) {
   claim every liquid: Liquid {
     if old has_new_lump(@lumps, liquid) { has_lump(@lumps, liquid) }
   }
+
+  claim @lumps.size <= old @lumps.size
 
   // Each lump is poured from once, where it lies.
   claim before splash.pour(_, liquid, poured) {
