@@ -23,9 +23,7 @@ pub fn take_from(world: World, now: F64) {
   @totals = world.tray.totals()
   if world.is_touched { @has_played = true }
   @secret_count = world.secrets.size
-  for secret in world.secrets {
-    if secret.is_found and not @found.has(secret.drawing) { @found.push(secret.drawing) }
-  }
+  secrets.list_found(edit @found, world.secrets)
 }
 
 pub view Invitation() {

@@ -91,8 +91,28 @@ fn paint(edit tray: Tray, drawing: Drawing, center: Vec2, turn: Vec2) -> Secret 
 // A secret is found once most of its outline stands out in purple, with color nearly all the way
 // round.
 pub fn Secret.look_in(edit self, tray: Tray) {
+  claim @drawing == old @drawing and (@is_found or not old @is_found)
+
   if @is_found { return }
   purple = @outline.count(index => tray.cells[index].tint() == 0)
   colored = @surround.count(index => tray.cells[index].tint() != 0)
   @is_found = purple * 10 >= @outline.size * 6 and colored * 10 >= @surround.size * 9
+}
+
+// Keeps a list of the drawings in the order that they were found.
+pub fn list_found(edit found: List<Drawing>, secrets: [Secret]) {
+  claim found.starts_with(old found)
+  claim every drawing: Drawing {
+    found.has(drawing)
+      == ((old found).has(drawing)
+        or any secret in secrets { secret.is_found and secret.drawing == drawing })
+  }
+
+  claim every drawing: Drawing {
+    found.count(other => other == drawing) <= max((old found).count(other => other == drawing), 1)
+  }
+
+  for secret in secrets {
+    if secret.is_found and not found.has(secret.drawing) { found.push(secret.drawing) }
+  }
 }

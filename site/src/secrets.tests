@@ -37,3 +37,41 @@ test "no drawing touches another, or the tray's wall" {
   expect Set.of(painted).size == painted.size > 2000
   expect painted.all(index => 0 < index % width < width - 1 and 0 < index / width < height - 1)
 }
+
+test "a secret needs six tenths of its outline purple, and nine tenths of its surround colored" {
+  (purple, colored, is_found) = each((6, 9, true), (5, 10, false), (10, 8, false))
+  var tray = Tray.new(10, 2, (_, _) => Grain { capacity: 0, ease: 64 })
+  for index in purple..10 + colored { _ = tray.pour(index, :alkali, 1) }
+  secret = Secret {
+    drawing: :crab,
+    center: vec2(5, 1),
+    outline: List.filled_by(10, k => k),
+    surround: List.filled_by(10, k => 10 + k),
+  }
+
+  expect is_found_in(secret, tray) == is_found
+}
+
+fn rabbit_row(y: Int) -> Text {
+  places = List.filled_by(32, x => vec2(F32(x) / 15, F32(y) / 7.5) - 1.04)
+  places.map(at => if distance_to(:rabbit, at) <= 0 { "#" } else { "." }).join("")
+}
+
+test "the drawing that's called a rabbit is one" {
+  expect List.filled_by(14, k => rabbit_row(k + 1)).join("\n") == """
+    ......................##........
+    ..............###....###........
+    ...............####..###........
+    ................####.###........
+    .................#######........
+    ...................########.....
+    ..................##########....
+    ...........#################....
+    ........###################.....
+    ......#################.........
+    ...####################.........
+    ..#####################.........
+    ..####.##############...........
+    ........##################......
+    """
+}
