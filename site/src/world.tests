@@ -1,7 +1,8 @@
 import ./tool { Tool }
 
-// A real tray takes a test too long to run for minutes, so most of these use a small one.
-fn small_world(recipe: Recipe = :plain) -> World { World.new(60, 40, recipe, 1) }
+// A real tray takes a test too long to run for minutes, so most of these use a small one. What
+// they expect has to hold for any seed, so that a change in the random choices can't break them.
+fn small_world(seed: u16 = 1) -> World { World.new(60, 40, :plain, seed) }
 
 fn World.run_for(edit self, seconds: u16) {
   for _ in 0..Int(seconds) * 60 { @step() }
@@ -63,12 +64,16 @@ test "a lump adds its liquid until it's gone, and then the difference stays as i
 }
 
 test "a lemon's border advances, and retreats when a bar of soap is laid" {
-  var world = small_world()
+  var world = small_world(each(1, 2, 3, 4))
   world.tap(:slice, 5, 20)
   world.run_for(1)
   expect world.tray.cells[20 * 60 + 45].tint() == 0
 
-  world.run_for(8)
+  // The veins decide how long that takes.
+  for _ in 0..20 {
+    if world.tray.cells[20 * 60 + 45].tint() == 0 { world.run_for(1) }
+  }
+
   expect world.tray.cells[20 * 60 + 45].tint() > 0
 
   world.tap(:bar, 58, 20)
@@ -108,14 +113,54 @@ test "the child waits while someone else plays, and does nothing when it may not
 
 test "left alone, the child keeps both colors in the tray, and doodles only a few times" {
   set_time_limit(5m)
-  var world = World.new(140, 80, :plain, 1)
+  var world = World.new(140, 80, :plain, each(1, 2))
   world.may_child_play = true
-  for _ in 0..6 {
-    world.run_for(30)
-    expect world.share_of(tint => tint > 0) > 0.05 and world.share_of(tint => tint < 0) > 0.05
+
+  // By chance, one color may all but vanish for a moment.
+  var two_color_looks = 0
+  for _ in 0..18 {
+    world.run_for(10)
+    if world.share_of(tint => tint > 0) > 0.05 and world.share_of(tint => tint < 0) > 0.05 {
+      two_color_looks += 1
+    }
   }
 
+  expect two_color_looks >= 14
   expect 100 < world.tray.cells.count(cell => cell.capacity == splash.painted_capacity) < 1500
+}
+
+fn World.found(self) -> List<Bool> { @secrets.map(secret => secret.is_found) }
+
+test "a tray of secrets opens with the second one given away, and no other" {
+  set_time_limit(5m)
+  (width, height, recipe) = each((281, 134, Recipe.garden), (144, 262, Recipe.sea))
+  var world = World.new(width, height, recipe, each(1, 2))
+  world.run_for(3)
+  expect world.found() == [false, true, false, false, false, false]
+}
+
+test "given time, the child finds every secret" {
+  set_time_limit(10m)
+  var world = World.new(281, 134, :garden, 1)
+  world.may_child_play = true
+  for _ in 0..600 {
+    if world.found().has(false) { world.run_for(1) }
+  }
+
+  expect world.found() == [true; 6]
+}
+
+test "in stained glass, the child only drips, and colors panes that were bare" {
+  set_time_limit(5m)
+  var played = World.new(140, 80, :glass, each(1, 2))
+  var untouched = copy played
+  played.may_child_play = true
+  played.run_for(20)
+  untouched.run_for(20)
+  expect played.share_of(tint => tint != 0) > untouched.share_of(tint => tint != 0) + 0.05
+  expect played.lumps.is_empty()
+  expect played.tray.cells.map(cell => cell.capacity)
+    == untouched.tray.cells.map(cell => cell.capacity)
 }
 
 test "each pane of stained glass keeps its color to itself for a while" {
