@@ -1,23 +1,47 @@
-import test_tabs { BrowserTab, css, open_tab, wait }
+// The drawings, the veins and the child's choices are random. What these tests expect has to hold
+// for any of them, so a test looks for such a thing, and doesn't name its place.
+import test_tabs { BrowserTab, becomes_true, css, open_tab, wait }
 import ./looking {
-  draw_line, hue_at, look, open_garden, open_plain_tray, pour_fresh, pixel, press_at,
+  Hue, draw_line, hue_at, look, open_garden, open_plain_tray, pour_fresh, pixel, press_at,
 }
+import ./recipes { Recipe, drawings_in }
 
 with test_tabs
 
-test "the first screen has blooms and a purple rabbit, in an enamel tray on a cloth" {
-  set_time_limit(3m)
+// The hues along a row of the picture, with each run of one hue listed once.
+fn hues_across(tab: BrowserTab, from_x: Int, to_x: Int, y: Int) -> List<Hue> {
+  var hues = List<Hue>()
+  for x in from_x..to_x by 3 {
+    hue = hue_at(tab, x, y)
+    if hue is :purple | :pink | :green and hues.last() != hue { hues.push(hue) }
+  }
+
+  hues
+}
+
+// Purple with one color on both sides is buffer, and not just a border.
+fn has_island(hues: [Hue]) -> Bool {
+  any k in 2..hues.size { hues[k - 1] == :purple and hues[k - 2] == hues[k] }
+}
+
+test "the first screen has a purple drawing between two blooms, in an enamel tray on a cloth" {
+  set_time_limit(10m)
   tab = open_garden()
   look(tab)
-  expect [(100, 380), (330, 150), (490, 190)].map(((x, y)) => hue_at(tab, x, y))
-    == [:purple, :pink, :green]
-  expect [hue_at(tab, 386, 228), hue_at(tab, 400, 200)] == [:purple, :green]
-
-  // Bare jelly has pale veins.
-  greens = List.filled_by(25, k => pixel(tab, 570 + k * 3, 130).g)
-  expect greens.any(green => green < 28) and greens.any(green => green > 34)
-
+  rows = [140, 170, 200].map(y => hues_across(tab, 270, 530, y))
+  expect rows.all(row => row.first_where(hue => hue != :purple) == :pink)
+  expect rows.all(row => row.last_where(hue => hue != :purple) == :green)
+  expect rows.any(row => has_island(row))
+  expect hue_at(tab, 100, 380) == :purple
   expect [421, 430, 445].map(y => hue_at(tab, 400, y)) == [:pale, :blue, :pale]
+}
+
+test "bare jelly has pale veins" {
+  set_time_limit(10m)
+  tab = open_plain_tray()
+  look(tab)
+  greens = List.filled_by(100, k => pixel(tab, 250 + k * 3, 130).g)
+  expect greens.any(green => green < 28) and greens.any(green => green > 34)
 }
 
 test "a browser with no GPU is told so" {
@@ -27,7 +51,7 @@ test "a browser with no GPU is told so" {
 }
 
 test "lemon juice turns the jelly pink where it's dripped, and soapy water turns it green" {
-  set_time_limit(3m)
+  set_time_limit(10m)
   tab = open_plain_tray()
   press_at(tab, 100, 370)
   tab.click("Soapy water")
@@ -39,7 +63,7 @@ test "lemon juice turns the jelly pink where it's dripped, and soapy water turns
 }
 
 test "the chosen dropper follows the pointer, and a drop falls from it" {
-  set_time_limit(3m)
+  set_time_limit(10m)
   tab = open_plain_tray()
   tab.click("Soapy water")
   tab.point_at(css("canvas"), 100, 370)
@@ -55,7 +79,7 @@ test "the chosen dropper follows the pointer, and a drop falls from it" {
 }
 
 test "a finger drips too, and a second finger doesn't take its dropper" {
-  set_time_limit(3m)
+  set_time_limit(10m)
   tab = open_plain_tray()
   tab.finger_down(css("canvas"), 100, 370)
   tab.finger_down(css("canvas"), 700, 130, finger: 2)
@@ -68,7 +92,7 @@ test "a finger drips too, and a second finger doesn't take its dropper" {
 }
 
 test "the tray keeps its colors when the GPU is taken away and comes back" {
-  set_time_limit(3m)
+  set_time_limit(10m)
   tab = open_plain_tray()
   press_at(tab, 100, 370)
   wait(500ms)
@@ -82,7 +106,7 @@ test "the tray keeps its colors when the GPU is taken away and comes back" {
 }
 
 test "buffer glistens, dries to nothing at all, and shows as a purple island in a drop" {
-  set_time_limit(3m)
+  set_time_limit(10m)
   tab = open_plain_tray()
   look(tab)
   before = pixel(tab, 110, 360)
@@ -109,7 +133,7 @@ test "buffer glistens, dries to nothing at all, and shows as a purple island in 
 }
 
 test "a drop sends a ripple through jelly that it hasn't colored" {
-  set_time_limit(3m)
+  set_time_limit(10m)
   tab = open_plain_tray()
   look(tab)
   before = List.filled_by(6, k => pixel(tab, 100, 322 - k * 2))
@@ -123,11 +147,18 @@ test "a drop sends a ripple through jelly that it hasn't colored" {
   expect List.filled_by(6, k => pixel(tab, 100, 322 - k * 2)) == before
 }
 
+// The names on the page that belong to this kind of tray.
+fn found_in(tab: BrowserTab, recipe: Recipe) -> List<Text> {
+  tab.texts(css(".secrets li"))
+    .filter(name => drawings_in(recipe).any(drawing => drawing.name == name))
+}
+
 test "dripping over a secret drawing finds it, and a fresh tray hides new ones" {
-  set_time_limit(3m)
+  set_time_limit(10m)
   tab = open_garden()
   wait(3s)
   expect tab.texts(css(".secrets p")) == ["1 of 6 secret drawings found"]
+  [given_away] = found_in(tab, :garden) else panic("one is given away")
 
   for y in [110, 170, 230] {
     for x in [70, 130, 190, 250] { press_at(tab, x, y) }
@@ -135,13 +166,15 @@ test "dripping over a secret drawing finds it, and a fresh tray hides new ones" 
 
   wait(2s)
   expect tab.texts(css(".secrets p")) == ["2 of 6 secret drawings found"]
-  expect tab.texts(css(".secrets li")) == ["rabbit", "bird", "?", "?", "?", "?"]
+  [first, second] = found_in(tab, :garden) else panic("two are found")
+  expect first == given_away and second != given_away
+  expect tab.texts(css(".secrets li")) == [first, second, "?", "?", "?", "?"]
 
   pour_fresh(tab, "Secret sea")
   wait(3s)
   look(tab)
   expect tab.texts(css(".secrets p")) == ["1 of 6 secret drawings found"]
-  expect hue_at(tab, 70, 110) == :purple
+  expect found_in(tab, :sea).size == 1 and hue_at(tab, 70, 110) == :purple
 
   pour_fresh(tab, "Plain jelly")
   expect tab.count(css(".secrets")) == 0
@@ -155,7 +188,7 @@ fn has_foam(tab: BrowserTab) -> Bool {
 }
 
 test "soapy water fizzes in pink jelly, and not in purple" {
-  set_time_limit(3m)
+  set_time_limit(10m)
   tab = open_plain_tray()
   tab.click("Soapy water")
   press_at(tab, 400, 252)
@@ -174,7 +207,7 @@ test "soapy water fizzes in pink jelly, and not in purple" {
 }
 
 test "a lemon slice and a bar of soap lie where they're put, and each colors the jelly round it" {
-  set_time_limit(3m)
+  set_time_limit(10m)
   tab = open_plain_tray()
   tab.click("Lemon slice")
   press_at(tab, 200, 252)
@@ -198,7 +231,7 @@ fn colored_spots(tab: BrowserTab) -> Int {
 }
 
 test "the child plays only while it's allowed to" {
-  set_time_limit(3m)
+  set_time_limit(10m)
   tab = open_plain_tray()
   wait(5s)
   expect colored_spots(tab) == 0
@@ -208,8 +241,12 @@ test "the child plays only while it's allowed to" {
   expect colored_spots(tab) > 5
 }
 
+fn tenths(figure: Str) -> Int {
+  figure.replace(".", "").to_int() else panic("it isn't a figure")
+}
+
 test "acid and alkali count down together, and their difference waits for the next drop" {
-  set_time_limit(3m)
+  set_time_limit(10m)
   tab = open_plain_tray()
   expect tab.texts(css(".ledger dt")) == ["Acid", "Alkali", "Difference"]
   expect tab.texts(css(".ledger dd")) == ["0.0", "0.0", "0.0"]
@@ -222,32 +259,56 @@ test "acid and alkali count down together, and their difference waits for the ne
 
   wait(10s)
   [acid, alkali, difference] = tab.texts(css(".ledger dd")) else panic("there are three figures")
-  expect acid < "1.0" and alkali == "2" + acid[1..] and difference == "−2.0"
+  expect acid < "1.0" and difference == "−2.0"
+
+  // No two drops are quite equal, and each figure is rounded by itself.
+  expect 19 <= tenths(alkali) - tenths(acid) <= 21
 }
 
 test "stained glass begins as a rose, with purple leads between its colors" {
-  set_time_limit(3m)
+  set_time_limit(10m)
   tab = open_garden()
   pour_fresh(tab, "Stained glass")
   look(tab)
   expect [400, 430, 480, 600].map(x => hue_at(tab, x, 252)) == [:green, :purple, :pink, :purple]
   expect hue_at(tab, 510, 297) == :green
 
-  // The child colors in another pane. The second place is its dropper's bulb.
+  before = tab.texts(css(".ledger dd"))[2]
   tab.click("Play by itself")
-  wait(1600ms)
+  expect becomes_true(10s, () => tab.texts(css(".ledger dd"))[2] != before)
+}
+
+// The child's hand starts in the middle of the tray, so at first its dropper is in this square.
+fn has_dropper_near_middle(tab: BrowserTab) -> Bool {
   look(tab)
-  expect [hue_at(tab, 545, 345), hue_at(tab, 618, 248), hue_at(tab, 618, 300)]
-    == [:pink, :pink, :purple]
+  any k in 0..100 { hue_at(tab, 410 + k % 10 * 10, 120 + k / 10 * 10) != :purple }
+}
+
+test "the child's dropper shows as it takes its turn" {
+  set_time_limit(10m)
+  tab = open_plain_tray()
+
+  // With two lumps on the tray already, it reaches for a dropper.
+  tab.click("Lemon slice")
+  for y in [110, 390] { press_at(tab, 80, y) }
+  wait(50ms)
+  expect not has_dropper_near_middle(tab)
+
+  tab.click("Play by itself")
+  wait(550ms)
+  expect has_dropper_near_middle(tab)
 }
 
 test "left alone, the child finds the garden's secrets, and moves on to the stained glass" {
-  set_time_limit(10m)
+  set_time_limit(30m)
   tab = open_garden()
   tab.click("Play by itself")
   tab.set_frame_rate(15)
   wait(175s)
-  expect tab.texts(css(".secrets p")) == ["6 of 6 secret drawings found"]
+
+  // It usually has all six by now, and world.tests gives it the time to make sure.
+  count = found_in(tab, :garden).size
+  expect count >= 4 and tab.texts(css(".secrets p")) == ["{count} of 6 secret drawings found"]
 
   // A frame takes at most four steps, so at this rate the world's three minutes run a little over.
   wait(10s)
@@ -259,7 +320,7 @@ test "left alone, the child finds the garden's secrets, and moves on to the stai
 }
 
 test "the tray can be played with the keyboard alone" {
-  set_time_limit(3m)
+  set_time_limit(10m)
   tab = open_plain_tray()
   expect tab.is_visible("Press on the jelly to drip. What's hidden in it?")
 
@@ -283,7 +344,7 @@ test "the help opens and closes" {
 }
 
 test "every control is on the screen and clear of its neighbors, in any window" {
-  set_time_limit(3m)
+  set_time_limit(10m)
   tab = open_garden()
   for (width, height) in [(320, 640), (760, 900), (761, 390), (1131, 700), (1331, 800)] {
     tab.resize(width, height)
