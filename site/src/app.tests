@@ -62,6 +62,63 @@ test "lemon juice turns the jelly pink where it's dripped, and soapy water turns
   expect [hue_at(tab, 100, 130), hue_at(tab, 700, 370)] == [:purple, :purple]
 }
 
+// The hues at a place, and then this far to its left, to its right, above it and below it.
+fn hues_round(tab: BrowserTab, x: Int, y: Int, reach: Int) -> List<Hue> {
+  [(0, 0), (-1, 0), (1, 0), (0, -1), (0, 1)].map(
+    ((right, down)) => hue_at(tab, x + right * reach, y + down * reach)
+  )
+}
+
+// The tray keeps its shape, so it's now small and has wide margins. The places are near two of its
+// corners, where a wrong scale would miss by most.
+test "after the window changes shape, a drop and a dab of buffer land under the pointer" {
+  set_time_limit(10m)
+  (window, pixel_ratio, drop, dab) =
+    each(((420, 760), 2.0, (55, 415), (375, 295)), ((1200, 400), 1.0, (785, 125), (405, 270)))
+  tab = open_plain_tray()
+  press_at(tab, 400, 252)
+  tab.resize(window.0, window.1, pixel_ratio)
+  wait(100ms)
+  tab.click("Soapy water")
+  press_at(tab, drop.0, drop.1)
+  tab.click("Secret buffer")
+  press_at(tab, dab.0, dab.1)
+  tab.hover("Lemon juice")
+  wait(600ms)
+  look(tab)
+  expect hues_round(tab, drop.0, drop.1, 6) == [Hue.green; 5]
+  expect hues_round(tab, drop.0, drop.1, 32)[1..] == [Hue.purple; 4]
+  expect tab.texts(css(".ledger dd")) == ["1.0", "1.0", "0.0"]
+
+  // A dab is less than five cells across, so this is right to within a few pixels.
+  expect hues_round(tab, dab.0, dab.1, 6).map(hue => hue == :purple)
+    == [false, true, true, true, true]
+}
+
+test "a tray keeps its shape in a new window, and a fresh one takes the window's" {
+  set_time_limit(10m)
+  tab = open_plain_tray()
+  tab.resize(420, 760)
+  look(tab)
+  expect [150, 358, 570].map(y => hue_at(tab, 210, y)) == [:pale, :purple, :pale]
+
+  pour_fresh(tab, "Plain jelly")
+  look(tab)
+  expect [150, 358, 570].map(y => hue_at(tab, 210, y)) == [:purple, :purple, :purple]
+}
+
+test "a tap lands where it was made, though the pointer has gone by the next frame" {
+  set_time_limit(10m)
+  tab = open_plain_tray()
+  tab.point_at(css("canvas"), 100, 370)
+  tab.pointer_down()
+  tab.pointer_up()
+  tab.point_at(css("canvas"), 600, 300)
+  wait(600ms)
+  look(tab)
+  expect [hue_at(tab, 100, 370), hue_at(tab, 590, 310)] == [:pink, :purple]
+}
+
 test "the chosen dropper follows the pointer, and a drop falls from it" {
   set_time_limit(10m)
   tab = open_plain_tray()
