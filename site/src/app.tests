@@ -322,6 +322,19 @@ test "acid and alkali count down together, and their difference waits for the ne
   expect 19 <= tenths(alkali) - tenths(acid) <= 21
 }
 
+test "a held dropper drips at one pace, whatever the screen's frame rate" {
+  set_time_limit(10m)
+  tab = open_plain_tray()
+  tab.set_frame_rate(each(30, 60, 144))
+  wait(100ms)
+
+  // The first drop falls at once, and the rest nearly a quarter of a second apart. More than three
+  // would bring the middle to full strength, where it takes no more.
+  press_at(tab, 400, 252, 580ms)
+  wait(1s)
+  expect tab.texts(css(".ledger dd")) == ["3.0", "0.0", "3.0"]
+}
+
 test "stained glass begins as a rose, with purple leads between its colors" {
   set_time_limit(10m)
   tab = open_garden()
