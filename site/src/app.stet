@@ -16,6 +16,7 @@ import ./world { World, step_seconds }
 
 // Once a tray is poured, only the world's step changes it, so the step's claims cover the whole
 // page.
+claim never uses Tray.new except [World.new]
 claim never uses Tray.pour except [World.new, World.step]
 claim never uses Tray.paint_buffer except [World.new, World.step]
 

@@ -69,6 +69,7 @@ pub fn World.step(edit self) {
   claim difference(@tray) <= old difference(@tray) or has_source(old self, self, :acid)
   claim difference(@tray) >= old difference(@tray) or has_source(old self, self, :alkali)
   claim never uses Tray.pour except [World.land_drops, World.dissolve_lumps]
+  claim World.land_drops.calls.size == 1 and World.dissolve_lumps.calls.size == 1
 
   // Each new drop or lump takes a use of a tool, which only a hand makes.
   claim before World.apply(_, use) { last Hand.step returned some(made) and identical(made, use) }
@@ -196,6 +197,8 @@ fn World.apply(edit self, use: Use) {
 }
 
 fn World.is_on_jelly(self, at: Vec2) -> Bool {
+  claim result == (at.x >= 0 and at.y >= 0 and at.x < @tray.size().x and at.y < @tray.size().y)
+
   0 <= at.x < F32(@tray.width) and 0 <= at.y < F32(@tray.height)
 }
 

@@ -83,10 +83,14 @@ test "a lemon's border advances, and retreats when a bar of soap is laid" {
 
 test "what misses the tray adds nothing" (tool: Tool) {
   var world = small_world()
-  world.tap(tool, -4, 20)
-  world.tap(tool, 30, 44)
+  for (x, y) in [(-4, 20), (30, 44), (64, 20), (30, -4)] { world.tap(tool, F32(x), F32(y)) }
   world.run_for(1)
   expect world.tray.cells == small_world().tray.cells
+}
+
+test "plain jelly starts empty, and is a weak buffer all over" (seed: u16) {
+  tray = World.new(20, 20, :plain, seed).tray
+  expect tray.cells.all(cell => cell.balance == 0 and 100 <= cell.capacity <= 500)
 }
 
 test "one lump too many takes the oldest away" {
