@@ -97,6 +97,8 @@ pub fn Tray.totals(self) -> Totals {
   var totals = Totals { acid: 0, alkali: 0, salt: 0 }
   for index, cell in @cells {
     invariant totals.acid + totals.salt == @cells[..index].sum(Cell.all_acid)
+
+    // The same salt counts for the alkali too.
     invariant totals.alkali + totals.salt == @cells[..index].sum(Cell.all_alkali)
 
     totals.acid += cell.acid()
@@ -180,6 +182,9 @@ pub fn Tray.spread(edit self) {
 
 inline fn Tray.seep(edit self, from: Size, to: Size) {
   require from < to < @cells.size
+  claim every other in 0..@cells.size {
+    other == from or other == to or @cells[other] == (old @cells)[other]
+  }
 
   @cells.edit_two(from, to, (edit a, edit b) => cell.seep(edit a, edit b))
 }
