@@ -74,7 +74,7 @@ fn hues_round(tab: BrowserTab, x: Int, y: Int, reach: Int) -> List<Hue> {
 test "after the window changes shape, a drop and a dab of buffer land under the pointer" {
   set_time_limit(10m)
   (window, pixel_ratio, drop, dab) =
-    each(((420, 760), 2.0, (55, 415), (375, 295)), ((1200, 400), 1.0, (785, 125), (405, 270)))
+    each(((420, 760), 2.0, (62, 403), (375, 295)), ((1200, 400), 1.0, (783, 130), (405, 270)))
   tab = open_plain_tray()
   press_at(tab, 400, 252)
   tab.resize(window.0, window.1, pixel_ratio)
@@ -83,11 +83,13 @@ test "after the window changes shape, a drop and a dab of buffer land under the 
   press_at(tab, drop.0, drop.1)
   tab.click("Secret buffer")
   press_at(tab, dab.0, dab.1)
-  tab.hover("Lemon juice")
-  wait(600ms)
+
+  // The dropper moves out of the way, and the look comes before the drop has run along a vein.
+  tab.point_at(css("canvas"), F64(window.0 / 2), 100)
+  wait(300ms)
   look(tab)
   expect hues_round(tab, drop.0, drop.1, 6) == [Hue.green; 5]
-  expect hues_round(tab, drop.0, drop.1, 32)[1..] == [Hue.purple; 4]
+  expect hues_round(tab, drop.0, drop.1, 40)[1..] == [Hue.purple; 4]
   expect tab.texts(css(".ledger dd")) == ["1.0", "1.0", "0.0"]
 
   // A dab is less than five cells across, so this is right to within a few pixels.
@@ -193,15 +195,21 @@ test "a drop sends a ripple through jelly that it hasn't colored" {
   set_time_limit(10m)
   tab = open_plain_tray()
   look(tab)
-  before = List.filled_by(6, k => pixel(tab, 100, 322 - k * 2))
+  before = List.filled_by(6, k => pixel(tab, 100, 340 - k * 3))
+
+  // Buffer keeps those pixels purple, even if a vein carries the color that far.
+  tab.click("Secret buffer")
+  draw_line(tab, (100, 348), (100, 315))
+  tab.click("Lemon juice")
+  wait(3s)
   press_at(tab, 100, 380)
-  wait(1s)
+  wait(900ms)
   look(tab)
-  expect List.filled_by(6, k => pixel(tab, 100, 322 - k * 2)) != before
+  expect List.filled_by(6, k => pixel(tab, 100, 340 - k * 3)) != before
 
   wait(1s)
   look(tab)
-  expect List.filled_by(6, k => pixel(tab, 100, 322 - k * 2)) == before
+  expect List.filled_by(6, k => pixel(tab, 100, 340 - k * 3)) == before
 }
 
 // The names on the page that belong to this kind of tray.
