@@ -16,19 +16,40 @@ A tray of red cabbage jelly, drawn in the browser by WebGPU. Lemon juice turns i
 The figures under the tray count the acid and alkali in the jelly, in drops. Press `?` for the keys.
 
 ## Its rules
-The jelly is a grid of about 38,000 cells, whose contents are whole numbers. These rules are **proved**, in site/src/cell.stet and tray.stet. No other code can write a cell, so they hold whatever the tools or the child do.
+The jelly is a grid of about 38,000 cells, whose contents are whole numbers.
+
+### Proved of the jelly
+These are in site/src/cell.stet and tray.stet. No other code can write a cell, so they hold whatever the tools or the child do.
 
 - **Acid and alkali cancel one for one.** Each unit that went into the tray is still there, or has made salt with exactly one unit of the other kind.
 - **Their difference over the whole tray changes only when something is added,** and then by exactly the amount that went in. Spreading doesn't change it, and nor does painting buffer. A dose goes in whole, unless its cell reaches full strength first.
-- **A buffered cell has no tint until its capacity is used up,** and after that its tint is just the excess. A cell's tint is the number that its color is drawn from. Pouring and spreading never change a capacity, and painting never lowers one.
-- **Two cells that trade only even out.** Neither tint overshoots, a clear difference always moves something, and nothing passes between two purple cells.
-- The totals behind the page's figures are the true sums over the cells.
+- **A buffered cell has no tint until its capacity is used up,** and after that its tint is just the excess. A cell's tint is the number that its color is drawn from.
+- **A buffer holds what it soaks up until the other liquid cancels it.** In a pour or a trade, it loses no more than the salt that's made, and it only gives any up to a neighbor that shows the other color.
+- **Only painting changes a capacity,** and it never lowers one. A new tray starts empty, with the capacities that were asked for. That bare jelly asks for a weak buffer is only tested.
+- **Two cells that trade only even out.** Neither tint overshoots, a clear difference always moves something, and nothing passes between two purple cells. Only cells that touch trade, and never through a wall. That every such pair gets its turn, and just how much flows, are only tested.
+- The totals behind the page's figures are the true sums over the cells. Rounding them to drops is only tested.
 
-These are **only tested**:
-- Which cells trade with which: that a drop spreads evenly and stays inside the walls, and that borders advance, stall and retreat.
-- Which cells a tool reaches, and that nothing is added once the drops have landed and the lumps have gone.
-- When a secret counts as found, where bubbles rise, and what the child does.
+### Proved of the world
+These are in world.stet, hand.stet, splash.stet, secrets.stet and controls.stet. Once a fresh tray has its drawings and its opening colors, only the world's step can pour or paint on it, which the compiler checks from app.stet.
+
+- **Liquid is only added by a drop that lands or a lump that lies on the tray.** So the difference only rises with acid from one of those, and only falls with alkali. A step makes one splash for each of them, and every splash has the place and the liquid of one. A drop that has landed is gone. How much a splash holds and which cells it reaches are only tested, and so are a drop's falling time and a lump's 40 seconds.
+- **A step only makes a drop or a lump when a hand uses a tool,** and puts it where the tool was used, if that's on the jelly. So once you've let go, the child is off, and the last of them has gone, the difference stays as it is.
+- A tap is always used at the next step, at the place where it was last held down. Turning the pointer's place in the window into a place on the tray is only tested.
+- Capacities only change while you or the child use the buffer dropper, and that adds no liquid.
+- There are never more than 16 lumps, and laying a 17th takes away just the oldest.
+- Your press counts as a touch from the next step on, and the child's boredom never replaces a touched tray. That it does replace an untouched one is only tested.
+- Bringing the list of found drawings up to date adds just those that are found, once each, and keeps its order. When a drawing counts as found is only tested.
+
+The proofs are about calls that return. Some indexes and sums, such as the index of a cell under a splash, are **checked at run time** instead, and a failure there would stop the world. `stet check -v` lists them. The browser, the GPU and Stet's page runtime are trusted.
+
+### Only tested
+- That the tray matches a slow, plain version of the chemistry in model.tests, cell by cell, over random pours, coats and spreads.
+- That a drop spreads evenly, and that borders advance, stall and retreat.
+- That a drop and a dab of buffer land under the pointer, also after the window has changed shape, and that the pace is the same at 30, 60 and 144 frames a second.
+- Where bubbles rise, and what the child does.
 - Everything that's drawn or written. Tests read pixels of the jelly, the tray, droppers, drops, ripples, wet and dry buffer, foam and lumps, and read the page's text. The picture blends neighboring cells, so a color may reach about a cell into buffer.
+
+The tests are meant to hold whatever the random choices are, so they look for a drawing or the child's dropper, and don't name its place.
 
 It has only been run on Chromium's software GPU, so its speed on a real one is unmeasured.
 
@@ -38,6 +59,8 @@ It has only been run on Chromium's software GPU, so its speed on a real one is u
 - Bare jelly is a very weak buffer too, which gives each color a sharp edge.
 - A lump adds its liquid as it dissolves, so the difference moves while one lies on the tray.
 - A tray takes its shape from the window when it's poured, and keeps it. Nothing is saved.
+- Each figure under the tray is rounded by itself, so Acid less Alkali may be a tenth away from Difference.
+- Two taps within one frame count as one, at the second place.
 
 ## The code
 It's all in site/src. The chemistry runs on the CPU, where it can be proved and counted, and the GPU draws it.
