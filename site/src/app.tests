@@ -121,6 +121,21 @@ test "a tap lands where it was made, though the pointer has gone by the next fra
   expect [hue_at(tab, 100, 370), hue_at(tab, 590, 310)] == [:pink, :purple]
 }
 
+test "each of several taps between two steps drips the liquid that was chosen when it was made" {
+  set_time_limit(10m)
+  tab = open_plain_tray()
+  for (key, x) in [("1", 150), ("1", 400), ("2", 650)] {
+    tab.press(key)
+    tab.point_at(css("canvas"), F64(x), 252)
+    tab.pointer_down()
+    tab.pointer_up()
+  }
+
+  tab.press("3")
+  wait(600ms)
+  expect tab.texts(css(".ledger dd")) == ["2.0", "1.0", "1.0"]
+}
+
 test "the chosen dropper follows the pointer, and a drop falls from it" {
   set_time_limit(10m)
   tab = open_plain_tray()

@@ -214,3 +214,48 @@ test "whatever is done to it, the tray settles to a difference that stays put" (
   world.run_for(1)
   expect world.difference() == settled == world.tray.acid_poured - world.tray.alkali_poured
 }
+
+fn World.is_painted(self, x: Size, y: Size) -> Bool {
+  @tray.cells[y * @tray.width + x].capacity == splash.painted_capacity
+}
+
+test "two taps between steps make two drops, each of the liquid that it was made with" {
+  var world = small_world()
+  for (tool, x) in [(Tool.juice, 15), (Tool.suds, 45)] {
+    world.player.tool = tool
+    world.player.aim(vec2(F32(x), 20))
+    world.player.press()
+    world.player.release()
+  }
+
+  world.player.tool = :bar
+  world.step()
+  expect world.drops.map(drop => (drop.at.x, drop.liquid)) == [(15, :acid), (45, :alkali)]
+  expect world.lumps.is_empty()
+}
+
+test "a stroke of buffer turns its last corner, though it's let go before the next step" {
+  var world = small_world()
+  world.player.tool = :buffer
+  world.player.aim(vec2(10, 10))
+  world.player.press()
+  world.step()
+  world.player.aim(vec2(50, 10))
+  world.player.aim(vec2(50, 30))
+  world.player.release()
+  world.step()
+  expect world.is_painted(30, 10) and world.is_painted(50, 30) and not world.is_painted(30, 20)
+}
+
+test "changing to buffer in the middle of a drag doesn't paint the way that the hand came" {
+  var world = small_world()
+  world.player.tool = :slice
+  world.player.aim(vec2(10, 20))
+  world.player.press()
+  world.step()
+  world.player.aim(vec2(50, 20))
+  world.step()
+  world.player.tool = :buffer
+  world.step()
+  expect world.is_painted(50, 20) and not world.is_painted(30, 20)
+}
