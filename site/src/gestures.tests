@@ -1,0 +1,78 @@
+// Whatever a person does, and wherever the world's steps fall among their moves, the tray gets just
+// what they did.
+import shading { Vec2, vec2 }
+import ./cell { Liquid }
+import ./splash
+import ./tool { Tool }
+import ./world { World, step_seconds }
+
+type Coordinate = Int where 0 <= it < 24
+type Move = aim(Coordinate, Coordinate) | press | release | leave | choose(Tool) | step
+type Moves = List<Move> where it.size <= 40
+
+fn World.make(edit self, move: Move) {
+  match move {
+    :aim(x, y) => @player.aim(vec2(F32(x), F32(y)))
+    :press => @player.press()
+    :release => @player.release()
+    :leave => @player.leave()
+    :choose(tool) => @player.tool = tool
+    :step => @step()
+  }
+}
+
+// What someone who watched the moves would know.
+data Watcher { tool: Tool = :juice, at: Vec2 = vec2(12, 12), is_down: Bool = false }
+
+fn Watcher.see(edit self, move: Move) {
+  match move {
+    :aim(x, y) => @at = vec2(F32(x), F32(y))
+    :press => @is_down = true
+    :release | :leave => @is_down = false
+    :choose(tool) => @tool = tool
+    :step => {}
+  }
+}
+
+test "buffer is painted wherever its dropper was held down, and nowhere else" (moves: Moves) {
+  var world = World.new(24, 24, :plain, 1), watcher = Watcher {}
+  var traced = copy world.tray
+  for move in [Move.choose(:buffer)] + moves + [Move.step] {
+    from = watcher.at
+    world.make(move)
+    watcher.see(move)
+    if watcher.is_down and watcher.tool == :buffer and move is not :choose(_) {
+      splash.paint(edit traced, from, watcher.at)
+    }
+  }
+
+  expect world.tray.cells.map(cell => cell.capacity) == traced.cells.map(cell => cell.capacity)
+}
+
+test "each press makes one drop or lump, in its place and of its liquid" (moves: Moves) {
+  var world = World.new(24, 24, :plain, 1), watcher = Watcher {}
+  var drops = List<(Vec2, Liquid)>(), lumps = List<(Vec2, Liquid)>()
+  for move in moves + [Move.step] {
+    world.make(move)
+    watcher.see(move)
+    match (move, watcher.tool.effect) {
+      (:press, :drip(liquid)) => drops.push((watcher.at, liquid))
+      (:press, :lay(liquid)) => lumps.push((watcher.at, liquid))
+      (:step, effect) => {
+        made =
+          world.drops.filter(drop => drop.age <= step_seconds).map(drop => (drop.at, drop.liquid))
+
+        // A dropper that's held down drips again at its own pace.
+        if watcher.is_down and drops.is_empty() and not made.is_empty() {
+          if effect is :drip(liquid) { drops.push((watcher.at, liquid)) }
+        }
+
+        expect made == drops
+        drops.clear()
+      }
+      else => {}
+    }
+  }
+
+  expect world.lumps.map(lump => (lump.at, lump.liquid)) == lumps[max(lumps.size - 16, 0)..]
+}
