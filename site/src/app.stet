@@ -59,10 +59,15 @@ task play {
     // Steps are all the same length. A hidden tab gets no frames, so the gap is limited.
     unspent = min(unspent + F32(now - last_frame) / 1000, 4.25 * step_seconds)
     last_frame = now
-    controls.pass_to(edit world)
-    input.pass_to(edit world, size_of(canvas))
-    if @has_gpu != true { continue }
 
+    // The world stands still while it can't be seen, and taps mustn't pile up for its return.
+    if @has_gpu != true {
+      input.ignore()
+      continue
+    }
+
+    input.pass_to(edit world, size_of(canvas))
+    controls.pass_to(edit world)
     while unspent >= step_seconds {
       world.step()
       unspent -= step_seconds

@@ -179,6 +179,20 @@ test "the tray keeps its colors when the GPU is taken away and comes back" {
   expect hue_at(tab, 100, 370) == :pink and not tab.is_visible("This page needs WebGPU.")
 }
 
+test "what's pressed while there's no GPU is forgotten, and a dropper that was held is let go" {
+  set_time_limit(10m)
+  tab = open_plain_tray()
+  tab.point_at(css("canvas"), 100, 370)
+  tab.pointer_down()
+  wait(50ms)
+  tab.lose_gpu(missing_for: 1s)
+  wait(50ms)
+  tab.pointer_up()
+  for x in [300, 500, 700] { press_at(tab, x, 370) }
+  wait(4s)
+  expect tab.texts(css(".ledger dd")) == ["1.0", "0.0", "1.0"]
+}
+
 test "buffer glistens, dries to nothing at all, and shows as a purple island in a drop" {
   set_time_limit(10m)
   tab = open_plain_tray()

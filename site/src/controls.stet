@@ -5,7 +5,7 @@ import ./recipes { Recipe }
 import ./tool { Tool }
 import ./world { World }
 
-var chosen_tool = Tool.juice
+pub var chosen_tool = Tool.juice
 var may_child_play = true
 
 // The world starts over whenever `tray_number` changes.

@@ -2,10 +2,7 @@ import shading { vec2 }
 
 fn uses_in(edit hand: Hand, steps: Size) -> Int {
   var uses = 0
-  for _ in 0..steps {
-    if hand.step(0.02) is not none { uses += 1 }
-  }
-
+  for _ in 0..steps { uses += hand.step(0.02).size }
   uses
 }
 
@@ -25,7 +22,7 @@ test "a held dropper drips steadily, and sooner when it's moved on" {
   expect uses_in(edit hand, 50) == 5
 
   hand.aim(vec2(20, 0))
-  expect hand.step(0.02) == Use { tool: :juice, from: vec2(0, 0), at: vec2(20, 0) }
+  expect hand.step(0.02) == [Use { tool: :juice, from: vec2(20, 0), at: vec2(20, 0) }]
 }
 
 test "a quick tap drips where it was made, though the hand moves on before the next step" {
@@ -34,7 +31,7 @@ test "a quick tap drips where it was made, though the hand moves on before the n
   hand.press()
   hand.release()
   hand.aim(vec2(90, 40))
-  expect hand.step(0.02) == Use { tool: :juice, from: vec2(5, 5), at: vec2(5, 5) }
+  expect hand.step(0.02) == [Use { tool: :juice, from: vec2(5, 5), at: vec2(5, 5) }]
 }
 
 test "a quick stroke of buffer ends where it was let go" {
@@ -43,5 +40,8 @@ test "a quick stroke of buffer ends where it was let go" {
   hand.aim(vec2(20, 5))
   hand.release()
   hand.aim(vec2(90, 40))
-  expect hand.step(0.02) == Use { tool: :buffer, from: vec2(5, 5), at: vec2(20, 5) }
+  expect hand.step(0.02) == [
+    Use { tool: :buffer, from: vec2(5, 5), at: vec2(5, 5) },
+    Use { tool: :buffer, from: vec2(5, 5), at: vec2(20, 5) },
+  ]
 }

@@ -1,7 +1,9 @@
 // What the person does with the pointer and the arrows. It's saved up here until the world's next
 // frame.
 import shading { Vec2, vec2 }
+import ./controls
 import ./layout
+import ./tool { Tool }
 import ./world { World }
 
 // Each press of an arrow moves the hand this many cells.
@@ -10,7 +12,8 @@ const nudge_cells: F32 = 4
 // `aim` has a place in the window, in CSS pixels, and `nudge` has a direction.
 type Move = aim(Vec2) | nudge(Vec2) | press | release | leave
 
-var moves: List<Move> = []
+// Each move is kept with the tool that was chosen when it was made.
+var moves: List<(Tool, Move)> = []
 
 // While one finger is down, any others are ignored.
 var pressed_pointer: Int? = none
@@ -19,11 +22,11 @@ pub fn pointer_down(event: PointerEvent) {
   if event.button != 0 or @pressed_pointer is not none { return }
   @pressed_pointer = event.id
   pointer_move(event)
-  @moves.push(:press)
+  save(:press)
 }
 
 pub fn pointer_move(event: PointerEvent) {
-  if is_followed(event) { @moves.push(:aim(vec2(F32(event.x), F32(event.y)))) }
+  if is_followed(event) { save(:aim(vec2(F32(event.x), F32(event.y)))) }
 }
 
 pub fn pointer_up(event: PointerEvent) {
@@ -36,11 +39,14 @@ pub fn pointer_leave(event: PointerEvent) {
 
 pub fn key_down(event: KeyEvent) {
   match event.key {
-    "ArrowLeft" => @moves.push(:nudge(vec2(-1, 0)))
-    "ArrowRight" => @moves.push(:nudge(vec2(1, 0)))
-    "ArrowUp" => @moves.push(:nudge(vec2(0, -1)))
-    "ArrowDown" => @moves.push(:nudge(vec2(0, 1)))
-    " " => if not event.repeat { @moves += [:nudge(Vec2.zero()), :press] }
+    "ArrowLeft" => save(:nudge(vec2(-1, 0)))
+    "ArrowRight" => save(:nudge(vec2(1, 0)))
+    "ArrowUp" => save(:nudge(vec2(0, -1)))
+    "ArrowDown" => save(:nudge(vec2(0, 1)))
+    " " => if not event.repeat {
+      save(:nudge(Vec2.zero()))
+      save(:press)
+    }
     else => return
   }
 
@@ -48,22 +54,28 @@ pub fn key_down(event: KeyEvent) {
 }
 
 pub fn key_up(event: KeyEvent) {
-  if event.key == " " { @moves.push(:release) }
+  if event.key == " " { save(:release) }
 }
 
 // A key that's let go somewhere else is never reported.
 pub fn lose_focus() { let_go(:leave) }
 
+fn save(move: Move) { @moves.push((controls.chosen_tool, move)) }
+
 fn is_followed(event: PointerEvent) -> Bool { (@pressed_pointer else event.id) == event.id }
 
 fn let_go(move: Move) {
   @pressed_pointer = none
-  @moves.push(move)
+  save(move)
 }
+
+// Forgets the moves since the last frame, and takes the hand off the tray.
+pub fn ignore() { @moves = [(controls.chosen_tool, :leave)] }
 
 pub fn pass_to(edit world: World, window: Vec2) {
   camera = layout.camera(window, world.tray.size())
-  for move in replace(edit @moves, []) {
+  for (tool, move) in replace(edit @moves, []) {
+    world.player.tool = tool
     match move {
       :aim(at) => world.player.aim(camera.top_left + at / window * camera.size)
       :nudge(way) => world.player.aim(

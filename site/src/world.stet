@@ -38,7 +38,7 @@ pub type World {
   rng: Rng,
 }
   claim @lumps.size <= 16
-  claim not @child.hand.has_tap_waiting()
+  claim @child.hand.waiting.is_empty()
 
 pub fn World.new(width: Side, height: Side, recipe: Recipe, seed: u16) -> World {
   veins =
@@ -72,7 +72,10 @@ pub fn World.step(edit self) {
   claim World.land_drops.calls.size == 1 and World.dissolve_lumps.calls.size == 1
 
   // Each new drop or lump takes a use of a tool, which only a hand makes.
-  claim before World.apply(_, use) { last Hand.step returned some(made) and identical(made, use) }
+  claim before World.apply(_, use) {
+    last Hand.step returned uses and any made in uses { identical(made, use) }
+  }
+
   claim @drops.size + @lumps.size <= old (@drops.size + @lumps.size) + World.apply.calls.size
 
   // Once the last of them has gone, nothing is added until a hand acts.
@@ -85,7 +88,7 @@ pub fn World.step(edit self) {
   claim has_same_buffer(old @tray, @tray) or may_paint(old self, self)
 
   // A person's press always counts as a touch, and that's never forgotten.
-  claim if old (@is_touched or @player.has_tap_waiting()) { @is_touched }
+  claim if old (@is_touched or not @player.waiting.is_empty()) { @is_touched }
 
   @move_hands()
   @land_drops()
@@ -110,6 +113,10 @@ spec fn has_new_lump(lumps: [Lump], liquid: Liquid) -> Bool {
   any laid in lumps { laid.liquid == liquid and laid.age == 0 }
 }
 
+spec fn has_worn_lump(lumps: [Lump], liquid: Liquid) -> Bool {
+  any laid in lumps { laid.liquid == liquid and laid.age != 0 }
+}
+
 // A lump adds some in the step that lays it, and in the one that finishes it.
 spec fn has_source(was: World, now: World, liquid: Liquid) -> Bool {
   has_landing(was.drops, liquid) or has_lump(was.lumps, liquid) or has_lump(now.lumps, liquid)
@@ -123,7 +130,8 @@ spec fn is_at_rest(world: World) -> Bool {
 
 // The child may change its tool during the step.
 spec fn may_paint(was: World, now: World) -> Bool {
-  (was.player.tool == :buffer and not was.player.is_idle())
+  (was.player.tool == :buffer and was.player.is_pressed)
+    or was.player.waiting.any(use => use.tool == :buffer)
     or (was.may_child_play and now.child.hand.tool == :buffer)
 }
 
@@ -131,17 +139,16 @@ spec fn may_paint(was: World, now: World) -> Bool {
 spec fn only_set_out(was: World, now: World) -> Bool {
   has_same_liquid(was.tray, now.tray) and every liquid: Liquid {
     has_landing(now.drops, liquid) == has_landing(was.drops, liquid)
-      and (not has_lump(now.lumps, liquid)
-        or has_lump(was.lumps, liquid)
-        or has_new_lump(now.lumps, liquid))
+      and (has_worn_lump(was.lumps, liquid) or not has_worn_lump(now.lumps, liquid))
   }
 }
 
 fn World.move_hands(edit self) {
   claim only_set_out(old self, self)
 
-  if @player.step(step_seconds) is some(use) {
-    @apply(use)
+  uses = @player.step(step_seconds)
+  @apply_all(uses)
+  if not uses.is_empty() {
     @child.step_aside(child.patience)
     @is_touched = true
   }
@@ -152,7 +159,7 @@ fn World.move_hands(edit self) {
     @child.step_aside(0.5)
   }
 
-  if @child.hand.step(step_seconds) is some(use) { @apply(use) }
+  @apply_all(@child.hand.step(step_seconds))
 }
 
 // A tray that only the child has played with may be thrown out. One that a person touched never is.
@@ -163,6 +170,21 @@ pub fn World.is_played_out(self) -> Bool {
 }
 
 pub fn World.hands(self) -> [Hand; 2] { [@child.hand, @player] }
+
+fn World.apply_all(edit self, uses: [Use]) {
+  claim only_set_out(old self, self)
+  claim has_same_buffer(old @tray, @tray) or uses.any(use => use.tool == :buffer)
+  claim @drops.size + @lumps.size <= old (@drops.size + @lumps.size) + uses.size
+  claim World.apply.calls.size == uses.size
+
+  for index, use in uses {
+    invariant only_set_out(old self, self)
+    invariant has_same_buffer(old @tray, @tray) or uses.any(other => other.tool == :buffer)
+    invariant @drops.size + @lumps.size <= old (@drops.size + @lumps.size) + index
+
+    @apply(use)
+  }
+}
 
 fn World.apply(edit self, use: Use) {
   // A drop or a lump goes where the tool was used. Only the oldest lump gives way, and only to a
