@@ -71,6 +71,12 @@ pub fn World.step(edit self) {
   claim never uses Tray.pour except [World.land_drops, World.dissolve_lumps]
   claim World.land_drops.calls.size == 1 and World.dissolve_lumps.calls.size == 1
 
+  // Nothing that a person did since the last step is lost.
+  claim any World.apply_all(_, uses) returned _ {
+    uses.size >= old @player.waiting.size
+      and identical(uses[..old @player.waiting.size], old @player.waiting)
+  }
+
   // Each new drop or lump takes a use of a tool, which only a hand makes.
   claim before World.apply(_, use) {
     last Hand.step returned uses and any made in uses { identical(made, use) }
@@ -100,6 +106,7 @@ pub fn World.step(edit self) {
 }
 
 spec fn is_landing(drop: Drop) -> Bool { drop.age + step_seconds >= dropper.fall_seconds }
+spec fn is_falling(drop: Drop) -> Bool { drop.age + step_seconds < dropper.fall_seconds }
 
 spec fn has_landing(drops: [Drop], liquid: Liquid) -> Bool {
   any drop in drops { drop.liquid == liquid and is_landing(drop) }
@@ -176,6 +183,7 @@ fn World.apply_all(edit self, uses: [Use]) {
   claim has_same_buffer(old @tray, @tray) or uses.any(use => use.tool == :buffer)
   claim @drops.size + @lumps.size <= old (@drops.size + @lumps.size) + uses.size
   claim World.apply.calls.size == uses.size
+  claim before World.apply(_, use) { identical(use, uses[World.apply.calls.size]) }
 
   for index, use in uses {
     invariant only_set_out(old self, self)
@@ -202,6 +210,10 @@ fn World.apply(edit self, use: Use) {
       and identical(@lumps[..@lumps.size - 1], (old @lumps)[max(old @lumps.size - 15, 0)..])
     _ => identical(@lumps, old @lumps)
   }
+
+  // Buffer is painted along the stretch that its dropper covered.
+  claim splash.paint.calls.size == (if use.tool == :buffer { 1 } else { 0 })
+  claim before splash.paint(_, from, to) { identical(from, use.from) and identical(to, use.at) }
 
   match use.tool.effect {
     :paint => {
@@ -233,7 +245,7 @@ fn World.land_drops(edit self) {
   )
   claim identical(@lumps, old @lumps)
 
-  // Each drop that lands is poured once, where it was aimed, and is then gone.
+  // Each drop that lands is poured once, where it was aimed, and is then gone. No other goes.
   claim before splash.pour(_, liquid, poured) {
     any drop in old @drops {
       is_landing(drop) and drop.liquid == liquid and identical(drop.at, poured.at)
@@ -241,7 +253,7 @@ fn World.land_drops(edit self) {
   }
 
   claim splash.pour.calls.size == (old @drops).count(is_landing)
-  claim @drops.size <= (old @drops).count(drop => not is_landing(drop))
+  claim @drops.size == (old @drops).count(is_falling)
   claim never uses Tray.pour except [splash.pour]
 
   for edit drop in @drops {
