@@ -190,6 +190,17 @@ test "the child tires of a tray after three minutes, but never of one that a per
   expect alone.is_played_out() and not shared.is_played_out() and not still.is_played_out()
 }
 
+test "a press saves a tray that the child has just tired of, before any step has seen it" {
+  var world = World.new(24, 16, :plain, 1)
+  world.may_child_play = true
+  world.run_for(181)
+  expect world.is_played_out()
+
+  world.player.press()
+  world.player.release()
+  expect not world.is_played_out()
+}
+
 data Stroke { tool: Tool, from: (i8, i8), to: (i8, i8) }
 
 // The strokes may be anywhere on the tray or off it, and they interrupt the child's own.
