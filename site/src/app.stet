@@ -20,6 +20,9 @@ claim never uses Tray.new except [World.new]
 claim never uses Tray.pour except [World.new, World.step]
 claim never uses Tray.paint_buffer except [World.new, World.step]
 
+// The page hears of a person's presses before it decides whether a tray is played out.
+claim before controls.pass_to(_) { input.pass_to called }
+
 var screen: HTMLCanvasElement? = none
 var has_gpu: Bool? = none
 

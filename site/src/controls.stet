@@ -14,7 +14,7 @@ pub var tray_number = 1
 
 pub fn pass_to(edit world: World) {
   // The page never throws out a tray that a person has touched, unless they ask.
-  claim before pour_fresh(_) { not (old world).is_touched }
+  claim before pour_fresh(_) { not (old world).is_touched and (old world).player.is_idle() }
 
   (world.player.tool, world.may_child_play) = (@chosen_tool, @may_child_play)
   if world.is_played_out() { pour_fresh(recipes.after(@recipe)) }

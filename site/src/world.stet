@@ -171,7 +171,7 @@ fn World.move_hands(edit self) {
 
 // A tray that only the child has played with may be thrown out. One that a person touched never is.
 pub fn World.is_played_out(self) -> Bool {
-  claim if @is_touched { not result }
+  claim if @is_touched or not @player.is_idle() { not result }
 
   @child.is_bored() and not @is_touched
 }
