@@ -173,7 +173,7 @@ fn World.move_hands(edit self) {
 pub fn World.is_played_out(self) -> Bool {
   claim if @is_touched or not @player.is_idle() { not result }
 
-  @child.is_bored() and not @is_touched
+  @child.is_bored() and not @is_touched and @player.is_idle()
 }
 
 pub fn World.hands(self) -> [Hand; 2] { [@child.hand, @player] }
