@@ -336,7 +336,7 @@ test "the child plays only while it's allowed to" {
 }
 
 fn tenths(figure: Str) -> Int {
-  figure.replace(".", "").to_int() else panic("it isn't a figure")
+  figure.replace(".", "").replace("−", "-").to_int() else panic("it isn't a figure")
 }
 
 test "acid and alkali count down together, and their difference waits for the next drop" {
@@ -354,9 +354,17 @@ test "acid and alkali count down together, and their difference waits for the ne
   wait(10s)
   [acid, alkali, difference] = tab.texts(css(".ledger dd")) else panic("there are three figures")
   expect acid < "1.0" and difference == "−2.0"
+  expect tenths(alkali) - tenths(acid) == 20
+}
 
-  // No two drops are quite equal, and each figure is rounded by itself.
-  expect 19 <= tenths(alkali) - tenths(acid) <= 21
+test "the figures add up while the two liquids cancel" {
+  set_time_limit(10m)
+  tab = open_garden()
+  for _ in 0..20 {
+    wait(200ms)
+    [acid, alkali, difference] = tab.texts(css(".ledger dd")) else panic("there are three figures")
+    expect tenths(acid) - tenths(alkali) == tenths(difference)
+  }
 }
 
 test "a held dropper drips at one pace, whatever the screen's frame rate" {
