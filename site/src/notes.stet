@@ -1,6 +1,6 @@
 // What the page says about the world.
+import ./figures { written }
 import ./secrets { Drawing }
-import ./splash { units_per_drop }
 import ./tray { Totals }
 import ./world { World }
 
@@ -46,18 +46,11 @@ pub view Secrets() {
 
 // The first two fall together as they cancel, and the third stays still until something is added.
 pub view Ledger() {
-  difference = @totals.acid - @totals.alkali
+  shown = figures.of(@totals)
 
   <dl class="ledger" data-tip="How many drops of each are in the jelly now" data-tip-side="top">
-    <div class="acid"><dt>"Acid"</dt><dd>{in_drops(@totals.acid)}</dd></div>
-    <div class="alkali"><dt>"Alkali"</dt><dd>{in_drops(@totals.alkali)}</dd></div>
-    <div><dt>"Difference"</dt><dd>{in_drops(difference)}</dd></div>
+    <div class="acid"><dt>"Acid"</dt><dd>{written(shown.acid)}</dd></div>
+    <div class="alkali"><dt>"Alkali"</dt><dd>{written(shown.alkali)}</dd></div>
+    <div><dt>"Difference"</dt><dd>{written(shown.difference)}</dd></div>
   </dl>
 }
-
-fn in_drops(units: Int) -> Text {
-  tenths = (units.abs() * 10 + units_per_drop / 2) / units_per_drop
-  "{if units < 0 and tenths > 0 { "−" } else { "" }}{tenths / 10}.{tenths % 10}"
-}
-
-expect [0, -1, 2_800_000, -7_000_000].map(in_drops) == ["0.0", "0.0", "1.0", "−2.5"]
