@@ -10,10 +10,14 @@ pub fn of(totals: Totals) -> Figures {
   claim is_near(result.acid, totals.acid) and is_near(result.alkali, totals.alkali)
   claim is_near(result.difference, totals.acid - totals.alkali)
 
+  // What was poured and what has canceled are each rounded once, so the figures move in step.
+  acid_poured = in_tenths(totals.acid + totals.salt)
+  alkali_poured = in_tenths(totals.alkali + totals.salt)
+  canceled = in_tenths(totals.salt)
   Figures {
-    acid: in_tenths(totals.acid),
-    alkali: in_tenths(totals.alkali),
-    difference: in_tenths(totals.acid - totals.alkali),
+    acid: acid_poured - canceled,
+    alkali: alkali_poured - canceled,
+    difference: acid_poured - alkali_poured,
   }
 }
 
