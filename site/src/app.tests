@@ -335,6 +335,17 @@ test "the child plays only while it's allowed to" {
   expect colored_spots(tab) > 5
 }
 
+test "the child leaves a tray that a person has just asked for alone for ten seconds" {
+  set_time_limit(10m)
+  tab = open_garden()
+  tab.click("Play by itself")
+  tab.set_frame_rate(20)
+  pour_fresh(tab, "Plain jelly")
+  wait(9500ms)
+  expect tab.texts(css(".ledger dd")) == ["0.0", "0.0", "0.0"]
+  expect becomes_true(5s, () => tab.texts(css(".ledger dd"))[2] != "0.0")
+}
+
 fn tenths(figure: Str) -> Int {
   figure.replace(".", "").replace("−", "-").to_int() else panic("it isn't a figure")
 }

@@ -115,6 +115,15 @@ test "the child waits while someone else plays, and does nothing when it may not
   expect world.tray.acid_poured + world.tray.alkali_poured > 0
 }
 
+test "the child waits while a person who has laid a lump still holds on" {
+  var world = small_world()
+  world.may_child_play = true
+  world.player.tool = :slice
+  world.player.press()
+  world.run_for(15)
+  expect world.lumps.size == 1
+}
+
 test "left alone, the child keeps both colors in the tray, and doodles only a few times" {
   set_time_limit(5m)
   var world = World.new(140, 80, :plain, each(1, 2))
