@@ -26,7 +26,7 @@ pub type Child {
   is_coloring_in: Bool,
   plan: List<Errand> = [],
   progress: F32? = none,
-  seconds_to_wait: F32 = 2,
+  pub readonly seconds_to_wait: F32 = 2,
   doodles: Size = 0,
   seconds_played: F64 = 0,
 }

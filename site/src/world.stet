@@ -96,6 +96,11 @@ pub fn World.step(edit self) {
   // A person's press always counts as a touch, and that's never forgotten.
   claim if old (@is_touched or not @player.waiting.is_empty()) { @is_touched }
 
+  // Whatever a person's hand is doing, the child's is off the tray, and its wait begins again.
+  claim if old (@may_child_play and not @player.is_idle()) {
+    @child.hand.is_idle() and @child.seconds_to_wait > 9.9
+  }
+
   @move_hands()
   @land_drops()
   @dissolve_lumps()
