@@ -46,7 +46,9 @@ fn size_of(canvas: HTMLCanvasElement) -> Vec2 {
 fn fresh_world(window: Vec2) -> World {
   (width, height) = layout.tray_shape(window)
   notes.start_over()
-  World.new(width, height, controls.recipe, u16(Random.below(65_536)))
+  var world = World.new(width, height, controls.recipe, u16(Random.below(65_536)))
+  if controls.is_asked_for { world.give_player_a_turn() }
+  world
 }
 
 // The world is kept on the CPU, so it outlasts a GPU that's taken away.

@@ -12,19 +12,24 @@ var may_child_play = true
 pub var recipe = Recipe.garden
 pub var tray_number = 1
 
+// Whether this tray is one that a person chose from the menu.
+pub var is_asked_for = false
+
 pub fn pass_to(edit world: World) {
   // The page never throws out a tray that a person has touched, unless they ask.
   claim before pour_fresh(_) { not (old world).is_touched and (old world).player.is_idle() }
 
   (world.player.tool, world.may_child_play) = (@chosen_tool, @may_child_play)
-  if world.is_played_out() { pour_fresh(recipes.after(@recipe)) }
+  if world.is_played_out() { pour_fresh(recipes.after(@recipe), is_asked_for: false) }
 }
 
 pub fn choose(tool: Tool) { @chosen_tool = tool }
 
 pub fn toggle_child() { @may_child_play = not @may_child_play }
 
-fn pour_fresh(choice: Recipe) { (@recipe, @tray_number) = (choice, @tray_number + 1) }
+fn pour_fresh(choice: Recipe, is_asked_for: Bool) {
+  (@recipe, @is_asked_for, @tray_number) = (choice, is_asked_for, @tray_number + 1)
+}
 
 table icon_of(tool: Tool) -> icons.Drawing {
   :juice or :suds or :buffer => icons.pipette
@@ -55,7 +60,9 @@ pub view FreshTray() {
       <Icon name={icons.refresh_cw}/><span class="roomy-only">"Fresh tray"</span>
     }
     for choice in Recipe.all {
-      <menus.MenuItem on.click={pour_fresh(choice)}>{choice.label}</menus.MenuItem>
+      <menus.MenuItem on.click={pour_fresh(choice, is_asked_for: true)}>
+        {choice.label}
+      </menus.MenuItem>
     }
   </menus.Menu>
 }

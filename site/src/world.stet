@@ -97,9 +97,7 @@ pub fn World.step(edit self) {
   claim if old (@is_touched or not @player.waiting.is_empty()) { @is_touched }
 
   // Whatever a person's hand is doing, the child's is off the tray, and its wait begins again.
-  claim if old (@may_child_play and not @player.is_idle()) {
-    @child.hand.is_idle() and @child.seconds_to_wait > 9.9
-  }
+  claim child_stands_aside(old self, self)
 
   @move_hands()
   @land_drops()
@@ -140,6 +138,12 @@ spec fn is_at_rest(world: World) -> Bool {
   is_left_alone(world) and world.drops.is_empty() and world.lumps.is_empty()
 }
 
+spec fn child_stands_aside(was: World, now: World) -> Bool {
+  was.player.is_idle()
+    or not was.may_child_play
+    or (now.child.hand.is_idle() and now.child.seconds_to_wait > 9.9)
+}
+
 // The child may change its tool during the step.
 spec fn may_paint(was: World, now: World) -> Bool {
   (was.player.tool == :buffer and was.player.is_pressed)
@@ -157,14 +161,15 @@ spec fn only_set_out(was: World, now: World) -> Bool {
 
 fn World.move_hands(edit self) {
   claim only_set_out(old self, self)
+  claim child_stands_aside(old self, self)
+  claim if old is_left_alone(self) { is_left_alone(self) and World.apply never called }
 
-  uses = @player.step(step_seconds)
-  @apply_all(uses)
-  if not uses.is_empty() {
-    @child.step_aside(child.patience)
+  if not @player.is_idle() {
+    @give_player_a_turn()
     @is_touched = true
   }
 
+  @apply_all(@player.step(step_seconds))
   if @may_child_play {
     @child.step(@tray, @lumps.size, step_seconds, edit @rng)
   } else {
@@ -173,6 +178,8 @@ fn World.move_hands(edit self) {
 
   @apply_all(@child.hand.step(step_seconds))
 }
+
+pub fn World.give_player_a_turn(edit self) { @child.step_aside(child.patience) }
 
 // A tray that only the child has played with may be thrown out. One that a person touched never is.
 pub fn World.is_played_out(self) -> Bool {
