@@ -1,6 +1,6 @@
 // The drawings, the veins and the child's choices are random. What these tests expect has to hold
 // for any of them, so a test looks for such a thing, and doesn't name its place.
-import test_tabs { BrowserTab, becomes_true, css, open_tab, wait }
+import test_tabs { BrowserTab, becomes_true, css, open_tab, role, wait }
 import ./looking {
   Hue, draw_line, hue_at, look, open_garden, open_plain_tray, pour_fresh, pixel, press_at,
 }
@@ -459,6 +459,22 @@ test "the tray can be played with the keyboard alone" {
   expect [hue_at(tab, 280, 252), hue_at(tab, 400, 252)] == [:green, :purple]
   expect tab.texts(css(".ledger dd")) == ["0.0", "1.0", "−1.0"]
   expect not tab.is_visible("Press on the jelly to drip. What's hidden in it?")
+}
+
+// The tips that show as someone presses Tab, all the way round the page.
+fn tips_by_keyboard(tab: BrowserTab) -> Set<Text> {
+  var tips = Set<Text>()
+  for _ in 0..15 {
+    tab.press("tab")
+    wait(1s)
+    for tip in tab.texts(role(:tooltip)) { _ = tips.add(tip) }
+  }
+
+  tips
+}
+
+test "the keyboard can find out what the figures count" {
+  expect tips_by_keyboard(open_tab("/")).has("How many drops of each are in the jelly now")
 }
 
 test "the help opens and closes" {
