@@ -477,6 +477,11 @@ test "the keyboard can find out what the figures count" {
   expect tips_by_keyboard(open_tab("/")).has("How many drops of each are in the jelly now")
 }
 
+test "the keyboard can reach every tip that the pointer can" {
+  tab = open_tab("/")
+  expect tips_by_keyboard(tab).size == tab.count(css("[data-tip]"))
+}
+
 test "the help opens and closes" {
   tab = open_tab("/")
   tab.press("?")
