@@ -48,7 +48,12 @@ pub view Secrets() {
 pub view Ledger() {
   shown = figures.of(@totals)
 
-  <dl class="ledger" data-tip="How many drops of each are in the jelly now" data-tip-side="top">
+  <dl
+    class="ledger"
+    tabindex="0"
+    data-tip="How many drops of each are in the jelly now"
+    data-tip-side="top"
+  >
     <div class="acid"><dt>"Acid"</dt><dd>{written(shown.acid)}</dd></div>
     <div class="alkali"><dt>"Alkali"</dt><dd>{written(shown.alkali)}</dd></div>
     <div><dt>"Difference"</dt><dd>{written(shown.difference)}</dd></div>
