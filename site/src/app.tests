@@ -490,6 +490,18 @@ test "the help opens and closes" {
   expect tab.count(css("dialog")) == 0
 }
 
+test "the help opens at its beginning, in any window" {
+  set_time_limit(10m)
+  tab = open_tab("/")
+  for (width, height) in [(844, 390), (800, 520), (320, 640), (1280, 800)] {
+    tab.resize(width, height)
+    tab.press("?")
+    wait(500ms)
+    expect tab.bounding_box(css("dialog h2")).y >= tab.bounding_box(css("dialog")).y
+    tab.press("escape")
+  }
+}
+
 test "every control is on the screen and clear of its neighbors, in any window" {
   set_time_limit(10m)
   tab = open_garden()
