@@ -14,7 +14,8 @@ pub view Help() {
   </button>
   if @is_open {
     <dialog.Dialog aria-label="About the experiment" on.close={@is_open = false}>
-      <h2>"How it works"</h2>
+      // The focus would otherwise start at the button, and scroll a short window to the end.
+      <h2 tabindex="-1" autofocus>"How it works"</h2>
       <p>"Red cabbage juice turns pink in acid, and blue, green and then yellow in alkali."</p>
       <div class="scale"><span>"Soapy"</span><span>"Neither"</span><span>"Sour"</span></div>
       <p>
