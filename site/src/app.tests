@@ -482,6 +482,13 @@ test "the keyboard can reach every tip that the pointer can" {
   expect tips_by_keyboard(tab).size == tab.count(css("[data-tip]"))
 }
 
+test "holding P down switches the child off, and it stays off" {
+  tab = open_tab("/")
+  tab.key_down("p")
+  tab.key_repeat("p")
+  expect tab.attribute("Play by itself", "aria-pressed") == "false"
+}
+
 test "the help opens and closes" {
   tab = open_tab("/")
   tab.press("?")
