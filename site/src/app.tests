@@ -1,6 +1,7 @@
 // The drawings, the veins and the child's choices are random. What these tests expect has to hold
 // for any of them, so a test looks for such a thing, and doesn't name its place.
 import test_tabs { BrowserTab, becomes_true, css, open_tab, role, wait }
+import ./keys
 import ./looking {
   Hue, draw_line, hue_at, look, open_garden, open_plain_tray, pour_fresh, pixel, press_at,
 }
@@ -487,6 +488,15 @@ test "holding P down switches the child off, and it stays off" {
   tab.key_down("p")
   tab.key_repeat("p")
   expect tab.attribute("Play by itself", "aria-pressed") == "false"
+}
+
+test "a shortcut that's held down does just what one press does" {
+  shortcut = keys.commands[each(0..keys.commands.size)].keys
+  tab = open_tab("/")
+  tab.key_down(shortcut)
+  once = tab.screen()
+  tab.key_repeat(shortcut)
+  expect tab.screen() == once
 }
 
 test "the help opens and closes" {
