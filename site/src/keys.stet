@@ -19,6 +19,7 @@ pub const commands: List<Command<Order>> = [
 var listener = Listener()
 
 pub fn press(event: KeyEvent) {
+  if event.repeat { return }
   order = @listener.press(event, commands) else return
   match order {
     :choose(tool) => controls.choose(tool)
