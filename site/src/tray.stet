@@ -96,6 +96,7 @@ pub fn Tray.totals(self) -> Totals {
 
   var totals = Totals { acid: 0, alkali: 0, salt: 0 }
   for index, cell in @cells {
+    // Acid that has made salt still counts as poured.
     invariant totals.acid + totals.salt == @cells[..index].sum(Cell.all_acid)
 
     // The same salt counts for the alkali too.
