@@ -6,12 +6,21 @@ A tray of red cabbage jelly, drawn in the browser by WebGPU. Lemon juice turns i
     stet test    # runs the tests, which need Chromium
     stet prove   # proves the rules
 
+## Questions for the owner
+The brief doesn't settle these, so each is left as it was built.
+
+1. **Should the child play on a tray that you've touched?** It does, ten seconds after you stop. So it can uncover a drawing that you hid for a friend within half a minute, wear it away later, and add doodles that never come off. It could leave such a tray alone, or switch itself off when you draw in buffer.
+2. **Should buffer take the color out of jelly that's already pink or green?** It does, so it's only invisible on purple, and those cells change color without their capacity being used up. It could leave a colored cell as it is.
+3. **Should every drop count in full?** What falls over a wall, or on a cell at full strength, never enters the jelly. A drop near a corner counts 0.5, and ten in one place count about 9, so a drop of each kind needn't cancel. The rest could run into nearby cells.
+4. **Should a tray be kept?** A reload or "Fresh tray" loses it, and neither asks first.
+5. **Should a fresh tray ever give away two drawings?** In a nearly square window, the opening colors sometimes reach a second one. They could be made smaller there.
+
 ## What you can do
 - **Drip** lemon juice or soapy water. Tap for a drop, or hold or drag for more.
 - **Draw in buffer,** which glistens for three seconds and then dries clear. Drip inside a closed shape to color it in.
 - **Lay a lemon slice or a bar of soap.** Each dissolves over 40 seconds, and pushes at a border all that time. A 17th takes the oldest away.
 - **Pour a fresh tray:** a garden or a sea with six secret drawings to find, a stained glass window to color in, or plain jelly.
-- **Watch.** A child takes a turn when you've stopped for ten seconds, unless you switch off "Play by itself". After three minutes on a tray that you haven't touched, it pours the next.
+- **Watch.** A child begins on the first tray after two seconds. Once you've played, or asked for a fresh tray, it waits until you've stopped for ten. Switching off "Play by itself" stops it. After three minutes on a tray that you haven't touched, it pours the next.
 
 The figures under the tray count the acid and alkali in the jelly, in drops. Press `?` for the keys.
 
@@ -19,7 +28,7 @@ The figures under the tray count the acid and alkali in the jelly, in drops. Pre
 The jelly is a grid of about 38,000 cells, whose contents are whole numbers.
 
 ### Proved of the jelly
-These are in site/src/cell.stet and tray.stet. No other code can write a cell, so they hold whatever the tools or the child do.
+These are in site/src/cell.stet, tray.stet and figures.stet. No other code can write a cell, so they hold whatever the tools or the child do.
 
 - **Acid and alkali cancel one for one.** Each unit that went into the tray is still there, or has made salt with exactly one unit of the other kind.
 - **Their difference over the whole tray changes only when something is added,** and then by exactly the amount that went in. Spreading doesn't change it, and nor does painting buffer. A dose goes in whole, unless its cell reaches full strength first.
@@ -27,23 +36,25 @@ These are in site/src/cell.stet and tray.stet. No other code can write a cell, s
 - **A buffer holds what it soaks up until the other liquid cancels it.** In a pour or a trade, it loses no more than the salt that's made, and it only gives any up to a neighbor that shows the other color.
 - **Only painting changes a capacity,** and it never lowers one. A new tray starts empty, with the capacities that were asked for. That bare jelly asks for a weak buffer is only tested.
 - **Two cells that trade only even out.** Neither tint overshoots, a clear difference always moves something, and nothing passes between two purple cells. Only cells that touch trade, and never through a wall. That every such pair gets its turn, and just how much flows, are only tested.
-- The totals behind the page's figures are the true sums over the cells. Rounding them to drops is only tested.
+- **The figures add up.** The totals behind them are the true sums over the cells, each figure is less than a tenth of a drop from its total, and Acid less Alkali is exactly Difference. While the two cancel, Difference stands still and neither of the others rises. Writing them on the page is only tested.
 
 ### Proved of the world
 These are in world.stet, hand.stet, splash.stet, secrets.stet and controls.stet. Once a fresh tray has its drawings and its opening colors, only the world's step can pour or paint on it, which the compiler checks from app.stet.
 
-- **Liquid is only added by a drop that lands or a lump that lies on the tray.** So the difference only rises with acid from one of those, and only falls with alkali. A step makes one splash for each of them, and every splash has the place and the liquid of one. A drop that has landed is gone. How much a splash holds and which cells it reaches are only tested, and so are a drop's falling time and a lump's 40 seconds.
+- **Liquid is only added by a drop that lands or a lump that lies on the tray.** So the difference only rises with acid from one of those, and only falls with alkali. A step makes one splash for each of them, and every splash has the place and the liquid of one. A drop that has landed is gone, and no other is. How much a splash holds and which cells it reaches are only tested, and so are a drop's falling time and a lump's 40 seconds.
 - **A step only makes a drop or a lump when a hand uses a tool,** and puts it where the tool was used, if that's on the jelly. So once you've let go, the child is off, and the last of them has gone, the difference stays as it is.
-- A tap is always used at the next step, at the place where it was last held down. Turning the pointer's place in the window into a place on the tray is only tested.
+- **Every press, and every stretch of a stroke of buffer, is used at the next step,** in order, with the tool and the place that it was made with. Turning the browser's events into those moves is only tested, and so are the cells that a stroke covers.
 - Capacities only change while you or the child use the buffer dropper, and that adds no liquid.
 - There are never more than 16 lumps, and laying a 17th takes away just the oldest.
-- Your press counts as a touch from the next step on, and the child's boredom never replaces a touched tray. That it does replace an untouched one is only tested.
+- The child's boredom never replaces a tray that you've pressed on, even if no step has seen the press yet. That it does replace an untouched one is only tested.
+- While your hand is down, the child's is off the tray, and its wait starts over. That it then sits out the ten seconds, and does so on a tray that you asked for, is only tested.
 - Bringing the list of found drawings up to date adds just those that are found, once each, and keeps its order. When a drawing counts as found is only tested.
 
 The proofs are about calls that return. Some indexes and sums, such as the index of a cell under a splash, are **checked at run time** instead, and a failure there would stop the world. `stet check -v` lists them. The browser, the GPU and Stet's page runtime are trusted.
 
 ### Only tested
 - That the tray matches a slow, plain version of the chemistry in model.tests, cell by cell, over random pours, coats and spreads.
+- That any run of moves, presses and changes of tool makes just the drops, lumps and buffer that a watcher would expect, in gestures.tests.
 - That a drop spreads evenly, and that borders advance, stall and retreat.
 - That a drop and a dab of buffer land under the pointer, also after the window has changed shape, and that the pace is the same at 30, 60 and 144 frames a second.
 - Where bubbles rise, and what the child does.
@@ -55,12 +66,11 @@ It has only been run on Chromium's software GPU, so its speed on a real one is u
 
 ## Where the brief was silent
 - Buffer stays where it's painted, and slows liquid that seeps through it. It holds what it soaks up until the other liquid cancels that.
-- Buffer that's painted on colored jelly soaks up the color, so it's only invisible on purple. Painting a cell twice doesn't make it stronger.
+- Painting a cell twice doesn't make it stronger.
 - Bare jelly is a very weak buffer too, which gives each color a sharp edge.
 - A lump adds its liquid as it dissolves, so the difference moves while one lies on the tray.
-- A tray takes its shape from the window when it's poured, and keeps it. Nothing is saved.
-- Each figure under the tray is rounded by itself, so Acid less Alkali may be a tenth away from Difference.
-- Two taps within one frame count as one, at the second place.
+- A tray takes its shape from the window when it's poured, and keeps it.
+- While the browser has no GPU, the world stands still, and presses on it are forgotten.
 
 ## The code
 It's all in site/src. The chemistry runs on the CPU, where it can be proved and counted, and the GPU draws it.
@@ -72,6 +82,6 @@ It's all in site/src. The chemistry runs on the CPU, where it can be proved and 
 | Fresh trays | recipes, secrets, garden_drawings, sea_drawings, stained_glass, shapes |
 | Things that move and are drawn | dropper, lump, fizz, surface |
 | The picture | scene, jelly, colors, kitchen, layout |
-| The page | app, controls, input, keys, notes, help |
+| The page | app, controls, input, keys, notes, figures, help |
 
 The page uses Stet's look, icons, menus, tooltips, dialog and shortcuts. None of the other ready-made parts has a job here.
