@@ -347,6 +347,64 @@ test "the child leaves a tray that a person has just asked for alone for ten sec
   expect becomes_true(5s, () => tab.texts(css(".ledger dd"))[2] != "0.0")
 }
 
+fn is_child_on(tab: BrowserTab) -> Bool {
+  tab.attribute("Play by itself", "aria-pressed") == "true"
+}
+
+test "drawing in buffer sends the child away until it's switched on again" {
+  set_time_limit(20m)
+  tab = open_garden()
+  tab.click("Play by itself")
+  pour_fresh(tab, "Plain jelly")
+  tab.click("Secret buffer")
+  draw_line(tab, (200, 252), (600, 252))
+  expect not is_child_on(tab)
+
+  tab.set_frame_rate(15)
+  wait(1m)
+  expect tab.texts(css(".ledger dd")) == ["0.0", "0.0", "0.0"]
+
+  tab.click("Play by itself")
+  expect becomes_true(5s, () => tab.texts(css(".ledger dd"))[2] != "0.0") and is_child_on(tab)
+
+  // This stroke goes over the first, so no cell gets any more buffer.
+  tab.set_frame_rate(60)
+  wait(100ms)
+  draw_line(tab, (300, 252), (500, 252))
+  expect not is_child_on(tab)
+}
+
+test "a dab of buffer from the keyboard sends the child away, from later trays too" {
+  set_time_limit(10m)
+  tab = open_plain_tray()
+  tab.click("Play by itself")
+  tab.focus(css("canvas"))
+  tab.press("3")
+  tab.press("space")
+  wait(50ms)
+  expect not is_child_on(tab)
+
+  pour_fresh(tab, "Plain jelly")
+  tab.set_frame_rate(15)
+  wait(15s)
+  expect not is_child_on(tab) and tab.texts(css(".ledger dd")) == ["0.0", "0.0", "0.0"]
+}
+
+test "choosing the buffer dropper, or dripping, leaves the child to begin ten seconds later" {
+  set_time_limit(10m)
+  tab = open_plain_tray()
+  tab.click("Play by itself")
+  tab.click("Secret buffer")
+  tab.point_at(css("canvas"), 300, 252)
+  wait(100ms)
+  tab.click("Lemon juice")
+  press_at(tab, 400, 252)
+  tab.set_frame_rate(20)
+  wait(9500ms)
+  expect is_child_on(tab) and tab.texts(css(".ledger dd")) == ["1.0", "0.0", "1.0"]
+  expect becomes_true(5s, () => tab.texts(css(".ledger dd"))[2] != "1.0") and is_child_on(tab)
+}
+
 fn tenths(figure: Str) -> Int {
   figure.replace(".", "").replace("−", "-").to_int() else panic("it isn't a figure")
 }
