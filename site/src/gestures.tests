@@ -49,6 +49,35 @@ test "buffer is painted wherever its dropper was held down, and nowhere else" (m
   expect world.tray.cells.map(cell => cell.capacity) == traced.cells.map(cell => cell.capacity)
 }
 
+// The tray is smaller than the hand's reach, so a stroke may miss it, graze it or cross it. Half
+// of the runs draw on jelly that's all buffer already.
+test "the child is sent away just when a person's buffer has touched the jelly" (moves: Moves) {
+  var world = World.new(8, 8, :plain, 1), watcher = Watcher {}
+  var traced = copy world.tray
+  bare = traced.cells.map(cell => cell.capacity)
+  if each(false, true) {
+    for y in [1, 4, 7] {
+      for move in [Move.choose(:buffer), :aim(0, y), :press, :aim(8, y), :release, :step] {
+        world.make(move)
+      }
+    }
+  }
+
+  world.may_child_play = true
+  for move in [Move.choose(:buffer), :aim(20, 20)] + moves + [Move.step] {
+    from = watcher.at
+    world.make(move)
+    watcher.see(move)
+    if watcher.is_down and watcher.tool == :buffer and move is not :choose(_) {
+      splash.paint(edit traced, from, watcher.at)
+    }
+
+    if move is :step {
+      expect world.may_child_play == (traced.cells.map(cell => cell.capacity) == bare)
+    }
+  }
+}
+
 test "each press makes one drop or lump, in its place and of its liquid" (moves: Moves) {
   var world = World.new(24, 24, :plain, 1), watcher = Watcher {}
   var drops = List<(Vec2, Liquid)>(), lumps = List<(Vec2, Liquid)>()

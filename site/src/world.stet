@@ -99,6 +99,16 @@ pub fn World.step(edit self) {
   // Whatever a person's hand is doing, the child's is off the tray, and its wait begins again.
   claim child_stands_aside(old self, self)
 
+  // A person who leaves buffer on the tray sends the child away, and nothing else does.
+  claim has_same_buffer(old @tray, @tray) or old @player.is_idle() or not @may_child_play
+  claim @may_child_play == old @may_child_play or (not @may_child_play and old is_drawing(@player))
+
+  // While it's away, it does nothing: only the person's hand has anything to use.
+  claim if not old @may_child_play { Child.step never called and @child.hand.is_idle() }
+  claim before Hand.step(hand, _) {
+    old @may_child_play or identical(hand, old @player) or hand.is_idle()
+  }
+
   @move_hands()
   @land_drops()
   @dissolve_lumps()
@@ -144,11 +154,13 @@ spec fn child_stands_aside(was: World, now: World) -> Bool {
     or (now.child.hand.is_idle() and now.child.seconds_to_wait > 9.9)
 }
 
+spec fn is_drawing(hand: Hand) -> Bool {
+  (hand.tool == :buffer and hand.is_pressed) or hand.waiting.any(use => use.tool == :buffer)
+}
+
 // The child may change its tool during the step.
 spec fn may_paint(was: World, now: World) -> Bool {
-  (was.player.tool == :buffer and was.player.is_pressed)
-    or was.player.waiting.any(use => use.tool == :buffer)
-    or (was.may_child_play and now.child.hand.tool == :buffer)
+  is_drawing(was.player) or (was.may_child_play and now.child.hand.tool == :buffer)
 }
 
 // The hands add no liquid themselves. Their drops have yet to fall, and their lumps are whole.
