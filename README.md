@@ -9,18 +9,17 @@ A tray of red cabbage jelly, drawn in the browser by WebGPU. Lemon juice turns i
 ## Questions for the owner
 The brief doesn't settle these, so each is left as it was built.
 
-1. **Should the child play on a tray that you've touched?** It does, ten seconds after you stop. So it can uncover a drawing that you hid for a friend within half a minute, wear it away later, and add doodles that never come off. It could leave such a tray alone, or switch itself off when you draw in buffer.
-2. **Should buffer take the color out of jelly that's already pink or green?** It does, so it's only invisible on purple, and those cells change color without their capacity being used up. It could leave a colored cell as it is.
-3. **Should every drop count in full?** What falls over a wall, or on a cell at full strength, never enters the jelly. A drop near a corner counts 0.5, and ten in one place count about 9, so a drop of each kind needn't cancel. The rest could run into nearby cells.
-4. **Should a tray be kept?** A reload or "Fresh tray" loses it, and neither asks first.
-5. **Should a fresh tray ever give away two drawings?** In a nearly square window, the opening colors sometimes reach a second one. They could be made smaller there.
+1. **Should buffer take the color out of jelly that's already pink or green?** It does, so it's only invisible on purple, and those cells change color without their capacity being used up. It could leave a colored cell as it is.
+2. **Should every drop count in full?** What falls over a wall, or on a cell at full strength, never enters the jelly. A drop near a corner counts 0.5, and ten in one place count about 9, so a drop of each kind needn't cancel. The rest could run into nearby cells.
+3. **Should a tray be kept?** A reload or "Fresh tray" loses it, and neither asks first.
+4. **Should a fresh tray ever give away two drawings?** In a nearly square window, the opening colors sometimes reach a second one. They could be made smaller there.
 
 ## What you can do
 - **Drip** lemon juice or soapy water. Tap for a drop, or hold or drag for more.
 - **Draw in buffer,** which glistens for three seconds and then dries clear. Drip inside a closed shape to color it in.
 - **Lay a lemon slice or a bar of soap.** Each dissolves over 40 seconds, and pushes at a border all that time. A 17th takes the oldest away.
 - **Pour a fresh tray:** a garden or a sea with six secret drawings to find, a stained glass window to color in, or plain jelly.
-- **Watch.** A child begins on the first tray after two seconds. Once you've played, or asked for a fresh tray, it waits until you've stopped for ten. Switching off "Play by itself" stops it. After three minutes on a tray that you haven't touched, it pours the next.
+- **Watch.** A child begins on the first tray after two seconds. Once you've played, or asked for a fresh tray, it waits until you've stopped for ten. Switching off "Play by itself" stops it. Painting any jelly with buffer switches it off too, and it stays off, on later trays as well, until you switch it on. After three minutes on a tray that you haven't touched, it pours the next.
 
 The figures under the tray count the acid and alkali in the jelly, in drops. Press `?` for the keys.
 
@@ -48,6 +47,7 @@ These are in world.stet, hand.stet, splash.stet, secrets.stet and controls.stet.
 - There are never more than 16 lumps, and laying a 17th takes away just the oldest.
 - The child's boredom never replaces a tray that you've pressed on, even if no step has seen the press yet. That it does replace an untouched one is only tested.
 - While your hand is down, the child's is off the tray, and its wait starts over. That it then sits out the ten seconds, and does so on a tray that you asked for, is only tested.
+- **A step in which you add buffer to the jelly switches the child off, and while it's off it does nothing.** No step switches it on, and only your own buffer dropper switches it off. That going over old buffer counts too, that a stroke beside the tray doesn't, and that the button shows it and keeps it for later trays, are only tested.
 - Bringing the list of found drawings up to date adds just those that are found, once each, and keeps its order. When a drawing counts as found is only tested.
 
 The proofs are about calls that return. Some indexes and sums, such as the index of a cell under a splash, are **checked at run time** instead, and a failure there would stop the world. `stet check -v` lists them. The browser, the GPU and Stet's page runtime are trusted.

@@ -78,6 +78,7 @@ task play {
       unspent -= step_seconds
     }
 
+    controls.take_from(world)
     notes.take_from(world, now)
     graphics.resize_to_display(canvas)
     scene.draw(world, canvas, size_of(canvas))

@@ -561,6 +561,7 @@ test "the help opens and closes" {
   tab = open_tab("/")
   tab.press("?")
   expect tab.has_text(css("dialog"), "they cancel, one for one")
+  expect tab.has_text(css("dialog"), "Drawing sends the child away")
   tab.click("Back to the jelly")
   expect tab.count(css("dialog")) == 0
 }

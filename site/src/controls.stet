@@ -23,6 +23,9 @@ pub fn pass_to(edit world: World) {
   if world.is_played_out() { pour_fresh(recipes.after(@recipe), is_asked_for: false) }
 }
 
+// A step may have sent the child away.
+pub fn take_from(world: World) { @may_child_play = world.may_child_play }
+
 pub fn choose(tool: Tool) { @chosen_tool = tool }
 
 pub fn toggle_child() { @may_child_play = not @may_child_play }

@@ -42,7 +42,7 @@ test "buffer is painted wherever its dropper was held down, and nowhere else" (m
     world.make(move)
     watcher.see(move)
     if watcher.is_down and watcher.tool == :buffer and move is not :choose(_) {
-      splash.paint(edit traced, from, watcher.at)
+      _ = splash.paint(edit traced, from, watcher.at)
     }
   }
 
@@ -69,7 +69,7 @@ test "the child is sent away just when a person's buffer has touched the jelly" 
     world.make(move)
     watcher.see(move)
     if watcher.is_down and watcher.tool == :buffer and move is not :choose(_) {
-      splash.paint(edit traced, from, watcher.at)
+      _ = splash.paint(edit traced, from, watcher.at)
     }
 
     if move is :step {

@@ -54,12 +54,20 @@ pub fn pour(edit tray: Tray, liquid: Liquid, splash: Splash) {
   })
 }
 
-// Paints buffer along a line.
-pub fn paint(edit tray: Tray, from: Vec2, to: Vec2) {
+// Paints buffer along a line. Returns whether it touched any jelly, even if that had buffer
+// already.
+pub fn paint(edit tray: Tray, from: Vec2, to: Vec2) -> Bool {
   claim has_same_liquid(old tray, tray)
+  claim result or has_same_buffer(old tray, tray)
 
+  var has_touched = false
   reach = (to - from).length() / 2 + brush_radius
   each_cell_near(tray.size(), from.mix(to, 0.5), reach, (index, at) => {
-    if shapes.line(at, from, to) <= brush_radius { tray.paint_buffer(index, painted_capacity) }
+    if shapes.line(at, from, to) <= brush_radius {
+      tray.paint_buffer(index, painted_capacity)
+      has_touched = true
+    }
   })
+
+  has_touched
 }

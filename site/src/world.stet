@@ -181,14 +181,17 @@ fn World.move_hands(edit self) {
     @is_touched = true
   }
 
-  @apply_all(@player.step(step_seconds))
+  has_drawn = @apply_all(@player.step(step_seconds))
   if @may_child_play {
     @child.step(@tray, @lumps.size, step_seconds, edit @rng)
   } else {
     @child.step_aside(0.5)
   }
 
-  @apply_all(@child.hand.step(step_seconds))
+  _ = @apply_all(@child.hand.step(step_seconds))
+
+  // The child would spoil a person's secret drawing.
+  if has_drawn { @may_child_play = false }
 }
 
 pub fn World.give_player_a_turn(edit self) { @child.step_aside(child.patience) }
@@ -202,23 +205,34 @@ pub fn World.is_played_out(self) -> Bool {
 
 pub fn World.hands(self) -> [Hand; 2] { [@child.hand, @player] }
 
-fn World.apply_all(edit self, uses: [Use]) {
+// Returns whether any jelly was painted.
+fn World.apply_all(edit self, uses: [Use]) -> Bool {
   claim only_set_out(old self, self)
-  claim has_same_buffer(old @tray, @tray) or uses.any(use => use.tool == :buffer)
+  claim if result {
+    uses.any(use => use.tool == :buffer)
+  } else {
+    has_same_buffer(old @tray, @tray)
+  }
+
   claim @drops.size + @lumps.size <= old (@drops.size + @lumps.size) + uses.size
   claim World.apply.calls.size == uses.size
   claim before World.apply(_, use) { identical(use, uses[World.apply.calls.size]) }
 
+  var has_painted = false
   for index, use in uses {
     invariant only_set_out(old self, self)
-    invariant has_same_buffer(old @tray, @tray) or uses.any(other => other.tool == :buffer)
+    invariant has_painted or has_same_buffer(old @tray, @tray)
+    invariant not has_painted or uses.any(other => other.tool == :buffer)
     invariant @drops.size + @lumps.size <= old (@drops.size + @lumps.size) + index
 
-    @apply(use)
+    if @apply(use) { has_painted = true }
   }
+
+  has_painted
 }
 
-fn World.apply(edit self, use: Use) {
+// Returns whether any jelly was painted.
+fn World.apply(edit self, use: Use) -> Bool {
   // A drop or a lump goes where the tool was used. Only the oldest lump gives way, and only to a
   // 17th.
   claim match use.tool.effect {
@@ -241,8 +255,8 @@ fn World.apply(edit self, use: Use) {
 
   match use.tool.effect {
     :paint => {
-      splash.paint(edit @tray, use.from, use.at)
       @surface.wet(use.from, use.at)
+      return splash.paint(edit @tray, use.from, use.at)
     }
     _ if not @is_on_jelly(use.at) => {}
     :drip(liquid) => @drops.push(Drop { at: use.at, liquid })
@@ -252,6 +266,8 @@ fn World.apply(edit self, use: Use) {
       @surface.disturb(use.at)
     }
   }
+
+  false
 }
 
 fn World.is_on_jelly(self, at: Vec2) -> Bool {

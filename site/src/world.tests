@@ -107,12 +107,21 @@ test "the child waits while someone else plays, and does nothing when it may not
   var world = small_world()
   world.run_for(5)
   world.may_child_play = true
-  world.tap(:buffer, 30, 20)
+  world.tap(:buffer, 30, -9)  // This misses the jelly, so it doesn't send the child away.
   world.run_for(9)
   expect world.tray.acid_poured + world.tray.alkali_poured == 0
 
   world.run_for(4)
   expect world.tray.acid_poured + world.tray.alkali_poured > 0
+}
+
+test "when a person draws, the child's drops still land and its lumps still lie there" {
+  var world = small_world()
+  world.may_child_play = true
+  while world.drops.is_empty() { world.step() }
+  (drops, lumps) = (world.drops.size, world.lumps.size)
+  world.tap(:buffer, 30, 20)
+  expect not world.may_child_play and world.drops.size == drops and world.lumps.size == lumps > 0
 }
 
 test "the child waits while a person who has laid a lump still holds on" {
@@ -140,6 +149,7 @@ test "left alone, the child keeps both colors in the tray, and doodles only a fe
 
   expect two_color_looks >= 14
   expect 100 < world.tray.cells.count(cell => cell.capacity == splash.painted_capacity) < 1500
+  expect world.may_child_play
 }
 
 fn World.found(self) -> List<Bool> { @secrets.map(secret => secret.is_found) }
