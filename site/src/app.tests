@@ -427,6 +427,58 @@ test "acid and alkali count down together, and their difference waits for the ne
   expect tenths(alkali) - tenths(acid) == 20
 }
 
+test "a drop in a corner counts in full, and one of the other kind cancels it" {
+  set_time_limit(10m)
+  tab = open_plain_tray()
+  press_at(tab, 58, 91)
+  wait(400ms)
+  expect tab.texts(css(".ledger dd")) == ["1.0", "0.0", "1.0"]
+
+  tab.click("Soapy water")
+  press_at(tab, 400, 252)
+  for _ in 0..10 {
+    wait(400ms)
+    expect tab.texts(css(".ledger dd"))[2] == "0.0"
+  }
+}
+
+test "ten drops in one place count ten, and ten in other places cancel them" {
+  set_time_limit(10m)
+  tab = open_plain_tray()
+  for _ in 0..10 {
+    press_at(tab, 400, 252)
+    wait(230ms)
+  }
+
+  wait(200ms)
+  expect tab.texts(css(".ledger dd")) == ["10.0", "0.0", "10.0"]
+
+  tab.click("Soapy water")
+  for k in 0..10 { press_at(tab, 60 + k * 75, 95 + k % 2 * 310) }
+  wait(400ms)
+  expect tab.texts(css(".ledger dd"))[2] == "0.0"
+}
+
+test "a dropper that's held still grows a puddle, and every drop of it counts" {
+  set_time_limit(10m)
+  tab = open_plain_tray()
+  tab.set_frame_rate(30)
+
+  // A drop falls at once, and then one every 14 steps.
+  press_at(tab, 400, 252, 20s)
+  tab.point_at(css("canvas"), 780, 60)
+  wait(1s)
+  expect tab.texts(css(".ledger dd")) == ["86.0", "0.0", "86.0"]
+
+  // The middle is at full strength, which is the palest pink.
+  tab.set_frame_rate(60)
+  wait(100ms)
+  look(tab)
+  expect hues_round(tab, 400, 252, 60).all(hue => hue is :pink | :pale)
+  expect hues_across(tab, 60, 740, 252).count(hue => hue == :purple) == 2
+  expect [(62, 95), (738, 95), (62, 408), (738, 408)].all(((x, y)) => hue_at(tab, x, y) == :purple)
+}
+
 test "the figures add up while the two liquids cancel" {
   set_time_limit(10m)
   tab = open_garden()

@@ -41,6 +41,22 @@ test "a drop adds nothing while it falls, and then one drop's worth, once" {
   expect (changes[8] * sign - splash.units_per_drop).abs() < splash.units_per_drop / 200
 }
 
+test "a tray that's full of acid takes no more, but takes a whole drop of alkali" {
+  var world = World.new(24, 16, :plain, 1)
+  for index in 0..24 * 16 {
+    for _ in 0..2 { _ = world.tray.pour(index, :acid, 60_000) }
+  }
+
+  full = world.tray.totals()
+  world.tap(:juice, 12, 8)
+  world.run_for(1)
+  expect world.tray.totals() == full and world.drops.is_empty()
+
+  world.tap(:suds, 12, 8)
+  world.run_for(1)
+  expect world.difference() == full.acid - splash.units_per_drop
+}
+
 test "a lump adds a little at every step for 40 seconds, and less as it shrinks" {
   (tool, sign) = each((Tool.slice, 1), (Tool.bar, -1))
   var world = small_world()
