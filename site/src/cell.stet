@@ -55,6 +55,11 @@ pub inline fn Cell.alkali(self) -> Int {
 pub fn Cell.all_acid(self) -> Int { @acid() + @salt }
 pub fn Cell.all_alkali(self) -> Int { @alkali() + @salt }
 
+// How much more of a liquid would bring the cell to full strength.
+pub spec fn Cell.room_for(self, liquid: Liquid) -> Int {
+  max_strength + @capacity + (if liquid == :acid { -@balance } else { @balance })
+}
+
 // How much of each liquid the buffer has soaked up.
 pub spec fn Cell.held_acid(self) -> Int { min(@acid(), @capacity) }
 pub spec fn Cell.held_alkali(self) -> Int { min(@alkali(), @capacity) }

@@ -50,6 +50,20 @@ pub spec fn difference(tray: Tray) -> Int {
   tray.cells.sum(Cell.acid) - tray.cells.sum(Cell.alkali)
 }
 
+pub spec fn room_for(tray: Tray, liquid: Liquid) -> Int {
+  match liquid {
+    :acid => tray.cells.sum(cell => cell.room_for(:acid))
+    :alkali => tray.cells.sum(cell => cell.room_for(:alkali))
+  }
+}
+
+pub spec fn added(was: Tray, now: Tray, liquid: Liquid) -> Int {
+  match liquid {
+    :acid => now.acid_poured - was.acid_poured
+    :alkali => now.alkali_poured - was.alkali_poured
+  }
+}
+
 // Nothing was added, though some may have moved or made salt.
 pub spec fn has_same_liquid(was: Tray, now: Tray) -> Bool {
   now.acid_poured == was.acid_poured and now.alkali_poured == was.alkali_poured

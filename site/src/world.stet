@@ -14,7 +14,9 @@ import ./recipes { Recipe }
 import ./secrets { Secret }
 import ./splash
 import ./surface { Surface }
-import ./tray { Side, Tray, adds_only, difference, has_same_buffer, has_same_liquid }
+import ./tray {
+  Side, Tray, added, adds_only, difference, has_same_buffer, has_same_liquid, room_for,
+}
 
 pub const step_seconds: F32 = 1.0 / 60.0
 const spreads_per_step = 2
@@ -71,6 +73,15 @@ pub fn World.step(edit self) {
   claim never uses Tray.pour except [World.land_drops, World.dissolve_lumps]
   claim World.land_drops.calls.size == 1 and World.dissolve_lumps.calls.size == 1
 
+  // Every drop that lands goes in whole, as far as the tray has room. Only a lump adds any more.
+  claim every liquid: Liquid {
+    due = old landing(@drops, liquid) * splash.units_per_drop
+    added(old @tray, @tray, liquid) >= min(due, old room_for(@tray, liquid))
+      and (added(old @tray, @tray, liquid) <= due
+        or has_lump(old @lumps, liquid)
+        or has_lump(@lumps, liquid))
+  }
+
   // Nothing that a person did since the last step is lost.
   claim any World.apply_all(_, uses) returned _ {
     uses.size >= old @player.waiting.size
@@ -120,6 +131,10 @@ pub fn World.step(edit self) {
 
 spec fn is_landing(drop: Drop) -> Bool { drop.age + step_seconds >= dropper.fall_seconds }
 spec fn is_falling(drop: Drop) -> Bool { drop.age + step_seconds < dropper.fall_seconds }
+
+spec fn landing(drops: [Drop], liquid: Liquid) -> Int {
+  drops.count(drop => drop.liquid == liquid and is_landing(drop))
+}
 
 spec fn has_landing(drops: [Drop], liquid: Liquid) -> Bool {
   any drop in drops { drop.liquid == liquid and is_landing(drop) }

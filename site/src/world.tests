@@ -57,6 +57,26 @@ test "a tray that's full of acid takes no more, but takes a whole drop of alkali
   expect world.difference() == full.acid - splash.units_per_drop
 }
 
+type Place = Int where 0 <= it < 48
+data Drips { is_acid: Bool, x: Place, y: Place, count: Int } where 1 <= count <= 8
+type Shower = List<Drips> where it.size <= 8
+
+// The tray is full after about 12 drops, and the line of buffer makes some cells deeper than
+// others.
+test "wherever a drop lands, it goes in whole, or else no cell has room for more" (shower: Shower) {
+  var world = World.new(24, 24, :plain, 1)
+  _ = splash.paint(edit world.tray, vec2(3, 5), vec2(9, 5))
+  for drips in shower {
+    (tool, sign) = if drips.is_acid { (Tool.juice, 1) } else { (Tool.suds, -1) }
+    for _ in 0..drips.count {
+      world.tap(tool, F32(drips.x) / 2, F32(drips.y) / 2)
+      change = world.changes(10).sum() * sign
+      is_full = world.tray.cells.all(cell => cell.tint() * sign == 60_000)
+      expect change == splash.units_per_drop or (is_full and 0 <= change < splash.units_per_drop)
+    }
+  }
+}
+
 test "a lump adds a little at every step for 40 seconds, and less as it shrinks" {
   (tool, sign) = each((Tool.slice, 1), (Tool.bar, -1))
   var world = small_world()
