@@ -10,12 +10,11 @@ A tray of red cabbage jelly, drawn in the browser by WebGPU. Lemon juice turns i
 The brief doesn't settle these, so each is left as it was built.
 
 1. **Should buffer take the color out of jelly that's already pink or green?** It does, so it's only invisible on purple, and those cells change color without their capacity being used up. It could leave a colored cell as it is.
-2. **Should every drop count in full?** What falls over a wall, or on a cell at full strength, never enters the jelly. A drop near a corner counts 0.5, and ten in one place count about 9, so a drop of each kind needn't cancel. The rest could run into nearby cells.
-3. **Should a tray be kept?** A reload or "Fresh tray" loses it, and neither asks first.
-4. **Should a fresh tray ever give away two drawings?** In a nearly square window, the opening colors sometimes reach a second one. They could be made smaller there.
+2. **Should a tray be kept?** A reload or "Fresh tray" loses it, and neither asks first.
+3. **Should a fresh tray ever give away two drawings?** In a nearly square window, the opening colors sometimes reach a second one. They could be made smaller there.
 
 ## What you can do
-- **Drip** lemon juice or soapy water. Tap for a drop, or hold or drag for more.
+- **Drip** lemon juice or soapy water. Tap for a drop, or hold or drag for more. Every drop on the jelly counts 1.0. What doesn't fit under it goes into the jelly close by, so a dropper that's held still grows a puddle.
 - **Draw in buffer,** which glistens for three seconds and then dries clear. Drip inside a closed shape to color it in.
 - **Lay a lemon slice or a bar of soap.** Each dissolves over 40 seconds, and pushes at a border all that time. A 17th takes the oldest away.
 - **Pour a fresh tray:** a garden or a sea with six secret drawings to find, a stained glass window to color in, or plain jelly.
@@ -40,7 +39,8 @@ These are in site/src/cell.stet, tray.stet and figures.stet. No other code can w
 ### Proved of the world
 These are in world.stet, hand.stet, splash.stet, secrets.stet and controls.stet. Once a fresh tray has its drawings and its opening colors, only the world's step can pour or paint on it, which the compiler checks from app.stet.
 
-- **Liquid is only added by a drop that lands or a lump that lies on the tray.** So the difference only rises with acid from one of those, and only falls with alkali. A step makes one splash for each of them, and every splash has the place and the liquid of one. A drop that has landed is gone, and no other is. How much a splash holds and which cells it reaches are only tested, and so are a drop's falling time and a lump's 40 seconds.
+- **Liquid is only added by a drop that lands or a lump that lies on the tray.** So the difference only rises with acid from one of those, and only falls with alkali. A step makes one splash for each of them, and every splash has the place and the liquid of one. A drop that has landed is gone, and no other is. How much a lump's splash holds and which cells a splash reaches are only tested, and so are a drop's falling time and a lump's 40 seconds.
+- **Every drop that lands adds exactly one drop,** wherever it lands and whoever drips it. It only adds less when that fills every cell of the tray. That the overflow goes to the nearest cells with room is only tested.
 - **A step only makes a drop or a lump when a hand uses a tool,** and puts it where the tool was used, if that's on the jelly. So once you've let go, the child is off, and the last of them has gone, the difference stays as it is.
 - **Every press, and every stretch of a stroke of buffer, is used at the next step,** in order, with the tool and the place that it was made with. Turning the browser's events into those moves is only tested, and so are the cells that a stroke covers.
 - Capacities only change while you or the child use the buffer dropper, and that adds no liquid.
@@ -68,7 +68,8 @@ It has only been run on Chromium's software GPU, so its speed on a real one is u
 - Buffer stays where it's painted, and slows liquid that seeps through it. It holds what it soaks up until the other liquid cancels that.
 - Painting a cell twice doesn't make it stronger.
 - Bare jelly is a very weak buffer too, which gives each color a sharp edge.
-- A lump adds its liquid as it dissolves, so the difference moves while one lies on the tray.
+- A lump adds its liquid as it dissolves, so the difference moves while one lies on the tray. What it has over a wall or a full cell is left out.
+- A drop beside a wall is shared among the cells that it covers, so it's stronger there. A puddle uses up any buffer in its way.
 - A tray takes its shape from the window when it's poured, and keeps it.
 - While the browser has no GPU, the world stands still, and presses on it are forgotten.
 

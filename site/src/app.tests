@@ -495,8 +495,7 @@ test "a held dropper drips at one pace, whatever the screen's frame rate" {
   tab.set_frame_rate(each(30, 60, 144))
   wait(100ms)
 
-  // The first drop falls at once, and the rest nearly a quarter of a second apart. More than three
-  // would bring the middle to full strength, where it takes no more.
+  // The first drop falls at once, and the rest nearly a quarter of a second apart.
   press_at(tab, 400, 252, 580ms)
   wait(1s)
   expect tab.texts(css(".ledger dd")) == ["3.0", "0.0", "3.0"]

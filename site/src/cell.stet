@@ -1,6 +1,6 @@
 // The chemistry of one cell of jelly, and of two that touch. All amounts are whole units.
 
-// A cell this strong is as strong as the liquid in the dropper, so more drops do nothing to it.
+// A cell this strong is as strong as the liquid in the dropper, so it has no room for more.
 pub const max_strength = 60_000
 pub const max_capacity = 60_000
 
@@ -56,7 +56,9 @@ pub fn Cell.all_acid(self) -> Int { @acid() + @salt }
 pub fn Cell.all_alkali(self) -> Int { @alkali() + @salt }
 
 // How much more of a liquid would bring the cell to full strength.
-pub spec fn Cell.room_for(self, liquid: Liquid) -> Int {
+pub inline fn Cell.room_for(self, liquid: Liquid) -> Size {
+  claim (result == 0) == (@tint() == (if liquid == :acid { max_strength } else { -max_strength }))
+
   max_strength + @capacity + (if liquid == :acid { -@balance } else { @balance })
 }
 
@@ -81,9 +83,10 @@ pub inline fn Cell.tint(self) -> Tint {
 }
 
 // Returns how much of the dose went in.
-pub fn Cell.pour(edit self, liquid: Liquid, dose: Dose) -> Dose {
+pub fn Cell.pour(edit self, liquid: Liquid, dose: Size) -> Size {
   // All of it goes in, unless the cell reaches full strength first.
   claim result == dose or (result < dose and @tint().abs() == max_strength)
+  claim result == min(dose, old @room_for(liquid))
 
   // Each unit either stays, or makes salt with one unit of the other liquid.
   claim @all_acid() == old @all_acid() + (if liquid == :acid { result } else { 0 })

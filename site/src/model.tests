@@ -63,7 +63,7 @@ fn Model.spread(edit self) {
   }
 }
 
-type Step = pour(u8, Liquid, Dose) | paint(u8, Capacity) | spread
+type Step = pour(u8, Liquid, Dose) | flood(u8, Liquid) | paint(u8, Capacity) | spread
 type Steps = List<Step> where it.size <= 30
 type SmallSide = Int where 2 <= it <= 5
 
@@ -87,6 +87,10 @@ test "a tray agrees with the plain version, cell by cell" (
       :pour(place, liquid, dose) => {
         _ = tray.pour(place % (width * height), liquid, dose)
         model.pour(place % (width * height), liquid, dose)
+      }
+      :flood(place, liquid) => {
+        _ = tray.pour(place % (width * height), liquid, 1_000_000)
+        model.pour(place % (width * height), liquid, 1_000_000)
       }
       :paint(place, capacity) => {
         tray.paint_buffer(place % (width * height), capacity)

@@ -3,10 +3,10 @@
 import math { tau }
 import random { Rng }
 import shading { Vec2, cos, vec2 }
-import ./cell { Liquid, max_strength }
+import ./cell { Dose, Liquid, max_strength }
 import ./chance
 import ./shapes
-import ./tray { Tray, adds_only, has_same_buffer, has_same_liquid }
+import ./tray { Tray, added, adds_only, has_same_buffer, has_same_liquid, room_for }
 
 pub const brush_radius: F32 = 2.3
 
@@ -29,9 +29,20 @@ pub fn each_cell_near(size: Vec2, center: Vec2, radius: F32, visit: fn(Size, Vec
 // A splash is shaped like a flower. `strength` is the dose at its center, and `turn` is in radians.
 pub data Splash { at: Vec2, radius: F32, strength: F32, petals: u8 = 0, turn: F32 = 0 }
 
-// A drop holds this much, to within a fraction of a percent.
+// Calls `visit` with the index, the center and the dose of each cell that may be under the splash.
+pub fn Splash.each_dose(self, size: Vec2, visit: fn(Size, Vec2, Dose)) {
+  each_cell_near(size, @at, @radius, (index, at) => {
+    offset = at - @at
+    petal = cos(offset.y.atan2(offset.x) * F32(@petals) + @turn)
+    share = 1 - offset.length() / (@radius * (0.8 + 0.2 * petal))
+    visit(index, at, (@strength * share).to_int_clamped(0, max_strength))
+  })
+}
+
+// Every drop holds exactly this much.
 pub const units_per_drop = 2_803_000
 
+// On open jelly, its doses come to within half a percent of a drop.
 pub fn of_drop(at: Vec2, edit rng: Rng) -> Splash {
   Splash {
     at,
@@ -42,16 +53,64 @@ pub fn of_drop(at: Vec2, edit rng: Rng) -> Splash {
   }
 }
 
+// What falls over a wall, or on a cell at full strength, is left out.
 pub fn pour(edit tray: Tray, liquid: Liquid, splash: Splash) {
   claim has_same_buffer(old tray, tray)
   claim adds_only(old tray, tray, liquid == :acid, liquid == :alkali)
 
-  each_cell_near(tray.size(), splash.at, splash.radius, (index, at) => {
-    offset = at - splash.at
-    petal = cos(offset.y.atan2(offset.x) * F32(splash.petals) + splash.turn)
-    share = 1 - offset.length() / (splash.radius * (0.8 + 0.2 * petal))
-    _ = tray.pour(index, liquid, (splash.strength * share).to_int_clamped(0, max_strength))
-  })
+  splash.each_dose(tray.size(), (index, _, dose) => { _ = tray.pour(index, liquid, dose) })
+}
+
+// Pours exactly one drop, in the shape of the splash. Beside a wall, fewer cells share it.
+pub fn pour_drop(edit tray: Tray, liquid: Liquid, splash: Splash) {
+  claim has_same_buffer(old tray, tray)
+  claim adds_only(old tray, tray, liquid == :acid, liquid == :alkali)
+  claim added(old tray, tray, liquid) == min(units_per_drop, old room_for(tray, liquid))
+
+  var doses = List<(Size, Dose)>()
+  splash.each_dose(tray.size(), (index, _, dose) => if dose > 0 { doses.push((index, dose)) })
+
+  // Each cell takes its part of what's still to be shared, so nothing is lost in rounding.
+  var parts = doses.sum(((_, dose)) => Int(dose))
+  var unshared: Size = units_per_drop, left: Size = units_per_drop
+  for (index, dose) in doses {
+    share = unshared * dose / parts
+    (unshared, parts) = (unshared - share, parts - dose)
+    left -= tray.pour(index, liquid, share)
+  }
+
+  if left > 0 { overflow(edit tray, liquid, splash.at, left) }
+}
+
+// Fills the nearest cells that have room, in wider and wider rings. It comes to each cell just
+// once, so a tray that's nearly full doesn't hold the world up.
+fn overflow(edit tray: Tray, liquid: Liquid, center: Vec2, amount: Size) {
+  (width, height) = (tray.width, tray.height)
+  (column, row) = (center.x.to_int_clamped(0, width - 1), center.y.to_int_clamped(0, height - 1))
+  var left = amount
+
+  // In each row, the cells that are less than this far from `column` are full.
+  var reached = List.filled(height, 0)
+  for radius in 0..width + height {
+    for y in 0..height {
+      var across = reached[y]
+      while across < width and across * across + (y - row) * (y - row) <= radius * radius {
+        top_up(edit tray, liquid, column - across, y, edit left)
+        top_up(edit tray, liquid, column + across, y, edit left)
+        if left == 0 { return }
+        across += 1
+      }
+
+      reached[y] = across
+    }
+  }
+}
+
+// Looking at a full cell is much quicker than pouring on it.
+inline fn top_up(edit tray: Tray, liquid: Liquid, x: Int, y: Size, edit left: Size) {
+  if 0 <= x < tray.width and tray.cells[y * tray.width + x].room_for(liquid) > 0 {
+    left -= tray.pour(y * tray.width + x, liquid, left)
+  }
 }
 
 // Paints buffer along a line. Returns whether it touched any jelly, even if that had buffer

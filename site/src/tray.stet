@@ -1,7 +1,7 @@
 // A tray of jelly, and the books that it keeps. Other modules can only change a Tray through these
 // methods, so its rules hold whatever they do.
 import shading { Vec2, vec2 }
-import ./cell { Capacity, Cell, Dose, Ease, Liquid }
+import ./cell { Capacity, Cell, Ease, Liquid }
 
 pub type Side = Int where 2 <= it <= 1024
 
@@ -125,7 +125,7 @@ pub fn Tray.totals(self) -> Totals {
 }
 
 // Returns how much of the dose went in.
-pub fn Tray.pour(edit self, index: Size, liquid: Liquid, dose: Dose) -> Dose {
+pub fn Tray.pour(edit self, index: Size, liquid: Liquid, dose: Size) -> Size {
   require index < @cells.size
   claim result == dose or (result < dose and @cells[index].tint().abs() == cell.max_strength)
   claim difference(self) == old difference(self) + (if liquid == :acid { result } else { -result })

@@ -1,3 +1,5 @@
+import ./cell { Dose }
+
 fn even_tray(width: Side, height: Side) -> Tray {
   Tray.new(width, height, (_, _) => Grain { capacity: 0, ease: 64 })
 }

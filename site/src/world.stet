@@ -301,20 +301,20 @@ fn World.land_drops(edit self) {
   claim identical(@lumps, old @lumps)
 
   // Each drop that lands is poured once, where it was aimed, and is then gone. No other goes.
-  claim before splash.pour(_, liquid, poured) {
+  claim before splash.pour_drop(_, liquid, poured) {
     any drop in old @drops {
       is_landing(drop) and drop.liquid == liquid and identical(drop.at, poured.at)
     }
   }
 
-  claim splash.pour.calls.size == (old @drops).count(is_landing)
+  claim splash.pour_drop.calls.size == (old @drops).count(is_landing)
   claim @drops.size == (old @drops).count(is_falling)
-  claim never uses Tray.pour except [splash.pour]
+  claim never uses Tray.pour except [splash.pour_drop]
 
   for edit drop in @drops {
     drop.age += step_seconds
     if drop.age >= dropper.fall_seconds {
-      splash.pour(edit @tray, drop.liquid, splash.of_drop(drop.at, edit @rng))
+      splash.pour_drop(edit @tray, drop.liquid, splash.of_drop(drop.at, edit @rng))
       @surface.disturb(drop.at)
     }
   }

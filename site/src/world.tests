@@ -38,7 +38,7 @@ test "a drop adds nothing while it falls, and then one drop's worth, once" {
 
   changes = world.changes(60)
   expect changes.count(change => change != 0) == 1
-  expect (changes[8] * sign - splash.units_per_drop).abs() < splash.units_per_drop / 200
+  expect changes[8] * sign == splash.units_per_drop
 }
 
 test "a tray that's full of acid takes no more, but takes a whole drop of alkali" {
