@@ -28,6 +28,14 @@ test "a secret is found while it's an island: not before, nor once its buffer is
   expect hidden.all(secret => is_found_in(secret, tray))
 }
 
+test "a trace of color that's drawn as purple doesn't find a secret" {
+  var tray = Tray.new(266, 142, (_, _) => Grain { capacity: 0, ease: 64 })
+  var rng = random.new(1)
+  hidden = hide(edit tray, Drawing.all[..6], edit rng)
+  wash(edit tray, each(Liquid.acid, Liquid.alkali), 40)
+  expect hidden.all(secret => not is_found_in(secret, tray))
+}
+
 test "no drawing touches another, or the tray's wall" {
   (width, height) = each((289, 131), (195, 195), (196, 194), (144, 262))
   var tray = Tray.new(width, height, (_, _) => Grain { capacity: 0, ease: 64 })
