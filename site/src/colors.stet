@@ -4,6 +4,9 @@ import ./cell { max_strength }
 
 pub const purple = srgb(0x47196f)
 
+// A cell with this much tint is drawn wholly in its color. With less, it fades into the purple.
+pub const visible_tint = 90
+
 // Each ramp has five colors, from the faintest trace of a liquid to its full strength.
 const acid_ramp: [Rgb; 5] = [
   srgb(0xa62cae), srgb(0xe6359a), srgb(0xff649c), srgb(0xff9cba), srgb(0xffcfe0),

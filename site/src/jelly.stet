@@ -25,7 +25,7 @@ pub fn chart(edit frame: Frame, tray: Tray, veins: gpu.Buffer<F32>) -> Texture {
     pass.fill(pixel => {
       index = u32(pixel.row()) * width + u32(pixel.column())
       tint = tints.items()[index]
-      rgb(colors.level_of(tint), min(abs(tint) / 90, 1), veins.items()[index])
+      rgb(colors.level_of(tint), min(abs(tint) / colors.visible_tint, 1), veins.items()[index])
     })
   })
 

@@ -3,6 +3,7 @@ import random { Rng }
 import shading { Vec2, direction, vec2 }
 import ./cell { max_capacity }
 import ./chance
+import ./colors { visible_tint }
 import ./garden_drawings
 import ./sea_drawings
 import ./splash
@@ -92,6 +93,11 @@ fn paint(edit tray: Tray, drawing: Drawing, center: Vec2, turn: Vec2) -> Secret 
 // round.
 pub fn Secret.look_in(edit self, tray: Tray) {
   claim @drawing == old @drawing and (@is_found or not old @is_found)
+
+  // It's never counted while more than a tenth of the jelly round it is too faint to see.
+  claim @is_found == old @is_found
+    or @surround.count(index => tray.cells[index].tint().abs() >= visible_tint) * 10
+      >= @surround.size * 9
 
   if @is_found { return }
   purple = @outline.count(index => tray.cells[index].tint() == 0)

@@ -36,6 +36,13 @@ test "a trace of color that's drawn as purple doesn't find a secret" {
   expect hidden.all(secret => not is_found_in(secret, tray))
 }
 
+// Purple has about 0.06 of red and 0.16 of blue.
+test "the faintest color that counts is far from purple" {
+  (pink, blue) = (F32(visible_tint), -F32(visible_tint))
+  expect colors.at_level(colors.level_of(pink)).r > colors.purple.r * 3
+  expect colors.at_level(colors.level_of(blue)).b > colors.purple.b * 2
+}
+
 test "no drawing touches another, or the tray's wall" {
   (width, height) = each((289, 131), (195, 195), (196, 194), (144, 262))
   var tray = Tray.new(width, height, (_, _) => Grain { capacity: 0, ease: 64 })
