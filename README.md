@@ -48,7 +48,8 @@ These are in world.stet, hand.stet, splash.stet, secrets.stet and controls.stet.
 - The child's boredom never replaces a tray that you've pressed on, even if no step has seen the press yet. That it does replace an untouched one is only tested.
 - While your hand is down, the child's is off the tray, and its wait starts over. That it then sits out the ten seconds, and does so on a tray that you asked for, is only tested.
 - **A step in which you add buffer to the jelly switches the child off, and while it's off it does nothing.** No step switches it on, and only your own buffer dropper switches it off. That going over old buffer counts too, that a stroke beside the tray doesn't, and that the button shows it and keeps it for later trays, are only tested.
-- Bringing the list of found drawings up to date adds just those that are found, once each, and keeps its order. When a drawing counts as found is only tested.
+- Bringing the list of found drawings up to date adds just those that are found, once each, and keeps its order.
+- **A drawing is only counted as found with plain color round nine tenths of it.** Plain color is a tint that the picture draws at its full depth, so a fainter trace doesn't count. Which cells lie round a drawing, that most of its outline has to be purple, and that one which stands out is counted, are only tested.
 
 The proofs are about calls that return. Some indexes and sums, such as the index of a cell under a splash, are **checked at run time** instead, and a failure there would stop the world. `stet check -v` lists them. The browser, the GPU and Stet's page runtime are trusted.
 

@@ -89,8 +89,8 @@ fn paint(edit tray: Tray, drawing: Drawing, center: Vec2, turn: Vec2) -> Secret 
   secret
 }
 
-// A secret is found once most of its outline stands out in purple, with color nearly all the way
-// round.
+// A secret is found once most of its outline stands out in purple, with color that can be seen
+// nearly all the way round.
 pub fn Secret.look_in(edit self, tray: Tray) {
   claim @drawing == old @drawing and (@is_found or not old @is_found)
 
@@ -101,7 +101,7 @@ pub fn Secret.look_in(edit self, tray: Tray) {
 
   if @is_found { return }
   purple = @outline.count(index => tray.cells[index].tint() == 0)
-  colored = @surround.count(index => tray.cells[index].tint() != 0)
+  colored = @surround.count(index => tray.cells[index].tint().abs() >= visible_tint)
   @is_found = purple * 10 >= @outline.size * 6 and colored * 10 >= @surround.size * 9
 }
 

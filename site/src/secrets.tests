@@ -54,9 +54,13 @@ test "no drawing touches another, or the tray's wall" {
 }
 
 test "a secret needs six tenths of its outline purple, and nine tenths of its surround colored" {
-  (purple, colored, is_found) = each((6, 9, true), (5, 10, false), (10, 8, false))
+  (purple, colored, tint, is_found) =
+    each((6, 9, 90, true), (5, 10, 90, false), (10, 8, 90, false), (10, 10, 89, false))
   var tray = Tray.new(10, 2, (_, _) => Grain { capacity: 0, ease: 64 })
-  for index in purple..10 + colored { _ = tray.pour(index, :alkali, 1) }
+  for index in purple..10 + colored {
+    _ = tray.pour(index, :alkali, if index < 10 { 1 } else { tint })
+  }
+
   secret = Secret {
     drawing: :crab,
     center: vec2(5, 1),

@@ -1,3 +1,4 @@
+import math
 import ./tool { Tool }
 
 // A real tray takes a test too long to run for minutes, so most of these use a small one. What
@@ -196,6 +197,21 @@ test "a tray of secrets opens with the second one given away, and no other" {
   var world = World.new(width, height, recipe, each(1, 2))
   world.run_for(3)
   expect world.found() == [false, true, false, false, false, false]
+}
+
+test "one ring of drops round a hidden drawing finds it, whichever it is" {
+  set_time_limit(10m)
+  fresh = World.new(266, 142, each(Recipe.garden, Recipe.sea), 1)
+  for k in [0, 2, 3, 4, 5] {
+    var world = copy fresh
+    for turn in 0..12 {
+      at = world.secrets[k].center + shading.direction(F32(turn) * math.tau / 12) * 28
+      world.tap(:juice, at.x, at.y)
+    }
+
+    world.run_for(4)
+    expect world.found()[k]
+  }
 }
 
 test "given time, the child finds every secret" {
