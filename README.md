@@ -71,6 +71,7 @@ It has only been run on Chromium's software GPU, so its speed on a real one is u
 - Bare jelly is a very weak buffer too, which gives each color a sharp edge.
 - A lump adds its liquid as it dissolves, so the difference moves while one lies on the tray. What it has over a wall or a full cell is left out.
 - A drop beside a wall is shared among the cells that it covers, so it's stronger there. A puddle uses up any buffer in its way.
+- The child drips beside a drawing that's nearly found, and on one that has melted unseen, so that it finds them all in time.
 - A tray takes its shape from the window when it's poured, and keeps it.
 - While the browser has no GPU, the world stands still, and presses on it are forgotten.
 

@@ -4,6 +4,7 @@ import random { Rng }
 import shading { Vec2 }
 import ./errands { Errand }
 import ./hand { Hand }
+import ./secrets { Secret }
 import ./tray { Tray }
 
 // It waits this many seconds after someone else's turn.
@@ -42,20 +43,36 @@ pub fn Child.step_aside(edit self, seconds: F32) {
   @hand.leave()
 }
 
-pub fn Child.step(edit self, tray: Tray, lump_count: Size, seconds: F32, edit rng: Rng) {
+pub fn Child.step(
+  edit self,
+  tray: Tray,
+  hidden: [Secret],
+  lump_count: Size,
+  seconds: F32,
+  edit rng: Rng,
+) {
   @seconds_played += seconds
   @seconds_to_wait = max(@seconds_to_wait - seconds, 0)
   if @seconds_to_wait > 0 { return }
 
-  if @plan.is_empty() { @plan = @make_plan(tray, lump_count, edit rng) }
+  if @plan.is_empty() { @plan = @make_plan(tray, hidden, lump_count, edit rng) }
   if @progress is some(progress) { @carry_on(progress, seconds) } else { @reach(seconds) }
 }
 
-fn Child.make_plan(edit self, tray: Tray, lump_count: Size, edit rng: Rng) -> List<Errand> {
+fn Child.make_plan(
+  edit self,
+  tray: Tray,
+  hidden: [Secret],
+  lump_count: Size,
+  edit rng: Rng,
+) -> List<Errand> {
   if @is_coloring_in { return errands.color_in(tray, edit rng) }
 
   need = errands.find_need(tray, F32(@seconds_played), edit rng)
   if lump_count < lumps_wanted { return errands.lay_lump(need) }
+  if errands.bring_out(tray, hidden, F32(@seconds_played), edit rng) is some(errand) {
+    return [errand]
+  }
 
   whim = rng.below(10)
   if whim < 4 and @doodles < max_doodles and errands.has_room_to_doodle(tray, need.at) {

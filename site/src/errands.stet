@@ -4,6 +4,8 @@ import random { Rng }
 import shading { Vec2, cos, direction, sin, vec2 }
 import ./cell { Liquid, Tint }
 import ./chance
+import ./colors { visible_tint }
+import ./secrets { Secret }
 import ./splash
 import ./tool { Tool }
 import ./tray { Tray }
@@ -26,6 +28,19 @@ pub fn find_need(tray: Tray, time: F32, edit rng: Rng) -> Need {
   places = List.filled_by(4, _ => somewhere(tray, 10, edit rng))
   at = places.max_by(place => shortfall(tray, place, time).abs()) else panic("there are four")
   Need { at, liquid: if shortfall(tray, at, time) > 0 { :acid } else { :alkali } }
+}
+
+// One drop to help a drawing out, if any needs it. The tide is slow to get behind a drawing, and
+// too weak to bring back one that has melted.
+pub fn bring_out(tray: Tray, hidden: [Secret], time: F32, edit rng: Rng) -> Errand? {
+  flaws = hidden.flat_map(secret => secret.flaws_in(tray))
+  if flaws.is_empty() { return none }
+
+  index = flaws[rng.below(flaws.size)]
+  at = vec2(F32(index % tray.width), F32(index / tray.width)) + 0.5
+  tint = tray.cells[index].tint()
+  wanted = if tint.abs() < visible_tint { shortfall(tray, at, time) } else { -F32(tint) }
+  drip(at, if wanted > 0 { :acid } else { :alkali }, 0.1)
 }
 
 // The child knows where the drawings are, and tries not to drip right on them.

@@ -100,9 +100,25 @@ pub fn Secret.look_in(edit self, tray: Tray) {
       >= @surround.size * 9
 
   if @is_found { return }
-  purple = @outline.count(index => tray.cells[index].tint() == 0)
-  colored = @surround.count(index => tray.cells[index].tint().abs() >= visible_tint)
-  @is_found = purple * 10 >= @outline.size * 6 and colored * 10 >= @surround.size * 9
+  colored = @surround.count(index => is_colored(tray, index))
+  @is_found = @is_whole_in(tray) and colored * 10 >= @surround.size * 9
+}
+
+fn Secret.is_whole_in(self, tray: Tray) -> Bool {
+  @outline.count(index => tray.cells[index].tint() == 0) * 10 >= @outline.size * 6
+}
+
+fn is_colored(tray: Tray, index: Size) -> Bool { tray.cells[index].tint().abs() >= visible_tint }
+
+// The cells that keep a secret from being found, if it's nearly found or has melted unseen.
+pub fn Secret.flaws_in(self, tray: Tray) -> List<Size> {
+  if @is_found { return [] }
+  if not @is_whole_in(tray) {
+    return @outline.filter(index => tray.cells[index].tint() != 0)
+  }
+
+  gaps = @surround.filter(index => not is_colored(tray, index))
+  if gaps.size * 3 <= @surround.size { gaps } else { [] }
 }
 
 // Keeps a list of the drawings in the order that they were found.

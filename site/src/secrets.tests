@@ -53,6 +53,15 @@ test "no drawing touches another, or the tray's wall" {
   expect painted.all(index => 0 < index % width < width - 1 and 0 < index / width < height - 1)
 }
 
+fn two_row_secret() -> Secret {
+  Secret {
+    drawing: :crab,
+    center: vec2(5, 1),
+    outline: List.filled_by(10, k => k),
+    surround: List.filled_by(10, k => 10 + k),
+  }
+}
+
 test "a secret needs six tenths of its outline purple, and nine tenths of its surround colored" {
   (purple, colored, tint, is_found) =
     each((6, 9, 90, true), (5, 10, 90, false), (10, 8, 90, false), (10, 10, 89, false))
@@ -61,14 +70,16 @@ test "a secret needs six tenths of its outline purple, and nine tenths of its su
     _ = tray.pour(index, :alkali, if index < 10 { 1 } else { tint })
   }
 
-  secret = Secret {
-    drawing: :crab,
-    center: vec2(5, 1),
-    outline: List.filled_by(10, k => k),
-    surround: List.filled_by(10, k => 10 + k),
-  }
+  expect is_found_in(two_row_secret(), tray) == is_found
+}
 
-  expect is_found_in(secret, tray) == is_found
+test "a secret's flaws are its last gaps, or else the cells of its outline that have melted" {
+  (purple, colored, flaws) =
+    each((6, 6, List<Int>()), (6, 7, [17, 18, 19]), (5, 7, [5, 6, 7, 8, 9]))
+  var tray = Tray.new(10, 2, (_, _) => Grain { capacity: 0, ease: 64 })
+  for index in purple..10 + colored { _ = tray.pour(index, :acid, 500) }
+  expect two_row_secret().flaws_in(tray).map(index => Int(index)) == flaws
+  expect Secret { ..two_row_secret(), is_found: true }.flaws_in(tray).is_empty()
 }
 
 fn rabbit_row(y: Int) -> Text {

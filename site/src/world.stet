@@ -198,7 +198,7 @@ fn World.move_hands(edit self) {
 
   has_drawn = @apply_all(@player.step(step_seconds))
   if @may_child_play {
-    @child.step(@tray, @lumps.size, step_seconds, edit @rng)
+    @child.step(@tray, @secrets, @lumps.size, step_seconds, edit @rng)
   } else {
     @child.step_aside(0.5)
   }

@@ -217,6 +217,14 @@ test "one ring of drops round a hidden drawing finds it, whichever it is" {
 test "given time, the child finds every secret" {
   set_time_limit(10m)
   var world = World.new(281, 134, :garden, 1)
+
+  // In the second run, one drawing has melted before anyone has seen it.
+  if each(false, true) {
+    splash.each_cell_near(world.tray.size(), world.secrets[5].center, 33, (index, _) => {
+      if world.tray.cells[index].capacity == 60_000 { _ = world.tray.pour(index, :acid, 65_000) }
+    })
+  }
+
   world.may_child_play = true
   for _ in 0..600 {
     if world.found().has(false) { world.run_for(1) }
