@@ -275,6 +275,26 @@ test "dripping over a secret drawing finds it, and a fresh tray hides new ones" 
   expect tab.count(css(".secrets")) == 0
 }
 
+test "a fresh garden and a fresh sea each give one drawing away, in any window" {
+  set_time_limit(20m)
+  (width, height) = each((1100, 720), (800, 860), (800, 520), (390, 780))
+  tab = open_garden(width, height)
+  tab.set_frame_rate(15)
+  for recipe in ["Secret garden", "Secret sea"] {
+    pour_fresh(tab, recipe)
+    wait(3s)
+    expect tab.texts(css(".secrets p")) == ["1 of 6 secret drawings found"]
+  }
+}
+
+test "a garden that nobody touches still says 1 of 6 after three minutes" {
+  set_time_limit(30m)
+  tab = open_garden(1100, 720)
+  tab.set_frame_rate(15)
+  wait(3m)
+  expect tab.texts(css(".secrets p")) == ["1 of 6 secret drawings found"]
+}
+
 // Green jelly has less blue in it than foam does, and pink has less green.
 fn has_foam(tab: BrowserTab) -> Bool {
   List

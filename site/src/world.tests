@@ -1,4 +1,5 @@
 import math
+import ./layout
 import ./tool { Tool }
 
 // A real tray takes a test too long to run for minutes, so most of these use a small one. What
@@ -197,6 +198,19 @@ test "a tray of secrets opens with the second one given away, and no other" {
   var world = World.new(width, height, recipe, each(1, 2))
   world.run_for(3)
   expect world.found() == [false, true, false, false, false, false]
+}
+
+test "a tray of secrets that's left alone still has one found after three minutes" {
+  set_time_limit(20m)
+  window = each(vec2(1100, 720), vec2(800, 860), vec2(800, 520), vec2(390, 780))
+  (width, height) = layout.tray_shape(window)
+  (recipe, seed) = each((Recipe.garden, 4), (Recipe.sea, 3))
+  var world = World.new(width, height, recipe, u16(seed))
+  world.run_for(3)
+  expect world.found().count(is_found => is_found) == 1
+
+  world.run_for(177)
+  expect world.found().count(is_found => is_found) == 1
 }
 
 test "one ring of drops round a hidden drawing finds it, whichever it is" {
