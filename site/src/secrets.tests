@@ -1,5 +1,8 @@
 import ./cell { Dose, Liquid }
+import ./layout
+import ./recipes { Recipe }
 import ./tray { Grain }
+import ./world { World }
 
 fn wash(edit tray: Tray, liquid: Liquid, dose: Dose) {
   for index in 0..tray.cells.size { _ = tray.pour(index, liquid, dose) }
@@ -51,6 +54,49 @@ test "no drawing touches another, or the tray's wall" {
     .flat_map(secret => secret.outline)
   expect Set.of(painted).size == painted.size > 2000
   expect painted.all(index => 0 < index % width < width - 1 and 0 < index / width < height - 1)
+}
+
+fn percent_round(secret: Secret, tray: Tray, is_counted: fn(Int) -> Bool) -> Int {
+  secret.surround.count(index => is_counted(tray.cells[index].tint())) * 100 / secret.surround.size
+}
+
+type Pixels = Int where 200 <= it <= 2000
+
+test "in any window, a fresh tray shows one drawing between pink and green" (
+  window: (Pixels, Pixels),
+  is_sea: Bool,
+  seed: u16,
+) {
+  set_time_limit(10m)
+  (width, height) = layout.tray_shape(vec2(F32(window.0), F32(window.1)))
+  var world = World.new(width, height, if is_sea { :sea } else { :garden }, seed)
+  world.step()
+  [shown] = world.secrets.filter(secret => secret.is_found) else panic("just one is found")
+  expect percent_round(shown, world.tray, tint => tint > 1000) >= 20
+  expect percent_round(shown, world.tray, tint => tint < -1000) >= 20
+}
+
+// This goes by the eye and not by the count, so a tint of 40 is color here. It also leaves a wide
+// margin for the seeds that aren't tried.
+test "left alone, the opening colors never get two thirds of the way round another drawing" {
+  set_time_limit(20m)
+  (width, height, recipe) = each(
+    (289, 131, Recipe.sea),
+    (238, 159, Recipe.garden),
+    (196, 193, Recipe.sea),
+    (194, 195, Recipe.garden),
+    (160, 237, Recipe.sea),
+    (144, 262, Recipe.garden),
+  )
+  var world = World.new(width, height, recipe, u16(width))
+  world.step()
+  others = world.secrets.filter(secret => not secret.is_found)
+  expect others.size == 5
+
+  for _ in 0..120 {
+    expect others.all(secret => percent_round(secret, world.tray, tint => tint.abs() >= 40) < 66)
+    for _ in 0..60 { world.step() }
+  }
 }
 
 fn two_row_secret() -> Secret {
