@@ -11,13 +11,12 @@ The brief doesn't settle these, so each is left as it was built.
 
 1. **Should buffer take the color out of jelly that's already pink or green?** It does, so it's only invisible on purple, and those cells change color without their capacity being used up. It could leave a colored cell as it is.
 2. **Should a tray be kept?** A reload or "Fresh tray" loses it, and neither asks first.
-3. **Should a fresh tray ever give away two drawings?** In a nearly square window, the opening colors sometimes reach a second one. They could be made smaller there.
 
 ## What you can do
 - **Drip** lemon juice or soapy water. Tap for a drop, or hold or drag for more. Every drop on the jelly counts 1.0. What doesn't fit under it goes into the jelly close by, so a dropper that's held still grows a puddle.
 - **Draw in buffer,** which glistens for three seconds and then dries clear. Drip inside a closed shape to color it in.
 - **Lay a lemon slice or a bar of soap.** Each dissolves over 40 seconds, and pushes at a border all that time. A 17th takes the oldest away.
-- **Pour a fresh tray:** a garden or a sea with six secret drawings to find, a stained glass window to color in, or plain jelly.
+- **Pour a fresh tray:** a garden or a sea with six secret drawings to find, a stained glass window to color in, or plain jelly. A garden or a sea gives one drawing away, and no more until something is added.
 - **Watch.** A child begins on the first tray after two seconds. Once you've played, or asked for a fresh tray, it waits until you've stopped for ten. Switching off "Play by itself" stops it. Painting any jelly with buffer switches it off too, and it stays off, on later trays as well, until you switch it on. After three minutes on a tray that you haven't touched, it pours the next.
 
 The figures under the tray count the acid and alkali in the jelly, in drops. Press `?` for the keys.
@@ -58,7 +57,8 @@ The proofs are about calls that return. Some indexes and sums, such as the index
 - That any run of moves, presses and changes of tool makes just the drops, lumps and buffer that a watcher would expect, in gestures.tests.
 - That a drop spreads evenly, and that borders advance, stall and retreat.
 - That a drop and a dab of buffer land under the pointer, also after the window has changed shape, and that the pace is the same at 30, 60 and 144 frames a second.
-- Where bubbles rise, and what the child does.
+- That a fresh garden or sea shows one drawing between pink and green in any window, and that its colors die out well before they get round another.
+- Where bubbles rise, and what the child does, including that it finds all six drawings.
 - Everything that's drawn or written. Tests read pixels of the jelly, the tray, droppers, drops, ripples, wet and dry buffer, foam and lumps, and read the page's text. The picture blends neighboring cells, so a color may reach about a cell into buffer.
 
 The tests are meant to hold whatever the random choices are, so they look for a drawing or the child's dropper, and don't name its place.

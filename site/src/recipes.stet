@@ -44,18 +44,23 @@ pub fn Recipe.prepare(self, edit tray: Tray, edit rng: Rng) -> List<Secret> {
   hidden
 }
 
-fn bloom(edit tray: Tray, liquid: Liquid, at: Vec2, radius: F32, strength: F32 = 26_000) {
+fn bloom(edit tray: Tray, liquid: Liquid, at: Vec2, radius: F32, strength: F32) {
   splash.pour(edit tray, liquid, Splash { at, radius, strength, petals: 5, turn: at.x })
 }
 
-// The first drawing is shown between a pink bloom and a green one, to hint that there are more.
+// One drawing is shown in a bloom that's half pink and half green, and four small ones hint that
+// there are more. They go on spreading for minutes, so they're weak enough to die out before they
+// get round another drawing.
 fn give_away(edit tray: Tray, secret: Secret) {
-  bloom(edit tray, :acid, secret.center + vec2(-17, -4), 46)
-  bloom(edit tray, :alkali, secret.center + vec2(19, 8), 46)
-  bloom(edit tray, :alkali, tray.size() * vec2(0.14, 0.52), 15)
-  bloom(edit tray, :acid, tray.size() * vec2(0.7, 0.8), 17)
-  bloom(edit tray, :acid, tray.size() * vec2(0.9, 0.47), 11)
-  bloom(edit tray, :alkali, tray.size() * vec2(0.33, 0.83), 12)
+  halo = Splash { at: secret.center, radius: secret.radius * 1.35, strength: 13_000 }
+  halo.each_dose(tray.size(), (index, at, dose) => {
+    _ = tray.pour(index, if (at - halo.at).dot(vec2(3, 1)) < 0 { :acid } else { :alkali }, dose)
+  })
+
+  bloom(edit tray, :alkali, tray.size() * vec2(0.14, 0.52), 10, 7000)
+  bloom(edit tray, :acid, tray.size() * vec2(0.7, 0.8), 11, 7000)
+  bloom(edit tray, :acid, tray.size() * vec2(0.9, 0.47), 8, 7000)
+  bloom(edit tray, :alkali, tray.size() * vec2(0.33, 0.83), 8, 7000)
 }
 
 // The rose's petals are pink, and its center and the panes between them are green.

@@ -45,6 +45,7 @@ table distance_to(drawing: Drawing, at: Vec2) -> F32 {
 pub type Secret {
   pub readonly drawing: Drawing,
   pub readonly center: Vec2,
+  pub readonly radius: F32,
   pub readonly is_found: Bool = false,
   outline: List<Size> = [],
   surround: List<Size> = [],
@@ -74,8 +75,8 @@ pub fn hide(edit tray: Tray, take drawings: List<Drawing>, edit rng: Rng) -> Lis
 
 // Rotating an offset in cells by `turn` also scales it to the drawing's own units.
 fn paint(edit tray: Tray, drawing: Drawing, center: Vec2, turn: Vec2) -> Secret {
-  var secret = Secret { drawing, center }
   radius = 1 / turn.length()
+  var secret = Secret { drawing, center, radius }
   splash.each_cell_near(tray.size(), center, radius * 1.5, (index, at) => {
     distance = distance_to(drawing, (at - center).rotate(turn)) * radius
     if -outline_width <= distance <= 0 {

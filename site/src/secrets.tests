@@ -103,6 +103,7 @@ fn two_row_secret() -> Secret {
   Secret {
     drawing: :crab,
     center: vec2(5, 1),
+    radius: 5,
     outline: List.filled_by(10, k => k),
     surround: List.filled_by(10, k => 10 + k),
   }
