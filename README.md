@@ -6,12 +6,6 @@ A tray of red cabbage jelly, drawn in the browser by WebGPU. Lemon juice turns i
     stet test    # runs the tests, which need Chromium
     stet prove   # proves the rules
 
-## Questions for the owner
-The brief doesn't settle these, so each is left as it was built.
-
-1. **Should buffer take the color out of jelly that's already pink or green?** It does, so it's only invisible on purple, and those cells change color without their capacity being used up. It could leave a colored cell as it is.
-2. **Should a tray be kept?** A reload or "Fresh tray" loses it, and neither asks first.
-
 ## What you can do
 - **Drip** lemon juice or soapy water. Tap for a drop, or hold or drag for more. Every drop on the jelly counts 1.0. What doesn't fit under it goes into the jelly close by, so a dropper that's held still grows a puddle.
 - **Draw in buffer,** which glistens for three seconds and then dries clear. Drip inside a closed shape to color it in.
@@ -67,12 +61,14 @@ It has only been run on Chromium's software GPU, so its speed on a real one is u
 
 ## Where the brief was silent
 - Buffer stays where it's painted, and slows liquid that seeps through it. It holds what it soaks up until the other liquid cancels that.
+- Buffer that's painted on pink or green soaks that color up and shows purple, as real buffer would. So a secret has to be drawn on purple jelly.
 - Painting a cell twice doesn't make it stronger.
 - Bare jelly is a very weak buffer too, which gives each color a sharp edge.
 - A lump adds its liquid as it dissolves, so the difference moves while one lies on the tray. What it has over a wall or a full cell is left out.
 - A drop beside a wall is shared among the cells that it covers, so it's stronger there. A puddle uses up any buffer in its way.
 - The child drips beside a drawing that's nearly found, and on one that has melted unseen, so that it finds them all in time.
 - A tray takes its shape from the window when it's poured, and keeps it.
+- A reload or "Fresh tray" loses the tray, and neither asks first.
 - While the browser has no GPU, the world stands still, and presses on it are forgotten.
 
 ## The code

@@ -633,6 +633,7 @@ test "the help opens and closes" {
   tab.press("?")
   expect tab.has_text(css("dialog"), "they cancel, one for one")
   expect tab.has_text(css("dialog"), "Drawing sends the child away")
+  expect tab.has_text(css("dialog"), "A secret must be drawn on purple jelly")
   tab.click("Back to the jelly")
   expect tab.count(css("dialog")) == 0
 }

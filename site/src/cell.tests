@@ -31,6 +31,13 @@ test "alkali frees a buffer that's full of acid, so the cell is purple again for
   expect cell.tint() == -1
 }
 
+test "buffer that's painted on a color soaks it up" (liquid: Liquid) {
+  var cell = Cell(0, 64)
+  _ = cell.pour(liquid, 900)
+  cell.paint_buffer(1000)
+  expect cell.tint() == 0 and cell.balance.abs() == 900
+}
+
 test "a cell at full strength takes no more" {
   var cell = Cell(100, 64)
   expect cell.pour(:acid, 60_000) == 60_000

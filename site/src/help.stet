@@ -24,6 +24,7 @@ pub view Help() {
       <p>
         "Buffer soaks up either liquid until it's full, and stays purple until then. "
         "Draw something in it, let it dry, and ask a friend to find it. "
+        "A secret must be drawn on purple jelly, since buffer turns pink or green back to purple. "
         "Drawing sends the child away, until you switch “Play by itself” on again. "
         "Once a drawing has melted away, the other liquid brings it back."
       </p>
