@@ -51,6 +51,11 @@ pub fn Child.step(
   seconds: F32,
   edit rng: Rng,
 ) {
+  // A child who has just stepped aside goes on waiting.
+  claim if old @seconds_to_wait == patience and 0 <= seconds <= 0.05 {
+    identical(@hand, old @hand) and @seconds_to_wait > 9.9
+  }
+
   @seconds_played += seconds
   @seconds_to_wait = max(@seconds_to_wait - seconds, 0)
   if @seconds_to_wait > 0 { return }

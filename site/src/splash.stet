@@ -6,7 +6,9 @@ import shading { Vec2, cos, vec2 }
 import ./cell { Dose, Liquid, max_strength }
 import ./chance
 import ./shapes
-import ./tray { Tray, added, adds_only, has_same_buffer, has_same_liquid, room_for }
+import ./tray {
+  Tray, added, adds_only, has_as_much_room, has_same_buffer, has_same_liquid, room_for,
+}
 
 pub const brush_radius: F32 = 2.3
 
@@ -61,11 +63,20 @@ pub fn pour(edit tray: Tray, liquid: Liquid, splash: Splash) {
   splash.each_dose(tray.size(), (index, _, dose) => { _ = tray.pour(index, liquid, dose) })
 }
 
+// Just this much of the liquid went in, and it took up no room that the other had.
+spec fn has_poured(was: Tray, now: Tray, liquid: Liquid, amount: Int) -> Bool {
+  has_same_buffer(was, now) and amount >= 0 and every kind: Liquid {
+    if kind == liquid {
+      added(was, now, kind) == amount and room_for(now, kind) == room_for(was, kind) - amount
+    } else {
+      added(was, now, kind) == 0 and room_for(now, kind) >= room_for(was, kind)
+    }
+  }
+}
+
 // Pours exactly one drop, in the shape of the splash. Beside a wall, fewer cells share it.
 pub fn pour_drop(edit tray: Tray, liquid: Liquid, splash: Splash) {
-  claim has_same_buffer(old tray, tray)
-  claim adds_only(old tray, tray, liquid == :acid, liquid == :alkali)
-  claim added(old tray, tray, liquid) == min(units_per_drop, old room_for(tray, liquid))
+  claim has_poured(old tray, tray, liquid, min(units_per_drop, old room_for(tray, liquid)))
 
   var doses = List<(Size, Dose)>()
   splash.each_dose(tray.size(), (index, _, dose) => if dose > 0 { doses.push((index, dose)) })
@@ -74,6 +85,8 @@ pub fn pour_drop(edit tray: Tray, liquid: Liquid, splash: Splash) {
   var parts = doses.sum(((_, dose)) => Int(dose))
   var unshared: Size = units_per_drop, left: Size = units_per_drop
   for (index, dose) in doses {
+    invariant has_poured(old tray, tray, liquid, units_per_drop - left) and unshared <= left
+
     share = unshared * dose / parts
     (unshared, parts) = (unshared - share, parts - dose)
     left -= tray.pour(index, liquid, share)
@@ -85,29 +98,61 @@ pub fn pour_drop(edit tray: Tray, liquid: Liquid, splash: Splash) {
 // Fills the nearest cells that have room, in wider and wider rings. It comes to each cell just
 // once, so a tray that's nearly full doesn't hold the world up.
 fn overflow(edit tray: Tray, liquid: Liquid, center: Vec2, amount: Size) {
+  claim has_poured(old tray, tray, liquid, min(amount, old room_for(tray, liquid)))
+
   (width, height) = (tray.width, tray.height)
   (column, row) = (center.x.to_int_clamped(0, width - 1), center.y.to_int_clamped(0, height - 1))
   var left = amount
 
-  // In each row, the cells that are less than this far from `column` are full.
-  var reached = List.filled(height, 0)
+  // How far from `column` each row has been filled.
+  var reached = List.filled(height, Size(0))
   for radius in 0..width + height {
-    for y in 0..height {
-      var across = reached[y]
-      while across < width and across * across + (y - row) * (y - row) <= radius * radius {
-        top_up(edit tray, liquid, column - across, y, edit left)
-        top_up(edit tray, liquid, column + across, y, edit left)
-        if left == 0 { return }
-        across += 1
-      }
+    invariant has_poured(old tray, tray, liquid, amount - left)
+    invariant reached.size == height and is_filled(tray, liquid, column, reached)
+    invariant radius < width + height or every far in reached { far >= width }
 
-      reached[y] = across
+    for y in 0..height {
+      invariant has_poured(old tray, tray, liquid, amount - left)
+      invariant reached.size == height and is_filled(tray, liquid, column, reached)
+      invariant radius < width + height - 1 or every done in 0..y { reached[done] >= width }
+
+      while reached[y] < width and is_within(reached[y], y - row, radius) {
+        invariant has_poured(old tray, tray, liquid, amount - left)
+        invariant reached.size == height and is_filled(tray, liquid, column, reached)
+        invariant radius < width + height - 1 or every done in 0..y { reached[done] >= width }
+
+        top_up(edit tray, liquid, column - reached[y], y, edit left)
+        top_up(edit tray, liquid, column + reached[y], y, edit left)
+        if left == 0 { return }
+        reached[y] += 1
+      }
     }
+  }
+
+  // The last ring lies beyond every corner, so the tray is full.
+  prove every cell in tray.cells { cell.room_for(liquid) == 0 }
+  prove room_for(tray, liquid) == 0
+}
+
+inline fn is_within(x: Int, y: Int, radius: Int) -> Bool { x * x + y * y <= radius * radius }
+
+spec fn is_filled(tray: Tray, liquid: Liquid, column: Int, reached: [Size]) -> Bool {
+  every index, cell in tray.cells {
+    cell.room_for(liquid) == 0 or (index % tray.width - column).abs() >= reached[index / tray.width]
   }
 }
 
 // Looking at a full cell is much quicker than pouring on it.
 inline fn top_up(edit tray: Tray, liquid: Liquid, x: Int, y: Size, edit left: Size) {
+  claim has_poured(old tray, tray, liquid, old left - left)
+  claim every index, cell in tray.cells {
+    if index % tray.width == x and index / tray.width == y {
+      left == 0 or cell.room_for(liquid) == 0
+    } else {
+      cell == (old tray.cells)[index]
+    }
+  }
+
   if 0 <= x < tray.width and tray.cells[y * tray.width + x].room_for(liquid) > 0 {
     left -= tray.pour(y * tray.width + x, liquid, left)
   }
@@ -118,6 +163,7 @@ inline fn top_up(edit tray: Tray, liquid: Liquid, x: Int, y: Size, edit left: Si
 pub fn paint(edit tray: Tray, from: Vec2, to: Vec2) -> Bool {
   claim has_same_liquid(old tray, tray)
   claim result or has_same_buffer(old tray, tray)
+  claim has_as_much_room(old tray, tray)
 
   var has_touched = false
   reach = (to - from).length() / 2 + brush_radius

@@ -51,10 +51,16 @@ pub spec fn difference(tray: Tray) -> Int {
 }
 
 pub spec fn room_for(tray: Tray, liquid: Liquid) -> Int {
+  claim result >= 0
+
   match liquid {
     :acid => tray.cells.sum(cell => cell.room_for(:acid))
     :alkali => tray.cells.sum(cell => cell.room_for(:alkali))
   }
+}
+
+pub spec fn has_as_much_room(was: Tray, now: Tray) -> Bool {
+  room_for(now, :acid) >= room_for(was, :acid) and room_for(now, :alkali) >= room_for(was, :alkali)
 }
 
 pub spec fn added(was: Tray, now: Tray, liquid: Liquid) -> Int {
@@ -128,6 +134,11 @@ pub fn Tray.totals(self) -> Totals {
 pub fn Tray.pour(edit self, index: Size, liquid: Liquid, dose: Size) -> Size {
   require index < @cells.size
   claim result == dose or (result < dose and @cells[index].tint().abs() == cell.max_strength)
+  claim room_for(self, liquid) == old room_for(self, liquid) - result
+  claim every kind: Liquid {
+    kind == liquid or room_for(self, kind) >= old room_for(self, kind)
+  }
+
   claim difference(self) == old difference(self) + (if liquid == :acid { result } else { -result })
   claim @acid_poured == old @acid_poured + (if liquid == :acid { result } else { 0 })
   claim @alkali_poured == old @alkali_poured + (if liquid == :alkali { result } else { 0 })
@@ -151,6 +162,7 @@ pub fn Tray.paint_buffer(edit self, index: Size, capacity: Capacity) {
   require index < @cells.size
   claim @cells[index].capacity == max(old @cells[index].capacity, capacity)
   claim @cells[index].balance == old @cells[index].balance
+  claim has_as_much_room(old self, self)
   claim difference(self) == old difference(self)
   claim every other in 0..@cells.size { other == index or @cells[other] == (old @cells)[other] }
 

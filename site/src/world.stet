@@ -15,7 +15,8 @@ import ./secrets { Secret }
 import ./splash
 import ./surface { Surface }
 import ./tray {
-  Side, Tray, added, adds_only, difference, has_same_buffer, has_same_liquid, room_for,
+  Side, Tray, added, adds_only, difference, has_as_much_room, has_same_buffer, has_same_liquid,
+  room_for,
 }
 
 pub const step_seconds: F32 = 1.0 / 60.0
@@ -180,15 +181,20 @@ spec fn may_paint(was: World, now: World) -> Bool {
 
 // The hands add no liquid themselves. Their drops have yet to fall, and their lumps are whole.
 spec fn only_set_out(was: World, now: World) -> Bool {
-  has_same_liquid(was.tray, now.tray) and every liquid: Liquid {
-    has_landing(now.drops, liquid) == has_landing(was.drops, liquid)
-      and (has_worn_lump(was.lumps, liquid) or not has_worn_lump(now.lumps, liquid))
-  }
+  has_same_liquid(was.tray, now.tray)
+    and has_as_much_room(was.tray, now.tray)
+    and every liquid: Liquid {
+      has_landing(now.drops, liquid) == has_landing(was.drops, liquid)
+        and landing(now.drops, liquid) == landing(was.drops, liquid)
+        and (has_worn_lump(was.lumps, liquid) or not has_worn_lump(now.lumps, liquid))
+    }
 }
 
 fn World.move_hands(edit self) {
   claim only_set_out(old self, self)
   claim child_stands_aside(old self, self)
+  claim has_same_buffer(old @tray, @tray) or may_paint(old self, self)
+  claim has_same_buffer(old @tray, @tray) or old @player.is_idle() or not @may_child_play
   claim if old is_left_alone(self) { is_left_alone(self) and World.apply never called }
 
   if not @player.is_idle() {
@@ -223,6 +229,8 @@ pub fn World.hands(self) -> [Hand; 2] { [@child.hand, @player] }
 // Returns whether any jelly was painted.
 fn World.apply_all(edit self, uses: [Use]) -> Bool {
   claim only_set_out(old self, self)
+  claim identical(@child, old @child) and @may_child_play == old @may_child_play
+  claim if uses.is_empty() { not result }
   claim if result {
     uses.any(use => use.tool == :buffer)
   } else {
@@ -291,6 +299,15 @@ fn World.is_on_jelly(self, at: Vec2) -> Bool {
   0 <= at.x < F32(@tray.width) and 0 <= at.y < F32(@tray.height)
 }
 
+// A drop of one liquid may make room for a drop of the other.
+spec fn has_landed(was: Tray, now: Tray, drops: [Drop]) -> Bool {
+  every liquid: Liquid {
+    due = landing(drops, liquid) * splash.units_per_drop
+    min(due, room_for(was, liquid)) <= added(was, now, liquid) <= due
+      and room_for(now, liquid) >= room_for(was, liquid) - added(was, now, liquid)
+  }
+}
+
 fn World.land_drops(edit self) {
   claim adds_only(
     old @tray,
@@ -299,6 +316,7 @@ fn World.land_drops(edit self) {
     old has_landing(@drops, :alkali),
   )
   claim identical(@lumps, old @lumps)
+  claim has_landed(old @tray, @tray, old @drops)
 
   // Each drop that lands is poured once, where it was aimed, and is then gone. No other goes.
   claim before splash.pour_drop(_, liquid, poured) {
@@ -311,7 +329,10 @@ fn World.land_drops(edit self) {
   claim @drops.size == (old @drops).count(is_falling)
   claim never uses Tray.pour except [splash.pour_drop]
 
-  for edit drop in @drops {
+  for index, edit drop in @drops {
+    invariant has_landed(old @tray, @tray, (old @drops)[..index])
+    invariant splash.pour_drop.calls.size == (old @drops)[..index].count(is_landing)
+
     drop.age += step_seconds
     if drop.age >= dropper.fall_seconds {
       splash.pour_drop(edit @tray, drop.liquid, splash.of_drop(drop.at, edit @rng))
