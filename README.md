@@ -42,7 +42,7 @@ These are in world.stet, hand.stet, splash.stet, secrets.stet and controls.stet.
 - While your hand is down, the child's is off the tray, and its wait starts over. That it then sits out the ten seconds, and does so on a tray that you asked for, is only tested.
 - **A step in which you add buffer to the jelly switches the child off, and while it's off it does nothing.** No step switches it on, and only your own buffer dropper switches it off. That going over old buffer counts too, that a stroke beside the tray doesn't, and that the button shows it and keeps it for later trays, are only tested.
 - Bringing the list of found drawings up to date adds just those that are found, once each, and keeps its order.
-- **A drawing is only counted as found with plain color round nine tenths of it.** Plain color is a tint that the picture draws at its full depth, so a fainter trace doesn't count. Which cells lie round a drawing, that most of its outline has to be purple, and that one which stands out is counted, are only tested.
+- **A drawing is only counted as found with plain color round nine tenths of it.** Plain color is a tint of 90 or more, so a fainter trace doesn't count. How that tint looks, which cells lie round a drawing, that most of its outline has to be purple, and that one which stands out is counted, are only tested.
 
 The proofs are about calls that return. Some indexes and sums, such as the index of a cell under a splash, are **checked at run time** instead, and a failure there would stop the world. `stet check -v` lists them. The browser, the GPU and Stet's page runtime are trusted.
 
@@ -67,6 +67,7 @@ It has only been run on Chromium's software GPU, so its speed on a real one is u
 - A lump adds its liquid as it dissolves, so the difference moves while one lies on the tray. What it has over a wall or a full cell is left out.
 - A drop beside a wall is shared among the cells that it covers, so it's stronger there. A puddle uses up any buffer in its way.
 - The child drips beside a drawing that's nearly found, and on one that has melted unseen, so that it finds them all in time.
+- A stroke of buffer sends the child away at the step that paints it, so switching on within that same frame doesn't last.
 - A tray takes its shape from the window when it's poured, and keeps it.
 - A reload or "Fresh tray" loses the tray, and neither asks first.
 - While the browser has no GPU, the world stands still, and presses on it are forgotten.

@@ -564,6 +564,7 @@ test "left alone, the child finds the garden's secrets, and moves on to the stai
 
   // It usually has all six by now, and world.tests gives it the time to make sure.
   count = found_in(tab, :garden).size
+  expect is_child_on(tab)  // Its own doodles don't send it away.
   expect count >= 4 and tab.texts(css(".secrets p")) == ["{count} of 6 secret drawings found"]
 
   // A frame takes at most four steps, so at this rate the world's three minutes run a little over.

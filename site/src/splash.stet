@@ -95,8 +95,8 @@ pub fn pour_drop(edit tray: Tray, liquid: Liquid, splash: Splash) {
   if left > 0 { overflow(edit tray, liquid, splash.at, left) }
 }
 
-// Fills the nearest cells that have room, in wider and wider rings. It comes to each cell just
-// once, so a tray that's nearly full doesn't hold the world up.
+// Fills the nearest cells that have room, in wider and wider rings. It never goes back over a ring,
+// so a tray that's nearly full doesn't hold the world up.
 fn overflow(edit tray: Tray, liquid: Liquid, center: Vec2, amount: Size) {
   claim has_poured(old tray, tray, liquid, min(amount, old room_for(tray, liquid)))
 
@@ -107,6 +107,7 @@ fn overflow(edit tray: Tray, liquid: Liquid, center: Vec2, amount: Size) {
   // How far from `column` each row has been filled.
   var reached = List.filled(height, Size(0))
   for radius in 0..width + height {
+    // Whatever isn't left has gone in.
     invariant has_poured(old tray, tray, liquid, amount - left)
     invariant reached.size == height and is_filled(tray, liquid, column, reached)
     invariant radius < width + height or every far in reached { far >= width }

@@ -330,6 +330,7 @@ fn World.land_drops(edit self) {
   claim never uses Tray.pour except [splash.pour_drop]
 
   for index, edit drop in @drops {
+    // The drops so far have all gone in.
     invariant has_landed(old @tray, @tray, (old @drops)[..index])
     invariant splash.pour_drop.calls.size == (old @drops)[..index].count(is_landing)
 
