@@ -12,6 +12,9 @@ A tray of red cabbage jelly, drawn in the browser by WebGPU. Lemon juice turns i
 - **Lay a lemon slice or a bar of soap.** Each dissolves over 40 seconds, and pushes at a border all that time. A 17th takes the oldest away.
 - **Pour a fresh tray:** a garden or a sea with six secret drawings to find, a stained glass window to color in, or plain jelly. A garden or a sea gives one drawing away, and no more until something is added.
 - **Watch.** A child begins on the first tray after two seconds. Once you've played, or asked for a fresh tray, it waits until you've stopped for ten. Switching off "Play by itself" stops it. Painting any jelly with buffer switches it off too, and it stays off, on later trays as well, until you switch it on. After three minutes on a tray that you haven't touched, it pours the next.
+- **Make a hunt,** from the Fresh tray menu. Draw up to six named secrets in buffer, on jelly where they stay in sight. Jelly close to another secret is shaded, and takes no paint. Undo takes back a stroke and its buffer, and the browser keeps your work.
+- **Hide them, and send the hunt.** It's a new, all purple tray with the child switched off, and the child never pours another over it. "Copy link" gives an address of at most 4,000 characters, which opens the same hunt from its start, cell for cell. A damaged link gets a message and a garden.
+- **Find them all.** A secret's name shows once it stands out. After the last one of a hunt, a garden or a sea, the page celebrates, gives the drops and lumps that you used, and says if the child helped.
 
 The figures under the tray count the acid and alkali in the jelly, in drops. Press `?` for the keys.
 
