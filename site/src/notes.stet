@@ -1,12 +1,12 @@
 // What the page says about the world.
 import ./figures { written }
-import ./secrets { Drawing }
+import ./secrets
 import ./tray { Totals }
 import ./world { World }
 
-// These are in the order that they were found.
-var found: List<Drawing> = []
-var secret_count = 0
+// `found` has places in `names`, in the order that they were found.
+var names: List<Text> = []
+var found: List<Int> = []
 var has_played = false
 var totals = Totals { acid: 0, alkali: 0, salt: 0 }
 
@@ -22,7 +22,7 @@ pub fn take_from(world: World, now: F64) {
 
   @totals = world.tray.totals()
   if world.is_touched { @has_played = true }
-  @secret_count = world.secrets.size
+  @names = world.secrets.map(secret => secret.name)
   secrets.list_found(edit @found, world.secrets)
 }
 
@@ -33,13 +33,13 @@ pub view Invitation() {
 }
 
 pub view Secrets() {
-  if @secret_count == 0 { return }
+  if @names.is_empty() { return }
 
   <div class="secrets">
-    <p role="status">"{@found.size} of {@secret_count} secret drawings found"</p>
+    <p role="status">"{@found.size} of {@names.size} secret drawings found"</p>
     <ul>
-      for drawing in @found { <li class="found">{drawing.name}</li> }
-      for _ in @found.size..@secret_count { <li aria-hidden="true">"?"</li> }
+      for place in @found { <li class="found">{@names[place]}</li> }
+      for _ in @found.size..@names.size { <li aria-hidden="true">"?"</li> }
     </ul>
   </div>
 }

@@ -43,7 +43,7 @@ table distance_to(drawing: Drawing, at: Vec2) -> F32 {
 
 // `outline` has the indexes of the painted cells, and `surround` of those just outside them.
 pub type Secret {
-  pub readonly drawing: Drawing,
+  pub readonly name: Text,
   pub readonly center: Vec2,
   pub readonly radius: F32,
   pub readonly is_found: Bool = false,
@@ -76,7 +76,7 @@ pub fn hide(edit tray: Tray, take drawings: List<Drawing>, edit rng: Rng) -> Lis
 // Rotating an offset in cells by `turn` also scales it to the drawing's own units.
 fn paint(edit tray: Tray, drawing: Drawing, center: Vec2, turn: Vec2) -> Secret {
   radius = 1 / turn.length()
-  var secret = Secret { drawing, center, radius }
+  var secret = Secret { name: drawing.name, center, radius }
   splash.each_cell_near(tray.size(), center, radius * 1.5, (index, at) => {
     distance = distance_to(drawing, (at - center).rotate(turn)) * radius
     if -outline_width <= distance <= 0 {
@@ -93,7 +93,7 @@ fn paint(edit tray: Tray, drawing: Drawing, center: Vec2, turn: Vec2) -> Secret 
 // A secret is found once most of its outline stands out in purple, with color that can be seen
 // nearly all the way round.
 pub fn Secret.look_in(edit self, tray: Tray) {
-  claim @drawing == old @drawing and (@is_found or not old @is_found)
+  claim @name == old @name and (@is_found or not old @is_found)
 
   // It's never counted while more than a tenth of the jelly round it is too faint to see.
   claim @is_found == old @is_found
@@ -122,20 +122,20 @@ pub fn Secret.flaws_in(self, tray: Tray) -> List<Size> {
   if gaps.size * 3 <= @surround.size { gaps } else { [] }
 }
 
-// Keeps a list of the drawings in the order that they were found.
-pub fn list_found(edit found: List<Drawing>, secrets: [Secret]) {
+// Keeps a list of the secrets in the order that they were found. It has their places in `secrets`,
+// since two may share a name.
+pub fn list_found(edit found: List<Int>, secrets: [Secret]) {
   claim found.starts_with(old found)
-  claim every drawing: Drawing {
-    found.has(drawing)
-      == ((old found).has(drawing)
-        or any secret in secrets { secret.is_found and secret.drawing == drawing })
+  claim every place: Int {
+    found.has(place)
+      == ((old found).has(place) or (0 <= place < secrets.size and secrets[place].is_found))
   }
 
-  claim every drawing: Drawing {
-    found.count(other => other == drawing) <= max((old found).count(other => other == drawing), 1)
+  claim every place: Int {
+    found.count(other => other == place) <= max((old found).count(other => other == place), 1)
   }
 
-  for secret in secrets {
-    if secret.is_found and not found.has(secret.drawing) { found.push(secret.drawing) }
+  for place, secret in secrets {
+    if secret.is_found and not found.has(place) { found.push(place) }
   }
 }

@@ -101,7 +101,7 @@ test "left alone, the opening colors never get two thirds of the way round anoth
 
 fn two_row_secret() -> Secret {
   Secret {
-    drawing: :crab,
+    name: "crab",
     center: vec2(5, 1),
     radius: 5,
     outline: List.filled_by(10, k => k),
@@ -127,6 +127,14 @@ test "a secret's flaws are its last gaps, or else the cells of its outline that 
   for index in purple..10 + colored { _ = tray.pour(index, :acid, 500) }
   expect two_row_secret().flaws_in(tray).map(index => Int(index)) == flaws
   expect Secret { ..two_row_secret(), is_found: true }.flaws_in(tray).is_empty()
+}
+
+test "two secrets that share a name are each listed, in the order that they were found" {
+  (hidden, shown) = (two_row_secret(), Secret { ..two_row_secret(), is_found: true })
+  var found = List<Int>()
+  list_found(edit found, [hidden, shown, hidden])
+  list_found(edit found, [shown, shown, hidden])
+  expect found == [1, 0]
 }
 
 fn rabbit_row(y: Int) -> Text {
