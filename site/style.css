@@ -84,6 +84,35 @@ dialog .scale :nth-child(2) { color: white; }
 }
 @keyframes retire { to { opacity: 0; } }
 
+/* A ribbon lies along the tray's top rim, clear of the jelly. */
+.ribbon {
+  position: fixed;
+  top: 58px;
+  left: 50%;
+  translate: -50%;
+  display: flex;
+  align-items: center;
+  gap: 8px;
+  width: max-content;
+  max-width: calc(100% - 8px);
+  margin: 0;
+  padding: 3px 16px;
+  border-radius: 16px;
+  box-shadow: 0 2px 6px #5a3c2860;
+  font-weight: 600;
+  pointer-events: none;
+}
+.ribbon svg { flex: none; }
+.score { background: linear-gradient(90deg, #c4175f, #6b2a9e, #0b7a4b); color: white; animation: pop 0.9s; }
+
+.confetti { position: fixed; inset: 0; overflow: hidden; pointer-events: none; }
+.confetti i { position: absolute; top: -20px; width: 9px; height: 14px; border-radius: 2px; background: #ff649c; animation: flutter 3s ease-in; }
+.confetti :nth-child(3n) { background: #2fc67e; animation-duration: 3.6s; --sway: -70px; }
+.confetti :nth-child(4n) { background: #ffdf45; animation-duration: 2.5s; }
+.confetti :nth-child(5n) { height: 9px; border-radius: 50%; background: #b48cf0; --sway: 15px; }
+@keyframes flutter { to { translate: var(--sway, 60px) calc(100vh + 40px); rotate: 1 1 0.5 900deg; } }
+@media (prefers-reduced-motion: reduce) { .confetti { display: none; } }
+
 @media (max-width: 1330px) {
   .roomy-only { display: none; }
   .extras > button { width: 44px; padding: 0; }
@@ -104,5 +133,6 @@ dialog .scale :nth-child(2) { color: white; }
   .ledger div { min-width: 50px; }
   .extras { gap: 2px; }
   .secrets ul { display: none; }
+  .ribbon { top: 76px; gap: 4px; padding: 2px 8px; font-size: 11px; }
   .invitation { bottom: 156px; font-size: 12px; }
 }

@@ -98,6 +98,7 @@ view Page() {
     } else {
       <notes.Invitation/>
     }
+    <notes.Celebration/>
     <footer>
       <controls.Tools/>
       <notes.Ledger/>

@@ -275,6 +275,30 @@ test "dripping over a secret drawing finds it, and a fresh tray hides new ones" 
   expect tab.count(css(".secrets")) == 0
 }
 
+test "finding a garden's last secret gives a score, which a fresh tray takes away" {
+  set_time_limit(10m)
+  tab = open_garden()
+  tab.click("Lemon slice")
+  press_at(tab, 60, 92)
+  tab.click("Lemon juice")
+  expect tab.count(css(".score, .confetti")) == 0
+
+  // These all land in one step.
+  for k in 0..17 * 8 {
+    tab.point_at(css("canvas"), F64(72 + k % 17 * 41), F64(108 + k / 17 * 41))
+    tab.pointer_down()
+    tab.pointer_up()
+  }
+
+  wait(4s)
+  expect tab.texts(css(".secrets p")) == ["6 of 6 secret drawings found"]
+  expect tab.texts(css(".score")) == ["All found, with 136 drops and 1 lump"]
+  expect tab.count(css(".confetti")) == 1
+
+  pour_fresh(tab, "Secret sea")
+  expect tab.count(css(".score, .confetti")) == 0
+}
+
 test "a fresh garden and a fresh sea each give one drawing away, in any window" {
   set_time_limit(20m)
   (width, height) = each((1100, 720), (800, 860), (800, 520), (390, 780))

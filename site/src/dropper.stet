@@ -3,6 +3,7 @@ import shading { Quad, Rgb, Rgba, Vec2, abs, mix, saturate, smoothstep, srgb, ve
 import ./cell { Liquid }
 import ./hand { Hand }
 import ./kitchen { shadow_direction }
+import ./score { Who }
 import ./shapes { coverage }
 
 // The tip hovers this far from the place that it's aimed at.
@@ -94,7 +95,7 @@ fn rounded(color: Rgb, across: F32, edge: F32) -> Rgb {
 }
 
 // `at` is where it will land.
-pub data Drop { at: Vec2, liquid: Liquid, age: F32 = 0 }
+pub data Drop { at: Vec2, liquid: Liquid, who: Who, age: F32 = 0 }
 
 // A round bead of liquid, as it's drawn.
 pub data Bead { center: Vec2, radius: F32, color: Rgb }

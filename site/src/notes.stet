@@ -1,5 +1,7 @@
 // What the page says about the world.
+import icons { Icon }
 import ./figures { written }
+import ./score { Score }
 import ./secrets
 import ./tray { Totals }
 import ./world { World }
@@ -7,13 +9,14 @@ import ./world { World }
 // `found` has places in `names`, in the order that they were found.
 var names: List<Text> = []
 var found: List<Int> = []
+var final_score: Score? = none
 var has_played = false
 var totals = Totals { acid: 0, alkali: 0, salt: 0 }
 
 // The frame time of the next count, in milliseconds.
 var next_count = 0.0
 
-pub fn start_over() { (@found, @next_count) = ([], 0.0) }
+pub fn start_over() { (@found, @final_score, @next_count) = ([], none, 0.0) }
 
 pub fn take_from(world: World, now: F64) {
   // Counting takes a pass over every cell, and nobody can read 60 figures a second.
@@ -24,6 +27,7 @@ pub fn take_from(world: World, now: F64) {
   if world.is_touched { @has_played = true }
   @names = world.secrets.map(secret => secret.name)
   secrets.list_found(edit @found, world.secrets)
+  @final_score = world.score
 }
 
 pub view Invitation() {
@@ -41,6 +45,20 @@ pub view Secrets() {
       for place in @found { <li class="found">{@names[place]}</li> }
       for _ in @found.size..@names.size { <li aria-hidden="true">"?"</li> }
     </ul>
+  </div>
+}
+
+// The score lies on the tray's rim, and the confetti soon falls past, so the jelly stays in sight.
+pub view Celebration() {
+  <div role="status">
+    if @final_score is some(earned) {
+      <p class="ribbon score"><Icon name={icons.party_popper}/>{earned.written()}</p>
+      <div class="confetti" aria-hidden="true">
+        for k in 0..48 {
+          <i style.left="{k * 37 % 100}%" style.animation-delay="{k * 211 % 1300}ms"></i>
+        }
+      </div>
+    }
   </div>
 }
 

@@ -11,6 +11,7 @@ import ./grain
 import ./hand { Hand, Use }
 import ./lump { Lump }
 import ./recipes { Recipe }
+import ./score { Score, Who }
 import ./secrets { Secret }
 import ./splash
 import ./surface { Surface }
@@ -25,7 +26,8 @@ const spreads_per_step = 2
 // When there are this many, laying another takes the oldest away.
 const max_lumps = 16
 
-// `veins` has a number for each cell, which only the picture needs.
+// `veins` has a number for each cell, which only the picture needs. `tally` counts all the time,
+// and `score` is what it stood at when the last secret was found.
 pub type World {
   pub readonly tray: Tray,
   pub readonly veins: List<F32>,
@@ -38,6 +40,8 @@ pub type World {
   pub readonly surface: Surface = Surface(),
   pub readonly fizz: Fizz,
   pub readonly is_touched: Bool = false,
+  pub readonly tally: Score = Score {},
+  pub readonly score: Score? = none,
   rng: Rng,
 }
   claim @lumps.size <= 16
@@ -84,13 +88,13 @@ pub fn World.step(edit self) {
   }
 
   // Nothing that a person did since the last step is lost.
-  claim any World.apply_all(_, uses) returned _ {
+  claim any World.apply_all(_, uses, _) returned _ {
     uses.size >= old @player.waiting.size
       and identical(uses[..old @player.waiting.size], old @player.waiting)
   }
 
   // Each new drop or lump takes a use of a tool, which only a hand makes.
-  claim before World.apply(_, use) {
+  claim before World.apply(_, use, _) {
     last Hand.step returned uses and any made in uses { identical(made, use) }
   }
 
@@ -128,6 +132,11 @@ pub fn World.step(edit self) {
   for _ in 0..spreads_per_step { @tray.spread() }
   @fizz.step(@tray, step_seconds, edit @rng)
   for edit secret in @secrets { secret.look_in(@tray) }
+  if @score is none and @is_all_found() { @score = @tally }
+}
+
+fn World.is_all_found(self) -> Bool {
+  not @secrets.is_empty() and @secrets.all(secret => secret.is_found)
 }
 
 spec fn is_landing(drop: Drop) -> Bool { drop.age + step_seconds >= dropper.fall_seconds }
@@ -202,14 +211,14 @@ fn World.move_hands(edit self) {
     @is_touched = true
   }
 
-  has_drawn = @apply_all(@player.step(step_seconds))
+  has_drawn = @apply_all(@player.step(step_seconds), :person)
   if @may_child_play {
     @child.step(@tray, @secrets, @lumps.size, step_seconds, edit @rng)
   } else {
     @child.step_aside(0.5)
   }
 
-  _ = @apply_all(@child.hand.step(step_seconds))
+  _ = @apply_all(@child.hand.step(step_seconds), :child)
 
   // The child would spoil a person's secret drawing.
   if has_drawn { @may_child_play = false }
@@ -227,7 +236,7 @@ pub fn World.is_played_out(self) -> Bool {
 pub fn World.hands(self) -> [Hand; 2] { [@child.hand, @player] }
 
 // Returns whether any jelly was painted.
-fn World.apply_all(edit self, uses: [Use]) -> Bool {
+fn World.apply_all(edit self, uses: [Use], who: Who) -> Bool {
   claim only_set_out(old self, self)
   claim identical(@child, old @child) and @may_child_play == old @may_child_play
   claim if uses.is_empty() { not result }
@@ -239,7 +248,7 @@ fn World.apply_all(edit self, uses: [Use]) -> Bool {
 
   claim @drops.size + @lumps.size <= old (@drops.size + @lumps.size) + uses.size
   claim World.apply.calls.size == uses.size
-  claim before World.apply(_, use) { identical(use, uses[World.apply.calls.size]) }
+  claim before World.apply(_, use, _) { identical(use, uses[World.apply.calls.size]) }
 
   var has_painted = false
   for index, use in uses {
@@ -248,19 +257,19 @@ fn World.apply_all(edit self, uses: [Use]) -> Bool {
     invariant not has_painted or uses.any(other => other.tool == :buffer)
     invariant @drops.size + @lumps.size <= old (@drops.size + @lumps.size) + index
 
-    if @apply(use) { has_painted = true }
+    if @apply(use, who) { has_painted = true }
   }
 
   has_painted
 }
 
 // Returns whether any jelly was painted.
-fn World.apply(edit self, use: Use) -> Bool {
+fn World.apply(edit self, use: Use, who: Who) -> Bool {
   // A drop or a lump goes where the tool was used. Only the oldest lump gives way, and only to a
   // 17th.
   claim match use.tool.effect {
     :drip(liquid) if old @is_on_jelly(use.at) =>
-      identical(@drops, old @drops + [Drop { at: use.at, liquid }])
+      identical(@drops, old @drops + [Drop { at: use.at, liquid, who }])
     _ => identical(@drops, old @drops)
   }
 
@@ -282,11 +291,12 @@ fn World.apply(edit self, use: Use) -> Bool {
       return splash.paint(edit @tray, use.from, use.at)
     }
     _ if not @is_on_jelly(use.at) => {}
-    :drip(liquid) => @drops.push(Drop { at: use.at, liquid })
+    :drip(liquid) => @drops.push(Drop { at: use.at, liquid, who })
     :lay(liquid) => {
       if @lumps.size == max_lumps { _ = @lumps.remove(0) }
       @lumps.push(Lump { at: use.at, liquid, turn: chance.between(edit @rng, -0.6, 0.6) })
       @surface.disturb(use.at)
+      @tally.count_lump(who)
     }
   }
 
@@ -338,6 +348,7 @@ fn World.land_drops(edit self) {
     if drop.age >= dropper.fall_seconds {
       splash.pour_drop(edit @tray, drop.liquid, splash.of_drop(drop.at, edit @rng))
       @surface.disturb(drop.at)
+      @tally.count_drop(drop.who)
     }
   }
 

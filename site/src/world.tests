@@ -363,3 +363,46 @@ test "changing to buffer in the middle of a drag doesn't paint the way that the 
   world.step()
   expect world.is_painted(50, 20) and not world.is_painted(30, 20)
 }
+
+test "the tally has a person's drops once they've landed, and nothing that missed the jelly" {
+  var world = small_world()
+  for (tool, y) in [(Tool.juice, 20), (:suds, 20), (:suds, -9), (:bar, 20), (:slice, -9)] {
+    world.tap(tool, 30, F32(y))
+  }
+
+  expect world.tally == Score { lumps: 1 }
+
+  world.run_for(1)
+  expect world.tally == Score { drops: 2, lumps: 1 } and world.score is none
+}
+
+test "the child's drops and lumps count as help, and not as the person's" {
+  var world = small_world()
+  world.may_child_play = true
+  while world.tray.acid_poured + world.tray.alkali_poured == 0 {
+    expect not world.tally.has_child_helped
+    world.step()
+  }
+
+  expect world.tally.has_child_helped
+
+  world.run_for(20)
+  expect world.tally == Score { has_child_helped: true }
+}
+
+test "the score is taken as the last secret is found, and then stands still" {
+  var world = World.new(90, 60, each(Recipe.garden, Recipe.sea), 1)
+  world.tap(:slice, 1, 1)
+  while world.found().has(false) {
+    expect world.score is none
+    for index in 0..90 * 60 { _ = world.tray.pour(index, :acid, 100) }
+    world.step()
+  }
+
+  expect world.score == Score { lumps: 1 }
+
+  world.tap(:juice, 45, 30)
+  world.may_child_play = true
+  world.run_for(15)
+  expect world.score == Score { lumps: 1 } and world.tally.drops == 1
+}
