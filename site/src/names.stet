@@ -1,0 +1,67 @@
+// The names of a hunt's secrets, and how they're spelled in a link's digits.
+import unicode
+import ./digits { Digit }
+
+// A character is what a reader would call one, such as a letter with its accents, or an emoji.
+const max_characters = 20
+
+// One character can have any number of accents, and a link can't. This is room for 20 of the
+// longest emoji.
+pub const max_digits = 360
+
+pub type Name = Text where spelled(it).size <= max_digits
+
+// As much of what was typed as a name can hold.
+pub fn fitted(typed: Str) -> Name {
+  for count in reverse 1..=max_characters {
+    if Name.of(unicode.first_graphemes(typed, count)) is some(name) { return name }
+  }
+
+  ""
+}
+
+// What the page calls a secret. `place` counts from 0.
+pub fn shown(name: Str, place: Int) -> Text {
+  is_blank = unicode.trim_where(name, is_unseen).is_empty()
+  if is_blank { "secret {place + 1}" } else { unicode.trim(name) }
+}
+
+fn is_unseen(letter: Char) -> Bool {
+  unicode.is_default_ignorable(letter) or unicode.trim("{letter}").is_empty()
+}
+
+// A letter's first digit says how many it has. Most have three. The joiners, skin tones and flag
+// tags that long emoji are made of have one, and the rarest letters have five.
+const first_joiner = 32
+const rare = 49
+
+const joiners: [Int; 17] = [
+  0x200d, 0xfe0f, 0x1f3fb, 0x1f3fc, 0x1f3fd, 0x1f3fe, 0x1f3ff, 0xe0062, 0xe0063, 0xe0065, 0xe0067,
+  0xe006c, 0xe006e, 0xe0073, 0xe0074, 0xe0077, 0xe007f,
+]
+
+pub fn spelled(name: Str) -> List<Digit> { name.chars.list().flat_map(spelled_letter) }
+
+fn spelled_letter(letter: Char) -> List<Digit> {
+  code = Int(letter)
+  if joiners.find(code) is some(place) { return [Digit(first_joiner + place)] }
+  if code < first_joiner * 4096 { return [Digit(code / 4096)] + digits.pair(code % 4096) }
+  [Digit(rare)] + digits.pair(code / 4096) + digits.pair(code % 4096)
+}
+
+pub fn from_digits(spelling: [Digit]) -> Name? {
+  var reader = digits.Reader(spelling), name = ""
+  while reader.next() is some(first) {
+    code = if first < first_joiner {
+      Int(first) * 4096 + try reader.pair()
+    } else if first == rare {
+      (try reader.pair()) * 4096 + try reader.pair()
+    } else {
+      try joiners.get(Int(first) - first_joiner)
+    }
+
+    name.push_char(try Char.of(u32(code)))
+  }
+
+  Name.of(name)
+}
