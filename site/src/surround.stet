@@ -1,0 +1,62 @@
+// The jelly that has to show color for a hand-drawn secret to stand out. As for the garden's
+// drawings, that's a band from two to four cells outside it.
+import ./stencil { each_cell_within }
+import ./tray { Side }
+
+type Zone = painted | margin | band | beyond
+
+// A stretch of jelly that the drawing cuts off from the rest. `walls` has the direction of each
+// wall that it reaches, and `shore` is its part of the band.
+data Field { area: Size = 0, walls: Set<(Int, Int)> = Set(), shore: List<Size> = [] }
+
+pub fn of(outline: [Size], width: Side, height: Side) -> List<Size> {
+  var zones = List.filled(width * height, Zone.beyond)
+  for (zone, reach) in [(Zone.band, u8(4)), (:margin, 2), (:painted, 0)] {
+    for center in outline {
+      each_cell_within(width, height, center, reach, index => zones[index] = zone)
+    }
+  }
+
+  fields = fields_in(zones, width)
+
+  // Hatching over the whole tray leaves only the jelly between its lines.
+  largest = fields.max_by(field => field.area) else return cells_in(zones, :margin)
+
+  // The outside reaches the most walls. A house that stands on one has that one inside it, and a
+  // line across the tray has an outside on either hand.
+  most_walls = fields.map(field => field.walls.size).max() else 0
+  outside = fields.filter(field => field.walls.size == most_walls).flat_map(field => field.shore)
+
+  // A frame along the walls has next to no outside, so it can only be seen from within.
+  if outside.size * 4 < largest.shore.size { outside + largest.shore } else { outside }
+}
+
+fn cells_in(zones: [Zone], wanted: Zone) -> List<Size> {
+  List.filled_by(zones.size, index => Size(index)).filter(index => zones[index] == wanted)
+}
+
+// A field stops at the margin, so a ring that isn't quite closed still has an inside.
+fn fields_in(zones: [Zone], width: Side) -> List<Field> {
+  var is_open = zones.map(zone => zone is :band | :beyond), fields = List<Field>()
+  for first in 0..zones.size {
+    if not replace(edit is_open[first], false) { continue }
+
+    var field = Field {}, waiting: List<Size> = [first]
+    while waiting.pop() is some(index) {
+      field.area += 1
+      if zones[index] == :band { field.shore.push(index) }
+      for (right, down) in [(-1, 0), (1, 0), (0, -1), (0, 1)] {
+        next = index + right + down * width
+        if not (0 <= index % width + right < width and 0 <= next < zones.size) {
+          _ = field.walls.add((right, down))
+        } else if replace(edit is_open[next], false) {
+          waiting.push(next)
+        }
+      }
+    }
+
+    fields.push(field)
+  }
+
+  fields
+}

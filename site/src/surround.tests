@@ -1,0 +1,45 @@
+// The tray is 60 cells by 40.
+fn surround_of(is_painted: fn(Int, Int) -> Bool) -> List<(Int, Int)> {
+  cells = List.filled_by(60 * 40, index => Size(index))
+  of(cells.filter(index => is_painted(index % 60, index / 60)), 60, 40)
+    .map(index => (index % 60, index / 60))
+}
+
+// How far a cell is from (30, y), going round a square.
+fn reach(x: Int, y: Int, center_y: Int) -> Int { max((x - 30).abs(), (y - center_y).abs()) }
+
+test "a dot is surrounded from two to four cells away" {
+  cells = surround_of((x, y) => x == 30 and y == 20)
+  expect cells.size == 36
+    and cells.filter(((_, y)) => y == 20).map(((x, _)) => x).sorted() == [26, 27, 33, 34]
+}
+
+test "a ring's inside is left out, though it has a small gap or stands on a wall" {
+  (center_y, gap) = each((20, 0), (20, 4), (29, 0), (35, 0))
+  cells = surround_of((x, y) => reach(x, y, center_y) == 10 and not (y < 20 and 30 <= x < 30 + gap))
+  expect cells.size > 100 and cells.all(((x, y)) => reach(x, y, center_y) > 10)
+}
+
+test "a ring's inside is left out, though it's most of the tray" {
+  bottom = each(34, 45)
+  cells = surround_of(
+    (x, y) => (x is 5 | 54 and 5 <= y <= bottom) or ((y == 5 or y == bottom) and 5 <= x <= 54)
+  )
+  expect cells.size > 200 and cells.all(((x, y)) => not (5 <= x <= 54 and 5 <= y <= bottom))
+}
+
+test "a line from wall to wall has both of its sides" {
+  cells = surround_of((x, _) => x == 25)
+  expect cells.size == 4 * 40 and cells.all(((x, _)) => x is 21 | 22 | 28 | 29)
+}
+
+test "a frame along the walls is surrounded on its inside" {
+  corner = each(0, 8)
+  cells =
+    surround_of((x, y) => x + y == corner or (x + y > corner and (x is 0 | 59 or y is 0 | 39)))
+  expect cells.size > 300
+}
+
+test "hatching over the whole tray is surrounded between its lines" {
+  expect surround_of((x, _) => x % 3 == 0).size == 40 * 40
+}
