@@ -27,3 +27,9 @@ pub fn Sketch.cost(self) -> Int { @marks.sum(Mark.cost) }
 pub data Hunt { width: Side, height: Side, seed: u16, sketches: List<Sketch> }
 
 pub fn Hunt.cost(self) -> Int { @sketches.sum(Sketch.cost) }
+
+// A tray is poured with about 38,000 cells. The last of the buffer will do for a landing and a step.
+pub fn Hunt.is_within_limits(self) -> Bool {
+  1 <= @sketches.size <= max_secrets and @cost() <= supply + landing_cost
+    and @width * @height <= 40_000
+}

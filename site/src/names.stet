@@ -1,6 +1,6 @@
 // The names of a hunt's secrets, and how they're spelled in a link's digits.
 import unicode
-import ./digits { Digit }
+import ./digits { Digit, Reader }
 
 // A character is what a reader would call one, such as a letter with its accents, or an emoji.
 const max_characters = 20
@@ -49,9 +49,11 @@ fn spelled_letter(letter: Char) -> List<Digit> {
   [Digit(rare)] + digits.pair(code / 4096) + digits.pair(code % 4096)
 }
 
-pub fn from_digits(spelling: [Digit]) -> Name? {
-  var reader = digits.Reader(spelling), name = ""
-  while reader.next() is some(first) {
+// Reads a name, and the end after it.
+pub fn read(edit reader: Reader) -> Name? {
+  var name = ""
+  while not reader.skip_end() {
+    first = try reader.next()
     code = if first < first_joiner {
       Int(first) * 4096 + try reader.pair()
     } else if first == rare {
@@ -63,5 +65,5 @@ pub fn from_digits(spelling: [Digit]) -> Name? {
     name.push_char(try Char.of(u32(code)))
   }
 
-  Name.of(name)
+  fitted(name)
 }

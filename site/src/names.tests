@@ -32,5 +32,7 @@ test "a blank name is shown by its place" {
 
 test "a name is read as it was spelled" (letters: List<Char>) {
   name = fitted(characters[each(0..characters.size)] + Text.from_chars(letters))
-  expect from_digits(spelled(name)) == name
+  spelling = spelled(name) + [digits.end]
+  var reader = Reader(spelling)
+  expect read(edit reader) == name and reader.rest.is_empty()
 }
