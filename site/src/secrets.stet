@@ -47,7 +47,7 @@ pub type Secret {
   pub readonly center: Vec2,
   pub readonly radius: F32,
   pub readonly is_found: Bool = false,
-  outline: List<Size> = [],
+  pub readonly outline: List<Size> = [],
   surround: List<Size> = [],
 }
 
