@@ -20,11 +20,14 @@ const watching_seconds: F32 = 1.8
 const max_doodles = 3
 const lumps_wanted = 2
 
+// In a hunt, the child isn't told where the secrets are, since its hand would give them away.
+pub type Game = gardening | coloring_in | hunting
+
 // `plan` is what's left to do. `progress` runs from 0 to 1 along the first errand, and is none
 // while the hand is on its way there.
 pub type Child {
   pub hand: Hand,
-  is_coloring_in: Bool,
+  pub readonly game: Game,
   plan: List<Errand> = [],
   progress: F32? = none,
   pub readonly seconds_to_wait: F32 = 2,
@@ -32,11 +35,11 @@ pub type Child {
   seconds_played: F64 = 0,
 }
 
-pub fn Child.new(at: Vec2, is_coloring_in: Bool) -> Child {
-  Child { hand: Hand(at), is_coloring_in }
+pub fn Child.new(at: Vec2, game: Game) -> Child {
+  Child { hand: Hand(at), game }
 }
 
-pub fn Child.is_bored(self) -> Bool { @seconds_played > attention_span }
+pub fn Child.is_bored(self) -> Bool { @game != :hunting and @seconds_played > attention_span }
 
 pub fn Child.step_aside(edit self, seconds: F32) {
   (@plan, @progress, @seconds_to_wait) = ([], none, seconds)
@@ -71,16 +74,17 @@ fn Child.make_plan(
   lump_count: Size,
   edit rng: Rng,
 ) -> List<Errand> {
-  if @is_coloring_in { return errands.color_in(tray, edit rng) }
+  if @game == :coloring_in { return errands.color_in(tray, edit rng) }
 
-  need = errands.find_need(tray, F32(@seconds_played), edit rng)
+  may_peek = @game != :hunting
+  need = errands.find_need(tray, F32(@seconds_played), may_peek, edit rng)
   if lump_count < lumps_wanted { return errands.lay_lump(need) }
   if errands.bring_out(tray, hidden, F32(@seconds_played), edit rng) is some(errand) {
     return [errand]
   }
 
   whim = rng.below(10)
-  if whim < 4 and @doodles < max_doodles and errands.has_room_to_doodle(tray, need.at) {
+  if may_peek and whim < 4 and @doodles < max_doodles and errands.has_room_to_doodle(tray, need.at) {
     @doodles += 1
     return errands.doodle(need, @doodles % 2 == 1)
   }

@@ -16,7 +16,9 @@ pub type Stride = Int where -3 <= it <= 3
 // A stroke begins at `start`, and goes on by steps. It only jumps over places that take no paint.
 pub type Mark = start(Coordinate, Coordinate) | jump(Coordinate, Coordinate) | step(Stride, Stride)
 
-pub fn Mark.cost(self) -> Size { if self is :step(_, _) { 1 } else { landing_cost } }
+pub fn Mark.cost(self) -> Size {
+  if self is :step(_, _) { 1 } else { landing_cost }
+}
 
 // One secret, as it was drawn.
 pub data Sketch { name: Name = "", marks: List<Mark> = [] }
@@ -28,8 +30,10 @@ pub data Hunt { width: Side, height: Side, seed: u16, sketches: List<Sketch> }
 
 pub fn Hunt.cost(self) -> Int { @sketches.sum(Sketch.cost) }
 
-// A tray is poured with about 38,000 cells. The last of the buffer will do for a landing and a step.
+// A tray is poured with about 38,000 cells. The last of the buffer will do for a landing and a
+// step.
 pub fn Hunt.is_within_limits(self) -> Bool {
-  1 <= @sketches.size <= max_secrets and @cost() <= supply + landing_cost
+  1 <= @sketches.size <= max_secrets
+    and @cost() <= supply + landing_cost
     and @width * @height <= 40_000
 }

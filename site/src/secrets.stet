@@ -5,8 +5,12 @@ import ./cell { max_capacity }
 import ./chance
 import ./colors { visible_tint }
 import ./garden_drawings
+import ./hunt { Hunt }
+import ./names
 import ./sea_drawings
 import ./splash
+import ./stencil
+import ./surround
 import ./tray { Tray }
 
 // Only a drawing's outline is painted, so a drop that lands inside it colors it in.
@@ -48,7 +52,7 @@ pub type Secret {
   pub readonly radius: F32,
   pub readonly is_found: Bool = false,
   pub readonly outline: List<Size> = [],
-  surround: List<Size> = [],
+  pub readonly surround: List<Size> = [],
 }
 
 // Gives each of up to six drawings its own part of the tray, in a random order.
@@ -88,6 +92,33 @@ fn paint(edit tray: Tray, drawing: Drawing, center: Vec2, turn: Vec2) -> Secret 
   })
 
   secret
+}
+
+// Paints a person's secrets, in a tray of the hunt's shape.
+pub fn hide_hunt(edit tray: Tray, hunt: Hunt) -> List<Secret> {
+  var secrets = List<Secret>()
+  for place, outline in stencil.outlines_of(hunt) {
+    if outline.is_empty() { continue }
+
+    var low = tray.size(), high = Vec2.zero()
+    for index in outline {
+      tray.paint_buffer(index, max_capacity)
+      at = vec2(F32(index % tray.width), F32(index / tray.width)) + 0.5
+      (low, high) = (low.min(at), high.max(at))
+    }
+
+    secrets.push(
+      Secret {
+        name: names.shown(hunt.sketches[place].name, place),
+        center: low.mix(high, 0.5),
+        radius: (high - low).length() / 2,
+        outline,
+        surround: surround.of(outline, tray.width, tray.height),
+      }
+    )
+  }
+
+  secrets
 }
 
 // A secret is found once most of its outline stands out in purple, with color that can be seen

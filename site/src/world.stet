@@ -4,11 +4,12 @@ import random { Rng }
 import shading { Vec2, vec2 }
 import ./cell { Liquid }
 import ./chance
-import ./child { Child }
+import ./child { Child, Game }
 import ./dropper { Drop }
 import ./fizz { Fizz }
 import ./grain
 import ./hand { Hand, Use }
+import ./hunt { Hunt }
 import ./lump { Lump }
 import ./recipes { Recipe }
 import ./score { Score, Who }
@@ -48,14 +49,35 @@ pub type World {
   claim @child.hand.waiting.is_empty()
 
 pub fn World.new(width: Side, height: Side, recipe: Recipe, seed: u16) -> World {
+  game = if recipe == :glass { Game.coloring_in } else { Game.gardening }
+  poured(width, height, seed, game, (edit tray, edit rng) => recipe.prepare(edit tray, edit rng))
+}
+
+pub fn World.of_hunt(hunt: Hunt) -> World {
+  poured(
+    hunt.width,
+    hunt.height,
+    hunt.seed,
+    :hunting,
+    (edit tray, edit _) => secrets.hide_hunt(edit tray, hunt),
+  )
+}
+
+fn poured(
+  width: Side,
+  height: Side,
+  seed: u16,
+  game: Game,
+  prepare: fn(edit Tray, edit Rng) -> List<Secret>,
+) -> World {
   veins =
     List.filled_by(width * height, k => grain.vein_at(vec2(F32(k % width), F32(k / width)), seed))
   var tray = Tray.new(width, height, (x, y) => grain.of_vein(veins[y * width + x]))
   var rng = random.new(seed)
-  secrets = recipe.prepare(edit tray, edit rng)
+  secrets = prepare(edit tray, edit rng)
   World {
     player: Hand(tray.size() / 2),
-    child: Child(tray.size() / 2, recipe == :glass),
+    child: Child(tray.size() / 2, game),
     fizz: Fizz(tray),
     tray,
     veins,
@@ -226,9 +248,10 @@ fn World.move_hands(edit self) {
 
 pub fn World.give_player_a_turn(edit self) { @child.step_aside(child.patience) }
 
-// A tray that only the child has played with may be thrown out. One that a person touched never is.
+// A tray that only the child has played with may be thrown out. One that a person touched never is,
+// and nor is a hunt.
 pub fn World.is_played_out(self) -> Bool {
-  claim if @is_touched or not @player.is_idle() { not result }
+  claim if @is_touched or not @player.is_idle() or @child.game == :hunting { not result }
 
   @child.is_bored() and not @is_touched and @player.is_idle()
 }

@@ -1,0 +1,168 @@
+// Hunts, as they're played.
+import math { tau }
+import shading { Vec2, direction, vec2 }
+import ./draft { Draft, draw }
+import ./tool { Tool }
+import ./world { World }
+
+fn ring(x: F32, y: F32, radius: F32) -> List<(Int, Int)> {
+  List
+    .filled_by(41, k => vec2(x, y) + direction(F32(k) / 40 * tau) * radius)
+    .map(at => (at.x.to_int_clamped(-99, 999), at.y.to_int_clamped(-99, 999)))
+}
+
+fn hidden(draft: Draft) -> World {
+  World.of_hunt(draft.finished() else panic("it has a stroke"))
+}
+
+// A ring, a line that touches a wall, and a dot.
+fn three_secrets(seed: u16) -> World {
+  var draft = Draft(266, 142, seed)
+  draw(edit draft, ring(60, 60, 25))
+  draft.rename("moon")
+  draft.begin_secret()
+  draw(edit draft, [(150, 90), (150, 160)])
+  draft.begin_secret()
+  draw(edit draft, [(220, 40)])
+  draft.rename("ёжик 🦔")
+  draft.begin_secret()
+  draft.rename("nothing")
+  hidden(draft)
+}
+
+fn run_for(edit world: World, seconds: Int) {
+  for _ in 0..seconds * 60 { world.step() }
+}
+
+fn drip(edit world: World, tool: Tool, at: Vec2) {
+  world.player.tool = tool
+  world.player.aim(at)
+  world.player.press()
+  world.player.release()
+}
+
+fn found_in(world: World) -> List<Text> {
+  world.secrets.filter(secret => secret.is_found).map(secret => secret.name)
+}
+
+test "a hunt begins with no liquid and no finds, and its buffer is as strong as the garden's" {
+  var world = three_secrets(7)
+  run_for(edit world, 1)
+  expect world.secrets.map(secret => secret.name) == ["moon", "secret 2", "ёжик 🦔"]
+  expect found_in(world).is_empty() and world.tray.cells.all(cell => cell.balance == 0)
+
+  painted = Set.of(world.secrets.flat_map(secret => secret.outline))
+  for index, bare in World.new(266, 142, :plain, 7).tray.cells {
+    expect world.tray.cells[index].capacity
+      == (if painted.has(index) { 60_000 } else { bare.capacity })
+  }
+}
+
+test "a ring is found from the outside, and not from the inside" {
+  set_time_limit(5m)
+  (radius, found) = each((14, List<Text>()), (35, ["moon"]))
+  var world = three_secrets(1)
+  for (x, y) in ring(60, 60, F32(radius))[..40].chunks(2).map(pair => pair[0]) {
+    drip(edit world, :juice, vec2(F32(x), F32(y)))
+  }
+
+  run_for(edit world, 2)
+  expect found_in(world) == found
+  expect radius == 14 or world.tray.cells[60 * 266 + 60].tint() == 0
+}
+
+// Drips on purple jelly beside the secrets, as someone who knew them would.
+fn search(edit world: World) {
+  width = world.tray.width
+  for _ in 0..600 {
+    secret = world.secrets.first_where(secret => not secret.is_found) else return
+    gaps = secret.surround.filter(index => world.tray.cells[index].tint() < 90)
+    index = gaps.first() else panic("it has melted before it was found")
+    drip(edit world, :juice, vec2(F32(index % width), F32(index / width)) + 0.5)
+    for _ in 0..11 { world.step() }
+  }
+}
+
+type Place = Int where -5 <= it < 55
+data Scrawl { is_next: Bool, path: [(Place, Place); 4] }
+
+test "every secret that can be hidden can be found, and none is found before" (
+  scrawls: [Scrawl; 6],
+) {
+  set_time_limit(10m)
+  var draft = Draft(50, 50, 1)
+  for scrawl in scrawls {
+    if scrawl.is_next { draft.begin_secret() }
+    draw(edit draft, scrawl.path.map(((x, y)) => (Int(x), Int(y))))
+  }
+
+  if not draft.has_stroke() { return }
+  var world = hidden(draft)
+  world.step()
+  expect found_in(world).is_empty()
+
+  search(edit world)
+  expect world.score is not none
+}
+
+fn awkward_secret(kind: Int) -> World {
+  var draft = Draft(266, 142, 1)
+  match kind {
+    0 => draw(edit draft, [(0, 0), (265, 0), (265, 141), (0, 141), (0, 0)])
+    1 => draw(edit draft, [(-2, 0)])
+    2 => draw(edit draft, List.filled_by(36, k => ((k + 1) / 2 % 2 * 265, 3 + k / 2 * 8)))
+    3 => draw(edit draft, List.filled_by(140, k => (90 + k % 2 * 60, 30 + k / 2)))
+    else => for k in 0..6 {
+      draw(edit draft, ring(133, 71, 4 + F32(k) * 13))
+      draft.begin_secret()
+    }
+  }
+
+  hidden(draft)
+}
+
+test "a frame, a speck, a maze, a blot and a nest of rings can all be found" {
+  set_time_limit(20m)
+  var world = awkward_secret(each(0..5))
+  world.step()
+  expect found_in(world).is_empty()
+
+  search(edit world)
+  expect world.score is not none
+}
+
+test "given time, the child finds every secret of a hunt, and never tires of it" {
+  set_time_limit(20m)
+  var world = three_secrets(each(1, 2))
+  capacities = world.tray.cells.map(cell => cell.capacity)
+  world.may_child_play = true
+  run_for(edit world, 200)
+  expect world.score?.has_child_helped == true and not world.is_played_out()
+  expect world.tray.cells.map(cell => cell.capacity) == capacities
+}
+
+// What the picture is drawn from.
+fn sight_of(world: World) -> (List<Int>, Vec2) {
+  (world.tray.cells.map(cell => Int(cell.tint())), world.child.hand.at)
+}
+
+fn is_reached(world: World) -> Bool {
+  world.secrets.any(secret => secret.surround.any(index => world.tray.cells[index].balance != 0))
+}
+
+test "until color reaches a secret, the jelly and the child do just what they would without it" {
+  set_time_limit(10m)
+  seed = u16(each(0..12))
+  var here = Draft(266, 142, seed), there = Draft(266, 142, seed)
+  draw(edit here, ring(60, 60, 15))
+  draw(edit there, [(200, 30), (220, 50)])
+  var one = hidden(here), other = hidden(there)
+  (one.may_child_play, other.may_child_play) = (true, true)
+  while not is_reached(one) and not is_reached(other) {
+    expect sight_of(one) == sight_of(other)
+    for _ in 0..10 {
+      one.step()
+      other.step()
+    }
+  }
+}
