@@ -30,7 +30,7 @@ main > footer { bottom: 0; height: 82px; }
 h1 { margin: 0; font-size: clamp(1.25rem, 2.4vw, 1.9rem); font-style: italic; color: #47196f; white-space: nowrap; }
 
 .tools, .extras { display: flex; gap: 6px; }
-.tool, .extras > button { min-width: 44px; height: 44px; border-radius: 22px; background: #fffdf8; box-shadow: 0 1px 3px #5a3c2840; }
+.tool, .extras > button, .copy-link { min-width: 44px; height: 44px; border-radius: 22px; background: #fffdf8; box-shadow: 0 1px 3px #5a3c2840; }
 .tool { font-weight: 600; transition: translate 0.15s; }
 .tool svg { width: 20px; height: 20px; color: var(--tool); }
 .tool[aria-pressed="true"] { background: var(--tool); border-color: var(--tool); color: white; translate: 0 -3px; }
@@ -39,10 +39,10 @@ h1 { margin: 0; font-size: clamp(1.25rem, 2.4vw, 1.9rem); font-style: italic; co
 .tool-suds, .tool-bar { --tool: #0d8552; }
 .tool-buffer { --tool: #7a45c7; }
 
-.secrets { display: flex; align-items: center; gap: 12px; color: #47196f; white-space: nowrap; }
+.secrets { display: flex; align-items: center; gap: 12px; min-width: 0; margin-left: auto; color: #47196f; white-space: nowrap; }
 .secrets p { margin: 0; }
-.secrets ul { display: flex; gap: 5px; margin: 0; padding: 0; list-style: none; }
-.secrets li { min-width: 28px; border: 1.5px dashed #9b7bb5; border-radius: 14px; line-height: 25px; text-align: center; }
+.secrets ul { display: flex; gap: 5px; margin: -5px; padding: 5px; list-style: none; overflow: auto hidden; scrollbar-width: thin; }
+.secrets li { flex: none; min-width: 28px; border: 1.5px dashed #9b7bb5; border-radius: 14px; line-height: 25px; text-align: center; }
 .secrets .found { padding-inline: 10px; border: 1.5px solid #47196f; background: #47196f; color: white; animation: pop 0.9s; }
 @keyframes pop {
   from { scale: 0.3; }
@@ -50,6 +50,10 @@ h1 { margin: 0; font-size: clamp(1.25rem, 2.4vw, 1.9rem); font-style: italic; co
 }
 
 .extras > [aria-pressed="true"] { background: #47196f; color: white; }
+
+.copy-link { flex: none; font-weight: 600; color: #47196f; }
+.link-field { width: 100%; word-break: break-all; field-sizing: fixed; }
+.toasts { --toasts-inset: auto 1rem 88px auto; }
 
 .ledger { display: flex; gap: 0; margin: 0; color: #47196f; text-align: center; line-height: 1.25; }
 .ledger div { min-width: 58px; }
@@ -104,6 +108,7 @@ dialog .scale :nth-child(2) { color: white; }
 }
 .ribbon svg { flex: none; }
 .score { background: linear-gradient(90deg, #c4175f, #6b2a9e, #0b7a4b); color: white; animation: pop 0.9s; }
+.damage { background: #fffdf8; color: #a30f4c; }
 
 .confetti { position: fixed; inset: 0; overflow: hidden; pointer-events: none; }
 .confetti i { position: absolute; top: -20px; width: 9px; height: 14px; border-radius: 2px; background: #ff649c; animation: flutter 3s ease-in; }
@@ -132,7 +137,17 @@ dialog .scale :nth-child(2) { color: white; }
   .tool { flex: 1; min-width: 0; padding: 0; font-size: 10px; }
   .ledger div { min-width: 50px; }
   .extras { gap: 2px; }
+  .secrets { margin: 0; }
   .secrets ul { display: none; }
+  .toasts { --toasts-inset: auto 10px 130px auto; }
+
+  /* A hunt's names are the maker's own, so they get a row. */
+  main > .hunting { display: grid; grid-template-columns: minmax(0, 1fr) auto; gap: 0 8px; height: 76px; }
+  .hunting h1 { line-height: 1.2; }
+  .hunting .secrets { display: contents; }
+  .hunting .secrets ul { display: flex; grid-column: 1 / 3; margin-top: -2px; scrollbar-width: none; }
+  .hunting .secrets li { line-height: 20px; }
+  .copy-link { grid-area: 1 / 2 / 3; height: 40px; padding: 0 10px; font-size: 12px; }
   .ribbon { top: 76px; gap: 4px; padding: 2px 8px; font-size: 11px; }
   .invitation { bottom: 156px; font-size: 12px; }
 }

@@ -11,14 +11,17 @@ import ./keys
 import ./layout
 import ./notes
 import ./scene
+import ./sharing { BrowserCopier, Copier }
 import ./tray { Tray }
 import ./world { World, step_seconds }
 
+with Copier = BrowserCopier {}
+
 // Once a tray is poured, only the world's step changes it, so the step's claims cover the whole
 // page.
-claim never uses Tray.new except [World.new]
+claim never uses Tray.new except [World.new, World.of_hunt]
 claim never uses Tray.pour except [World.new, World.step]
-claim never uses Tray.paint_buffer except [World.new, World.step]
+claim never uses Tray.paint_buffer except [World.new, World.of_hunt, World.step]
 
 // The page hears of a person's presses before it decides whether a tray is played out.
 claim before controls.pass_to(_) { input.pass_to called }
@@ -44,8 +47,10 @@ fn size_of(canvas: HTMLCanvasElement) -> Vec2 {
 }
 
 fn fresh_world(window: Vec2) -> World {
-  (width, height) = layout.tray_shape(window)
   notes.start_over()
+  if controls.activity is :hunting(opened) { return World.of_hunt(opened) }
+
+  (width, height) = layout.tray_shape(window)
   var world = World.new(width, height, controls.recipe, u16(Random.below(65_536)))
   if controls.is_asked_for { world.give_player_a_turn() }
   world
@@ -89,9 +94,10 @@ view Page() {
   <main class="light" on.keydown={keys.press(event)}>
     <Tabletop/>
     <div class="veil" key={controls.tray_number}></div>
-    <header>
+    <header class.hunting={controls.activity is :hunting(_)}>
       <h1>"Red Cabbage Garden"</h1>
       <notes.Secrets/>
+      <sharing.CopyLink/>
     </header>
     if @has_gpu == false {
       <p class="alert">"This page needs WebGPU."</p>
@@ -99,6 +105,7 @@ view Page() {
       <notes.Invitation/>
     }
     <notes.Celebration/>
+    <sharing.Messages/>
     <footer>
       <controls.Tools/>
       <notes.Ledger/>

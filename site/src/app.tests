@@ -3,7 +3,7 @@
 import test_tabs { BrowserTab, becomes_true, css, open_tab, role, wait }
 import ./keys
 import ./looking {
-  Hue, draw_line, hue_at, look, open_garden, open_plain_tray, pour_fresh, pixel, press_at,
+  Hue, draw_line, hue_at, is_child_on, look, open_garden, open_plain_tray, pour_fresh, pixel, press_at,
 }
 import ./recipes { Recipe, drawings_in }
 
@@ -389,10 +389,6 @@ test "the child leaves a tray that a person has just asked for alone for ten sec
   wait(9500ms)
   expect tab.texts(css(".ledger dd")) == ["0.0", "0.0", "0.0"]
   expect becomes_true(5s, () => tab.texts(css(".ledger dd"))[2] != "0.0")
-}
-
-fn is_child_on(tab: BrowserTab) -> Bool {
-  tab.attribute("Play by itself", "aria-pressed") == "true"
 }
 
 test "drawing in buffer sends the child away until it's switched on again" {

@@ -1,6 +1,9 @@
 // The buttons below the tray.
 import icons { Icon }
 import widgets/menus
+import ./address
+import ./hunt { Hunt }
+import ./link
 import ./recipes { Recipe }
 import ./tool { Tool }
 import ./world { World }
@@ -8,7 +11,11 @@ import ./world { World }
 pub var chosen_tool = Tool.juice
 var may_child_play = true
 
+// A damaged link gets a garden, as `following_recipe` would, and a message.
+pub type Activity = following_recipe | damaged_link | hunting(Hunt)
+
 // The world starts over whenever `tray_number` changes.
+pub var activity = Activity.following_recipe
 pub var recipe = Recipe.garden
 pub var tray_number = 1
 
@@ -31,7 +38,34 @@ pub fn choose(tool: Tool) { @chosen_tool = tool }
 pub fn toggle_child() { @may_child_play = not @may_child_play }
 
 fn pour_fresh(choice: Recipe, is_asked_for: Bool) {
-  (@recipe, @is_asked_for, @tray_number) = (choice, is_asked_for, @tray_number + 1)
+  address.clear()
+  (@recipe, @is_asked_for) = (choice, is_asked_for)
+  begin(:following_recipe)
+}
+
+fn begin(next: Activity) { (@activity, @tray_number) = (next, @tray_number + 1) }
+
+fn open_hunt(code: Str) {
+  if link.hunt_of(code) is some(opened) {
+    @may_child_play = false
+    begin(:hunting(opened))
+  } else {
+    (@recipe, @is_asked_for) = (:garden, false)
+    begin(:damaged_link)
+  }
+}
+
+// A link that's opened in this very tab doesn't load the page again, and nor does Back.
+task follow_address {
+  loop {
+    if address.code() is some(code) {
+      open_hunt(code)
+    } else if @activity is :hunting(_) | :damaged_link {
+      pour_fresh(:garden, is_asked_for: false)
+    }
+
+    await Window.wait_for(["popstate"])
+  }
 }
 
 table icon_of(tool: Tool) -> icons.Drawing {

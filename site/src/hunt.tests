@@ -16,7 +16,7 @@ fn hidden(draft: Draft) -> World {
 }
 
 // A ring, a line that touches a wall, and a dot.
-fn three_secrets(seed: u16) -> World {
+pub fn three_secrets(seed: u16) -> Draft {
   var draft = Draft(266, 142, seed)
   draw(edit draft, ring(60, 60, 25))
   draft.rename("moon")
@@ -27,7 +27,7 @@ fn three_secrets(seed: u16) -> World {
   draft.rename("ёжик 🦔")
   draft.begin_secret()
   draft.rename("nothing")
-  hidden(draft)
+  draft
 }
 
 fn run_for(edit world: World, seconds: Int) {
@@ -46,7 +46,7 @@ fn found_in(world: World) -> List<Text> {
 }
 
 test "a hunt begins with no liquid and no finds, and its buffer is as strong as the garden's" {
-  var world = three_secrets(7)
+  var world = hidden(three_secrets(7))
   run_for(edit world, 1)
   expect world.secrets.map(secret => secret.name) == ["moon", "secret 2", "ёжик 🦔"]
   expect found_in(world).is_empty() and world.tray.cells.all(cell => cell.balance == 0)
@@ -61,7 +61,7 @@ test "a hunt begins with no liquid and no finds, and its buffer is as strong as 
 test "a ring is found from the outside, and not from the inside" {
   set_time_limit(5m)
   (radius, found) = each((14, List<Text>()), (35, ["moon"]))
-  var world = three_secrets(1)
+  var world = hidden(three_secrets(1))
   for (x, y) in ring(60, 60, F32(radius))[..40].chunks(2).map(pair => pair[0]) {
     drip(edit world, :juice, vec2(F32(x), F32(y)))
   }
@@ -133,7 +133,7 @@ test "a frame, a speck, a maze, a blot and a nest of rings can all be found" {
 
 test "given time, the child finds every secret of a hunt, and never tires of it" {
   set_time_limit(20m)
-  var world = three_secrets(each(1, 2))
+  var world = hidden(three_secrets(each(1, 2)))
   capacities = world.tray.cells.map(cell => cell.capacity)
   world.may_child_play = true
   run_for(edit world, 200)

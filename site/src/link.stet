@@ -14,6 +14,12 @@ const start = 49
 const jump = 50
 const checksum_size = 6
 
+pub fn to(page: Str, hunt: Hunt) -> Text {
+  require hunt.is_within_limits()
+
+  "{page}#{code_of(hunt)}"
+}
+
 pub fn code_of(hunt: Hunt) -> Text {
   require hunt.is_within_limits()
 

@@ -6,15 +6,20 @@ pub type Hue = purple | pink | green | blue | yellow | pale | other
 // In a window of this size, the jelly reaches from about (54, 87) to (746, 416). The child is
 // told not to play, so that only the test touches the tray.
 pub fn open_garden(width: Int = 800, height: Int = 520) -> BrowserTab {
-  tab = open_blank_tab()
+  tab = open_page("/", width, height)
+  tab.click("Play by itself")
+  tab
+}
+
+pub fn open_page(address: Str, width: Int, height: Int, browser: Str = "tab") -> BrowserTab {
+  tab = open_blank_tab(browser)
   tab.add_gpu()
   tab.resize(width, height)
-  tab.visit("/")
+  tab.visit(address)
 
   // Drawing in software is slow, so it's only turned on for a look.
   tab.set_gpu_drawing(false)
   wait(100ms)
-  tab.click("Play by itself")
   tab
 }
 
@@ -28,6 +33,17 @@ pub fn open_plain_tray() -> BrowserTab {
   tab = open_garden()
   pour_fresh(tab, "Plain jelly")
   tab
+}
+
+pub fn is_child_on(tab: BrowserTab) -> Bool {
+  tab.attribute("Play by itself", "aria-pressed") == "true"
+}
+
+pub fn figures(tab: BrowserTab) -> List<Text> { tab.texts(css(".ledger dd")) }
+
+// How many secrets the page says are found, as in "1 of 6".
+pub fn progress(tab: BrowserTab) -> Text {
+  tab.texts(css(".secrets p")).join("").replace(" secret drawings found", "")
 }
 
 // Draws a new picture, for the questions below.

@@ -36,13 +36,16 @@ pub view Invitation() {
   }
 }
 
+// Long names may not all fit, so the list scrolls, and shows each as it's found.
 pub view Secrets() {
   if @names.is_empty() { return }
 
   <div class="secrets">
     <p role="status">"{@found.size} of {@names.size} secret drawings found"</p>
     <ul>
-      for place in @found { <li class="found">{@names[place]}</li> }
+      for place in @found {
+        <li class="found" dir="auto" id="find-{place}" on.mount={Window.scroll_into_view("find-{place}")}>{@names[place]}</li>
+      }
       for _ in @found.size..@names.size { <li aria-hidden="true">"?"</li> }
     </ul>
   </div>
