@@ -39,6 +39,15 @@ h1 { margin: 0; font-size: clamp(1.25rem, 2.4vw, 1.9rem); font-style: italic; co
 .tool-suds, .tool-bar { --tool: #0d8552; }
 .tool-buffer { --tool: #7a45c7; }
 
+.making .tool { --tool: #7a45c7; }
+.making .hide { background: #47196f; border-color: #47196f; color: white; --tool: white; }
+
+.label { display: flex; align-items: center; gap: 24px; color: #47196f; }
+.label label, .gauge { display: flex; align-items: center; gap: 8px; font-weight: 600; white-space: nowrap; }
+.label input { width: clamp(130px, 17vw, 230px); height: 38px; border-radius: 19px; background: #fffdf8; font-size: 16px; font-weight: 400; user-select: text; }
+.gauge span { width: clamp(70px, 11vw, 170px); height: 16px; border-radius: 8px; background: #fffdf8; box-shadow: 0 0 0 1.5px #9b7bb5; overflow: hidden; }
+.gauge i { display: block; height: 100%; background: linear-gradient(#b48cf0, #7a45c7); }
+
 .secrets { display: flex; align-items: center; gap: 12px; min-width: 0; margin-left: auto; color: #47196f; white-space: nowrap; }
 .secrets p { margin: 0; }
 .secrets ul { display: flex; gap: 5px; margin: -5px; padding: 5px; list-style: none; overflow: auto hidden; scrollbar-width: thin; }
@@ -125,7 +134,7 @@ dialog .scale :nth-child(2) { color: white; }
 
 @media (max-width: 1130px) {
   .tool { flex-direction: column; gap: 2px; height: 54px; padding: 0 4px; border-radius: 14px; font-size: 11px; font-weight: 500; }
-  .secrets { font-size: 12px; }
+  .secrets, .label label, .gauge { font-size: 12px; }
 }
 
 /* This is the width at which layout.stet leaves room for two rows above the tray and two below. */
@@ -137,6 +146,10 @@ dialog .scale :nth-child(2) { color: white; }
   .tool { flex: 1; min-width: 0; padding: 0; font-size: 10px; }
   .ledger div { min-width: 50px; }
   .extras { gap: 2px; }
+  .label { width: 100%; margin-top: 2px; gap: 12px; }
+  .label label { flex: 1; min-width: 0; }
+  .gauge { flex-direction: column; gap: 3px; }
+  .label input { flex: 1; min-width: 0; width: 0; }
   .secrets { margin: 0; }
   .secrets ul { display: none; }
   .toasts { --toasts-inset: auto 10px 130px auto; }

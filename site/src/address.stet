@@ -8,7 +8,9 @@ pub fn code() -> Text? { window.location.href.cut('#').1.map(rest => "{rest}") }
 pub fn show(code: Str) { router.replace("#{code}") }
 
 pub fn clear() {
-  if code() is not none and Href.on_this_site(window.location.pathname) is some(here) { router.replace(here) }
+  if code() is not none and Href.on_this_site(window.location.pathname) is some(here) {
+    router.replace(here)
+  }
 }
 
 // The page's own address, with no code and no query.

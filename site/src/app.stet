@@ -1,16 +1,17 @@
 // The page: it steps the world 60 times a second, and draws it on each frame.
 import browser
-import gpu
 import graphics
-import shading { Vec2, vec2 }
+import widgets/dialog
 import widgets/tooltips
 import ./controls
 import ./help
 import ./input
 import ./keys
 import ./layout
+import ./making
 import ./notes
 import ./scene
+import ./screen
 import ./sharing { BrowserCopier, Copier }
 import ./tray { Tray }
 import ./world { World, step_seconds }
@@ -26,31 +27,14 @@ claim never uses Tray.paint_buffer except [World.new, World.of_hunt, World.step]
 // The page hears of a person's presses before it decides whether a tray is played out.
 claim before controls.pass_to(_) { input.pass_to called }
 
-var screen: HTMLCanvasElement? = none
-var has_gpu: Bool? = none
-
-// A browser may take its GPU away, as after a long sleep, and then have none for a while.
-task find_gpu {
-  loop {
-    @has_gpu = await gpu.start()
-    if @has_gpu == true {
-      await gpu.lost()
-      @has_gpu = none
-    }
-
-    await sleep(2s)
-  }
-}
-
-fn size_of(canvas: HTMLCanvasElement) -> Vec2 {
-  vec2(F32(max(canvas.client_width, 1)), F32(max(canvas.client_height, 1)))
-}
-
-fn fresh_world(window: Vec2) -> World {
+fn fresh_world() -> World {
   notes.start_over()
   if controls.activity is :hunting(opened) { return World.of_hunt(opened) }
+  if controls.is_making and making.work is some(draft) {
+    return World.new(draft.hunt.width, draft.hunt.height, :plain, draft.hunt.seed)
+  }
 
-  (width, height) = layout.tray_shape(window)
+  (width, height) = layout.tray_shape(screen.size())
   var world = World.new(width, height, controls.recipe, u16(Random.below(65_536)))
   if controls.is_asked_for { world.give_player_a_turn() }
   world
@@ -58,11 +42,11 @@ fn fresh_world(window: Vec2) -> World {
 
 // The world is kept on the CPU, so it outlasts a GPU that's taken away.
 task play {
-  run while @screen is some(canvas)
+  run while screen.canvas is some(canvas)
   restart on controls.tray_number
 
   var last_frame = await Window.next_frame(), unspent = step_seconds / 4
-  var world = fresh_world(size_of(canvas))
+  var world = fresh_world()
   loop {
     now = await Window.next_frame()
 
@@ -71,22 +55,29 @@ task play {
     last_frame = now
 
     // The world stands still while it can't be seen, and taps mustn't pile up for its return.
-    if @has_gpu != true {
+    if screen.has_gpu != true {
       input.ignore()
       continue
     }
 
-    input.pass_to(edit world, size_of(canvas))
+    input.pass_to(edit world, screen.size())
     controls.pass_to(edit world)
     while unspent >= step_seconds {
-      world.step()
+      if controls.is_making { making.step() } else { world.step() }
       unspent -= step_seconds
     }
 
     controls.take_from(world)
     notes.take_from(world, now)
     graphics.resize_to_display(canvas)
-    scene.draw(world, canvas, size_of(canvas))
+
+    // A hunt is made over plain jelly, which takes no steps and is only there to be drawn.
+    if controls.is_making and making.work is some(draft) {
+      world.player = making.hand
+      scene.draw(world, draft.stencil, canvas, screen.size())
+    } else {
+      scene.draw(world, none, canvas, screen.size())
+    }
   }
 }
 
@@ -96,18 +87,20 @@ view Page() {
     <div class="veil" key={controls.tray_number}></div>
     <header class.hunting={controls.activity is :hunting(_)}>
       <h1>"Red Cabbage Garden"</h1>
-      <notes.Secrets/>
+      if controls.is_making { <making.Label/> } else { <notes.Secrets/> }
       <sharing.CopyLink/>
     </header>
-    if @has_gpu == false {
+    if screen.has_gpu == false {
       <p class="alert">"This page needs WebGPU."</p>
+    } else if controls.is_making {
+      <making.Invitation/>
     } else {
       <notes.Invitation/>
     }
     <notes.Celebration/>
     <sharing.Messages/>
     <footer>
-      <controls.Tools/>
+      if controls.is_making { <making.Tools/> } else { <controls.Tools/> }
       <notes.Ledger/>
       <div class="extras">
         <controls.ChildSwitch/>
@@ -115,6 +108,7 @@ view Page() {
         <help.Help/>
       </div>
     </footer>
+    <dialog.ConfirmDialog/>
     <tooltips.Tooltips/>
   </main>
 }
@@ -123,8 +117,8 @@ view Tabletop() {
   <canvas
     role="application"
     tabindex="0"
-    aria-label="A tray of purple cabbage jelly. Aim with the arrows, and hold Space to drip."
-    on.mount={@screen = element}
+    aria-label="A tray of purple cabbage jelly. Aim with the arrows, and hold Space to {if controls.is_making { "draw" } else { "drip" }}."
+    on.mount={screen.mount(element)}
     on.pointerdown={input.pointer_down(event)}
     on.pointermove={input.pointer_move(event)}
     on.pointerup={input.pointer_up(event)}

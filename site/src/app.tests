@@ -3,7 +3,8 @@
 import test_tabs { BrowserTab, becomes_true, css, open_tab, role, wait }
 import ./keys
 import ./looking {
-  Hue, draw_line, hue_at, is_child_on, look, open_garden, open_plain_tray, pour_fresh, pixel, press_at,
+  Hue, draw_line, hue_at, is_child_on, look, open_garden, open_plain_tray, pour_fresh, pixel,
+  press_at,
 }
 import ./recipes { Recipe, drawings_in }
 

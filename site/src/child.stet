@@ -35,9 +35,7 @@ pub type Child {
   seconds_played: F64 = 0,
 }
 
-pub fn Child.new(at: Vec2, game: Game) -> Child {
-  Child { hand: Hand(at), game }
-}
+pub fn Child.new(at: Vec2, game: Game) -> Child { Child { hand: Hand(at), game } }
 
 pub fn Child.is_bored(self) -> Bool { @game != :hunting and @seconds_played > attention_span }
 
@@ -84,7 +82,10 @@ fn Child.make_plan(
   }
 
   whim = rng.below(10)
-  if may_peek and whim < 4 and @doodles < max_doodles and errands.has_room_to_doodle(tray, need.at) {
+  if may_peek
+      and whim < 4
+      and @doodles < max_doodles
+      and errands.has_room_to_doodle(tray, need.at) {
     @doodles += 1
     return errands.doodle(need, @doodles % 2 == 1)
   }

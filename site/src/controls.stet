@@ -4,6 +4,7 @@ import widgets/menus
 import ./address
 import ./hunt { Hunt }
 import ./link
+import ./making
 import ./recipes { Recipe }
 import ./tool { Tool }
 import ./world { World }
@@ -12,12 +13,13 @@ pub var chosen_tool = Tool.juice
 var may_child_play = true
 
 // A damaged link gets a garden, as `following_recipe` would, and a message.
-pub type Activity = following_recipe | damaged_link | hunting(Hunt)
+pub type Activity = following_recipe | damaged_link | making | hunting(Hunt)
 
 // The world starts over whenever `tray_number` changes.
 pub var activity = Activity.following_recipe
 pub var recipe = Recipe.garden
 pub var tray_number = 1
+pub live is_making = @activity is :making
 
 // Whether this tray is one that a person chose from the menu.
 pub var is_asked_for = false
@@ -33,9 +35,14 @@ pub fn pass_to(edit world: World) {
 // A step may have sent the child away.
 pub fn take_from(world: World) { @may_child_play = world.may_child_play }
 
-pub fn choose(tool: Tool) { @chosen_tool = tool }
+// While a hunt is being made, the tool and the switch wait for the next tray.
+pub fn choose(tool: Tool) {
+  if not @is_making { @chosen_tool = tool }
+}
 
-pub fn toggle_child() { @may_child_play = not @may_child_play }
+pub fn toggle_child() {
+  if not @is_making { @may_child_play = not @may_child_play }
+}
 
 fn pour_fresh(choice: Recipe, is_asked_for: Bool) {
   address.clear()
@@ -44,6 +51,18 @@ fn pour_fresh(choice: Recipe, is_asked_for: Bool) {
 }
 
 fn begin(next: Activity) { (@activity, @tray_number) = (next, @tray_number + 1) }
+
+pub fn begin_making() {
+  address.clear()
+  begin(:making)
+}
+
+// The maker's own tray is poured from the link, just as a friend's is.
+pub fn hide(hunt: Hunt) {
+  code = link.code_of(hunt)
+  address.show(code)
+  open_hunt(code)
+}
 
 fn open_hunt(code: Str) {
   if link.hunt_of(code) is some(opened) {
@@ -101,6 +120,7 @@ pub view FreshTray() {
         {choice.label}
       </menus.MenuItem>
     }
+    <menus.MenuItem on.click={making.open()}>"Make a hunt"</menus.MenuItem>
   </menus.Menu>
 }
 
@@ -108,6 +128,7 @@ pub view ChildSwitch() {
   <button
     aria-label="Play by itself"
     aria-pressed={@may_child_play}
+    disabled={@is_making}
     data-tip="A child takes a turn whenever you stop"
     data-tip-side="top"
     on.click={toggle_child()}

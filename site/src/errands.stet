@@ -25,7 +25,12 @@ pub data Need { at: Vec2, liquid: Liquid }
 // Looks at a few places, and picks the one that's furthest from the color that the tide should
 // have.
 pub fn find_need(tray: Tray, time: F32, may_peek: Bool, edit rng: Rng) -> Need {
-  places = List.filled_by(4, _ => if may_peek { somewhere(tray, 10, edit rng) } else { chance.point(edit rng, tray.size()) })
+  places = List.filled_by(4, _ => if may_peek {
+    somewhere(tray, 10, edit rng)
+  } else {
+    chance.point(edit rng, tray.size())
+  })
+
   at = places.max_by(place => shortfall(tray, place, time).abs()) else panic("there are four")
   Need { at, liquid: if shortfall(tray, at, time) > 0 { :acid } else { :alkali } }
 }

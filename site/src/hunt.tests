@@ -5,7 +5,7 @@ import ./draft { Draft, draw }
 import ./tool { Tool }
 import ./world { World }
 
-fn ring(x: F32, y: F32, radius: F32) -> List<(Int, Int)> {
+pub fn ring(x: F32, y: F32, radius: F32) -> List<(Int, Int)> {
   List
     .filled_by(41, k => vec2(x, y) + direction(F32(k) / 40 * tau) * radius)
     .map(at => (at.x.to_int_clamped(-99, 999), at.y.to_int_clamped(-99, 999)))

@@ -2,7 +2,10 @@
 // frame.
 import shading { Vec2, vec2 }
 import ./controls
+import ./hand { Hand }
 import ./layout
+import ./making
+import ./screen
 import ./tool { Tool }
 import ./world { World }
 
@@ -10,7 +13,7 @@ import ./world { World }
 const nudge_cells: F32 = 4
 
 // `aim` has a place in the window, in CSS pixels, and `nudge` has a direction.
-type Move = aim(Vec2) | nudge(Vec2) | press | release | leave
+pub type Move = aim(Vec2) | nudge(Vec2) | press | release | leave
 
 // Each move is kept with the tool that was chosen when it was made.
 var moves: List<(Tool, Move)> = []
@@ -60,7 +63,13 @@ pub fn key_up(event: KeyEvent) {
 // A key that's let go somewhere else is never reported.
 pub fn lose_focus() { let_go(:leave) }
 
-fn save(move: Move) { @moves.push((controls.chosen_tool, move)) }
+fn save(move: Move) {
+  if controls.is_making {
+    making.follow(if screen.has_gpu == true { move } else { :leave })
+  } else {
+    @moves.push((controls.chosen_tool, move))
+  }
+}
 
 fn is_followed(event: PointerEvent) -> Bool { (@pressed_pointer else event.id) == event.id }
 
@@ -73,17 +82,20 @@ fn let_go(move: Move) {
 pub fn ignore() { @moves = [(controls.chosen_tool, :leave)] }
 
 pub fn pass_to(edit world: World, window: Vec2) {
-  camera = layout.camera(window, world.tray.size())
+  tray_size = world.tray.size()
   for (tool, move) in replace(edit @moves, []) {
     world.player.tool = tool
-    match move {
-      :aim(at) => world.player.aim(camera.top_left + at / window * camera.size)
-      :nudge(way) => world.player.aim(
-        (world.player.at + way * nudge_cells).max(vec2(1, 1)).min(world.tray.size() - 1)
-      )
-      :press => world.player.press()
-      :release => world.player.release()
-      :leave => world.player.leave()
-    }
+    move.steer(edit world.player, window, tray_size)
+  }
+}
+
+pub fn Move.steer(self, edit hand: Hand, window: Vec2, tray_size: Vec2) {
+  camera = layout.camera(window, tray_size)
+  match self {
+    :aim(at) => hand.aim(camera.top_left + at / window * camera.size)
+    :nudge(way) => hand.aim((hand.at + way * nudge_cells).max(vec2(1, 1)).min(tray_size - 1))
+    :press => hand.press()
+    :release => hand.release()
+    :leave => hand.leave()
   }
 }

@@ -69,7 +69,7 @@ fn dye_at(at: Vec2, level: F32, steepness: F32, pixel: F32) -> Rgb {
 
 // Blends the nearest 16 cells by a cubic B-spline, so that borders are curves and not staircases.
 // The GPU's own blending does four cells at a time, if each sample is put between them by weight.
-fn sample_smoothly(chart: Texture, at: Vec2, size: Vec2) -> Rgba {
+pub fn sample_smoothly(chart: Texture, at: Vec2, size: Vec2) -> Rgba {
   corner = (at - 0.5).map(floor)
   t = at - 0.5 - corner
   u = vec2(1, 1) - t

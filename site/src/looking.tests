@@ -82,3 +82,19 @@ pub fn draw_line(tab: BrowserTab, from: (Int, Int), to: (Int, Int)) {
   wait(20ms)
   tab.pointer_up()
 }
+
+// No frame comes during this stroke.
+pub fn draw_path(tab: BrowserTab, path: [(Int, Int)]) {
+  for k, (x, y) in path {
+    tab.point_at(css("canvas"), F64(x), F64(y))
+    if k == 0 { tab.pointer_down() }
+  }
+
+  tab.pointer_up()
+}
+
+pub fn reload(tab: BrowserTab) {
+  tab.reload()
+  tab.set_gpu_drawing(false)
+  wait(300ms)
+}

@@ -44,7 +44,14 @@ pub view Secrets() {
     <p role="status">"{@found.size} of {@names.size} secret drawings found"</p>
     <ul>
       for place in @found {
-        <li class="found" dir="auto" id="find-{place}" on.mount={Window.scroll_into_view("find-{place}")}>{@names[place]}</li>
+        <li
+          class="found"
+          dir="auto"
+          id="find-{place}"
+          on.mount={Window.scroll_into_view("find-{place}")}
+        >
+          {@names[place]}
+        </li>
       }
       for _ in @found.size..@names.size { <li aria-hidden="true">"?"</li> }
     </ul>

@@ -4,25 +4,36 @@ import gpu
 import graphics { Frame, RenderPass, Texture }
 import shading { Quad, Vec2 }
 import ./dropper
+import ./easel
 import ./jelly
 import ./kitchen
 import ./layout
 import ./lump
 import ./shapes
+import ./stencil { Stencil }
 import ./surface
 import ./world { World }
 
-pub fn draw(world: World, canvas: HTMLCanvasElement, window: Vec2) {
+// There's only a stencil while a hunt is being made.
+pub fn draw(world: World, stencil: read Stencil?, canvas: HTMLCanvasElement, window: Vec2) {
   var frame = Frame.new(canvas)
   size = world.tray.size()
   camera = layout.camera(window, size)
   pixel_size = camera.size.y / F32(frame.height)
   dyes = jelly.chart(edit frame, world.tray, gpu.Buffer.of(world.veins))
   top = world.surface.chart(edit frame, size)
+  strokes = stencil.map(shown => easel.chart(edit frame, shown))
 
   frame.render_to_screen(shading.white, (edit pass) => {
     pass.camera = camera
     draw_tray(edit pass, size, dyes, top, pixel_size)
+    if strokes is some(chart) {
+      pass.fill_with_alpha(
+        :alpha,
+        pixel => easel.color_at(pixel.position_2d(), size, chart, pixel_size),
+      )
+    }
+
     draw_bubbles(edit pass, world, pixel_size)
     draw_lumps(edit pass, world, pixel_size)
     draw_hands(edit pass, world, pixel_size)

@@ -107,15 +107,13 @@ pub fn hide_hunt(edit tray: Tray, hunt: Hunt) -> List<Secret> {
       (low, high) = (low.min(at), high.max(at))
     }
 
-    secrets.push(
-      Secret {
-        name: names.shown(hunt.sketches[place].name, place),
-        center: low.mix(high, 0.5),
-        radius: (high - low).length() / 2,
-        outline,
-        surround: surround.of(outline, tray.width, tray.height),
-      }
-    )
+    secrets.push(Secret {
+      name: names.shown(hunt.sketches[place].name, place),
+      center: low.mix(high, 0.5),
+      radius: (high - low).length() / 2,
+      outline,
+      surround: surround.of(outline, tray.width, tray.height),
+    })
   }
 
   secrets

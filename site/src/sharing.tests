@@ -1,6 +1,6 @@
 import test_tabs { BrowserTab, becomes_true, css, role, wait }
 import ./hunt { three_secrets }
-import ./looking { figures, is_child_on, open_page, pour_fresh, press_at, progress }
+import ./looking { figures, is_child_on, open_page, pour_fresh, press_at, progress, reload }
 
 with test_tabs
 
@@ -8,12 +8,6 @@ const damaged = "This link is damaged, so here's a garden instead."
 
 fn whole_link() -> Text {
   link.to("/", three_secrets(5).finished() else panic("it has strokes"))
-}
-
-fn reload(tab: BrowserTab) {
-  tab.reload()
-  tab.set_gpu_drawing(false)
-  wait(300ms)
 }
 
 test "a link that's cut short or altered gets a message and an ordinary garden" {

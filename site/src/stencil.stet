@@ -1,4 +1,5 @@
 // Which cells a hunt's strokes cover. It's all in whole numbers, so every browser gets the same.
+import shading { Vec2, floor, vec2 }
 import ./hunt { Hunt, Mark }
 import ./tray { Side }
 
@@ -9,6 +10,14 @@ pub const clearance = 8
 pub type Spot = bare | wet | dry | shaded
 
 pub data Point { x: Int, y: Int }
+
+// A hand may be far beyond the tray, but no window shows this many cells.
+pub fn Point.under(at: Vec2) -> Point {
+  Point {
+    x: floor(at.x).to_int_clamped(-99_999, 99_999),
+    y: floor(at.y).to_int_clamped(-99_999, 99_999),
+  }
+}
 
 // The spots come in rows from the top, as a tray's cells do. `tip` is where the last mark ended.
 pub type Stencil {
@@ -22,6 +31,8 @@ pub type Stencil {
 pub fn Stencil.new(width: Side, height: Side) -> Stencil {
   Stencil { width, height, spots: List.filled(width * height, Spot.bare) }
 }
+
+pub fn Stencil.size(self) -> Vec2 { vec2(F32(@width), F32(@height)) }
 
 // The indexes of each secret's cells.
 pub fn outlines_of(hunt: Hunt) -> List<List<Size>> {

@@ -1,4 +1,3 @@
-import shading { vec2 }
 import ./hunt { Sketch, Stride }
 import ./splash
 import ./tray { Grain, Tray }
