@@ -49,10 +49,12 @@ h1 { margin: 0; font-size: clamp(1.25rem, 2.4vw, 1.9rem); font-style: italic; co
 .gauge i { display: block; height: 100%; background: linear-gradient(#b48cf0, #7a45c7); }
 
 .secrets { display: flex; align-items: center; gap: 12px; min-width: 0; margin-left: auto; color: #47196f; white-space: nowrap; }
-.secrets p { margin: 0; }
+.secrets p { flex: none; margin: 0; }
 .secrets ul { display: flex; gap: 5px; margin: -5px; padding: 5px; list-style: none; overflow: auto hidden; scrollbar-width: thin; }
 .secrets li { flex: none; min-width: 28px; border: 1.5px dashed #9b7bb5; border-radius: 14px; line-height: 25px; text-align: center; }
 .secrets .found { padding-inline: 10px; border: 1.5px solid #47196f; background: #47196f; color: white; animation: pop 0.9s; }
+/* A name grows from its far end, which is the part that has to be scrolled to. */
+.hunting .found { transform-origin: right; }
 @keyframes pop {
   from { scale: 0.3; }
   30% { scale: 1.35; background: #d6246e; }
@@ -161,6 +163,6 @@ dialog .scale :nth-child(2) { color: white; }
   .hunting .secrets ul { display: flex; grid-column: 1 / 3; margin-top: -2px; scrollbar-width: none; }
   .hunting .secrets li { line-height: 20px; }
   .copy-link { grid-area: 1 / 2 / 3; height: 40px; padding: 0 10px; font-size: 12px; }
-  .ribbon { top: 76px; gap: 4px; padding: 2px 8px; font-size: 11px; }
+  .ribbon { top: 76px; gap: 4px; padding: 2px 8px; font-size: min(11px, 3vw); }
   .invitation { bottom: 156px; font-size: 12px; }
 }

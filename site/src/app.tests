@@ -656,6 +656,10 @@ test "the help opens and closes" {
   expect tab.has_text(css("dialog"), "they cancel, one for one")
   expect tab.has_text(css("dialog"), "Drawing sends the child away")
   expect tab.has_text(css("dialog"), "A secret must be drawn on purple jelly")
+  for words in ["Make a hunt", "Next secret", "Undo", "Hide them", "Copy link", "your score"] {
+    expect tab.has_text(css("dialog"), words)
+  }
+
   tab.click("Back to the jelly")
   expect tab.count(css("dialog")) == 0
 }

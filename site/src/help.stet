@@ -23,11 +23,27 @@ pub view Help() {
       </p>
       <p>
         "Buffer soaks up either liquid until it's full, and stays purple until then. "
-        "Draw something in it, let it dry, and ask a friend to find it. "
+        "Draw something in it, let it dry, and drip on it to see it again. "
         "A secret must be drawn on purple jelly, since buffer turns pink or green back to purple. "
         "Drawing sends the child away, until you switch “Play by itself” on again. "
         "Once a drawing has melted away, the other liquid brings it back."
       </p>
+      <p>
+        "A secret is found once it stands out in purple, with color nearly all the way round its outside. "
+        "Find them all, and your score says how many drops and lumps it took, and whether the child helped."
+      </p>
+      <h3>"Hide your own"</h3>
+      <p>
+        "Choose “Make a hunt” under Fresh tray. Draw a secret and name it, then press “Next secret”, for up to six. "
+        "Shaded jelly is too close to another secret to take paint. "
+        "The gauge shows the buffer that's left, and “Undo” takes back a stroke and its buffer. "
+        "This browser keeps your work until you “Start over”."
+      </p>
+      <p>
+        "“Hide them” pours a tray with your secrets in it. "
+        "Press “Copy link” and send it to a friend, who gets the same hunt from its start. A reload starts it again too."
+      </p>
+      <h3>"Keys"</h3>
       <p>"With a keyboard, Tab to the tray, aim with the arrows, and hold Space."</p>
       <shortcuts.Sheet commands={keys.commands}/>
       <button class="primary" on.click={@is_open = false}>"Back to the jelly"</button>

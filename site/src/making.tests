@@ -312,3 +312,45 @@ test "two secrets may share a name, and the score counts the drops that found th
   expect figures(tab)[0] == "8.0"
   expect tab.texts(css(".score")) == ["All found, with 3 drops and 0 lumps"]
 }
+
+fn fits(tab: BrowserTab, parts: Str, width: Int, height: Int) -> Bool {
+  boxes = tab.bounding_boxes(css(parts))
+  boxes.size >= 6 and every k, box in boxes {
+    box.x >= 0
+      and box.x + box.width <= F64(width)
+      and box.y >= 0
+      and box.y + box.height <= F64(height)
+      and boxes[..k].all(other => not other.overlaps(box))
+  }
+}
+
+test "making, hunting and the score fit any window, with long names" {
+  set_time_limit(10m)
+  windows = [(320, 640), (390, 780), (760, 900), (761, 390), (1131, 700), (1331, 800)]
+  tab = open_easel()
+  for k in 0..6 {
+    if k > 0 { tab.click("Next secret") }
+    draw_path(tab, [(100 + k * 100, 250)])
+    tab.type(css(".label input"), "a very long name no{k}")
+  }
+
+  for (width, height) in windows {
+    tab.resize(width, height)
+    expect fits(tab, "h1, .label input, .gauge, .tool, .ledger, .extras", width, height)
+    expect tab.bounding_box(css(".label input")).width > 100
+  }
+
+  tab.resize(800, 520)
+  tab.click("Hide them")
+  wait(100ms)
+  for k in 0..6 { press_at(tab, 100 + k * 100, 250) }
+  wait(2s)
+  (row, newest) = (tab.bounding_box(css(".secrets ul")), tab.bounding_box(css(".found:last-child")))
+  expect progress(tab) == "6 of 6" and newest.x >= row.x
+  expect newest.x + newest.width <= row.x + row.width + 1
+
+  for (width, height) in windows {
+    tab.resize(width, height)
+    expect fits(tab, "h1, .secrets p, .copy-link, .score, .tools, .extras", width, height)
+  }
+}
