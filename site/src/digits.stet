@@ -34,3 +34,13 @@ pub fn Reader.pair(edit self) -> Pair? { Int(try @next()) * 64 + Int(try @next()
 
 // Returns whether it was at an `end`.
 pub fn Reader.skip_end(edit self) -> Bool { @rest.first() == end and @next() is not none }
+
+pub proof fn reads_one_way(a: [Digit], b: [Digit]) {
+  require written(a) == written(b)
+  claim a == b
+}
+
+pub proof fn is_read_by_place(a: [Digit], b: [Digit], place: Size) {
+  require place < a.size and place < b.size
+  claim (written(a)[place] == written(b)[place]) == (a[place] == b[place])
+}

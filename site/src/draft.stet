@@ -44,6 +44,9 @@ fn is_drawn(sketch: Sketch) -> Bool { not sketch.marks.is_empty() }
 
 // The hunt to hide, which leaves out a secret that has no stroke.
 pub fn Draft.finished(self) -> Hunt? {
+  claim (result is none) == every sketch in @hunt.sketches { sketch.marks.size == 0 }
+  claim if result is some(hidden) { hidden.is_within_limits() }
+
   if not @has_stroke() { return none }
   Hunt { ..@hunt, sketches: @hunt.sketches.filter(is_drawn) }
 }
@@ -73,12 +76,21 @@ pub fn Draft.undo(edit self) {
 
 // Follows a hand, which is over this cell.
 pub fn Draft.follow(edit self, at: Point, is_pressed: Bool) {
+  // Drawing never changes an earlier secret, and paints nothing once the buffer has run out.
+  claim identical(@hunt.sketches[..@place()], old @hunt.sketches[..@place()])
+  claim if old @buffer_left() == 0 {
+    identical(@hunt, old @hunt) and identical(@stencil, old @stencil)
+  }
+
   if @stroke is some(stroke) {
     from = stroke.at
     (right, down) = (at.x - from.x, at.y - from.y)
     distance = max(right.abs(), down.abs())
     steps = if is_pressed and distance < stride { 0 } else { distance.ceil_div(stride) }
     for k in 1..=steps {
+      invariant @hunt.is_within_limits()
+      invariant identical(@hunt.sketches[..@place()], old @hunt.sketches[..@place()])
+
       @step_to(Point { x: from.x + part_of(right, k, steps), y: from.y + part_of(down, k, steps) })
     }
   } else if is_pressed {
@@ -96,6 +108,8 @@ fn part_of(length: Int, count: Int, parts: Int) -> Int {
 
 // A step beside the tray, or over shaded jelly, leaves no mark and uses no buffer.
 fn Draft.step_to(edit self, to: Point) {
+  claim identical(@hunt.sketches[..@place()], old @hunt.sketches[..@place()])
+
   Stroke { at: from, has_painted } = @stroke else panic("a stroke is being drawn")
   is_painting = @buffer_left() > 0 and not @stencil.taking_paint(from, to).is_empty()
   @stroke = Stroke { at: to, has_painted: has_painted or is_painting }

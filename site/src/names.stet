@@ -1,6 +1,6 @@
 // The names of a hunt's secrets, and how they're spelled in a link's digits.
 import unicode
-import ./digits { Digit, Reader }
+import ./digits { Digit, Reader, end }
 
 // A character is what a reader would call one, such as a letter with its accents, or an emoji.
 const max_characters = 20
@@ -43,6 +43,8 @@ const joiners: [Int; 17] = [
 pub fn spelled(name: Str) -> List<Digit> { name.chars.list().flat_map(spelled_letter) }
 
 fn spelled_letter(letter: Char) -> List<Digit> {
+  claim result.size > 0 and result[0] != end
+
   code = Int(letter)
   if joiners.find(code) is some(place) { return [Digit(first_joiner + place)] }
   if code < first_joiner * 4096 { return [Digit(code / 4096)] + digits.pair(code % 4096) }
@@ -66,4 +68,43 @@ pub fn read(edit reader: Reader) -> Name? {
   }
 
   fitted(name)
+}
+
+// No two names have the same spelling, whatever comes after them.
+pub proof fn reads_one_way(a: Name, b: Name, after_a: [Digit], after_b: [Digit]) {
+  require spelled(a) + [end] + after_a == spelled(b) + [end] + after_b
+  claim a == b and after_a == after_b
+
+  letters_read_one_way(a.chars.list(), b.chars.list(), after_a, after_b)
+  unicode.utf8_round_trips_text(a)
+  unicode.utf8_round_trips_text(b)
+}
+
+proof fn letters_read_one_way(a: [Char], b: [Char], after_a: [Digit], after_b: [Digit]) {
+  require a.flat_map(spelled_letter) + [end] + after_a
+    == b.flat_map(spelled_letter) + [end] + after_b
+  claim a == b and after_a == after_b
+
+  prove if a.size > 0 {
+    a.flat_map(spelled_letter) == spelled_letter(a[0]) + a[1..].flat_map(spelled_letter)
+  }
+
+  prove if b.size > 0 {
+    b.flat_map(spelled_letter) == spelled_letter(b[0]) + b[1..].flat_map(spelled_letter)
+  }
+
+  if a.size > 0 and b.size > 0 {
+    prove a == [a[0]] + a[1..] and b == [b[0]] + b[1..]
+    (rest_a, rest_b) = (
+      a[1..].flat_map(spelled_letter) + [end] + after_a,
+      b[1..].flat_map(spelled_letter) + [end] + after_b,
+    )
+    letter_reads_one_way(a[0], b[0], rest_a, rest_b)
+    letters_read_one_way(a[1..], b[1..], after_a, after_b)
+  }
+}
+
+proof fn letter_reads_one_way(a: Char, b: Char, after_a: [Digit], after_b: [Digit]) {
+  require spelled_letter(a) + after_a == spelled_letter(b) + after_b
+  claim a == b and after_a == after_b
 }

@@ -11,7 +11,7 @@ import ./sea_drawings
 import ./splash
 import ./stencil
 import ./surround
-import ./tray { Tray }
+import ./tray { Tray, has_same_liquid }
 
 // Only a drawing's outline is painted, so a drop that lands inside it colors it in.
 const outline_width: F32 = 3.3
@@ -96,6 +96,13 @@ fn paint(edit tray: Tray, drawing: Drawing, center: Vec2, turn: Vec2) -> Secret 
 
 // Paints a person's secrets, in a tray of the hunt's shape.
 pub fn hide_hunt(edit tray: Tray, hunt: Hunt) -> List<Secret> {
+  claim has_same_liquid(old tray, tray)
+  claim every secret in result {
+    not secret.is_found and not secret.outline.is_empty() and every index in secret.outline {
+      index < tray.cells.size and tray.cells[index].capacity == max_capacity
+    }
+  }
+
   var secrets = List<Secret>()
   for place, outline in stencil.outlines_of(hunt) {
     if outline.is_empty() { continue }

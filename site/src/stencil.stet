@@ -27,6 +27,23 @@ pub type Stencil {
   pub readonly tip: Point = Point { x: 0, y: 0 },
 }
   claim @spots.size == @width * @height
+  // No paint can come near a finished secret.
+  claim every center, spot in @spots { spot != :dry or is_cleared(@spots, @width, center) }
+
+spec fn is_cleared(spots: [Spot], width: Side, center: Int) -> Bool {
+  every index, spot in spots { spot is :dry | :shaded or not is_near(center, index, width) }
+}
+
+// Only bare jelly has changed, and only into this.
+spec fn only_turned(was: [Spot], now: [Spot], kind: Spot) -> Bool {
+  was.size == now.size
+    and every index, spot in was { now[index] == spot or (spot == :bare and now[index] == kind) }
+}
+
+spec fn is_near(a: Int, b: Int, width: Side) -> Bool {
+  (right, down) = (b % width - a % width, b / width - a / width)
+  right * right + down * down <= 8 * 8
+}
 
 pub fn Stencil.new(width: Side, height: Side) -> Stencil {
   Stencil { width, height, spots: List.filled(width * height, Spot.bare) }
@@ -46,17 +63,26 @@ pub fn outlines_of(hunt: Hunt) -> List<List<Size>> {
 }
 
 pub fn Stencil.trace(edit self, mark: Mark) {
+  claim only_turned(old @spots, @spots, :wet)
+
   (from, to) = match mark {
     :start(x, y) | :jump(x, y) => (Point { x, y }, Point { x, y })
     :step(right, down) => (@tip, Point { x: @tip.x + right, y: @tip.y + down })
   }
 
-  for index in @taking_paint(from, to) { @spots[index] = :wet }
+  for index in @taking_paint(from, to) {
+    invariant only_turned(old @spots, @spots, :wet)
+
+    @spots[index] = :wet
+  }
+
   @tip = to
 }
 
 // The cells that would be wet after the dropper had gone along this line.
 pub fn Stencil.taking_paint(self, from: Point, to: Point) -> List<Size> {
+  claim every index in result { index < @spots.size and @spots[index] is :bare | :wet }
+
   var cells = List<Size>()
   for y in max(min(from.y, to.y) - 2, 0)..min(max(from.y, to.y) + 3, @height) {
     for x in max(min(from.x, to.x) - 2, 0)..min(max(from.x, to.x) + 3, @width) {
@@ -79,32 +105,64 @@ fn is_under_brush(at: Point, from: Point, to: Point) -> Bool {
   aside * aside * 100 <= length * 23 * 23
 }
 
-pub inline fn squared(x: Int, y: Int) -> Int { x * x + y * y }
+inline fn squared(x: Int, y: Int) -> Int { x * x + y * y }
 
 // Finishes a secret, and shades the jelly round it. Returns its cells.
 pub fn Stencil.dry(edit self) -> List<Size> {
+  claim every index, was in old @spots { result.has(index) == (was == :wet) }
+  claim every index, was in old @spots { (@spots[index] == :dry) == (was is :wet | :dry) }
+
   var outline = List<Size>()
   for index, edit spot in @spots {
+    invariant every other, was in old @spots {
+      if other < index and was == :wet {
+        @spots[other] == :dry and outline.has(other)
+      } else {
+        @spots[other] == was
+      }
+    }
+
     if spot == :wet {
       spot = :dry
       outline.push(index)
     }
   }
 
-  for center in outline {
-    each_cell_within(@width, @height, center, clearance, index => {
-      if @spots[index] == :bare { @spots[index] = :shaded }
-    })
+  spec dried = @spots
+  prove every center, spot in dried {
+    spot != :dry or outline.has(center) or is_cleared(dried, @width, center)
+  }
+
+  for done, center in outline {
+    invariant only_turned(dried, @spots, :shaded)
+      and every earlier in outline[..done] { is_cleared(@spots, @width, earlier) }
+
+    shade_round(edit @spots, @width, @height, center)
   }
 
   outline
 }
 
-pub fn each_cell_within(width: Side, height: Side, center: Size, radius: u8, visit: fn(Size)) {
+fn shade_round(edit spots: List<Spot>, width: Side, height: Side, center: Size) {
+  proved require spots.size == width * height and not spots.has(:wet)
+  claim only_turned(old spots, spots, :shaded) and is_cleared(spots, width, center)
+
   (column, row) = (center % width, center / width)
-  for y in max(row - radius, 0)..min(row + radius + 1, height) {
-    for x in max(column - radius, 0)..min(column + radius + 1, width) {
-      if squared(x - column, y - row) <= Int(radius) * radius { visit(y * width + x) }
+  for y in max(row - clearance, 0)..min(row + clearance + 1, height) {
+    invariant only_turned(old spots, spots, :shaded)
+    invariant every index, spot in spots {
+      index / width >= y or spot != :bare or not is_near(center, index, width)
+    }
+
+    for x in max(column - clearance, 0)..min(column + clearance + 1, width) {
+      invariant only_turned(old spots, spots, :shaded)
+      invariant every index, spot in spots {
+        index >= y * width + x or spot != :bare or not is_near(center, index, width)
+      }
+
+      if spots[y * width + x] == :bare and squared(x - column, y - row) <= clearance * clearance {
+        spots[y * width + x] = :shaded
+      }
     }
   }
 }

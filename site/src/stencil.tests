@@ -26,13 +26,13 @@ test "a stroke covers the cells that the buffer dropper would on a tray in play"
   expect every index, cell in tray.cells { outline.has(index) == (cell.capacity > 0) }
 }
 
-fn is_near(a: Int, b: Int) -> Bool { (a % 30 - b % 30).pow(2) + (a / 30 - b / 30).pow(2) <= 64 }
+fn is_close(a: Int, b: Int) -> Bool { (a % 30 - b % 30).pow(2) + (a / 30 - b / 30).pow(2) <= 64 }
 
 test "a secret has all of its strokes' cells but those near an earlier one" (scrawls: [Scrawl; 3]) {
   var earlier = List<Size>()
   for place, outline in outlines_from(scrawls) {
     alone = outlines_from([scrawls[place]])[0]
-    expect outline == alone.filter(index => not earlier.any(other => is_near(index, other)))
+    expect outline == alone.filter(index => not earlier.any(other => is_close(index, other)))
     earlier += outline
   }
 }

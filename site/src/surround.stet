@@ -1,6 +1,5 @@
 // The jelly that has to show color for a hand-drawn secret to stand out. As for the garden's
 // drawings, that's a band from two to four cells outside it.
-import ./stencil { each_cell_within }
 import ./tray { Side }
 
 type Zone = painted | margin | band | beyond
@@ -29,6 +28,15 @@ pub fn of(outline: [Size], width: Side, height: Side) -> List<Size> {
 
   // A frame along the walls has next to no outside, so it can only be seen from within.
   if outside.size * 4 < largest.shore.size { outside + largest.shore } else { outside }
+}
+
+fn each_cell_within(width: Side, height: Side, center: Size, radius: u8, visit: fn(Size)) {
+  (column, row) = (center % width, center / width)
+  for y in max(row - radius, 0)..min(row + radius + 1, height) {
+    for x in max(column - radius, 0)..min(column + radius + 1, width) {
+      if (x - column).pow(2) + (y - row).pow(2) <= Int(radius) * radius { visit(y * width + x) }
+    }
+  }
 }
 
 fn cells_in(zones: [Zone], wanted: Zone) -> List<Size> {

@@ -54,6 +54,12 @@ pub fn World.new(width: Side, height: Side, recipe: Recipe, seed: u16) -> World 
 }
 
 pub fn World.of_hunt(hunt: Hunt) -> World {
+  // A hunt begins with no liquid, no finds and no score, and the child doesn't play.
+  claim result.tray.acid_poured == 0 and result.tray.alkali_poured == 0
+  claim every secret in result.secrets { not secret.is_found }
+  claim result.tally == Score {} and result.score is none
+  claim result.child.game == :hunting and not result.may_child_play
+
   poured(
     hunt.width,
     hunt.height,
@@ -110,8 +116,9 @@ pub fn World.step(edit self) {
   }
 
   // Nothing that a person did since the last step is lost.
-  claim any World.apply_all(_, uses, _) returned _ {
-    uses.size >= old @player.waiting.size
+  claim any World.apply_all(_, uses, who) returned _ {
+    who == :person
+      and uses.size >= old @player.waiting.size
       and identical(uses[..old @player.waiting.size], old @player.waiting)
   }
 
@@ -147,18 +154,46 @@ pub fn World.step(edit self) {
     old @may_child_play or identical(hand, old @player) or hand.is_idle()
   }
 
+  // The tally has a person's drops as they land and lumps as they're laid, and the child's are
+  // help.
+  claim @tally.drops == old (@tally.drops + landing_from(@drops, :person))
+  claim if old (@tally.has_child_helped or landing_from(@drops, :child) > 0) {
+    @tally.has_child_helped
+  }
+
+  claim if not old (@may_child_play or landing_from(@drops, :child) > 0) {
+    @tally.has_child_helped == old @tally.has_child_helped
+  }
+
+  claim if old @player.is_idle() { @tally.lumps == old @tally.lumps }
+
+  // The score is the tally when the last secret is found, and it never changes after that.
+  claim @score
+    == (if old @score is not none {
+      old @score
+    } else if @secrets.size > 0 and every secret in @secrets { secret.is_found } {
+      some(@tally)
+    } else {
+      none
+    })
+
+  // A hunt stays a hunt, so it's never played out.
+  claim @child.game == old @child.game
+
   @move_hands()
+  prove if old is_at_rest(self) { is_at_rest(self) }
   @land_drops()
   @dissolve_lumps()
   @surface.step(step_seconds)
   for _ in 0..spreads_per_step { @tray.spread() }
   @fizz.step(@tray, step_seconds, edit @rng)
   for edit secret in @secrets { secret.look_in(@tray) }
-  if @score is none and @is_all_found() { @score = @tally }
+  @score = @score_now()
 }
 
-fn World.is_all_found(self) -> Bool {
-  not @secrets.is_empty() and @secrets.all(secret => secret.is_found)
+fn World.score_now(self) -> Score? {
+  is_all_found = not @secrets.is_empty() and @secrets.all(secret => secret.is_found)
+  if @score is none and is_all_found { @tally } else { @score }
 }
 
 spec fn is_landing(drop: Drop) -> Bool { drop.age + step_seconds >= dropper.fall_seconds }
@@ -166,6 +201,10 @@ spec fn is_falling(drop: Drop) -> Bool { drop.age + step_seconds < dropper.fall_
 
 spec fn landing(drops: [Drop], liquid: Liquid) -> Int {
   drops.count(drop => drop.liquid == liquid and is_landing(drop))
+}
+
+spec fn landing_from(drops: [Drop], who: Who) -> Int {
+  drops.count(drop => drop.who == who and is_landing(drop))
 }
 
 spec fn has_landing(drops: [Drop], liquid: Liquid) -> Bool {
@@ -219,6 +258,8 @@ spec fn only_set_out(was: World, now: World) -> Bool {
         and landing(now.drops, liquid) == landing(was.drops, liquid)
         and (has_worn_lump(was.lumps, liquid) or not has_worn_lump(now.lumps, liquid))
     }
+    and now.tally.drops == was.tally.drops
+    and every who: Who { landing_from(now.drops, who) == landing_from(was.drops, who) }
 }
 
 fn World.move_hands(edit self) {
@@ -227,6 +268,9 @@ fn World.move_hands(edit self) {
   claim has_same_buffer(old @tray, @tray) or may_paint(old self, self)
   claim has_same_buffer(old @tray, @tray) or old @player.is_idle() or not @may_child_play
   claim if old is_left_alone(self) { is_left_alone(self) and World.apply never called }
+  claim if old @player.is_idle() { @tally.lumps == old @tally.lumps }
+  claim @tally.has_child_helped == old @tally.has_child_helped
+    or (@tally.has_child_helped and old @may_child_play)
 
   if not @player.is_idle() {
     @give_player_a_turn()
@@ -258,11 +302,19 @@ pub fn World.is_played_out(self) -> Bool {
 
 pub fn World.hands(self) -> [Hand; 2] { [@child.hand, @player] }
 
+spec fn counts_only_for(who: Who, was: Score, now: Score) -> Bool {
+  match who {
+    :person => now.has_child_helped == was.has_child_helped
+    :child => now.lumps == was.lumps and (now.has_child_helped or not was.has_child_helped)
+  }
+}
+
 // Returns whether any jelly was painted.
 fn World.apply_all(edit self, uses: [Use], who: Who) -> Bool {
   claim only_set_out(old self, self)
   claim identical(@child, old @child) and @may_child_play == old @may_child_play
-  claim if uses.is_empty() { not result }
+  claim if uses.is_empty() { not result and @tally == old @tally }
+  claim counts_only_for(who, old @tally, @tally)
   claim if result {
     uses.any(use => use.tool == :buffer)
   } else {
@@ -271,11 +323,13 @@ fn World.apply_all(edit self, uses: [Use], who: Who) -> Bool {
 
   claim @drops.size + @lumps.size <= old (@drops.size + @lumps.size) + uses.size
   claim World.apply.calls.size == uses.size
-  claim before World.apply(_, use, _) { identical(use, uses[World.apply.calls.size]) }
+  claim before World.apply(_, use, user) {
+    identical(use, uses[World.apply.calls.size]) and user == who
+  }
 
   var has_painted = false
   for index, use in uses {
-    invariant only_set_out(old self, self)
+    invariant only_set_out(old self, self) and counts_only_for(who, old @tally, @tally)
     invariant has_painted or has_same_buffer(old @tray, @tray)
     invariant not has_painted or uses.any(other => other.tool == :buffer)
     invariant @drops.size + @lumps.size <= old (@drops.size + @lumps.size) + index
@@ -303,6 +357,11 @@ fn World.apply(edit self, use: Use, who: Who) -> Bool {
       and identical(@lumps[..@lumps.size - 1], (old @lumps)[max(old @lumps.size - 15, 0)..])
     _ => identical(@lumps, old @lumps)
   }
+
+  // Each lump that's laid counts once, for whoever laid it.
+  spec is_laid = use.tool.effect is :lay(_) and old @is_on_jelly(use.at)
+  claim @tally.lumps == old @tally.lumps + (if is_laid and who == :person { 1 } else { 0 })
+  claim @tally.has_child_helped == (old @tally.has_child_helped or (is_laid and who == :child))
 
   // Buffer is painted along the stretch that its dropper covered.
   claim splash.paint.calls.size == (if use.tool == :buffer { 1 } else { 0 })
@@ -341,6 +400,12 @@ spec fn has_landed(was: Tray, now: Tray, drops: [Drop]) -> Bool {
   }
 }
 
+spec fn has_counted(was: Score, now: Score, drops: [Drop]) -> Bool {
+  now.drops == was.drops + landing_from(drops, :person)
+    and now.has_child_helped == (was.has_child_helped or landing_from(drops, :child) > 0)
+    and now.lumps == was.lumps
+}
+
 fn World.land_drops(edit self) {
   claim adds_only(
     old @tray,
@@ -350,6 +415,7 @@ fn World.land_drops(edit self) {
   )
   claim identical(@lumps, old @lumps)
   claim has_landed(old @tray, @tray, old @drops)
+  claim has_counted(old @tally, @tally, old @drops)
 
   // Each drop that lands is poured once, where it was aimed, and is then gone. No other goes.
   claim before splash.pour_drop(_, liquid, poured) {
@@ -365,6 +431,7 @@ fn World.land_drops(edit self) {
   for index, edit drop in @drops {
     // The drops so far have all gone in.
     invariant has_landed(old @tray, @tray, (old @drops)[..index])
+    invariant has_counted(old @tally, @tally, (old @drops)[..index])
     invariant splash.pour_drop.calls.size == (old @drops)[..index].count(is_landing)
 
     drop.age += step_seconds
