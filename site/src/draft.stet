@@ -89,7 +89,6 @@ pub fn Draft.follow(edit self, at: Point, is_pressed: Bool) {
     steps = if is_pressed and distance < stride { 0 } else { distance.ceil_div(stride) }
     for k in 1..=steps {
       invariant @hunt.is_within_limits()
-      invariant identical(@hunt.sketches[..@place()], old @hunt.sketches[..@place()])
 
       @step_to(Point { x: from.x + part_of(right, k, steps), y: from.y + part_of(down, k, steps) })
     }

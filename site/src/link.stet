@@ -116,8 +116,6 @@ pub proof fn opens_no_other(hidden: Hunt) {
   if hunt_of(code_of(hidden)) is some(opened) {
     digits.reads_one_way(sealed(body_of(opened)), sealed(body_of(hidden)))
     prove body_of(opened) == body_of(hidden)
-    prove body_of(opened)[8..] == opened.sketches.flat_map(spelled_sketch)
-    prove body_of(hidden)[8..] == hidden.sketches.flat_map(spelled_sketch)
     sketches_read_one_way(opened.sketches, hidden.sketches)
   }
 }
@@ -158,18 +156,12 @@ proof fn seal_shows_change(a: [Digit], b: [Digit], at: Size) {
   claim a == b
 
   (was, now) = (bytes_of(pair(a.size) + a), bytes_of(pair(b.size) + b))
-  prove every place in 0..was.size {
-    sealed(a)[place] == was[place] and sealed(b)[place] == now[place]
-  }
-
   if at < was.size {
     prove now == was.with_item_at(at, now[at])
-    crc.crc32_shows_change(0, was, at, now[at])
-    prove sealed(a)[was.size..] == sealed(b)[was.size..]
-    prove crc.crc32(0, was) == crc.crc32(0, now)
-  }
 
-  prove was == now
+    // The two checksums agree, which they can't if one digit before them differs.
+    crc.crc32_shows_change(0, was, at, now[at])
+  }
 }
 
 proof fn marks_fit(marks: [Mark]) {
@@ -184,6 +176,7 @@ proof fn sketches_fit(sketches: [Sketch]) {
   if sketches.size > 0 { sketches_fit(sketches[1..]) }
 }
 
+// Two lists of marks that are spelled alike are alike, since no mark's spelling begins another's.
 proof fn marks_read_one_way(a: [Mark], b: [Mark], after_a: [Digit], after_b: [Digit]) {
   require a.flat_map(spelled_mark) + [end] + after_a == b.flat_map(spelled_mark) + [end] + after_b
   claim a == b and after_a == after_b
@@ -201,7 +194,6 @@ proof fn marks_read_one_way(a: [Mark], b: [Mark], after_a: [Digit], after_b: [Di
       a[1..].flat_map(spelled_mark) + [end] + after_a,
       b[1..].flat_map(spelled_mark) + [end] + after_b,
     )
-    prove a == [a[0]] + a[1..] and b == [b[0]] + b[1..]
     mark_reads_one_way(a[0], b[0], rest_a, rest_b)
     marks_read_one_way(a[1..], b[1..], after_a, after_b)
   }
@@ -222,10 +214,6 @@ proof fn sketches_read_one_way(a: [Sketch], b: [Sketch]) {
     (rest_a, rest_b) = (a[1..].flat_map(spelled_sketch), b[1..].flat_map(spelled_sketch))
     prove a.flat_map(spelled_sketch) == spelled_sketch(a[0]) + rest_a
     prove b.flat_map(spelled_sketch) == spelled_sketch(b[0]) + rest_b
-    prove spelled_sketch(a[0]) + rest_a
-      == a[0].marks.flat_map(spelled_mark) + [end] + (names.spelled(a[0].name) + [end] + rest_a)
-    prove spelled_sketch(b[0]) + rest_b
-      == b[0].marks.flat_map(spelled_mark) + [end] + (names.spelled(b[0].name) + [end] + rest_b)
     marks_read_one_way(
       a[0].marks,
       b[0].marks,

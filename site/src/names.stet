@@ -94,7 +94,6 @@ proof fn letters_read_one_way(a: [Char], b: [Char], after_a: [Digit], after_b: [
   }
 
   if a.size > 0 and b.size > 0 {
-    prove a == [a[0]] + a[1..] and b == [b[0]] + b[1..]
     (rest_a, rest_b) = (
       a[1..].flat_map(spelled_letter) + [end] + after_a,
       b[1..].flat_map(spelled_letter) + [end] + after_b,

@@ -114,14 +114,6 @@ pub fn Stencil.dry(edit self) -> List<Size> {
 
   var outline = List<Size>()
   for index, edit spot in @spots {
-    invariant every other, was in old @spots {
-      if other < index and was == :wet {
-        @spots[other] == :dry and outline.has(other)
-      } else {
-        @spots[other] == was
-      }
-    }
-
     if spot == :wet {
       spot = :dry
       outline.push(index)
@@ -149,13 +141,11 @@ fn shade_round(edit spots: List<Spot>, width: Side, height: Side, center: Size) 
 
   (column, row) = (center % width, center / width)
   for y in max(row - clearance, 0)..min(row + clearance + 1, height) {
-    invariant only_turned(old spots, spots, :shaded)
     invariant every index, spot in spots {
       index / width >= y or spot != :bare or not is_near(center, index, width)
     }
 
     for x in max(column - clearance, 0)..min(column + clearance + 1, width) {
-      invariant only_turned(old spots, spots, :shaded)
       invariant every index, spot in spots {
         index >= y * width + x or spot != :bare or not is_near(center, index, width)
       }

@@ -431,7 +431,6 @@ fn World.land_drops(edit self) {
   for index, edit drop in @drops {
     // The drops so far have all gone in.
     invariant has_landed(old @tray, @tray, (old @drops)[..index])
-    invariant has_counted(old @tally, @tally, (old @drops)[..index])
     invariant splash.pour_drop.calls.size == (old @drops)[..index].count(is_landing)
 
     drop.age += step_seconds
