@@ -11,7 +11,7 @@ A tray of red cabbage jelly, drawn in the browser by WebGPU. Lemon juice turns i
 - **Draw in buffer,** which glistens for three seconds and then dries clear. Drip inside a closed shape to color it in.
 - **Lay a lemon slice or a bar of soap.** Each dissolves over 40 seconds, and pushes at a border all that time. A 17th takes the oldest away.
 - **Pour a fresh tray:** a garden or a sea with six secret drawings to find, a stained glass window to color in, or plain jelly. A garden or a sea gives one drawing away, and no more until something is added.
-- **Watch.** A child begins on the first tray after two seconds. Once you've played, or asked for a fresh tray, it waits until you've stopped for ten. Switching off "Play by itself" stops it. Painting any jelly with buffer switches it off too, and it stays off, on later trays as well, until you switch it on. After three minutes on a tray that you haven't touched, it pours the next.
+- **Watch.** A child begins on the first tray after two seconds. Once you've played, or asked for a fresh tray, it waits until you've stopped for ten. Switching off "Play by itself" stops it. Painting a tray in play with buffer switches it off too, and it stays off, on later trays as well, until you switch it on. After three minutes on a tray that you haven't touched, it pours the next, unless that's a hunt.
 - **Make a hunt,** from the Fresh tray menu. Draw up to six named secrets in buffer, on jelly where they stay in sight. Jelly close to another secret is shaded, and takes no paint. Undo takes back a stroke and its buffer, and the browser keeps your work.
 - **Hide them, and send the hunt.** It's a new, all purple tray with the child switched off, and the child never pours another over it. "Copy link" gives an address of at most 4,000 characters, which opens the same hunt from its start, cell for cell. A damaged link gets a message and a garden.
 - **Find them all.** A secret's name shows once it stands out. After the last one of a hunt, a garden or a sea, the page celebrates, gives the drops and lumps that you used, and says if the child helped.
@@ -41,11 +41,21 @@ These are in world.stet, hand.stet, splash.stet, secrets.stet and controls.stet.
 - **Every press, and every stretch of a stroke of buffer, is used at the next step,** in order, with the tool and the place that it was made with. Turning the browser's events into those moves is only tested, and so are the cells that a stroke covers.
 - Capacities only change while you or the child use the buffer dropper, and that adds no liquid.
 - There are never more than 16 lumps, and laying a 17th takes away just the oldest.
-- The child's boredom never replaces a tray that you've pressed on, even if no step has seen the press yet. That it does replace an untouched one is only tested.
+- The child's boredom never replaces a hunt, nor a tray that you've pressed on, even if no step has seen the press yet. That it does replace an untouched one is only tested.
 - While your hand is down, the child's is off the tray, and its wait starts over. That it then sits out the ten seconds, and does so on a tray that you asked for, is only tested.
 - **A step in which you add buffer to the jelly switches the child off, and while it's off it does nothing.** No step switches it on, and only your own buffer dropper switches it off. That going over old buffer counts too, that a stroke beside the tray doesn't, and that the button shows it and keeps it for later trays, are only tested.
 - Bringing the list of found drawings up to date adds just those that are found, once each, and keeps its order.
 - **A drawing is only counted as found with plain color round nine tenths of it.** Plain color is a tint of 90 or more, so a fainter trace doesn't count. How that tint looks, which cells lie round a drawing, that most of its outline has to be purple, and that one which stands out is counted, are only tested.
+- **The score is the tally at the step that finds the last secret, and never changes after that.** The tally has each of your drops as it lands and each of your lumps as it's laid, and none of the child's. It says that the child helped once one of its drops has landed or it has laid a lump, and that can't begin while it's off and has no drop in the air. Writing the score on the page is only tested.
+
+### Proved of hunts
+These are in link.stet, names.stet, digits.stet, draft.stet, stencil.stet, secrets.stet and world.stet.
+
+- **A link's code gives exactly the shape, seed, strokes and names that it was made from, or no hunt at all.** That a whole code does open, and that those then pour the same cells, are only tested. Your own tray is poured from the code too.
+- **A code that's cut short, or has any one character changed, gives no hunt.** Greater damage has to match a 32-bit checksum, so it's all but sure to be refused.
+- **A link has at most 4,000 characters,** if the page's own address has at most 300. A hunt in the making always stays within the limits that this rests on, which include six secrets. That 20 emoji fit in a name is only tested, with the longest of each kind.
+- **No paint goes within eight cells of a finished secret,** and a finished secret's cells never take paint again. Drawing never changes an earlier secret's strokes or name, and paints nothing once the gauge is empty. That a stroke covers all of its other cells is only tested.
+- **A hunt begins with no liquid, no finds and no score,** and every cell of each secret has the strongest buffer. From then on it's a tray in play, so all of the rules above hold for it. Strokes are only taken back from a hunt in the making, which is no tray.
 
 The proofs are about calls that return. Some indexes and sums, such as the index of a cell under a splash, are **checked at run time** instead, and a failure there would stop the world. `stet check -v` lists them. The browser, the GPU and Stet's page runtime are trusted.
 
@@ -55,7 +65,11 @@ The proofs are about calls that return. Some indexes and sums, such as the index
 - That a drop spreads evenly, and that borders advance, stall and retreat.
 - That a drop and a dab of buffer land under the pointer, also after the window has changed shape, and that the pace is the same at 30, 60 and 144 frames a second.
 - That a fresh garden or sea shows one drawing between pink and green in any window, and that its colors die out well before they get round another.
-- Where bubbles rise, and what the child does, including that it finds all six drawings.
+- That every secret which can be hidden can be found, over random scrawls and some awkward shapes, and which jelly counts as its outside.
+- That a hunt gives nothing away: until color gets to a secret, the jelly's tints and the child's hand are the same wherever it's hidden, and the page has no name.
+- That Undo gives back just the drawing and the buffer that there were, that the browser keeps the work, and that there's enough buffer for six drawings like the garden's.
+- That the page follows its address, and copies or shows the link.
+- Where bubbles rise, and what the child does, including that it finds all six drawings, and a hunt's secrets.
 - Everything that's drawn or written. Tests read pixels of the jelly, the tray, droppers, drops, ripples, wet and dry buffer, foam and lumps, and read the page's text. The picture blends neighboring cells, so a color may reach about a cell into buffer.
 
 The tests are meant to hold whatever the random choices are, so they look for a drawing or the child's dropper, and don't name its place.
@@ -73,6 +87,13 @@ It has only been run on Chromium's software GPU, so its speed on a real one is u
 - A stroke of buffer sends the child away at the step that paints it, so switching on within that same frame doesn't last.
 - A tray takes its shape from the window when it's poured, and keeps it.
 - A reload or "Fresh tray" loses the tray, and neither asks first.
+- While you make a hunt, the chosen tool and "Play by itself" are left as they were, and can't be changed. Until there's a stroke, "Make a hunt" gives jelly in the window's shape. Two tabs share the one piece of work.
+- A stroke that paints nothing, as beside the tray or on shaded jelly, uses no buffer and isn't a stroke. Going over the same secret's paint does use some. Undoing back into an earlier secret forgets the later one's name.
+- A name's characters are counted as a reader would, so a family emoji is one. A name with so many piled-up accents that a link couldn't hold it is cut sooner.
+- A secret's outside is the jelly that reaches the most walls. So a shape that a wall closes, or that has only a small gap, has an inside, and a line right across the tray needs color on both sides. A frame along the walls has no outside, and is found from within.
+- In a hunt, the child isn't told where the secrets are, and doesn't doodle. It only helps one out that color has nearly got round, or has melted.
+- Any address with a `#` that isn't a whole hunt is a damaged link. The code only keeps names from a glance, and isn't a cipher.
+- Names that don't all fit above the tray scroll sideways.
 - While the browser has no GPU, the world stands still, and presses on it are forgotten.
 
 ## The code
@@ -81,10 +102,11 @@ It's all in site/src. The chemistry runs on the CPU, where it can be proved and 
 | Part | Files |
 |-|-|
 | The rules | cell, tray |
-| What happens on the tray | world, hand, tool, splash, grain, child, errands, chance |
+| What happens on the tray | world, hand, tool, splash, grain, child, errands, score, chance |
 | Fresh trays | recipes, secrets, garden_drawings, sea_drawings, stained_glass, shapes |
+| Hunts | hunt, draft, stencil, surround, names, link, digits |
 | Things that move and are drawn | dropper, lump, fizz, surface |
-| The picture | scene, jelly, colors, kitchen, layout |
-| The page | app, controls, input, keys, notes, figures, help |
+| The picture | scene, jelly, easel, colors, kitchen, layout |
+| The page | app, screen, controls, making, sharing, address, input, keys, notes, figures, help |
 
-The page uses Stet's look, icons, menus, tooltips, dialog and shortcuts. None of the other ready-made parts has a job here.
+The page uses Stet's look, icons, menus, tooltips, dialog, toasts and shortcuts. It leaves extra/undo, whose history is whole copies that a reload would lose, while a hunt's own list of strokes is kept anyway. The damaged link's message isn't a toast, since it has to go when its garden does. None of the other ready-made parts has a job here.

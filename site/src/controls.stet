@@ -12,7 +12,7 @@ import ./world { World }
 pub var chosen_tool = Tool.juice
 var may_child_play = true
 
-// A damaged link gets a garden, as `following_recipe` would, and a message.
+// A damaged link gets an ordinary garden, with a message over it.
 pub type Activity = following_recipe | damaged_link | making | hunting(Hunt)
 
 // The world starts over whenever `tray_number` changes.
