@@ -10,6 +10,7 @@ A tray of red cabbage jelly, drawn in the browser by WebGPU. Lemon juice turns i
 - **Drip** lemon juice or soapy water. Tap for a drop, or hold or drag for more. Every drop on the jelly counts 1.0. What doesn't fit under it goes into the jelly close by, so a dropper that's held still grows a puddle.
 - **Draw in buffer,** which glistens for three seconds and then dries clear. Drip inside a closed shape to color it in.
 - **Lay a lemon slice or a bar of soap.** Each dissolves over 40 seconds, and pushes at a border all that time. A 17th takes the oldest away.
+- **Test the jelly.** The tester reads the cell at its tip, under your pointer, your finger or the arrows, and puts nothing on it. Any pink is "Sour", any blue, green or yellow is "Soapy", and plain purple is "Neither". Buffer that's still purple says how much of its own capacity is used, rounded down, as in "Buffer, 40% full of acid", or "Buffer, empty" below 1%. Pressing with it makes the child wait, and isn't counted in the score.
 - **Pour a fresh tray:** a garden or a sea with six secret drawings to find, a stained glass window to color in, or plain jelly. A garden or a sea gives one drawing away, and no more until something is added.
 - **Watch.** A child begins on the first tray after two seconds. Once you've played, or asked for a fresh tray, it waits until you've stopped for ten. Switching off "Play by itself" stops it. Painting a tray in play with buffer switches it off too, and it stays off, on later trays as well, until you switch it on. After three minutes on a tray that you haven't touched, it pours the next, unless that's a hunt.
 - **Make a hunt,** from the Fresh tray menu. Draw up to six named secrets in buffer, on jelly where they stay in sight. Jelly close to another secret is shaded, and takes no paint. Undo takes back a stroke and its buffer, and the browser keeps your work.
@@ -92,6 +93,8 @@ It has only been run on Chromium's software GPU, so its speed on a real one is u
 - A name's characters are counted as a reader would, so a family emoji is one. A name with so many piled-up accents that a link couldn't hold it is cut sooner.
 - A secret's outside is the jelly that reaches the most walls. So a shape that a wall closes, or that has only a small gap, has an inside, and a line right across the tray needs color on both sides. A frame along the walls has no outside, and is found from within.
 - In a hunt, the child isn't told where the secrets are, and doesn't doodle. It only helps one out that color has nearly got round, or has melted.
+- **In a hunt, the tester can't sense a secret until color reaches it,** since nothing may give its place away before then. It reads "Neither" there, as on bare jelly, or "Buffer, empty" where you've painted over it. The whole secret reads truly while liquid has soaked into any of it or plain color touches it, and once it's found. That rule is only for hunts, so the tester does sense a garden's or a sea's hidden drawings.
+- The tester goes by the cell and not by the picture, so a trace of color that's too faint to see reads "Sour" or "Soapy". Only pressing with it counts as playing, so you can hover and watch the child fill a buffer.
 - Any address with a `#` that isn't a whole hunt is a damaged link. The code only keeps names from a glance, and isn't a cipher.
 - Names that don't all fit above the tray scroll sideways.
 - While the browser has no GPU, the world stands still, and presses on it are forgotten.
