@@ -38,6 +38,7 @@ h1 { margin: 0; font-size: clamp(1.25rem, 2.4vw, 1.9rem); font-style: italic; co
 .tool-juice, .tool-slice { --tool: #d6246e; }
 .tool-suds, .tool-bar { --tool: #0d8552; }
 .tool-buffer { --tool: #7a45c7; }
+.tool-tester { --tool: #b35400; }
 
 .making .tool { --tool: #7a45c7; }
 .making .hide { background: #47196f; border-color: #47196f; color: white; --tool: white; }
@@ -129,14 +130,27 @@ dialog .scale :nth-child(2) { color: white; }
 @keyframes flutter { to { translate: var(--sway, 60px) calc(100vh + 40px); rotate: 1 1 0.5 900deg; } }
 @media (prefers-reduced-motion: reduce) { .confetti { display: none; } }
 
+@media (max-width: 1440px) {
+  .tool { gap: 6px; padding-inline: 10px; }
+}
+
 @media (max-width: 1330px) {
   .roomy-only { display: none; }
   .extras > button { width: 44px; padding: 0; }
 }
 
-@media (max-width: 1130px) {
+@media (max-width: 1200px) {
   .tool { flex-direction: column; gap: 2px; height: 54px; padding: 0 4px; border-radius: 14px; font-size: 11px; font-weight: 500; }
+}
+
+@media (max-width: 1130px) {
   .secrets, .label label, .gauge { font-size: 12px; }
+}
+
+/* Six tools only fit if a name may take two lines. */
+@media (max-width: 860px) {
+  .tool { display: grid; grid-template-rows: 20px 1fr; place-items: center; gap: 0; width: 54px; padding: 6px 0 2px; line-height: 1; white-space: normal; }
+  .making .tool { width: auto; padding-inline: 4px; }
 }
 
 /* This is the width at which layout.stet leaves room for two rows above the tray and two below. */
@@ -145,7 +159,7 @@ dialog .scale :nth-child(2) { color: white; }
   main > header { height: 82px; flex-direction: column; justify-content: center; }
   main > footer { height: 124px; gap: 8px; }
   .tools { width: 100%; gap: 4px; }
-  .tool { flex: 1; min-width: 0; padding: 0; font-size: 10px; }
+  .tool { flex: 1; min-width: 0; font-size: 10px; }
   .ledger div { min-width: 50px; }
   .extras { gap: 2px; }
   .label { width: 100%; margin-top: 2px; gap: 12px; }

@@ -7,6 +7,7 @@ import ./looking {
   press_at,
 }
 import ./recipes { Recipe, drawings_in }
+import ./tool { Tool }
 
 with test_tabs
 
@@ -679,12 +680,25 @@ test "the help opens at its beginning, in any window" {
 test "every control is on the screen and clear of its neighbors, in any window" {
   set_time_limit(10m)
   tab = open_garden()
-  for (width, height) in [(320, 640), (760, 900), (761, 390), (1131, 700), (1331, 800)] {
+  windows = [
+    (320, 640), (760, 900), (761, 390), (861, 520), (1131, 700), (1201, 700), (1331, 800),
+    (1441, 900),
+  ]
+  for (width, height) in windows {
     tab.resize(width, height)
+    tools = tab.bounding_boxes(css(".tool"))
     var boxes = [".tools", ".ledger", ".extras"].map(name => tab.bounding_box(css(name)))
-    boxes += [tab.bounding_box("Bar of soap"), tab.bounding_box("How it works")]
+    boxes += tools + [tab.bounding_box("How it works")]
     expect boxes.all(box => box.x >= 0 and box.x + box.width <= F64(width))
     expect boxes.all(box => box.y + box.height <= F64(height))
     expect boxes[1].x + boxes[1].width <= boxes[2].x
+    expect not tab.overflows_horizontally(css("main > footer"))
+
+    // A finger can press each of the six tools, and its name stays inside it.
+    expect tools.size == 6 and every k, box in tools {
+      box.width >= 44 and (tools[..k] + boxes[1..3]).all(other => not other.overlaps(box))
+    }
+
+    expect Tool.all.all(tool => not tab.overflows_horizontally(tool.label))
   }
 }

@@ -91,6 +91,7 @@ table icon_of(tool: Tool) -> icons.Drawing {
   :juice or :suds or :buffer => icons.pipette
   :slice                     => icons.citrus
   :bar                       => icons.bubbles
+  :tester                    => icons.thermometer
 }
 
 pub view Tools() {

@@ -39,7 +39,7 @@ pub fn held_by(hand: Hand) -> List<Dropper> {
   liquid: Liquid? = match hand.tool.effect {
     :drip(dripped) => dripped
     :paint => none
-    :lay(_) => return []
+    :lay(_) | :sense => return []
   }
 
   // Buffer is drawn on, so its tip comes down to the jelly.
@@ -89,7 +89,7 @@ pub fn Dropper.color_at(self, at: Vec2, pixel: F32) -> Rgba {
 
 // Shades a tube. `across` runs from -1 on its lit side to 1 on the other, and `edge` is the
 // distance from its outline.
-fn rounded(color: Rgb, across: F32, edge: F32) -> Rgb {
+pub fn rounded(color: Rgb, across: F32, edge: F32) -> Rgb {
   gleam = smoothstep(0.25, 0.05, abs(across + 0.45)) * smoothstep(-0.2, -1.2, edge)
   color * (0.85 - across * 0.3 - smoothstep(-0.7, 0, edge) * 0.2) + gleam * 0.5
 }

@@ -105,3 +105,20 @@ test "each press makes one drop or lump, in its place and of its liquid" (moves:
 
   expect world.lumps.map(lump => (lump.at, lump.liquid)) == lumps[max(lumps.size - 16, 0)..]
 }
+
+test "whatever is done with the tester, the jelly goes on just as it would have" (moves: Moves) {
+  var tested = World.new(24, 24, :garden, 1)
+  for move in [Move.choose(:slice), :press, :choose(:suds), :press, :release, :step] {
+    tested.make(move)
+  }
+
+  var untested = copy tested
+  tested.make(:choose(:tester))
+  for move in moves + [Move.press] + [Move.step; 12] {
+    if move is not :choose(_) { tested.make(move) }
+    if move is :step { untested.step() }
+  }
+
+  expect tested.tray == untested.tray and tested.secrets == untested.secrets
+  expect (tested.tally, tested.score) == (untested.tally, untested.score)
+}

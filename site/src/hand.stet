@@ -89,6 +89,6 @@ fn Hand.is_due(self) -> Bool {
     :drip(_) => @waiting.is_empty()
       and (@seconds_unused >= drip_seconds or (@at - @used_at).length() >= drip_spacing)
     :paint => true
-    :lay(_) => false
+    :lay(_) | :sense => false
   }
 }

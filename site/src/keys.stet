@@ -12,6 +12,7 @@ pub const commands: List<Command<Order>> = [
   Command { id: Order.choose(:buffer), label: Tool.buffer.label, keys: "3" },
   Command { id: Order.choose(:slice), label: Tool.slice.label, keys: "4" },
   Command { id: Order.choose(:bar), label: Tool.bar.label, keys: "5" },
+  Command { id: Order.choose(:tester), label: Tool.tester.label, keys: "6" },
   Command { id: Order.toggle_child, label: "Play by itself", keys: "p" },
   Command { id: Order.explain, label: "How it works", keys: "?" },
 ]

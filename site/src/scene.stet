@@ -9,6 +9,7 @@ import ./jelly
 import ./kitchen
 import ./layout
 import ./lump
+import ./probe
 import ./shapes
 import ./stencil { Stencil }
 import ./surface
@@ -88,6 +89,12 @@ fn draw_hands(edit pass: RenderPass, world: World, pixel_size: F32) {
   )
   pass.draw_quads(
     gpu.Buffer.of(world.hands().flat_map(dropper.held_by)),
+    :alpha,
+    held => held.quad(),
+    (pixel, held) => held.color_at(pixel.position_2d(), pixel_size),
+  )
+  pass.draw_quads(
+    gpu.Buffer.of(probe.held_by(world.player)),
     :alpha,
     held => held.quad(),
     (pixel, held) => held.color_at(pixel.position_2d(), pixel_size),

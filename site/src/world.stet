@@ -372,6 +372,7 @@ fn World.apply(edit self, use: Use, who: Who) -> Bool {
       @surface.wet(use.from, use.at)
       return splash.paint(edit @tray, use.from, use.at)
     }
+    :sense => {}
     _ if not @is_on_jelly(use.at) => {}
     :drip(liquid) => @drops.push(Drop { at: use.at, liquid, who })
     :lay(liquid) => {
