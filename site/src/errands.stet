@@ -65,10 +65,7 @@ fn shortfall(tray: Tray, at: Vec2, time: F32) -> F32 {
   shading.tanh(side * -8) * tide_strength - F32(tint_at(tray, at))
 }
 
-fn tint_at(tray: Tray, at: Vec2) -> Tint {
-  (x, y) = (at.x.to_int_clamped(0, tray.width - 1), at.y.to_int_clamped(0, tray.height - 1))
-  tray.cells[y * tray.width + x].tint()
-}
+fn tint_at(tray: Tray, at: Vec2) -> Tint { tray.cells[tray.index_under(at)].tint() }
 
 table dropper_of(liquid: Liquid) -> Tool {
   :acid   => :juice

@@ -18,7 +18,7 @@ pub type Hand {
   pub readonly squeeze: F32 = 0,
   pub readonly is_pressed: Bool = false,
   pub readonly waiting: List<Use> = [],
-  is_present: Bool = false,
+  pub readonly is_present: Bool = false,
   used_at: Vec2 = Vec2.zero(),
   seconds_unused: F32 = 0,
 }

@@ -2,6 +2,7 @@
 import math { tau }
 import shading { Vec2, direction, vec2 }
 import ./draft { Draft, draw }
+import ./reading { Reading }
 import ./tool { Tool }
 import ./world { World }
 
@@ -165,4 +166,63 @@ test "until color reaches a secret, the jelly and the child do just what they wo
       other.step()
     }
   }
+}
+
+// What the tester says of each cell in turn.
+fn readings(world: World) -> List<Reading> {
+  var tested = copy world, said = List<Reading>()
+  tested.player.tool = :tester
+  for y in 0..world.tray.height {
+    for x in 0..world.tray.width {
+      tested.player.aim(vec2(F32(x), F32(y)) + 0.5)
+      said.push(tested.reading() else panic("it's over the jelly"))
+    }
+  }
+
+  said
+}
+
+test "until color reaches a secret, the tester reads as on plain jelly, even after painting" (
+  secret: [(Place, Place); 3],
+  stroke: [(Place, Place); 3],
+) {
+  var draft = Draft(50, 50, 1)
+  draw(edit draft, secret.map(((x, y)) => (Int(x), Int(y))))
+  if not draft.has_stroke() { return }
+
+  var worlds = [hidden(draft), World.new(50, 50, :plain, 1)]
+  expect readings(worlds[0]).all(said => said == :neither)
+
+  for edit world in worlds {
+    world.player.tool = :buffer
+    for k, (x, y) in stroke {
+      world.player.aim(vec2(F32(x), F32(y)))
+      if k == 0 { world.player.press() }
+    }
+
+    world.player.release()
+    world.step()
+  }
+
+  expect readings(worlds[0]) == readings(worlds[1])
+}
+
+test "a secret reads truly once color reaches it, and the others still don't" {
+  set_time_limit(5m)
+  var world = hidden(three_secrets(1))
+  [moon, line, dot] = copy world.secrets else panic("there are three")
+
+  // This drop stops short of the ring.
+  drip(edit world, :juice, vec2(60, 60))
+  for _ in 0..12 { world.step() }
+  before = readings(world)
+  expect before.has(:sour) and before.all(said => said is :sour | :neither)
+
+  drip(edit world, :juice, vec2(30, 60))
+  run_for(edit world, 1)
+  after = readings(world)
+  expect found_in(world).is_empty() and after[60 * 266 + 85] == :empty_buffer
+  expect moon.outline.any(index => after[index] is :buffer(_, :acid))
+  expect moon.outline.all(index => after[index] == reading.of(world.tray.cells[index]))
+  expect (line.outline + dot.outline).all(index => after[index] == :neither)
 }

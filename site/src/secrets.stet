@@ -147,6 +147,19 @@ fn Secret.is_whole_in(self, tray: Tray) -> Bool {
 
 fn is_colored(tray: Tray, index: Size) -> Bool { tray.cells[index].tint().abs() >= visible_tint }
 
+// Color too faint to seep into buffer still shows its edge, so touching is enough.
+pub fn Secret.is_reached_in(self, tray: Tray) -> Bool {
+  @is_found or @outline.any(index => tray.cells[index].balance != 0 or touches_color(tray, index))
+}
+
+fn touches_color(tray: Tray, index: Size) -> Bool {
+  (x, y) = (index % tray.width, index / tray.width)
+  (x > 0 and is_colored(tray, index - 1))
+    or (x < tray.width - 1 and is_colored(tray, index + 1))
+    or (y > 0 and is_colored(tray, index - tray.width))
+    or (y < tray.height - 1 and is_colored(tray, index + tray.width))
+}
+
 // The cells that keep a secret from being found, if it's nearly found or has melted unseen.
 pub fn Secret.flaws_in(self, tray: Tray) -> List<Size> {
   if @is_found { return [] }

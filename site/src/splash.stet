@@ -28,6 +28,14 @@ pub fn each_cell_near(size: Vec2, center: Vec2, radius: F32, visit: fn(Size, Vec
   }
 }
 
+// Calls `visit` with the index of each cell that a stroke of buffer covers.
+pub fn each_cell_along(size: Vec2, from: Vec2, to: Vec2, visit: fn(Size)) {
+  reach = (to - from).length() / 2 + brush_radius
+  each_cell_near(size, from.mix(to, 0.5), reach, (index, at) => {
+    if shapes.line(at, from, to) <= brush_radius { visit(index) }
+  })
+}
+
 // A splash is shaped like a flower. `strength` is the dose at its center, and `turn` is in radians.
 pub data Splash { at: Vec2, radius: F32, strength: F32, petals: u8 = 0, turn: F32 = 0 }
 
@@ -167,12 +175,9 @@ pub fn paint(edit tray: Tray, from: Vec2, to: Vec2) -> Bool {
   claim has_as_much_room(old tray, tray)
 
   var has_touched = false
-  reach = (to - from).length() / 2 + brush_radius
-  each_cell_near(tray.size(), from.mix(to, 0.5), reach, (index, at) => {
-    if shapes.line(at, from, to) <= brush_radius {
-      tray.paint_buffer(index, painted_capacity)
-      has_touched = true
-    }
+  each_cell_along(tray.size(), from, to, index => {
+    tray.paint_buffer(index, painted_capacity)
+    has_touched = true
   })
 
   has_touched

@@ -45,6 +45,11 @@ pub fn Tray.new(width: Side, height: Side, grain_at: fn(Int, Int) -> Grain) -> T
 
 pub fn Tray.size(self) -> Vec2 { vec2(F32(@width), F32(@height)) }
 
+// The cell that a place is in, or else the nearest.
+pub fn Tray.index_under(self, at: Vec2) -> Size {
+  at.y.to_int_clamped(0, @height - 1) * @width + at.x.to_int_clamped(0, @width - 1)
+}
+
 // The acid in the whole tray, less the alkali.
 pub spec fn difference(tray: Tray) -> Int {
   tray.cells.sum(Cell.acid) - tray.cells.sum(Cell.alkali)

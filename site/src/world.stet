@@ -11,6 +11,7 @@ import ./grain
 import ./hand { Hand, Use }
 import ./hunt { Hunt }
 import ./lump { Lump }
+import ./reading { Reading }
 import ./recipes { Recipe }
 import ./score { Score, Who }
 import ./secrets { Secret }
@@ -28,7 +29,8 @@ const spreads_per_step = 2
 const max_lumps = 16
 
 // `veins` has a number for each cell, which only the picture needs. `tally` counts all the time,
-// and `score` is what it stood at when the last secret was found.
+// and `score` is what it stood at when the last secret was found. `painted` has the cells that a
+// dropper of buffer has gone over, even those whose own buffer was stronger.
 pub type World {
   pub readonly tray: Tray,
   pub readonly veins: List<F32>,
@@ -43,6 +45,7 @@ pub type World {
   pub readonly is_touched: Bool = false,
   pub readonly tally: Score = Score {},
   pub readonly score: Score? = none,
+  painted: Set<Size> = Set(),
   rng: Rng,
 }
   claim @lumps.size <= 16
@@ -302,6 +305,24 @@ pub fn World.is_played_out(self) -> Bool {
 
 pub fn World.hands(self) -> [Hand; 2] { [@child.hand, @player] }
 
+// What the tester says, if a person is holding it over the jelly.
+pub fn World.reading(self) -> Reading? {
+  if @player.tool != :tester or not @player.is_present or not @is_on_jelly(@player.at) {
+    return none
+  }
+
+  index = @tray.index_under(@player.at)
+  if @keeps_secret(index) { Reading.neither } else { reading.of(@tray.cells[index]) }
+}
+
+// A hunt's secret passes for bare jelly until color reaches it. Where it's been painted over, it
+// passes for that paint, or it would show as a gap in the line.
+fn World.keeps_secret(self, index: Size) -> Bool {
+  @child.game == :hunting
+    and not @painted.has(index)
+    and @secrets.any(secret => secret.outline.has(index) and not secret.is_reached_in(@tray))
+}
+
 spec fn counts_only_for(who: Who, was: Score, now: Score) -> Bool {
   match who {
     :person => now.has_child_helped == was.has_child_helped
@@ -370,6 +391,7 @@ fn World.apply(edit self, use: Use, who: Who) -> Bool {
   match use.tool.effect {
     :paint => {
       @surface.wet(use.from, use.at)
+      splash.each_cell_along(@tray.size(), use.from, use.at, index => { _ = @painted.add(index) })
       return splash.paint(edit @tray, use.from, use.at)
     }
     :sense => {}

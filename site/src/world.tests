@@ -1,4 +1,5 @@
 import math
+import ./draft { Draft, draw }
 import ./layout
 import ./tool { Tool }
 
@@ -405,4 +406,65 @@ test "the score is taken as the last secret is found, and then stands still" {
   world.may_child_play = true
   world.run_for(15)
   expect world.score == Score { lumps: 1 } and world.tally.drops == 1
+}
+
+test "the tester reads the cell at its tip, and only while it's over the jelly" {
+  var world = small_world()
+  world.tray.paint_buffer(20 * 60 + 59, splash.painted_capacity)
+  _ = world.tray.pour(20 * 60 + 59, :acid, 16_000)
+  world.player.tool = :tester
+  expect world.reading() is none
+
+  for (x, y, said) in [
+    (59, 20, "Buffer, 40% full of acid"),
+    (59.99, 20.99, "Buffer, 40% full of acid"),
+    (58.99, 20, "Neither"),
+    (59, 19.99, "Neither"),
+    (59, 21, "Neither"),
+    (60, 20, ""),
+    (-0.01, 21, ""),
+    (30, 40, ""),
+    (0, 0, "Neither"),
+  ] {
+    world.player.aim(vec2(F32(x), F32(y)))
+    expect (world.reading()?.written() else "") == said
+  }
+
+  world.player.tool = :juice
+  expect world.reading() is none
+}
+
+test "the tester senses a garden's drawings, and goes by their own capacity" {
+  var world = World.new(90, 60, :garden, 1)
+  index = world.secrets
+      .flat_map(secret => secret.outline)
+      .first_where(index => world.tray.cells[index].balance == 0)
+    else panic("some of it is dry")
+  world.player.tool = :tester
+  world.player.aim(vec2(F32(index % 90), F32(index / 90)))
+  expect world.reading()?.written() == "Buffer, empty"
+
+  _ = world.tray.pour(index, :alkali, 45_000)
+  expect world.reading()?.written() == "Buffer, 75% full of alkali"
+}
+
+test "the tester senses a hunt's secret once plain color touches it, on any side" {
+  (right, down) = each((1, 0), (-1, 0), (0, 1), (0, -1))
+  var draft = Draft(20, 20, 1)
+  draw(edit draft, [(10, 10)])
+  var world = World.of_hunt(draft.finished() else panic("it has a stroke"))
+  world.player.tool = :tester
+  world.player.aim(vec2(10.5, 10.5))
+
+  // A dot reaches two cells from its middle.
+  for (distance, tint, said) in [
+    (4, 900, Reading.neither),
+    (3, 89, :neither),
+    (3, 90, :empty_buffer),
+  ] {
+    index = (10 + down * distance) * 20 + 10 + right * distance
+    cell = world.tray.cells[index]
+    _ = world.tray.pour(index, :acid, cell.capacity + tint - cell.balance)
+    expect world.reading() == said
+  }
 }
