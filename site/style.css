@@ -100,6 +100,18 @@ dialog .scale :nth-child(2) { color: white; }
 }
 @keyframes retire { to { opacity: 0; } }
 
+.reading {
+  padding: 3px 12px;
+  border-radius: 16px;
+  background: #fffdf8;
+  color: #47196f;
+  font-weight: 600;
+  font-variant-numeric: tabular-nums;
+  white-space: nowrap;
+  pointer-events: none;
+  user-select: none;
+}
+
 /* A ribbon lies along the tray's top rim, clear of the jelly. */
 .ribbon {
   position: fixed;

@@ -10,6 +10,7 @@ import ./keys
 import ./layout
 import ./making
 import ./notes
+import ./readout
 import ./scene
 import ./screen
 import ./sharing { BrowserCopier, Copier }
@@ -47,6 +48,7 @@ task play {
 
   var last_frame = await Window.next_frame(), unspent = step_seconds / 4
   var world = fresh_world()
+  readout.carry_over_to(edit world, screen.size())
   loop {
     now = await Window.next_frame()
 
@@ -57,6 +59,7 @@ task play {
     // The world stands still while it can't be seen, and taps mustn't pile up for its return.
     if screen.has_gpu != true {
       input.ignore()
+      readout.hide()
       continue
     }
 
@@ -78,6 +81,8 @@ task play {
     } else {
       scene.draw(world, none, canvas, screen.size())
     }
+
+    readout.take_from(world, screen.size())
   }
 }
 
@@ -97,6 +102,7 @@ view Page() {
     } else {
       <notes.Invitation/>
     }
+    <readout.Readout/>
     <notes.Celebration/>
     <sharing.Messages/>
     <footer>
