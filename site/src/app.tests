@@ -657,6 +657,7 @@ test "the help opens and closes" {
   expect tab.has_text(css("dialog"), "they cancel, one for one")
   expect tab.has_text(css("dialog"), "Drawing sends the child away")
   expect tab.has_text(css("dialog"), "A secret must be drawn on purple jelly")
+  expect tab.has_text(css("dialog"), "The tester reads the jelly at its tip")
   for words in ["Make a hunt", "Next secret", "Undo", "Hide them", "Copy link", "your score"] {
     expect tab.has_text(css("dialog"), words)
   }

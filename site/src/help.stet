@@ -29,6 +29,13 @@ pub view Help() {
         "Once a drawing has melted away, the other liquid brings it back."
       </p>
       <p>
+        "The tester reads the jelly at its tip, and puts nothing on it. Point it, hold a finger down, or aim it with the arrows. "
+        "It says Sour, Soapy or Neither, as on the scale above. "
+        "On buffer that's still purple, it says how full that is, and past 100% the color shows. "
+        "Buffer fills from its edge, so keep the tester there and watch. "
+        "In a hunt, it can't sense a secret until color has reached it."
+      </p>
+      <p>
         "A secret is found once it stands out in purple, with color nearly all the way round its outside. "
         "Find them all, and your score says how many drops and lumps it took, and whether the child helped."
       </p>
