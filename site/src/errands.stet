@@ -17,7 +17,7 @@ const tide_strength: F32 = 5000
 const doodle_radius: F32 = 14
 
 // A tool is pressed down at the start of `path`, and moved along it for `seconds`.
-pub data Errand { tool: Tool, path: List<Vec2>, seconds: F32 }
+pub data Errand { tool: Tool, path: List<Vec2>, seconds: F32 } where tool != :tester
 
 // Where something is most wanted, and what.
 pub data Need { at: Vec2, liquid: Liquid }

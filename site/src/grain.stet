@@ -15,6 +15,9 @@ pub fn vein_at(at: Vec2, seed: u16) -> F32 {
 
 // Cabbage juice is a weak buffer itself. That's why a color has an edge, and doesn't just fade out.
 pub fn of_vein(vein: F32) -> Grain {
+  // It's far too weak for the tester to take it for buffer.
+  claim result.capacity <= 420
+
   Grain {
     capacity: mix(420, 120, vein).to_int_clamped(0, 420),
     ease: mix(13, F32(max_ease), vein).to_int_clamped(1, max_ease),

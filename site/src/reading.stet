@@ -28,6 +28,13 @@ pub fn of(cell: Cell) -> Reading {
   :buffer(percent, if cell.balance > 0 { :acid } else { :alkali })
 }
 
+// It says 100% just when the cell can soak up no more, so that one more unit would show.
+pub proof fn full_means_full(was: Cell, now: Cell) {
+  require now.capacity == was.capacity and now.balance.abs() == was.balance.abs() + 1
+  claim if of(was) is :buffer(percent, _) { (percent == 100) == (now.tint() != 0) }
+  claim if of(was) == :empty_buffer { now.tint() == 0 }
+}
+
 pub fn Reading.written(self) -> Text {
   match self {
     :sour => "Sour"

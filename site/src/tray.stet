@@ -47,7 +47,13 @@ pub fn Tray.size(self) -> Vec2 { vec2(F32(@width), F32(@height)) }
 
 // The cell that a place is in, or else the nearest.
 pub fn Tray.index_under(self, at: Vec2) -> Size {
-  at.y.to_int_clamped(0, @height - 1) * @width + at.x.to_int_clamped(0, @width - 1)
+  claim result < @cells.size
+  claim if 0 <= at.x < F32(@width) { F32(result % @width) == at.x.floor() }
+  claim if 0 <= at.y < F32(@height) { F32(result / @width) == at.y.floor() }
+
+  (x, y) = (at.x.to_int_clamped(0, @width - 1), at.y.to_int_clamped(0, @height - 1))
+  prove (y * @width + x) % @width == x and (y * @width + x) / @width == y
+  y * @width + x
 }
 
 // The acid in the whole tray, less the alkali.

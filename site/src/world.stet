@@ -50,6 +50,7 @@ pub type World {
 }
   claim @lumps.size <= 16
   claim @child.hand.waiting.is_empty()
+  claim @child.hand.tool != :tester
 
 pub fn World.new(width: Side, height: Side, recipe: Recipe, seed: u16) -> World {
   game = if recipe == :glass { Game.coloring_in } else { Game.gardening }
@@ -247,6 +248,10 @@ spec fn is_drawing(hand: Hand) -> Bool {
   (hand.tool == :buffer and hand.is_pressed) or hand.waiting.any(use => use.tool == :buffer)
 }
 
+spec fn is_testing(hand: Hand) -> Bool {
+  not hand.is_idle() and hand.tool == :tester and hand.waiting.all(use => use.tool == :tester)
+}
+
 // The child may change its tool during the step.
 spec fn may_paint(was: World, now: World) -> Bool {
   is_drawing(was.player) or (was.may_child_play and now.child.hand.tool == :buffer)
@@ -268,12 +273,18 @@ spec fn only_set_out(was: World, now: World) -> Bool {
 fn World.move_hands(edit self) {
   claim only_set_out(old self, self)
   claim child_stands_aside(old self, self)
+  claim @is_touched == old (@is_touched or not @player.is_idle())
   claim has_same_buffer(old @tray, @tray) or may_paint(old self, self)
   claim has_same_buffer(old @tray, @tray) or old @player.is_idle() or not @may_child_play
   claim if old is_left_alone(self) { is_left_alone(self) and World.apply never called }
   claim if old @player.is_idle() { @tally.lumps == old @tally.lumps }
   claim @tally.has_child_helped == old @tally.has_child_helped
     or (@tally.has_child_helped and old @may_child_play)
+
+  // Pressing with the tester moves the two hands and counts as a touch, and does nothing else.
+  claim if old is_testing(@player) {
+    identical(self, World { ..old self, player: @player, child: @child, is_touched: true })
+  }
 
   if not @player.is_idle() {
     @give_player_a_turn()
@@ -307,6 +318,24 @@ pub fn World.hands(self) -> [Hand; 2] { [@child.hand, @player] }
 
 // What the tester says, if a person is holding it over the jelly.
 pub fn World.reading(self) -> Reading? {
+  claim (result is not none)
+    == (@player.tool == :tester and @player.is_present and @is_on_jelly(@player.at))
+
+  // It's the reading of the cell at the tip, unless that's in a secret that a hunt has to keep.
+  spec tip = @tray.index_under(@player.at)
+  spec is_kept = @child.game == :hunting and not @painted.has(tip) and any secret in @secrets {
+    secret.outline.has(tip) and secrets.is_untouched(secret, @tray)
+  }
+
+  claim if result is some(said) {
+    said == (if is_kept { Reading.neither } else { reading.of(@tray.cells[tip]) })
+  }
+
+  // Nothing that the jelly has soaked up is ever kept back.
+  claim if result is some(said) and @tray.cells[tip].balance != 0 {
+    said == reading.of(@tray.cells[tip])
+  }
+
   if @player.tool != :tester or not @player.is_present or not @is_on_jelly(@player.at) {
     return none
   }
@@ -335,6 +364,7 @@ fn World.apply_all(edit self, uses: [Use], who: Who) -> Bool {
   claim only_set_out(old self, self)
   claim identical(@child, old @child) and @may_child_play == old @may_child_play
   claim if uses.is_empty() { not result and @tally == old @tally }
+  claim if uses.all(use => use.tool == :tester) { not result and identical(self, old self) }
   claim counts_only_for(who, old @tally, @tally)
   claim if result {
     uses.any(use => use.tool == :buffer)
@@ -351,6 +381,10 @@ fn World.apply_all(edit self, uses: [Use], who: Who) -> Bool {
   var has_painted = false
   for index, use in uses {
     invariant only_set_out(old self, self) and counts_only_for(who, old @tally, @tally)
+    invariant if uses.all(other => other.tool == :tester) {
+      not has_painted and identical(self, old self)
+    }
+
     invariant has_painted or has_same_buffer(old @tray, @tray)
     invariant not has_painted or uses.any(other => other.tool == :buffer)
     invariant @drops.size + @lumps.size <= old (@drops.size + @lumps.size) + index
@@ -383,6 +417,8 @@ fn World.apply(edit self, use: Use, who: Who) -> Bool {
   spec is_laid = use.tool.effect is :lay(_) and old @is_on_jelly(use.at)
   claim @tally.lumps == old @tally.lumps + (if is_laid and who == :person { 1 } else { 0 })
   claim @tally.has_child_helped == (old @tally.has_child_helped or (is_laid and who == :child))
+
+  claim if use.tool == :tester { not result and identical(self, old self) }
 
   // Buffer is painted along the stretch that its dropper covered.
   claim splash.paint.calls.size == (if use.tool == :buffer { 1 } else { 0 })
