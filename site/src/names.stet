@@ -103,6 +103,7 @@ proof fn letters_read_one_way(a: [Char], b: [Char], after_a: [Digit], after_b: [
   }
 }
 
+// No letter's spelling is the start of another's, which is why a name reads only one way.
 proof fn letter_reads_one_way(a: Char, b: Char, after_a: [Digit], after_b: [Digit]) {
   require spelled_letter(a) + after_a == spelled_letter(b) + after_b
   claim a == b and after_a == after_b

@@ -52,7 +52,6 @@ pub fn Tray.index_under(self, at: Vec2) -> Size {
   claim if 0 <= at.y < F32(@height) { F32(result / @width) == at.y.floor() }
 
   (x, y) = (at.x.to_int_clamped(0, @width - 1), at.y.to_int_clamped(0, @height - 1))
-  prove (y * @width + x) % @width == x and (y * @width + x) / @width == y
   y * @width + x
 }
 

@@ -185,7 +185,6 @@ pub fn World.step(edit self) {
   claim @child.game == old @child.game
 
   @move_hands()
-  prove if old is_at_rest(self) { is_at_rest(self) }
   @land_drops()
   @dissolve_lumps()
   @surface.step(step_seconds)
@@ -273,6 +272,8 @@ spec fn only_set_out(was: World, now: World) -> Bool {
 fn World.move_hands(edit self) {
   claim only_set_out(old self, self)
   claim child_stands_aside(old self, self)
+  claim @may_child_play == old @may_child_play or (not @may_child_play and old is_drawing(@player))
+  claim if old is_at_rest(self) { is_at_rest(self) }
   claim @is_touched == old (@is_touched or not @player.is_idle())
   claim has_same_buffer(old @tray, @tray) or may_paint(old self, self)
   claim has_same_buffer(old @tray, @tray) or old @player.is_idle() or not @may_child_play
