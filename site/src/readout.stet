@@ -17,7 +17,8 @@ var shown: Shown? = none
 pub fn take_from(world: World, window: Vec2) {
   camera = layout.camera(window, world.tray.size())
   tip = (world.player.at - camera.top_left) / camera.size * window
-  @shown = world.reading().map(said => Shown { said, tip })
+  latest = world.reading().map(said => Shown { said, tip })
+  if latest != @shown { @shown = latest }
 }
 
 pub fn hide() { @shown = none }
