@@ -58,6 +58,15 @@ These are in link.stet, names.stet, digits.stet, draft.stet, stencil.stet, secre
 - **No paint goes within eight cells of a finished secret,** and a finished secret's cells never take paint again. Drawing never changes an earlier secret's strokes or name, and paints nothing once the gauge is empty. That a stroke covers all of its other cells is only tested.
 - **A hunt begins with no liquid, no finds and no score,** and every cell of each secret has the strongest buffer. From then on it's a tray in play, so all of the rules above hold for it. Strokes are only taken back from a hunt in the making, which is no tray.
 
+### Proved of the tester
+These are in reading.stet, grain.stet, tray.stet, secrets.stet and world.stet.
+
+- **A percentage is always that of the cell at the tip,** out of its own capacity, and rounded down. **It's 100% just when one more unit would color the cell.** Any tint reads sour or soapy, fresh jelly's own capacity is too small to count as buffer, and buffer only reads empty below 1%. That the tip is under your pointer, and writing the reading on the page, are only tested.
+- There's a reading just while your hand holds the tester over the jelly. Turning the browser's events into that hand is only tested.
+- **Testing changes nothing.** Pressing with the tester makes the child stand aside and counts as a touch. It leaves the jelly, the drops, the lumps, the tally, the finds and the switch as they were, and the rest of the step goes on as usual.
+- **A hunt's secret reads "Neither"** while it's unfound, holds no liquid and has no plain color against it, except where it's been painted over. Every other cell reads truly. Keeping track of that paint, and that it then reads like any other paint, are only tested.
+- The child never holds the tester.
+
 The proofs are about calls that return. Some indexes and sums, such as the index of a cell under a splash, are **checked at run time** instead, and a failure there would stop the world. `stet check -v` lists them. The browser, the GPU and Stet's page runtime are trusted.
 
 ### Only tested
@@ -67,11 +76,12 @@ The proofs are about calls that return. Some indexes and sums, such as the index
 - That a drop and a dab of buffer land under the pointer, also after the window has changed shape, and that the pace is the same at 30, 60 and 144 frames a second.
 - That a fresh garden or sea shows one drawing between pink and green in any window, and that its colors die out well before they get round another.
 - That every secret which can be hidden can be found, over random scrawls and some awkward shapes, and which jelly counts as its outside.
-- That a hunt gives nothing away: until color gets to a secret, the jelly's tints and the child's hand are the same wherever it's hidden, and the page has no name.
+- That a hunt gives nothing away: until color gets to a secret, the jelly's tints, the tester's readings and the child's hand are the same wherever it's hidden, and the page has no name.
 - That Undo gives back just the drawing and the buffer that there were, that the browser keeps the work, and that there's enough buffer for six drawings like the garden's.
+- That the tester's reading keeps up with the jelly and with a fresh tray, stays inside the window and clear of a finger, and doesn't show while a hunt is being made.
 - That the page follows its address, and copies or shows the link.
 - Where bubbles rise, and what the child does, including that it finds all six drawings, and a hunt's secrets.
-- Everything that's drawn or written. Tests read pixels of the jelly, the tray, droppers, drops, ripples, wet and dry buffer, foam and lumps, and read the page's text. The picture blends neighboring cells, so a color may reach about a cell into buffer.
+- Everything that's drawn or written. Tests read pixels of the jelly, the tray, droppers, the probe, drops, ripples, wet and dry buffer, foam and lumps, and read the page's text. The picture blends neighboring cells, so a color may reach about a cell into buffer.
 
 The tests are meant to hold whatever the random choices are, so they look for a drawing or the child's dropper, and don't name its place.
 
@@ -97,7 +107,7 @@ It has only been run on Chromium's software GPU, so its speed on a real one is u
 - The tester goes by the cell and not by the picture, so a trace of color that's too faint to see reads "Sour" or "Soapy". Only pressing with it counts as playing, so you can hover and watch the child fill a buffer.
 - Any address with a `#` that isn't a whole hunt is a damaged link. The code only keeps names from a glance, and isn't a cipher.
 - Names that don't all fit above the tray scroll sideways.
-- While the browser has no GPU, the world stands still, and presses on it are forgotten.
+- While the browser has no GPU, the world stands still, the tester reads nothing, and presses on it are forgotten.
 
 ## The code
 It's all in site/src. The chemistry runs on the CPU, where it can be proved and counted, and the GPU draws it.
@@ -105,11 +115,11 @@ It's all in site/src. The chemistry runs on the CPU, where it can be proved and 
 | Part | Files |
 |-|-|
 | The rules | cell, tray |
-| What happens on the tray | world, hand, tool, splash, grain, child, errands, score, chance |
+| What happens on the tray | world, hand, tool, splash, grain, child, errands, score, reading, chance |
 | Fresh trays | recipes, secrets, garden_drawings, sea_drawings, stained_glass, shapes |
 | Hunts | hunt, draft, stencil, surround, names, link, digits |
-| Things that move and are drawn | dropper, lump, fizz, surface |
+| Things that move and are drawn | dropper, probe, lump, fizz, surface |
 | The picture | scene, jelly, easel, colors, kitchen, layout |
-| The page | app, screen, controls, making, sharing, address, input, keys, notes, figures, help |
+| The page | app, screen, controls, making, sharing, address, input, keys, notes, readout, figures, help |
 
-The page uses Stet's look, icons, menus, tooltips, dialog, toasts and shortcuts. It leaves extra/undo, whose history is whole copies that a reload would lose, while a hunt's own list of strokes is kept anyway. The damaged link's message isn't a toast, since it has to go when its garden does. None of the other ready-made parts has a job here.
+The page uses Stet's look, icons, menus, tooltips, dialog, toasts and shortcuts, and its floating panel for the tester's reading. It leaves extra/undo, whose history is whole copies that a reload would lose, while a hunt's own list of strokes is kept anyway. The damaged link's message isn't a toast, since it has to go when its garden does. None of the other ready-made parts has a job here.
