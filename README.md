@@ -20,51 +20,54 @@ A tray of red cabbage jelly, drawn in the browser by WebGPU. Lemon juice turns i
 The figures under the tray count the acid and alkali in the jelly, in drops. Press `?` for the keys.
 
 ## Its rules
-The jelly is a grid of about 38,000 cells, whose contents are whole numbers.
+The jelly is a grid of about 38,000 cells, whose contents are whole numbers of units. A cell's *capacity* is how much its buffer can soak up, and its *tint* is the number that its color is drawn from. A *lump* is a lemon slice or a bar of soap. The world moves in *steps*, 60 a second.
+
+The proofs stop short of the browser. For every rule below, it's only tested that your pointer, finger and keys are passed on rightly, and that the page draws and writes what the world holds.
 
 ### Proved of the jelly
 These are in site/src/cell.stet, tray.stet and figures.stet. No other code can write a cell, so they hold whatever the tools or the child do.
 
 - **Acid and alkali cancel one for one.** Each unit that went into the tray is still there, or has made salt with exactly one unit of the other kind.
-- **Their difference over the whole tray changes only when something is added,** and then by exactly the amount that went in. Spreading doesn't change it, and nor does painting buffer. A dose goes in whole, unless its cell reaches full strength first.
-- **A buffered cell has no tint until its capacity is used up,** and after that its tint is just the excess. A cell's tint is the number that its color is drawn from.
-- **A buffer holds what it soaks up until the other liquid cancels it.** In a pour or a trade, it loses no more than the salt that's made, and it only gives any up to a neighbor that shows the other color.
-- **Only painting changes a capacity,** and it never lowers one. A new tray starts empty, with the capacities that were asked for. That bare jelly asks for a weak buffer is only tested.
-- **Two cells that trade only even out.** Neither tint overshoots, a clear difference always moves something, and nothing passes between two purple cells. Only cells that touch trade, and never through a wall. That every such pair gets its turn, and just how much flows, are only tested.
-- **The figures add up.** The totals behind them are the true sums over the cells, each figure is less than a tenth of a drop from its total, and Acid less Alkali is exactly Difference. While the two cancel, Difference stands still and neither of the others rises. Writing them on the page is only tested.
+- **Their difference over the whole tray changes only when something is added,** and then by exactly the amount that went in. Spreading doesn't change it, and nor does painting buffer. What's poured on a cell all goes in, unless the cell reaches full strength first.
+- **A buffered cell has no tint until its capacity is used up,** and after that its tint is just the excess.
+- **A buffer holds what it soaks up until the other liquid cancels it.** It never loses more than is canceled, and never leaks into a purple neighbor or one of its own color.
+- **Only painting changes a capacity,** and it never lowers one. New jelly starts with no liquid. That bare jelly is a weak buffer is only tested.
+- **Spreading only evens colors out.** Liquid passes only between cells that touch, never through a wall, and never between two purple cells. Neither tint overshoots the other, and a clear difference always moves something. That every pair of neighbors gets its turn, and just how much flows, are only tested.
+- **The figures add up.** Each is less than a tenth of a drop from the true sum over the cells, and Acid less Alkali is exactly Difference. While the two cancel, Difference stands still and neither of the others rises.
 
 ### Proved of the world
-These are in world.stet, hand.stet, splash.stet, secrets.stet and controls.stet. Once a fresh tray has its drawings and its opening colors, only the world's step can pour or paint on it, which the compiler checks from app.stet.
+These are in world.stet, hand.stet, splash.stet, secrets.stet and controls.stet. Once a fresh tray has its drawings and its opening colors, only a step can pour or paint on it.
 
-- **Liquid is only added by a drop that lands or a lump that lies on the tray.** So the difference only rises with acid from one of those, and only falls with alkali. A step makes one splash for each of them, and every splash has the place and the liquid of one. A drop that has landed is gone, and no other is. How much a lump's splash holds and which cells a splash reaches are only tested, and so are a drop's falling time and a lump's 40 seconds.
+- **Liquid is only added by a drop that lands or a lump that lies on the tray,** and it's of that drop's or lump's kind. Each drop lands once. Which cells they reach, how much a lump gives, a drop's falling time and a lump's 40 seconds are only tested.
 - **Every drop that lands adds exactly one drop,** wherever it lands and whoever drips it. It only adds less when that fills every cell of the tray. That the overflow goes to the nearest cells with room is only tested.
-- **A step only makes a drop or a lump when a hand uses a tool,** and puts it where the tool was used, if that's on the jelly. So once you've let go, the child is off, and the last of them has gone, the difference stays as it is.
-- **Every press, and every stretch of a stroke of buffer, is used at the next step,** in order, with the tool and the place that it was made with. Turning the browser's events into those moves is only tested, and so are the cells that a stroke covers.
+- **A drop or a lump only appears when you or the child use a tool,** and at the place where it was used. So once you've let go, the child is off, and the last of them has gone, the difference stays as it is.
+- **No press or stroke of buffer is lost.** Each is used at the next step, in order, with the tool and the place that it was made with. Which cells a stroke covers is only tested.
 - Capacities only change while you or the child use the buffer dropper, and that adds no liquid.
 - There are never more than 16 lumps, and laying a 17th takes away just the oldest.
-- The child's boredom never replaces a hunt, nor a tray that you've pressed on, even if no step has seen the press yet. That it does replace an untouched one is only tested.
-- While your hand is down, the child's is off the tray, and its wait starts over. That it then sits out the ten seconds, and does so on a tray that you asked for, is only tested.
-- **A step in which you add buffer to the jelly switches the child off, and while it's off it does nothing.** No step switches it on, and only your own buffer dropper switches it off. That going over old buffer counts too, that a stroke beside the tray doesn't, and that the button shows it and keeps it for later trays, are only tested.
-- Bringing the list of found drawings up to date adds just those that are found, once each, and keeps its order.
-- **A drawing is only counted as found with plain color round nine tenths of it.** Plain color is a tint of 90 or more, so a fainter trace doesn't count. How that tint looks, which cells lie round a drawing, that most of its outline has to be purple, and that one which stands out is counted, are only tested.
-- **The score is the tally at the step that finds the last secret, and never changes after that.** The tally has each of your drops as it lands and each of your lumps as it's laid, and none of the child's. It says that the child helped once one of its drops has landed or it has laid a lump, and that can't begin while it's off and has no drop in the air. Writing the score on the page is only tested.
+- **The child never replaces a tray that you've pressed on.** That it leaves an untouched hunt alone too, and does replace other trays, is only tested.
+- While you press, the child uses no tool, and its wait starts over. That it then waits the whole ten seconds, and does so on a tray that you asked for, is only tested.
+- **Adding buffer to the jelly switches the child off, and while it's off it does nothing.** No other tool switches it off, and it never switches itself on. That going over old buffer counts too, that a stroke beside the tray doesn't, and that it stays off on later trays, are only tested.
+- The list of finds has just the drawings that are found, once each, and keeps its order.
+- **A drawing is only found once nine tenths of the jelly that counts as its outside has plain color.** Which jelly counts is only tested, and for a secret that runs from wall to wall it can leave out most of the picture (see REVIEWS.md). It's also only tested that plain color is a tint of 90 or more, that most of the drawing has to be purple still, and that one which stands out is found.
+- **The score is taken when the last secret is found, and never changes after that.** It counts each of your drops that has landed and each lump that you've laid, and none of the child's. It says that the child helped once one of its drops has landed or it has laid a lump. A child that's off can't begin to help, except by a drop that was already falling.
 
 ### Proved of hunts
-These are in link.stet, names.stet, digits.stet, draft.stet, stencil.stet, secrets.stet and world.stet.
+These are in link.stet, names.stet, digits.stet, draft.stet, stencil.stet, secrets.stet and world.stet. It's only tested that "Hide them" puts all that you drew into the link, and that the link's strokes then become the same secrets, cell for cell, on your tray and your friend's.
 
-- **A link's code gives exactly the shape, seed, strokes and names that it was made from, or no hunt at all.** That a whole code does open, and that those then pour the same cells, are only tested. Your own tray is poured from the code too.
-- **A code that's cut short, or has any one character changed, gives no hunt.** Greater damage has to match a 32-bit checksum, so it's all but sure to be refused.
-- **A link has at most 4,000 characters,** if the page's own address has at most 300. A hunt in the making always stays within the limits that this rests on, which include six secrets. That 20 emoji fit in a name is only tested, with the longest of each kind.
-- **No paint goes within eight cells of a finished secret,** and a finished secret's cells never take paint again. Drawing never changes an earlier secret's strokes or name, and paints nothing once the gauge is empty. That a stroke covers all of its other cells is only tested.
-- **A hunt begins with no liquid, no finds and no score,** and every cell of each secret has the strongest buffer. From then on it's a tray in play, so all of the rules above hold for it. Strokes are only taken back from a hunt in the making, which is no tray.
+- **A link gives exactly the shape, seed, strokes and names that were put into it, or no hunt at all.** That an undamaged link does open is only tested.
+- **A link whose part after the `#` is cut short, or has any one character changed, gives no hunt.** Greater damage isn't covered by the proof, but would have to match a 32-bit checksum.
+- **A link has at most 4,000 characters,** if the page's own address has at most 300. Nothing that you can make is too big for that, or has more than six secrets. That 20 emoji fit in a name is only tested.
+- **While you make a hunt, no paint goes on a finished secret, or within eight cells of it.** Drawing never changes an earlier secret's strokes or name, and paints nothing once the gauge is empty. That "Next secret" finishes a secret, and that a stroke covers all of its other cells, are only tested.
+- **A hunt begins with no liquid, no finds and no score,** and its secrets are in the strongest buffer. From then on, the rules of the jelly and the world hold for it.
 
 ### Proved of the tester
 These are in reading.stet, grain.stet, tray.stet, secrets.stet and world.stet.
 
-- **A percentage is always that of the cell at the tip,** out of its own capacity, and rounded down. **It's 100% just when one more unit would color the cell.** Any tint reads sour or soapy, fresh jelly's own capacity is too small to count as buffer, and buffer only reads empty below 1%. That the tip is under your pointer, and writing the reading on the page, are only tested.
-- There's a reading just while your hand holds the tester over the jelly. Turning the browser's events into that hand is only tested.
-- **Testing changes nothing.** Pressing with the tester makes the child stand aside and counts as a touch. It leaves the jelly, the drops, the lumps, the tally, the finds and the switch as they were, and the rest of the step goes on as usual.
-- **A hunt's secret reads "Neither"** while it's unfound, holds no liquid and has no plain color against it, except where it's been painted over. Every other cell reads truly. Keeping track of that paint, and that it then reads like any other paint, are only tested.
+- **A percentage is always that of the cell at the tip,** out of its own capacity, and rounded down. **It's 100% just when one more unit would color the cell.**
+- Any tint reads "Sour" or "Soapy", even one too faint to see. Bare jelly's own capacity is too small to count as buffer, and buffer only reads empty below 1%.
+- There's a reading whenever you hold the tester over the jelly, and at no other time.
+- **Testing changes nothing on the tray.** Pressing with the tester counts as playing, so the child waits. It leaves the jelly, the drops, the lumps, the score, the finds and "Play by itself" as they were.
+- **A hunt's secret reads "Neither"** until it holds some liquid, has plain color against it, or is found. Paler color isn't enough, even where you can see it. Every other cell reads truly. That your own paint over such a secret reads like any other paint is only tested.
 - The child never holds the tester.
 
 The proofs are about calls that return. Some indexes and sums, such as the index of a cell under a splash, are **checked at run time** instead, and a failure there would stop the world. `stet check -v` lists them. The browser, the GPU and Stet's page runtime are trusted.
