@@ -1,4 +1,5 @@
 import test_tabs { BrowserTab, TestColor, css, role, wait }
+import ./finding { round_tree, row, tree }
 import ./hunt { ring }
 import ./looking {
   draw_line, draw_path, figures, hue_at, is_child_on, look, open_page, pixel, pour_fresh, press_at,
@@ -221,6 +222,23 @@ test "hidden secrets show nothing, until each is found and gives its name" {
 
   pour_fresh(tab, "Make a hunt")
   expect tab.address() == "/" and tab.is_visible("Name of secret 4")
+}
+
+test "a stripe of color below a tree's ground gives no name and no score, and the tree does" {
+  set_time_limit(20m)
+  tab = open_easel()
+  for path in tree() { draw_path(tab, path) }
+  tab.type("Name of secret 1", "tree")
+  tab.click("Hide them")
+  tab.set_frame_rate(15)
+  wait(300ms)
+  for place in row(408) { draw_path(tab, [place]) }
+  wait(30s)
+  expect progress(tab) == "0 of 1" and finds(tab) == ["?"] and tab.count(css(".score")) == 0
+
+  for place in row(355) + round_tree() { draw_path(tab, [place]) }
+  wait(3s)
+  expect finds(tab) == ["tree"] and tab.count(css(".score")) == 1
 }
 
 test "a link opens the hunt from its start in another browser, and leaves the work there alone" {
