@@ -43,3 +43,41 @@ test "a frame along the walls is surrounded on its inside" {
 test "hatching over the whole tray is surrounded between its lines" {
   expect surround_of((x, _) => x % 3 == 0).size == 40 * 40
 }
+
+// A stroke runs across or down, at least eight cells from the walls beside it. Its ends may be
+// anywhere, so it may stop in the open, or at a wall or another stroke.
+type Lane = Int where 8 <= it < 32
+type End = Int where -20 <= it < 80
+data Stroke { is_across: Bool, lane: Lane, ends: (End, End) }
+
+fn Stroke.covers(self, x: Int, y: Int) -> Bool {
+  (along, is_in_lane) = if @is_across { (x, y == @lane) } else { (y, x == @lane * 3 / 2) }
+  is_in_lane and min(@ends.0, @ends.1) <= along <= max(@ends.0, @ends.1)
+}
+
+// Each row and column of cells, as it's seen from either end.
+fn lines_of_sight() -> List<List<(Int, Int)>> {
+  rows = List.filled_by(40, y => List.filled_by(60, x => (Int(x), Int(y))))
+  columns = List.filled_by(60, x => List.filled_by(40, y => (Int(x), Int(y))))
+  (rows + columns).flat_map(line => [line, line.reversed()])
+}
+
+test "in a picture that cuts the tray apart, whatever can be seen from a wall needs color" (
+  is_across: Bool,
+  lane: Lane,
+  others: [Stroke; 4],
+) {
+  strokes = [Stroke { is_across, lane, ends: (0, 59) }] + others[..]
+  cells = Set.of(surround_of((x, y) => strokes.any(stroke => stroke.covers(x, y))))
+  for line in lines_of_sight() {
+    first_near = line.find_where(((x, y)) => any k in 0..25 {
+      (right, down) = (k % 5 - 2, k / 5 - 2)
+      right * right + down * down <= 4
+        and 0 <= x + right < 60
+        and 0 <= y + down < 40
+        and strokes.any(stroke => stroke.covers(x + right, y + down))
+    })
+
+    if first_near is some(place) and place > 0 { expect cells.has(line[place - 1]) }
+  }
+}
