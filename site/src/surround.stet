@@ -21,13 +21,15 @@ pub fn of(outline: [Size], width: Side, height: Side) -> List<Size> {
   // Hatching over the whole tray leaves only the jelly between its lines.
   largest = fields.max_by(field => field.area) else return cells_in(zones, :margin)
 
-  // The outside reaches the most walls. A house that stands on one has that one inside it, and a
-  // line across the tray has an outside on either hand.
-  most_walls = fields.map(field => field.walls.size).max() else 0
-  outside = fields.filter(field => field.walls.size == most_walls).flat_map(field => field.shore)
+  // Jelly that reaches all four walls goes right round the drawing, so a house that stands on a
+  // wall has an inside. If none does, the drawing has cut the tray apart, and any at a wall is
+  // outside.
+  walls_needed = if fields.any(field => field.walls.size == 4) { 4 } else { 1 }
+  outside = fields.filter(field => field.walls.size >= walls_needed).flat_map(field => field.shore)
+  if outside.size * 4 >= largest.shore.size { return outside }
 
   // A frame along the walls has next to no outside, so it can only be seen from within.
-  if outside.size * 4 < largest.shore.size { outside + largest.shore } else { outside }
+  fields.filter(field => field.walls.size < walls_needed).flat_map(field => field.shore)
 }
 
 fn each_cell_within(width: Side, height: Side, center: Size, radius: u8, visit: fn(Size)) {

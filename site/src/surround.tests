@@ -40,6 +40,13 @@ test "a frame along the walls is surrounded on its inside" {
   expect cells.size > 300
 }
 
+test "a picture in a frame needs color on all sides, though the frame leaves a corner out" {
+  corner = each(0, 8)
+  cells =
+    surround_of((x, y) => x + y == corner or (x + y > corner and (x is 0 | 59 or y is 0 | 28 | 39)))
+  expect cells.has((30, 25)) and cells.has((30, 31)) and not cells.has((0, 0))
+}
+
 test "hatching over the whole tray is surrounded between its lines" {
   expect surround_of((x, _) => x % 3 == 0).size == 40 * 40
 }
