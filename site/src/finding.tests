@@ -110,3 +110,18 @@ test "given time, the child finds the tree and the house" {
 
   expect world.score?.has_child_helped == true
 }
+
+// The lines are so long that the house has only a sixth of the jelly round the secret.
+test "color along both sides of its long lines doesn't find a house that's less than half shown" {
+  var world = hidden(house())
+  var tray = copy world.tray, secret = copy world.secrets[0]
+  (top, bottom) = (in_cells((0, 160)).y, in_cells((0, 292)).y)
+  (left, right) = (in_cells((300, 0)).x, in_cells((500, 0)).x)
+  for index in 0..tray.cells.size {
+    (x, y) = (F32(index % tray.width), F32(index / tray.width))
+    if not (left < x < right and top < y < bottom) { _ = tray.pour(index, :acid, 5000) }
+  }
+
+  secret.look_in(tray)
+  expect not secret.is_found
+}
