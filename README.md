@@ -48,7 +48,7 @@ These are in world.stet, hand.stet, splash.stet, secrets.stet and controls.stet.
 - While you press, the child uses no tool, and its wait starts over. That it then waits the whole ten seconds, and does so on a tray that you asked for, is only tested.
 - **Adding buffer to the jelly switches the child off, and while it's off it does nothing.** No other tool switches it off, and it never switches itself on. That going over old buffer counts too, that a stroke beside the tray doesn't, and that it stays off on later trays, are only tested.
 - The list of finds has just the drawings that are found, once each, and keeps its order.
-- **A drawing is only found once nine tenths of the jelly that counts as its outside has plain color.** Which jelly counts is only tested. It's also only tested that plain color is a tint of 90 or more, that most of the drawing has to be purple still, and that one which stands out is found.
+- **A drawing is only found once nine tenths of the jelly that counts as its outside has plain color,** and nine tenths of each side of it. Which jelly counts, and which of that makes a side, are only tested. It's also only tested that plain color is a tint of 90 or more, that most of the drawing has to be purple still, and that one which stands out is found.
 - **The score is taken when the last secret is found, and never changes after that.** It counts each of your drops that has landed and each lump that you've laid, and none of the child's. It says that the child helped once one of its drops has landed or it has laid a lump. A child that's off can't begin to help, except by a drop that was already falling.
 
 ### Proved of hunts
@@ -105,6 +105,7 @@ It has only been run on Chromium's software GPU, so its speed on a real one is u
 - A stroke that paints nothing, as beside the tray or on shaded jelly, uses no buffer and isn't a stroke. Going over the same secret's paint does use some. Undoing back into an earlier secret forgets the later one's name.
 - A name's characters are counted as a reader would, so a family emoji is one. A name with so many piled-up accents that a link couldn't hold it is cut sooner.
 - **A secret's outside is the jelly that reaches all four walls, or if it cuts the tray apart, all the jelly that reaches any wall.** So a ring, a house that stands on a wall, and a shape with only a small gap each have an inside, while a line right across the tray needs color on both sides, and so does a tree that joins it to the top. A frame along the walls has next to no outside, and is found from within, where all of the jelly counts. The rule has two limits. Whatever is drawn inside a closed shape needn't show, like the eyes in a face. And once a secret cuts the tray apart, a shape of it that only a wall closes needs color inside too.
+- Where a secret's outside is in several pieces, each is a *side* that needs its own color, unless it borders less than a quarter as much of the secret as the longest. A detail that's under a tenth of its side may still be unseen when the secret is found.
 - In a hunt, the child isn't told where the secrets are, and doesn't doodle. It only helps one out that color has nearly got round, or has melted.
 - **In a hunt, the tester can't sense a secret until color reaches it,** since nothing may give its place away before then. It reads "Neither" there, as on bare jelly, or "Buffer, empty" where you've painted over it. The whole secret reads truly while liquid has soaked into any of it or plain color touches it, and once it's found. That rule is only for hunts, so the tester does sense a garden's or a sea's hidden drawings.
 - The tester goes by the cell and not by the picture, so a trace of color that's too faint to see reads "Sour" or "Soapy". Only pressing with it counts as playing, so you can hover and watch the child fill a buffer.

@@ -45,7 +45,8 @@ table distance_to(drawing: Drawing, at: Vec2) -> F32 {
   :jellyfish | _ => sea_drawings.jellyfish(at)
 }
 
-// `outline` has the indexes of the painted cells, and `surround` of those just outside them.
+// `outline` has the indexes of the painted cells, and `surround` of those just outside them. A
+// hand-drawn secret may cut the jelly apart, and `sides` has the larger pieces of its surround.
 pub type Secret {
   pub readonly name: Text,
   pub readonly center: Vec2,
@@ -53,6 +54,7 @@ pub type Secret {
   pub readonly is_found: Bool = false,
   pub readonly outline: List<Size> = [],
   pub readonly surround: List<Size> = [],
+  sides: List<List<Size>> = [],
 }
 
 // Gives each of up to six drawings its own part of the tray, in a random order.
@@ -114,12 +116,14 @@ pub fn hide_hunt(edit tray: Tray, hunt: Hunt) -> List<Secret> {
       (low, high) = (low.min(at), high.max(at))
     }
 
+    shores = surround.of(outline, tray.width, tray.height)
     secrets.push(Secret {
       name: names.shown(hunt.sketches[place].name, place),
       center: low.mix(high, 0.5),
       radius: (high - low).length() / 2,
       outline,
-      surround: surround.of(outline, tray.width, tray.height),
+      surround: shores.flat_map(shore => shore),
+      sides: surround.sides_among(shores),
     })
   }
 
@@ -136,9 +140,19 @@ pub fn Secret.look_in(edit self, tray: Tray) {
     or @surround.count(index => tray.cells[index].tint().abs() >= visible_tint) * 10
       >= @surround.size * 9
 
+  // Nor can color along one side make up for another.
+  claim @is_found == old @is_found or every side in @sides {
+    side.count(index => tray.cells[index].tint().abs() >= visible_tint) * 10 >= side.size * 9
+  }
+
   if @is_found { return }
-  colored = @surround.count(index => is_colored(tray, index))
-  @is_found = @is_whole_in(tray) and colored * 10 >= @surround.size * 9
+  @is_found = is_nearly_all_colored(tray, @surround)
+    and @is_whole_in(tray)
+    and @sides.all(side => is_nearly_all_colored(tray, side))
+}
+
+fn is_nearly_all_colored(tray: Tray, cells: [Size]) -> Bool {
+  cells.count(index => is_colored(tray, index)) * 10 >= cells.size * 9
 }
 
 fn Secret.is_whole_in(self, tray: Tray) -> Bool {

@@ -8,7 +8,8 @@ type Zone = painted | margin | band | beyond
 // wall that it reaches, and `shore` is its part of the band.
 data Field { area: Size = 0, walls: Set<(Int, Int)> = Set(), shore: List<Size> = [] }
 
-pub fn of(outline: [Size], width: Side, height: Side) -> List<Size> {
+// The band's cells, in a list for each stretch of jelly.
+pub fn of(outline: [Size], width: Side, height: Side) -> List<List<Size>> {
   var zones = List.filled(width * height, Zone.beyond)
   for (zone, reach) in [(Zone.band, u8(4)), (:margin, 2), (:painted, 0)] {
     for center in outline {
@@ -19,17 +20,22 @@ pub fn of(outline: [Size], width: Side, height: Side) -> List<Size> {
   fields = fields_in(zones, width)
 
   // Hatching over the whole tray leaves only the jelly between its lines.
-  largest = fields.max_by(field => field.area) else return cells_in(zones, :margin)
+  largest = fields.max_by(field => field.area) else return [cells_in(zones, :margin)]
 
   // Jelly that reaches all four walls goes right round the drawing, so a house that stands on a
-  // wall has an inside. If none does, the drawing has cut the tray apart, and any at a wall is
-  // outside.
+  // wall has an inside. If none does, the tray is cut apart, and all that's at a wall is outside.
   walls_needed = if fields.any(field => field.walls.size == 4) { 4 } else { 1 }
-  outside = fields.filter(field => field.walls.size >= walls_needed).flat_map(field => field.shore)
-  if outside.size * 4 >= largest.shore.size { return outside }
+  outside = fields.filter(field => field.walls.size >= walls_needed).map(field => field.shore)
+  if outside.sum(shore => shore.size) * 4 >= largest.shore.size { return outside }
 
   // A frame along the walls has next to no outside, so it can only be seen from within.
-  fields.filter(field => field.walls.size < walls_needed).flat_map(field => field.shore)
+  fields.filter(field => field.walls.size < walls_needed).map(field => field.shore)
+}
+
+// Leaves out the nooks, which don't stop a drawing from standing out.
+pub fn sides_among(shores: [List<Size>]) -> List<List<Size>> {
+  longest = shores.map(shore => shore.size).max() else 0
+  shores.filter(shore => shore.size * 4 >= longest)
 }
 
 fn each_cell_within(width: Side, height: Side, center: Size, radius: u8, visit: fn(Size)) {

@@ -2,7 +2,7 @@
 fn surround_of(is_painted: fn(Int, Int) -> Bool) -> List<(Int, Int)> {
   cells = List.filled_by(60 * 40, index => Size(index))
   of(cells.filter(index => is_painted(index % 60, index / 60)), 60, 40)
-    .map(index => (index % 60, index / 60))
+    .flat_map(shore => shore.map(index => (index % 60, index / 60)))
 }
 
 // How far a cell is from (30, y), going round a square.
@@ -49,6 +49,11 @@ test "a picture in a frame needs color on all sides, though the frame leaves a c
 
 test "hatching over the whole tray is surrounded between its lines" {
   expect surround_of((x, _) => x % 3 == 0).size == 40 * 40
+}
+
+test "a side has at least a quarter as much of the band as the longest" {
+  shores = [9, 40, 10].map(size => List.filled(size, Size(0)))
+  expect sides_among(shores).map(side => side.size) == [40, 10]
 }
 
 // A stroke runs across or down, at least eight cells from the walls beside it. Its ends may be
