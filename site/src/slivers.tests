@@ -1,6 +1,13 @@
 // However thin a secret is, it's plain to see when it's found.
+import random
+import shading { Vec2, direction, vec2 }
 import test_tabs { BrowserTab, becomes_true, css, wait }
+import ./chance
+import ./draft { Draft, draw }
+import ./layout
+import ./link
 import ./looking { draw_path, hue_at, look, open_page, pour_fresh, progress }
+import ./stencil { Point }
 
 with test_tabs
 
@@ -59,4 +66,63 @@ test "a dot in a small ring shows in purple, from a link that was sent long ago"
   look_with_tester(tab)
   expect purple_down(tab, 400, 250) >= 5
   expect [388, 412].all(x => hue_at(tab, x, 250) != :purple)
+}
+
+fn draw_between(edit draft: Draft, from: Vec2, to: Vec2) {
+  draw(edit draft, [from, to].map(Point.under).map(at => (at.x, at.y)))
+  draft.begin_secret()
+}
+
+// Two strokes that graze the shading of others, at any slant, one that grazes a wall, and a speck
+// in a corner. The shading and the walls are all that can make a secret thin.
+fn grazing_strokes(seed: u16) -> Draft {
+  var draft = Draft(281, 134, seed), rng = random.new(seed)
+  for center in [vec2(75, 67), vec2(205, 67)] {
+    along = direction(chance.between(edit rng, 0, 6.3))
+    beside = center + along.perpendicular() * chance.between(edit rng, 9, 10.5)
+    reach = along * chance.between(edit rng, 0, 20)
+    draw_between(edit draft, center - along * 25, center + along * 25)
+    draw_between(edit draft, beside - reach, beside + reach)
+  }
+
+  (wall, corner) = if seed % 2 == 0 { (-2, vec2(282, 133)) } else { (135, vec2(-2, 0)) }
+  draw_between(edit draft, vec2(120, F32(wall)), vec2(160, F32(wall)))
+  draw_between(edit draft, corner, corner)
+  draft
+}
+
+fn pixel_of(index: Size) -> (Int, Int) {
+  camera = layout.camera(vec2(800, 520), vec2(281, 134))
+  cell = vec2(F32(index % 281), F32(index / 281)) + 0.5
+  at = Point.under((cell - camera.top_left) / camera.size * vec2(800, 520))
+  (at.x, at.y)
+}
+
+// Whether there's a purple patch four pixels across, within seven of this place.
+fn has_purple_near(tab: BrowserTab, x: Int, y: Int) -> Bool {
+  [(0, 0), (0, 5), (0, -5), (5, 5), (-5, -5)].any(
+    ((right, down)) => [(-2, 0), (2, 0), (0, -2), (0, 2)].all(
+      ((dx, dy)) => hue_at(tab, x + right + dx, y + down + dy) == :purple
+    )
+  )
+}
+
+test "all of any secret that has just been found shows in purple" {
+  set_time_limit(20m)
+  seed = u16(each(0..4))
+  hunt = grazing_strokes(seed).finished() else panic("it has strokes")
+  tab = open_page("/#{link.code_of(hunt)}", 800, 520)
+  if seed >= 2 { tab.click("Soapy water") }
+
+  // These cover the whole tray, and are too weak to melt anything so soon.
+  for k in 0..13 * 7 { draw_path(tab, [(76 + k % 13 * 54, 108 + k / 13 * 48)]) }
+  wait(1500ms)
+  look_with_tester(tab)
+  expect tab.count(css(".score")) == 1 and hue_at(tab, 400, 250) != :purple
+  for outline in stencil.outlines_of(hunt) {
+    for k in 0..outline.size by outline.size / 12 + 1 {
+      (x, y) = pixel_of(outline[k])
+      expect has_purple_near(tab, x, y)
+    }
+  }
 }
