@@ -106,6 +106,7 @@ It has only been run on Chromium's software GPU, so its speed on a real one is u
 - A name's characters are counted as a reader would, so a family emoji is one. A name with so many piled-up accents that a link couldn't hold it is cut sooner.
 - **A secret's outside is the jelly that reaches all four walls, or if it cuts the tray apart, all the jelly that reaches any wall.** So a ring, a house that stands on a wall, and a shape with only a small gap each have an inside, while a line right across the tray needs color on both sides, and so does a tree that joins it to the top. A frame along the walls has next to no outside, and is found from within, where all of the jelly counts. The rule has two limits. Whatever is drawn inside a closed shape needn't show, like the eyes in a face. And once a secret cuts the tray apart, a shape of it that only a wall closes needs color inside too.
 - Where a secret's outside is in several pieces, each is a *side* that needs its own color, unless it borders less than a quarter as much of the secret as the longest. A detail that's under a tenth of its side may still be unseen when the secret is found.
+- The shading or a wall can leave part of a hunt's secret less than three cells wide. Once color has reached that secret, such a part is drawn a cell wider on each side until it melts, and by a wall it's drawn five cells deep. Only the picture changes, so the tester reads "Sour" or "Soapy" on that purple fringe.
 - In a hunt, the child isn't told where the secrets are, and doesn't doodle. It only helps one out that color has nearly got round, or has melted.
 - **In a hunt, the tester can't sense a secret until color reaches it,** since nothing may give its place away before then. It reads "Neither" there, as on bare jelly, or "Buffer, empty" where you've painted over it. The whole secret reads truly while liquid has soaked into any of it or plain color touches it, and once it's found. That rule is only for hunts, so the tester does sense a garden's or a sea's hidden drawings.
 - The tester goes by the cell and not by the picture, so a trace of color that's too faint to see reads "Sour" or "Soapy". Only pressing with it counts as playing, so you can hover and watch the child fill a buffer.

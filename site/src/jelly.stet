@@ -1,4 +1,5 @@
-// Draws the jelly. Its colors come from the cells' tints and nothing else, so buffer can't show.
+// Draws the jelly. Its colors come from the cells' tints, so buffer can't show until color reaches
+// it.
 import gpu
 import graphics { Frame, Texture }
 import shading {
@@ -7,6 +8,7 @@ import shading {
 }
 import ./colors
 import ./kitchen { beyond_jelly, shadow_direction }
+import ./secrets { Secret }
 import ./shapes { coverage }
 import ./tray { Tray }
 
@@ -16,8 +18,13 @@ const blur: F32 = 0.4
 
 // A picture with a pixel for each cell. Red has its level, green whether it has any color, blue its
 // vein, and alpha how steeply the level changes there.
-pub fn chart(edit frame: Frame, tray: Tray, veins: gpu.Buffer<F32>) -> Texture {
-  tints = gpu.Buffer.of(tray.cells.map(cell => F32(cell.tint())))
+pub fn chart(edit frame: Frame, tray: Tray, hidden: [Secret], veins: gpu.Buffer<F32>) -> Texture {
+  var shown = tray.cells.map(cell => F32(cell.tint()))
+  for secret in hidden {
+    for index in secret.halo_in(tray) { shown[index] = 0 }
+  }
+
+  tints = gpu.Buffer.of(shown)
   width = u32(tray.width)
 
   // Levels blend well between cells, which tints wouldn't, as they span four powers of ten.

@@ -21,7 +21,7 @@ pub fn draw(world: World, stencil: read Stencil?, canvas: HTMLCanvasElement, win
   size = world.tray.size()
   camera = layout.camera(window, size)
   pixel_size = camera.size.y / F32(frame.height)
-  dyes = jelly.chart(edit frame, world.tray, gpu.Buffer.of(world.veins))
+  dyes = jelly.chart(edit frame, world.tray, world.secrets, gpu.Buffer.of(world.veins))
   top = world.surface.chart(edit frame, size)
   strokes = stencil.map(shown => easel.chart(edit frame, shown))
 

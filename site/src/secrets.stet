@@ -8,6 +8,7 @@ import ./garden_drawings
 import ./hunt { Hunt }
 import ./names
 import ./sea_drawings
+import ./slivers
 import ./splash
 import ./stencil
 import ./surround
@@ -46,7 +47,8 @@ table distance_to(drawing: Drawing, at: Vec2) -> F32 {
 }
 
 // `outline` has the indexes of the painted cells, and `surround` of those just outside them. A
-// hand-drawn secret may cut the jelly apart, and `sides` has the larger pieces of its surround.
+// hand-drawn secret may cut the jelly apart, and `sides` has the larger pieces of its surround. It
+// may also be very thin, and `slivers` has those cells of its outline.
 pub type Secret {
   pub readonly name: Text,
   pub readonly center: Vec2,
@@ -55,6 +57,7 @@ pub type Secret {
   pub readonly outline: List<Size> = [],
   pub readonly surround: List<Size> = [],
   sides: List<List<Size>> = [],
+  slivers: List<Size> = [],
 }
 
 // Gives each of up to six drawings its own part of the tray, in a random order.
@@ -124,6 +127,7 @@ pub fn hide_hunt(edit tray: Tray, hunt: Hunt) -> List<Secret> {
       outline,
       surround: shores.flat_map(shore => shore),
       sides: surround.sides_among(shores),
+      slivers: slivers.among(outline, tray.width, tray.height),
     })
   }
 
@@ -192,6 +196,18 @@ fn touches_color(tray: Tray, index: Size) -> Bool {
     or (x < tray.width - 1 and is_colored(tray, index + 1))
     or (y > 0 and is_colored(tray, index - tray.width))
     or (y < tray.height - 1 and is_colored(tray, index + tray.width))
+}
+
+// The cells that the picture shows as purple, so that the secret's slivers can be seen until they
+// melt.
+pub fn Secret.halo_in(self, tray: Tray) -> List<Size> {
+  // It can't give away a secret that color hasn't reached.
+  claim if is_untouched(self, tray) { result.is_empty() }
+
+  if @slivers.is_empty() or not @is_reached_in(tray) { return [] }
+  @slivers
+    .filter(index => tray.cells[index].tint() == 0)
+    .flat_map(index => slivers.widened(index, tray.width, tray.height))
 }
 
 // The cells that keep a secret from being found, if it's nearly found or has melted unseen.

@@ -5,9 +5,11 @@ import test_tabs { BrowserTab, becomes_true, css, wait }
 import ./chance
 import ./draft { Draft, draw }
 import ./layout
+import ./hunt { ring }
 import ./link
 import ./looking { draw_path, hue_at, look, open_page, pour_fresh, progress }
 import ./stencil { Point }
+import ./world { World }
 
 with test_tabs
 
@@ -37,7 +39,12 @@ test "a line along the edge of the shading shows in purple, wherever it's still 
   for x in 300..=500 by 25 { draw_path(tab, [(x, 226)]) }
   expect becomes_true(2s, () => tab.texts(css(".found")) == ["worm"])
 
+  // At first, each drop's ripple pinches the line where it fell.
   look_with_tester(tab)
+  expect List.filled_by(200, k => hue_at(tab, 300 + k, 226)).count(hue => hue == :purple) > 150
+
+  wait(500ms)
+  look(tab)
   places = [310, 355, 400, 445, 490]
   expect places.all(x => purple_down(tab, x, 226) >= 5 and hue_at(tab, x, 236) != :purple)
   for x in places {
@@ -91,20 +98,17 @@ fn grazing_strokes(seed: u16) -> Draft {
   draft
 }
 
-fn pixel_of(index: Size) -> (Int, Int) {
-  camera = layout.camera(vec2(800, 520), vec2(281, 134))
-  cell = vec2(F32(index % 281), F32(index / 281)) + 0.5
-  at = Point.under((cell - camera.top_left) / camera.size * vec2(800, 520))
-  (at.x, at.y)
+fn is_purple_patch(tab: BrowserTab, x: Int, y: Int) -> Bool {
+  [(x - 2, y), (x + 2, y), (x, y - 2), (x, y + 2)].all(at => hue_at(tab, at.0, at.1) == :purple)
 }
 
-// Whether there's a purple patch four pixels across, within seven of this place.
-fn has_purple_near(tab: BrowserTab, x: Int, y: Int) -> Bool {
-  [(0, 0), (0, 5), (0, -5), (5, 5), (-5, -5)].any(
-    ((right, down)) => [(-2, 0), (2, 0), (0, -2), (0, 2)].all(
-      ((dx, dy)) => hue_at(tab, x + right + dx, y + down + dy) == :purple
-    )
-  )
+// Whether this cell is at the middle or the edge of some purple, or is just under the rim from it.
+fn shows_purple(tab: BrowserTab, index: Size) -> Bool {
+  (window, size) = (vec2(800, 520), vec2(281, 134))
+  camera = layout.camera(window, size)
+  cell = (vec2(F32(index % 281), F32(index / 281)) + 0.5).max(vec2(3.5, 3.5)).min(size - 3.5)
+  Point { x, y } = Point.under((cell - camera.top_left) / camera.size * window)
+  [0, -3, 3].any(right => [0, -3, 3].any(down => is_purple_patch(tab, x + right, y + down)))
 }
 
 test "all of any secret that has just been found shows in purple" {
@@ -120,9 +124,25 @@ test "all of any secret that has just been found shows in purple" {
   look_with_tester(tab)
   expect tab.count(css(".score")) == 1 and hue_at(tab, 400, 250) != :purple
   for outline in stencil.outlines_of(hunt) {
-    for k in 0..outline.size by outline.size / 12 + 1 {
-      (x, y) = pixel_of(outline[k])
-      expect has_purple_near(tab, x, y)
-    }
+    for k in 0..outline.size by outline.size / 12 + 1 { expect shows_purple(tab, outline[k]) }
   }
+}
+
+test "only a secret's thin parts are widened, once color has reached it and until they melt" {
+  var draft = Draft(60, 40, 1)
+  draw(edit draft, ring(20, 20, 12))
+  draft.begin_secret()
+  draw(edit draft, [(50, -2), (54, -2)])
+  world = World.of_hunt(draft.hunt)
+  (thick, thin) = (world.secrets[0], world.secrets[1])
+  var tray = copy world.tray
+  _ = tray.pour(2 * 60 + 52, :acid, 5000)
+  expect thin.halo_in(tray).is_empty()
+
+  for index in 0..tray.cells.size { _ = tray.pour(index, :acid, 5000) }
+  expect thick.halo_in(tray).is_empty() and thin.outline.size == 7
+  expect Set.of(thin.halo_in(tray)) == Set.of(block((48, 56), (0, 4), 60, 40))
+
+  for index in thin.outline { _ = tray.pour(index, :acid, 56_000) }
+  expect thin.halo_in(tray).is_empty()
 }
