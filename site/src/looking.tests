@@ -35,6 +35,16 @@ pub fn open_plain_tray() -> BrowserTab {
   tab
 }
 
+pub fn open_easel(width: Int = 800, height: Int = 520) -> BrowserTab {
+  tab = open_page("/", width, height)
+  pour_fresh(tab, "Make a hunt")
+  tab
+}
+
+pub fn gauge(tab: BrowserTab) -> Int {
+  tab.attribute(css(".gauge"), "aria-valuenow")?.to_int() else panic("it has a number")
+}
+
 pub fn is_child_on(tab: BrowserTab) -> Bool {
   tab.attribute("Play by itself", "aria-pressed") == "true"
 }
@@ -65,6 +75,11 @@ pub fn hue_at(tab: BrowserTab, x: Int, y: Int) -> Hue {
   if b > r + 70 and b > g { return :blue }
   if min(r, g) > 180 and b < g - 60 { return :yellow }
   if min(r, min(g, b)) > 175 { :pale } else { :other }
+}
+
+pub fn is_painted(tab: BrowserTab, x: Int, y: Int) -> Bool {
+  color = pixel(tab, x, y)
+  color.g > 100 and color.b > 180
 }
 
 pub fn press_at(tab: BrowserTab, x: Int, y: Int, time: Duration = 20ms) {

@@ -2,26 +2,11 @@ import test_tabs { BrowserTab, TestColor, css, role, wait }
 import ./finding { round_tree, row, tree }
 import ./hunt { ring }
 import ./looking {
-  draw_line, draw_path, figures, hue_at, is_child_on, look, open_page, pixel, pour_fresh, press_at,
-  progress, reload,
+  draw_line, draw_path, figures, gauge, hue_at, is_child_on, is_painted, look, open_easel, open_page,
+  pixel, pour_fresh, press_at, progress, reload,
 }
 
 with test_tabs
-
-fn open_easel(width: Int = 800, height: Int = 520) -> BrowserTab {
-  tab = open_page("/", width, height)
-  pour_fresh(tab, "Make a hunt")
-  tab
-}
-
-fn gauge(tab: BrowserTab) -> Int {
-  tab.attribute(css(".gauge"), "aria-valuenow")?.to_int() else panic("it has a number")
-}
-
-fn is_painted(tab: BrowserTab, x: Int, y: Int) -> Bool {
-  color = pixel(tab, x, y)
-  color.g > 100 and color.b > 180
-}
 
 // The dropper is put out of the way first.
 fn picture(tab: BrowserTab) -> List<TestColor> {
