@@ -74,6 +74,24 @@ pub fn Draft.undo(edit self) {
   self = Draft.of(earlier)
 }
 
+// Puts the dropper down on this cell. It's never joined to the last stroke, even if nothing said
+// that that one had ended.
+pub fn Draft.begin_stroke(edit self, at: Point) {
+  claim identical(@hunt.sketches[..@place()], old @hunt.sketches[..@place()])
+  claim adds_only_dot(old @hunt.sketches[@place()].marks, @hunt.sketches[@place()].marks, at)
+
+  @stroke = Stroke { at }
+  @step_to(at)
+}
+
+spec fn adds_only_dot(was: [Mark], now: [Mark], at: Point) -> Bool {
+  now == was
+    or (now.size == was.size + 1
+      and now.starts_with(was)
+      and now[was.size] is :start(x, y)
+      and (x, y) == (at.x, at.y))
+}
+
 // Follows a hand, which is over this cell.
 pub fn Draft.follow(edit self, at: Point, is_pressed: Bool) {
   // Drawing never changes an earlier secret, and paints nothing once the buffer has run out.
@@ -93,8 +111,7 @@ pub fn Draft.follow(edit self, at: Point, is_pressed: Bool) {
       @step_to(Point { x: from.x + part_of(right, k, steps), y: from.y + part_of(down, k, steps) })
     }
   } else if is_pressed {
-    @stroke = Stroke { at }
-    @step_to(at)
+    @begin_stroke(at)
   }
 
   if not is_pressed { @stroke = none }

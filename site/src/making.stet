@@ -62,7 +62,11 @@ pub fn follow(move: Move) {
   was_pressed = @hand.is_pressed
   move.steer(edit @hand, screen.size(), size)
   (cell, is_pressed) = (Point.under(@hand.at), @hand.is_pressed)
-  if was_pressed or is_pressed { change((edit draft) => draft.follow(cell, is_pressed)) }
+  if was_pressed {
+    change((edit draft) => draft.follow(cell, is_pressed))
+  } else if is_pressed {
+    change((edit draft) => draft.begin_stroke(cell))
+  }
 }
 
 // This only moves the dropper's picture.
