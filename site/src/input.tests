@@ -1,6 +1,10 @@
 // Several pointers at once, on the page.
 import test_tabs { BrowserTab, css, wait }
-import ./looking { gauge, is_painted, look, open_easel, pour_fresh }
+import ./hunt { Sketch, supply }
+import ./link
+import ./looking {
+  figures, gauge, hue_at, is_child_on, is_painted, look, open_easel, open_plain_tray, pour_fresh,
+}
 
 with test_tabs
 
@@ -86,5 +90,125 @@ test "whatever came while something else was held down, a tap makes just a dot" 
     before = gauge(tab)
     tap(tab, 100, 110 + kind * 33)
     expect (kind, before - gauge(tab)) == (kind, 5)
+  }
+}
+
+test "a thumb on the cloth or the heading doesn't stop another finger's drops" {
+  set_time_limit(10m)
+  (part, x, y) = each(("canvas", 12.0, 260.0), ("h1", 10.0, 10.0))
+  tab = open_plain_tray()
+  tab.finger_down(css(part), x, y, finger: 2)
+  tab.finger_move(css(part), x + 20, y + 10, finger: 2)
+  for place in [200, 300, 400] { tap(tab, place, 250) }
+  wait(1s)
+  expect figures(tab) == ["3.0", "0.0", "3.0"]
+}
+
+fn saved_work(tab: BrowserTab) -> List<Sketch> {
+  code = tab.stored(:local, "hunt in the making") else panic("it's kept")
+  (link.hunt_of(code.replace("\"", "")) else panic("it's whole")).sketches
+}
+
+// A pointer that's down, which is finger 1 or the mouse.
+type Pen = finger | mouse
+
+fn Pen.down(self, tab: BrowserTab, x: Int, y: Int) {
+  if self == :finger { return touch(tab, x, y) }
+  tab.point_at(css("canvas"), F64(x), F64(y))
+  tab.pointer_down()
+}
+
+fn Pen.to(self, tab: BrowserTab, x: Int, y: Int) {
+  if self == :finger { slide(tab, x, y) } else { tab.point_at(css("canvas"), F64(x), F64(y)) }
+}
+
+fn Pen.up(self, tab: BrowserTab) {
+  if self == :finger { tab.finger_up() } else { tab.pointer_up() }
+}
+
+test "a line is the same with a thumb that lifts halfway along, and one Undo takes it back" {
+  set_time_limit(10m)
+  pen = each(Pen.all)
+  tab = open_easel()
+  var drawn = List<(List<Sketch>, Int)>()
+  for is_resting in [false, true] {
+    if is_resting { touch(tab, 12, 260, finger: 2) }
+    pen.down(tab, 150, 150)
+    pen.to(tab, 200, 150)
+    if is_resting { tab.finger_up(2) }
+    pen.to(tab, 250, 150)
+    pen.up(tab)
+    drawn.push((saved_work(tab), gauge(tab)))
+    expect gauge(tab) < supply - 15
+
+    tab.click("Undo")
+    expect gauge(tab) == supply
+  }
+
+  expect drawn[0] == drawn[1]
+}
+
+test "a finger that slides in from the cloth drips, and draws from the wall" {
+  set_time_limit(10m)
+  tab = open_plain_tray()
+  touch(tab, 12, 200)
+  slide(tab, 200, 200)
+  wait(1s)
+  tab.finger_up()
+  wait(1s)
+  look(tab)
+  expect hue_at(tab, 200, 215) == :pink and figures(tab) == ["5.0", "0.0", "5.0"]
+
+  pour_fresh(tab, "Make a hunt")
+  touch(tab, 12, 200)
+  slide(tab, 790, 200)
+  tab.finger_up()
+  wait(1s)
+  look(tab)
+  expect [60, 400, 738].all(x => is_painted(tab, x, 200))
+}
+
+test "a finger can press the buttons while a thumb rests, but not while another is on the jelly" {
+  set_time_limit(10m)
+  tab = open_plain_tray()
+  touch(tab, 400, 250, finger: 2)
+  tab.finger_down("Play by itself", 20, 20)
+  tab.finger_up()
+  expect not is_child_on(tab)
+
+  slide(tab, 12, 260, finger: 2)
+  for label in ["Play by itself", "Soapy water", "Fresh tray", "Make a hunt", "Name of secret 1"] {
+    tab.finger_down(label, 20, 15)
+    tab.finger_up()
+    wait(100ms)
+  }
+
+  expect is_child_on(tab) and tab.is_focused("Name of secret 1")
+
+  tab.finger_up(2)
+  pour_fresh(tab, "Plain jelly")
+  expect tab.attribute("Soapy water", "aria-pressed") == "true"
+}
+
+test "a palm that brushes the heading doesn't end the mouse's stroke" {
+  set_time_limit(10m)
+  tab = open_easel()
+  Pen.mouse.down(tab, 150, 150)
+  tab.tap(css("h1"))
+  Pen.mouse.to(tab, 250, 150)
+  expect gauge(tab) < supply - 15
+}
+
+test "a stroke of the keyboard's isn't joined to a tap, or to the mouse" {
+  set_time_limit(10m)
+  tab = open_easel()
+  tab.focus(css("canvas"))
+  for is_tap in [true, false] {
+    tab.press("up")
+    tab.key_down("space")
+    before = gauge(tab)
+    if is_tap { tap(tab, 150, 350) } else { Pen.mouse.to(tab, 650, 150) }
+    tab.key_up("space")
+    expect before - gauge(tab) == (if is_tap { 5 } else { 0 })
   }
 }
