@@ -1,4 +1,5 @@
 // Several pointers at once, on the page.
+import random { Rng }
 import test_tabs { BrowserTab, css, wait }
 import ./hunt { Sketch, supply }
 import ./link
@@ -210,5 +211,54 @@ test "a stroke of the keyboard's isn't joined to a tap, or to the mouse" {
     if is_tap { tap(tab, 150, 350) } else { Pen.mouse.to(tab, 650, 150) }
     tab.key_up("space")
     expect before - gauge(tab) == (if is_tap { 5 } else { 0 })
+  }
+}
+
+// One of two thumbs lands, shifts or lifts, on its own side of the tray. It may be on the rim.
+fn fidget(tab: BrowserTab, edit is_down: [Bool; 2], edit rng: Rng) {
+  side = rng.below(2)
+  (x, y) = (2 + side * 746 + rng.below(50), 80 + rng.below(350))
+  if not is_down[side] {
+    touch(tab, x, y, finger: 2 + side)
+    is_down[side] = true
+  } else if rng.chance(0.5) {
+    slide(tab, x, y, finger: 2 + side)
+  } else {
+    tab.finger_up(2 + side)
+    is_down[side] = false
+  }
+}
+
+// Draws three strokes, which may begin, turn and end on the cloth, and then takes them back.
+fn scribble(tab: BrowserTab, seed: u16, has_thumbs: Bool) -> List<Sketch> {
+  var rng = random.new(seed), thumbs = random.new(seed + 100), is_down = [false, false]
+  for _ in 0..3 {
+    pen = Pen.all[rng.below(2)]
+    for k in 0..4 {
+      if has_thumbs { fidget(tab, edit is_down, edit thumbs) }
+      (x, y) = ((rng.below(1100) - 150).clamp(20, 780), 80 + rng.below(350))
+      match k {
+        0 => pen.down(tab, x, y)
+        3 => pen.up(tab)
+        else => pen.to(tab, x, y)
+      }
+    }
+  }
+
+  for side, is_resting in is_down {
+    if is_resting { tab.finger_up(2 + side) }
+  }
+
+  drawn = saved_work(tab)
+  while not tab.is_disabled("Undo") { tab.click("Undo") }
+  drawn
+}
+
+test "whatever thumbs do beside the jelly, a finger and a mouse draw just what they would have" {
+  set_time_limit(20m)
+  tab = open_easel()
+  for seed in 0..6 {
+    alone = scribble(tab, u16(seed), has_thumbs: false)
+    expect not alone[0].marks.is_empty() and scribble(tab, u16(seed), has_thumbs: true) == alone
   }
 }
