@@ -24,6 +24,8 @@ main > header, main > footer {
   justify-content: space-between;
   gap: 4px 16px;
   user-select: none;
+  /* If a thumb that shifts here could start a scroll, the browser would cancel every other touch. */
+  touch-action: pinch-zoom;
 }
 main > header { top: 0; height: 70px; }
 main > footer { bottom: 0; height: 82px; }

@@ -3,8 +3,9 @@
 import shading { Vec2, vec2 }
 import ./controls
 import ./hand { Hand }
-import ./layout
+import ./layout { Area }
 import ./making
+import ./pointers { Pointer, Pointers }
 import ./screen
 import ./tool { Tool }
 import ./world { World }
@@ -18,34 +19,33 @@ pub type Move = aim(Vec2) | nudge(Vec2) | press | release | leave
 // Each move is kept with the tool that was chosen when it was made.
 var moves: List<(Tool, Move)> = []
 
-// While one finger is down, any others are ignored.
-var pressed_pointer: Int? = none
+var held = Pointers()
+
+// The tray's size in cells, as of the last frame.
+var shown_size = Vec2.zero()
 
 pub fn pointer_down(event: PointerEvent) {
-  if event.button != 0 or @pressed_pointer is not none { return }
-  @pressed_pointer = event.id
-  pointer_move(event)
-  save(:press)
+  if event.button == 0 { save_all(@held.down(pointer_of(event), jelly())) }
 }
 
-pub fn pointer_move(event: PointerEvent) {
-  if is_followed(event) { save(:aim(vec2(F32(event.x), F32(event.y)))) }
+pub fn pointer_move(event: PointerEvent) { save_all(@held.move(pointer_of(event), jelly())) }
+
+pub fn pointer_up(event: PointerEvent) { save_all(@held.up(event.id)) }
+
+pub fn pointer_leave(event: PointerEvent) { save_all(@held.leave(event.id)) }
+
+fn pointer_of(event: PointerEvent) -> Pointer {
+  Pointer { id: event.id, at: vec2(F32(event.x), F32(event.y)), is_finger: event.touch }
 }
 
-pub fn pointer_up(event: PointerEvent) {
-  if is_followed(event) { let_go(:release) }
-}
-
-pub fn pointer_leave(event: PointerEvent) {
-  if is_followed(event) { let_go(:leave) }
-}
+fn jelly() -> Area { layout.jelly_in(screen.size(), @shown_size) }
 
 pub fn key_down(event: KeyEvent) {
   match event.key {
-    "ArrowLeft" => save(:nudge(vec2(-1, 0)))
-    "ArrowRight" => save(:nudge(vec2(1, 0)))
-    "ArrowUp" => save(:nudge(vec2(0, -1)))
-    "ArrowDown" => save(:nudge(vec2(0, 1)))
+    "ArrowLeft" => nudge(vec2(-1, 0))
+    "ArrowRight" => nudge(vec2(1, 0))
+    "ArrowUp" => nudge(vec2(0, -1))
+    "ArrowDown" => nudge(vec2(0, 1))
     " " => if not event.repeat {
       save(:nudge(Vec2.zero()))
       save(:press)
@@ -56,12 +56,21 @@ pub fn key_down(event: KeyEvent) {
   event.prevent_default()
 }
 
+fn nudge(way: Vec2) { save_all(@held.give_way(jelly()) + [Move.nudge(way)]) }
+
 pub fn key_up(event: KeyEvent) {
   if event.key == " " { save(:release) }
 }
 
 // A key that's let go somewhere else is never reported.
-pub fn lose_focus() { let_go(:leave) }
+pub fn lose_focus() {
+  @held = Pointers()
+  save(:leave)
+}
+
+fn save_all(made: [Move]) {
+  for move in made { save(move) }
+}
 
 fn save(move: Move) {
   if controls.is_making {
@@ -71,21 +80,14 @@ fn save(move: Move) {
   }
 }
 
-fn is_followed(event: PointerEvent) -> Bool { (@pressed_pointer else event.id) == event.id }
-
-fn let_go(move: Move) {
-  @pressed_pointer = none
-  save(move)
-}
-
 // Forgets the moves since the last frame, and takes the hand off the tray.
 pub fn ignore() { @moves = [(controls.chosen_tool, :leave)] }
 
 pub fn pass_to(edit world: World, window: Vec2) {
-  tray_size = world.tray.size()
+  @shown_size = world.tray.size()
   for (tool, move) in replace(edit @moves, []) {
     world.player.tool = tool
-    move.steer(edit world.player, window, tray_size)
+    move.steer(edit world.player, window, @shown_size)
   }
 }
 

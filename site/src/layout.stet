@@ -33,3 +33,23 @@ pub fn camera(window: Vec2, tray_size: Vec2) -> Camera2d {
   center = room.top_left + room.size / 2
   Camera2d { top_left: tray_size / 2 - center * cells_per_pixel, size: window * cells_per_pixel }
 }
+
+// A part of the window.
+pub data Area { center: Vec2, half_size: Vec2 }
+
+pub fn jelly_in(window: Vec2, tray_size: Vec2) -> Area {
+  shown = camera(window, tray_size)
+  scale = window / shown.size
+  Area { center: (tray_size / 2 - shown.top_left) * scale, half_size: tray_size / 2 * scale }
+}
+
+pub fn Area.has(self, at: Vec2) -> Bool { @meets(at, at) }
+
+// Whether any of a line is in it. If none is, there's a gap between them across, down or square to
+// the line.
+pub fn Area.meets(self, from: Vec2, to: Vec2) -> Bool {
+  (offset, reach) = (from.mix(to, 0.5) - @center, (to - from) / 2)
+  offset.x.abs() <= @half_size.x + reach.x.abs()
+    and offset.y.abs() <= @half_size.y + reach.y.abs()
+    and offset.dot(reach.perpendicular()).abs() <= @half_size.dot(reach.perpendicular().abs())
+}

@@ -8,3 +8,21 @@ test "the whole tray shows, unstretched, however the window is resized" {
   expect min(spare.x, spare.y) > rim_width
   expect (shown.size.x / shown.size.y - window.x / window.y).abs() < 0.001
 }
+
+test "the jelly's place in the window is where the tests see it" {
+  Area { center, half_size } = jelly_in(vec2(800, 520), vec2(281, 134))
+  expect ((center - half_size) - vec2(54, 87)).length() < 2
+  expect ((center + half_size) - vec2(746, 416)).length() < 2
+}
+
+type Place = Int where -8 <= it <= 8
+
+// The area's edges lie between the places, and a line's points are tried finely enough.
+test "a line meets an area just when some point of it is inside" (ends: [Place; 4]) {
+  area = Area { center: vec2(1, -1), half_size: vec2(3.513, 2.257) }
+  (from, to) = (vec2(F32(ends[0]), F32(ends[1])), vec2(F32(ends[2]), F32(ends[3])))
+  expect area.meets(from, to) == any k in 0..=20_000 {
+    at = from.mix(to, F32(k) / 20_000)
+    -2.513 <= at.x <= 4.513 and -3.257 <= at.y <= 1.257
+  }
+}
