@@ -99,7 +99,7 @@ It has only been run on Chromium's software GPU, so its speed on a real one is u
 - A drop beside a wall is shared among the cells that it covers, so it's stronger there. A puddle uses up any buffer in its way.
 - The child drips beside a drawing that's nearly found, and on one that has melted unseen, so that it finds them all in time.
 - A stroke of buffer sends the child away at the step that paints it, so switching on within that same frame doesn't last.
-- A finger does nothing until it touches the jelly itself, so a thumb on the cloth or the rim paints nothing, and doesn't make the child wait. One that has slid off the jelly gives way to any other pointer, or to the arrows, and begins a new stroke if it then comes back. A second pointer that touches the jelly while the first is at work there does nothing until it's lifted.
+- A finger does nothing until it touches the jelly itself, so a thumb on the cloth or the rim paints nothing, and doesn't make the child wait. One that has slid off the jelly gives way to any other pointer, or to the arrows, and begins a new stroke if it then comes back. A second pointer that touches the jelly while the first is at work there does nothing until it's lifted. While a thumb rests, a tap of up to 0.6 seconds presses a button, unless something is at work on the jelly.
 - A tray takes its shape from the window when it's poured, and keeps it.
 - A reload or "Fresh tray" loses the tray, and neither asks first.
 - While you make a hunt, the chosen tool and "Play by itself" are left as they were, and can't be changed. Until there's a stroke, "Make a hunt" gives jelly in the window's shape. Two tabs share the one piece of work.

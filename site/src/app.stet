@@ -14,6 +14,7 @@ import ./readout
 import ./scene
 import ./screen
 import ./sharing { BrowserCopier, Copier }
+import ./taps
 import ./tray { Tray }
 import ./world { World, step_seconds }
 
@@ -87,7 +88,7 @@ task play {
 }
 
 view Page() {
-  <main class="light" on.keydown={keys.press(event)}>
+  <main class="light" on.mount={taps.listen_in(element)} on.keydown={keys.press(event)}>
     <Tabletop/>
     <div class="veil" key={controls.tray_number}></div>
     <header class.hunting={controls.activity is :hunting(_)}>

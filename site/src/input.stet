@@ -34,6 +34,8 @@ pub fn pointer_up(event: PointerEvent) { save_all(@held.up(event.id)) }
 
 pub fn pointer_leave(event: PointerEvent) { save_all(@held.leave(event.id)) }
 
+pub fn is_at_work() -> Bool { @held.is_at_work(jelly()) }
+
 fn pointer_of(event: PointerEvent) -> Pointer {
   Pointer { id: event.id, at: vec2(F32(event.x), F32(event.y)), is_finger: event.touch }
 }

@@ -191,6 +191,27 @@ test "a finger can press the buttons while a thumb rests, but not while another 
   expect tab.attribute("Soapy water", "aria-pressed") == "true"
 }
 
+test "a finger that rests on a button, or slides off it, doesn't press it" {
+  set_time_limit(10m)
+  tab = open_plain_tray()
+  touch(tab, 12, 260, finger: 2)
+  tab.finger_down("Play by itself", 20, 20)
+  wait(1s)
+  tab.finger_up()
+  expect not is_child_on(tab)
+
+  tab.finger_down("Play by itself", 20, 20)
+  tab.finger_move("Play by itself", -40, 20)
+  tab.finger_up()
+  expect not is_child_on(tab)
+
+  // Alone, a tap still presses it just once.
+  tab.finger_up(2)
+  tab.tap("Play by itself")
+  wait(500ms)
+  expect is_child_on(tab)
+}
+
 test "a palm that brushes the heading doesn't end the mouse's stroke" {
   set_time_limit(10m)
   tab = open_easel()
