@@ -148,12 +148,13 @@ dialog .scale :nth-child(2) { color: white; }
   .tool { gap: 6px; padding-inline: 10px; }
 }
 
-@media (max-width: 1330px) {
+/* A touch screen's text is larger, so it needs these two sooner. */
+@media (max-width: 1330px), (pointer: coarse) and (max-width: 1440px) {
   .roomy-only { display: none; }
   .extras > button { width: 44px; padding: 0; }
 }
 
-@media (max-width: 1200px) {
+@media (max-width: 1200px), (pointer: coarse) and (max-width: 1260px) {
   .tool { flex-direction: column; gap: 2px; height: 54px; padding: 0 4px; border-radius: 14px; font-size: 11px; font-weight: 500; }
 }
 
@@ -174,6 +175,8 @@ dialog .scale :nth-child(2) { color: white; }
   main > footer { height: 124px; gap: 8px; }
   .tools { width: 100%; gap: 4px; }
   .tool { flex: 1; min-width: 0; font-size: 10px; }
+  /* Long figures mustn't push the buttons beside them onto a third row. */
+  .ledger { flex: 1 1 0; min-width: 0; max-width: max-content; }
   .ledger div { min-width: 50px; }
   .extras { gap: 2px; }
   .label { width: 100%; margin-top: 2px; gap: 12px; }
