@@ -58,7 +58,17 @@ These are in link.stet, names.stet, digits.stet, draft.stet, stencil.stet, secre
 - **A link whose part after the `#` is cut short, or has any one character changed, gives no hunt.** Greater damage isn't covered by the proof, but would have to match a 32-bit checksum.
 - **A link has at most 4,000 characters,** if the page's own address has at most 300. Nothing that you can make is too big for that, or has more than six secrets. That 20 emoji fit in a name is only tested.
 - **While you make a hunt, no paint goes on a finished secret, or within eight cells of it.** Drawing never changes an earlier secret's strokes or name, and paints nothing once the gauge is empty. That "Next secret" finishes a secret, and that a stroke covers all of its other cells, are only tested.
+- **A stroke begins with one dot at most, under the dropper,** whatever became of the last one. That each press on the page begins a stroke is only tested.
+- **A thin secret is never drawn wider before color has reached it.** That it's wide enough to see after that is only tested.
 - **A hunt begins with no liquid, no finds and no score,** and its secrets are in the strongest buffer. From then on, the rules of the jelly and the world hold for it.
+
+### Proved of fingers, pens and mice
+These are in pointers.stet. A pointer is *at work* while it's pressed, the hand follows it, and it's over the jelly. Whether a place or a path is over the jelly is only tested.
+
+- **A finger that lands, shifts or lifts beside the jelly doesn't move, press or release the hand,** unless the hand was already following it.
+- **While one pointer is at work, no other moves, presses or releases the hand.** Any other press on the jelly begins a stroke where it's made.
+- A resting pointer that slides onto the jelly, while no other is at work, draws from where it last was. That a finger which lands on the cloth is remembered for this is only tested.
+- **The hand is let go before it goes to another pointer,** so a stroke never joins two of them. That the arrows take it over in the same way is only tested.
 
 ### Proved of the tester
 These are in reading.stet, grain.stet, tray.stet, secrets.stet and world.stet.
@@ -78,12 +88,14 @@ The proofs are about calls that return. Some indexes and sums, such as the index
 - That a drop spreads evenly, and that borders advance, stall and retreat.
 - That a drop and a dab of buffer land under the pointer, also after the window has changed shape, and that the pace is the same at 30, 60 and 144 frames a second.
 - That a fresh garden or sea shows one drawing between pink and green in any window, and that its colors die out well before they get round another.
-- That every secret which can be hidden can be found, over random scrawls and some awkward shapes, and which jelly counts as its outside.
+- That every secret which can be hidden can be found, over random scrawls and some awkward shapes, and which jelly counts as its outside. That a found secret shows in purple, however thin it is.
 - That a hunt gives nothing away: until color gets to a secret, the jelly's tints, the tester's readings and the child's hand are the same wherever it's hidden, and the page has no name.
 - That Undo gives back just the drawing and the buffer that there were, that the browser keeps the work, and that there's enough buffer for six drawings like the garden's.
 - That the tester's reading keeps up with the jelly and with a fresh tray, stays inside the window and clear of a finger, and doesn't show while a hunt is being made.
+- That a resting thumb changes nothing that a finger or a mouse draws, and that a finger can still press the buttons. Touch has only been emulated, and a pen takes the mouse's path through the code.
+- That every control is inside the window and clear of the others, with a touch screen or a mouse, at widths from 320 pixels up: on both sides of each change of style, and at every 60th.
 - That the page follows its address, and copies or shows the link.
-- Where bubbles rise, and what the child does, including that it finds all six drawings, and a hunt's secrets.
+- Where bubbles rise, and what the child does, including that it finds all six drawings, and a hunt's secrets, also those that cut the tray apart.
 - Everything that's drawn or written. Tests read pixels of the jelly, the tray, droppers, the probe, drops, ripples, wet and dry buffer, foam and lumps, and read the page's text. The picture blends neighboring cells, so a color may reach about a cell into buffer.
 
 The tests are meant to hold whatever the random choices are, so they look for a drawing or the child's dropper, and don't name its place.
@@ -123,9 +135,9 @@ It's all in site/src. The chemistry runs on the CPU, where it can be proved and 
 | The rules | cell, tray |
 | What happens on the tray | world, hand, tool, splash, grain, child, errands, score, reading, chance |
 | Fresh trays | recipes, secrets, garden_drawings, sea_drawings, stained_glass, shapes |
-| Hunts | hunt, draft, stencil, surround, names, link, digits |
+| Hunts | hunt, draft, stencil, surround, slivers, names, link, digits |
 | Things that move and are drawn | dropper, probe, lump, fizz, surface |
 | The picture | scene, jelly, easel, colors, kitchen, layout |
-| The page | app, screen, controls, making, sharing, address, input, keys, notes, readout, figures, help |
+| The page | app, screen, controls, making, sharing, address, input, pointers, taps, keys, notes, readout, figures, help |
 
 The page uses Stet's look, icons, menus, tooltips, dialog, toasts and shortcuts, and its floating panel for the tester's reading. It leaves extra/undo, whose history is whole copies that a reload would lose, while a hunt's own list of strokes is kept anyway. The damaged link's message isn't a toast, since it has to go when its garden does. None of the other ready-made parts has a job here.

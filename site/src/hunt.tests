@@ -142,7 +142,7 @@ test "given time, the child finds every secret of a hunt, and never tires of it"
   expect world.tray.cells.map(cell => cell.capacity) == capacities
 }
 
-// What the picture is drawn from.
+// What the picture is drawn from, until color reaches a secret.
 fn sight_of(world: World) -> (List<Int>, Vec2) {
   (world.tray.cells.map(cell => Int(cell.tint())), world.child.hand.at)
 }

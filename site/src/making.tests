@@ -2,8 +2,8 @@ import test_tabs { BrowserTab, TestColor, css, role, wait }
 import ./finding { round_tree, row, tree }
 import ./hunt { ring }
 import ./looking {
-  draw_line, draw_path, figures, gauge, hue_at, is_child_on, is_painted, look, open_easel, open_page,
-  pixel, pour_fresh, press_at, progress, reload,
+  draw_line, draw_path, figures, gauge, hue_at, is_child_on, is_painted, look, open_easel,
+  open_page, pixel, pour_fresh, press_at, progress, reload,
 }
 
 with test_tabs

@@ -1,4 +1,4 @@
-// Which of several fingers, pens and mice the hand follows. Places are in the window, in CSS pixels.
+// Which of several fingers, pens and mice the hand follows. Places are the window's CSS pixels.
 import shading { Vec2 }
 import ./input { Move }
 import ./layout { Area }
