@@ -60,8 +60,10 @@ pub fn Pointers.move(edit self, pointer: Pointer, jelly: Area) -> List<Move> {
     } else {
       is_undisturbed(old self, self, result)
     }
+  } else if pointer.is_finger {
+    is_undisturbed(old self, self, result)
   } else {
-    not result.has(:press)
+    identical(result, [Move.release, :aim(pointer.at)])
   }
 
   // The hand is never dragged from one pointer to another.
