@@ -3,8 +3,8 @@
 import test_tabs { BrowserTab, becomes_true, css, open_tab, role, wait }
 import ./keys
 import ./looking {
-  Hue, draw_line, hue_at, is_child_on, look, open_garden, open_plain_tray, pour_fresh, pixel,
-  press_at,
+  Hue, draw_line, hue_at, is_child_on, look, open_garden, open_page, open_plain_tray, pour_fresh,
+  pixel, press_at,
 }
 import ./recipes { Recipe, drawings_in }
 import ./tool { Tool }
@@ -596,6 +596,33 @@ test "left alone, the child finds the garden's secrets, and moves on to the stai
   look(tab)
   expect [400, 430, 480].map(x => hue_at(tab, x, 252)) == [:green, :purple, :pink]
   expect tab.count(css(".secrets")) == 0
+}
+
+test "the child follows stained glass with a sea, and a sea or plain jelly with a garden" {
+  set_time_limit(30m)
+  (first, next) = each((Recipe.glass, Recipe.sea), (:sea, :garden), (:plain, :garden))
+  tab = open_page("/", 800, 520)
+  pour_fresh(tab, first.label)
+  tab.set_frame_rate(15)
+  wait(175s)
+  expect tab.count(css(".secrets")) == (if first == :sea { 1 } else { 0 })
+  expect found_in(tab, next).is_empty()
+  expect becomes_true(25s, () => not found_in(tab, next).is_empty())
+}
+
+test "the arrows stop the dropper in a corner of the jelly" {
+  set_time_limit(10m)
+  tab = open_plain_tray()
+  tab.focus(css("canvas"))
+  for key in ["left", "up"] {
+    for _ in 0..60 { tab.press(key) }
+  }
+
+  tab.press("space")
+  wait(1s)
+  look(tab)
+  expect tab.texts(css(".ledger dd")) == ["1.0", "0.0", "1.0"]
+  expect [hue_at(tab, 70, 100), hue_at(tab, 400, 252)] == [:pink, :purple]
 }
 
 test "the tray can be played with the keyboard alone" {

@@ -1,10 +1,11 @@
 // Several pointers at once, on the page.
 import random { Rng }
-import test_tabs { BrowserTab, css, wait }
+import test_tabs { BrowserTab, becomes_true, css, wait }
 import ./hunt { Sketch, supply }
 import ./link
 import ./looking {
-  figures, gauge, hue_at, is_child_on, is_painted, look, open_easel, open_plain_tray, pour_fresh,
+  figures, gauge, hue_at, is_child_on, is_painted, look, open_easel, open_page, open_plain_tray,
+  pour_fresh,
 }
 
 with test_tabs
@@ -282,4 +283,66 @@ test "whatever thumbs do beside the jelly, a finger and a mouse draw just what t
     alone = scribble(tab, u16(seed), has_thumbs: false)
     expect not alone[0].marks.is_empty() and scribble(tab, u16(seed), has_thumbs: true) == alone
   }
+}
+
+test "the right button drips nothing, and a touch that the browser cancels lets go" {
+  set_time_limit(10m)
+  tab = open_plain_tray()
+  tab.right_click(css("canvas"))
+  wait(1s)
+  expect figures(tab) == ["0.0", "0.0", "0.0"]
+
+  touch(tab, 200, 250)
+  wait(100ms)
+  tab.cancel_touch()
+  wait(2s)
+  expect figures(tab) == ["1.0", "0.0", "1.0"]
+
+  tap(tab, 600, 250)
+  wait(1s)
+  expect figures(tab) == ["2.0", "0.0", "2.0"]
+}
+
+test "a finger that has slid off the jelly gives way, and begins a new stroke when it comes back" {
+  set_time_limit(10m)
+  tab = open_easel()
+  touch(tab, 150, 150)
+  slide(tab, 12, 150)
+  expect gauge(tab) == 1477
+
+  touch(tab, 400, 250, finger: 2)
+  tab.finger_up(2)
+  expect gauge(tab) == 1472
+
+  slide(tab, 12, 350)
+  slide(tab, 150, 350)
+  tab.finger_up()
+  expect gauge(tab) == 1449
+
+  wait(1s)
+  look(tab)
+  expect [(100, 150), (400, 250), (100, 350)].all(((x, y)) => is_painted(tab, x, y))
+  expect every x in 60..380 { [200, 250, 300].all(y => not is_painted(tab, x, y)) }
+
+  for left in [1472, 1477, 1500] {
+    tab.click("Undo")
+    expect gauge(tab) == left
+  }
+}
+
+test "a finger's tap on the cloth doesn't make the child wait, and a mouse's press there does" {
+  set_time_limit(10m)
+  pen = each(Pen.all)
+  tab = open_page("/", 800, 520)
+  tab.set_frame_rate(20)
+  pour_fresh(tab, "Plain jelly")
+  wait(8s)
+  pen.down(tab, 12, 260)
+  pen.up(tab)
+  if pen == :mouse {
+    wait(9500ms)
+    expect figures(tab) == ["0.0", "0.0", "0.0"]
+  }
+
+  expect becomes_true(if pen == :mouse { 5s } else { 7s }, () => figures(tab)[2] != "0.0")
 }

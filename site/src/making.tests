@@ -1,4 +1,4 @@
-import test_tabs { BrowserTab, TestColor, css, role, wait }
+import test_tabs { BrowserTab, TestColor, becomes_true, css, role, wait }
 import ./finding { round_tree, row, tree }
 import ./hunt { ring }
 import ./looking {
@@ -224,6 +224,23 @@ test "a stripe of color below a tree's ground gives no name and no score, and th
   for place in row(355) + round_tree() { draw_path(tab, [place]) }
   wait(3s)
   expect finds(tab) == ["tree"] and tab.count(css(".score")) == 1
+}
+
+test "a face is found from outside its ring, with its eyes unseen" {
+  set_time_limit(10m)
+  tab = open_easel()
+  for path in [ring(400, 250, 100), [(370, 230)], [(430, 230)]] { draw_path(tab, path) }
+  tab.type("Name of secret 1", "face")
+  tab.click("Hide them")
+  wait(300ms)
+  for pair in ring(400, 250, 125)[..40].chunks(2) { draw_path(tab, [pair[0]]) }
+  expect becomes_true(3s, () => finds(tab) == ["face"])
+  expect tab.texts(css(".score")) == ["All found, with 20 drops and 0 lumps"]
+
+  look(tab)
+  expect [(370, 230), (430, 230), (400, 200), (400, 250), (400, 300)].all(
+    ((x, y)) => hue_at(tab, x, y) == :purple
+  )
 }
 
 test "a link opens the hunt from its start in another browser, and leaves the work there alone" {

@@ -80,3 +80,18 @@ test "the child finds a hunt's secrets, says that it helped, and pours nothing o
   expect tab.texts(css(".secrets li")).sorted() == ["moon", "secret 2", "ёжик 🦔"]
   expect tab.texts(css(".score")) == ["All found, with 0 drops and 0 lumps. The child helped."]
 }
+
+test "Back from a link that was opened in the same tab gives a garden, with the child still off" {
+  set_time_limit(10m)
+  tab = open_page("/", 800, 520)
+  tab.visit("/#AuEZCGD9CxxC3BibNGEEKJCHHVWWjjsmluuwpaa__xCsBi__BrhNME")
+  tab.set_gpu_drawing(false)
+  wait(200ms)
+  expect progress(tab) == "0 of 2" and tab.is_visible("Copy link")
+
+  tab.back()
+  tab.set_gpu_drawing(false)
+  wait(200ms)
+  expect progress(tab) == "1 of 6" and tab.address() == "/"
+  expect not tab.is_visible("Copy link") and not is_child_on(tab)
+}

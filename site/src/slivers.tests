@@ -75,6 +75,31 @@ test "a dot in a small ring shows in purple, from a link that was sent long ago"
   expect [388, 412].all(x => hue_at(tab, x, 250) != :purple)
 }
 
+test "a widened sliver's fringe is drawn purple, but the tester reads the cell that's there" {
+  set_time_limit(10m)
+  code = "BnEZCGD9CxxBvBNttttttttttttttttttttmtttttttttttttttttttt__xCDBWtttttttmtttttttttttttmtttttt_AB3ABvAByABt_1ZA_JP"
+  world = World.of_hunt(link.hunt_of(code) else panic("it's whole"))
+  expect (world.tray.width, world.tray.height) == (281, 134)
+  expect world.secrets.map(secret => secret.name) == ["secret 1", "worm"]
+  expect world.secrets.map(secret => secret.outline.size) == [631, 85]
+
+  tab = open_page("/#{code}", 800, 520)
+  for x in 300..=500 by 25 { draw_path(tab, [(x, 226)]) }
+  wait(1s)
+  look_with_tester(tab)
+  expect [224, 226].all(y => hue_at(tab, 410, y) == :purple)
+
+  tab.point_at(css("canvas"), 410, 224)
+  wait(34ms)
+  expect tab.texts(css(".reading")) == ["Sour"]
+
+  tab.point_at(css("canvas"), 410, 226)
+  wait(34ms)
+  said = tab.texts(css(".reading"))[0]
+  expect said.starts_with("Buffer, ") and said.ends_with("% full of acid")
+  expect not said.contains("100%")
+}
+
 fn draw_between(edit draft: Draft, from: Vec2, to: Vec2) {
   draw(edit draft, [from, to].map(Point.under).map(at => (at.x, at.y)))
   draft.begin_secret()
