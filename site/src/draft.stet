@@ -1,8 +1,8 @@
 // A hunt that's being made. It's no tray in play, so its strokes can be taken back.
+import ./grid { Point, Side }
 import ./hunt { Coordinate, Hunt, Mark, Sketch, Stride, max_secrets, supply }
 import ./names
-import ./stencil { Point, Stencil }
-import ./tray { Side }
+import ./stencil { Stencil }
 
 // The dropper waits until the hand is this far ahead, so a slow stroke costs no more than a quick
 // one.

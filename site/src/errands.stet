@@ -2,11 +2,11 @@
 import math { tau }
 import random { Rng }
 import shading { Vec2, cos, direction, sin, vec2 }
+import ./brush
 import ./cell { Liquid, Tint }
 import ./chance
 import ./colors { visible_tint }
 import ./secrets { Secret }
-import ./splash
 import ./tool { Tool }
 import ./tray { Tray }
 
@@ -42,7 +42,7 @@ pub fn bring_out(tray: Tray, hidden: [Secret], time: F32, edit rng: Rng) -> Erra
   if flaws.is_empty() { return none }
 
   index = flaws[rng.below(flaws.size)]
-  at = vec2(F32(index % tray.width), F32(index / tray.width)) + 0.5
+  at = tray.grid().point_of(index).center()
   tint = tray.cells[index].tint()
   wanted = if tint.abs() < visible_tint { shortfall(tray, at, time) } else { -F32(tint) }
   drip(at, if wanted > 0 { :acid } else { :alkali }, 0.1)
@@ -148,8 +148,8 @@ pub fn has_room_to_doodle(tray: Tray, at: Vec2) -> Bool { has_room(tray, at, doo
 fn has_room(tray: Tray, center: Vec2, radius: F32) -> Bool {
   margin = center.min(tray.size() - center)
   var is_clear = min(margin.x, margin.y) >= radius
-  splash.each_cell_near(tray.size(), center, radius, (index, _) => {
-    if tray.cells[index].capacity >= splash.painted_capacity { is_clear = false }
+  tray.grid().each_cell_near(center, radius, (index, _) => {
+    if tray.cells[index].capacity >= brush.painted_capacity { is_clear = false }
   })
 
   is_clear

@@ -1,9 +1,9 @@
 // What it takes to find a drawing. Places are pixels, in a window of 800 by 520.
 import shading { Vec2, vec2 }
 import ./draft { Draft, draw }
+import ./grid { Point }
 import ./hunt { ring }
 import ./layout
-import ./stencil { Point }
 import ./world { World }
 
 pub type Path = List<(Int, Int)>

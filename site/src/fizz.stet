@@ -36,7 +36,7 @@ pub fn Fizz.step(edit self, tray: Tray, seconds: F32, edit rng: Rng) {
     new_salt = tray.cells[index].salt - replace(edit @salt_seen[index], tray.cells[index].salt)
     odds = min(F32(new_salt) / salt_per_bubble, best_odds)
     if odds > 0 and @bubbles.size < max_bubbles and chance.between(edit rng, 0, 1) < odds {
-      @bubbles.push(new_bubble(vec2(F32(index % tray.width), F32(index / tray.width)), edit rng))
+      @bubbles.push(new_bubble(tray.grid().point_of(index).corner(), edit rng))
     }
   }
 }

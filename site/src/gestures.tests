@@ -1,8 +1,8 @@
 // Whatever a person does, and wherever the world's steps fall among their moves, the tray gets just
 // what they did.
 import shading { Vec2, vec2 }
+import ./brush
 import ./cell { Liquid }
-import ./splash
 import ./tool { Tool }
 import ./world { World, step_seconds }
 
@@ -42,7 +42,7 @@ test "buffer is painted wherever its dropper was held down, and nowhere else" (m
     world.make(move)
     watcher.see(move)
     if watcher.is_down and watcher.tool == :buffer and move is not :choose(_) {
-      _ = splash.paint(edit traced, from, watcher.at)
+      _ = brush.paint(edit traced, from, watcher.at)
     }
   }
 
@@ -69,7 +69,7 @@ test "the child is sent away just when a person's buffer has touched the jelly" 
     world.make(move)
     watcher.see(move)
     if watcher.is_down and watcher.tool == :buffer and move is not :choose(_) {
-      _ = splash.paint(edit traced, from, watcher.at)
+      _ = brush.paint(edit traced, from, watcher.at)
     }
 
     if move is :step {

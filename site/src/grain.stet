@@ -2,10 +2,15 @@
 // liquid runs ahead, and that's what gives a spreading drop its ragged petals.
 import shading { Vec2, floor, mix, noise, random, smoothstep, vec2 }
 import ./cell { max_ease }
+import ./grid { Grid }
 import ./tray { Grain }
 
-// How much of a vein this place is, from 0 to 1. Places are measured in cells.
-pub fn vein_at(at: Vec2, seed: u16) -> F32 {
+// How much of a vein each cell is, from 0 to 1.
+pub fn veins_of(grid: Grid, seed: u16) -> List<F32> {
+  List.filled_by(grid.cell_count(), index => vein_at(grid.point_of(index).corner(), seed))
+}
+
+fn vein_at(at: Vec2, seed: u16) -> F32 {
   shifted = at + vec2(random(seed), random(Int(seed) + 1)) * 900
   wobble = vec2(noise(shifted * 0.07), noise(shifted * 0.07 + 40)) * 13
   ribs = smoothstep(0.085, 0, distance_to_net((shifted + wobble) / 34))

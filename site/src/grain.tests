@@ -1,6 +1,6 @@
 test "veins cover a small part of the jelly, and let liquid through much faster" {
   seed: u16 = each(0, 65_535)
-  veins = List.filled_by(10_000, k => vein_at(vec2(F32(k % 100), F32(k / 100)), seed))
+  veins = veins_of(Grid { width: 100, height: 100 }, seed)
   expect veins.all(vein => 0 <= vein <= 1) and 500 < veins.count(vein => vein > 0.5) < 3000
   expect of_vein(1).ease > of_vein(0).ease * 5
 }

@@ -1,6 +1,6 @@
 // A hunt: all that it takes to pour a person's secrets into the same tray anywhere.
+import ./grid { Side }
 import ./names { Name }
-import ./tray { Side }
 
 pub const max_secrets = 6
 

@@ -1,6 +1,6 @@
 // Where the tray sits in the window. Windows are measured in CSS pixels, and trays in cells.
 import shading { Camera2d, Vec2, clamp, sqrt, vec2 }
-import ./tray { Side }
+import ./grid { Side }
 
 // A tray has about this many cells, whatever its shape.
 const cell_count: F32 = 38_000

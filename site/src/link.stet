@@ -5,9 +5,9 @@
 //     sketch  its marks, an end, its name, an end
 import crc
 import ./digits { Digit, Reader, end, pair }
+import ./grid { Side }
 import ./hunt { Coordinate, Hunt, Mark, Sketch, Stride }
 import ./names
-import ./tray { Side }
 
 // The digits below `start` are the steps.
 const start = 49

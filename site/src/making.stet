@@ -5,13 +5,13 @@ import storage
 import widgets/dialog
 import ./controls
 import ./draft { Draft }
+import ./grid { Point }
 import ./hand { Hand }
 import ./hunt { max_secrets, supply }
 import ./input { Move }
 import ./layout
 import ./link
 import ./screen
-import ./stencil { Point }
 import ./world { step_seconds }
 
 // The work is kept as a link's code. Another tab may be working on it too.

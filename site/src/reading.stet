@@ -1,6 +1,6 @@
 // What the tester says about a cell of jelly.
+import ./brush { painted_capacity }
 import ./cell { Cell, Liquid }
-import ./splash { painted_capacity }
 
 pub type Percent = Int where 1 <= it <= 100
 pub type Reading = sour | soapy | neither | empty_buffer | buffer(Percent, Liquid)

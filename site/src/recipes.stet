@@ -53,7 +53,7 @@ fn bloom(edit tray: Tray, liquid: Liquid, at: Vec2, radius: F32, strength: F32) 
 // get round another drawing.
 fn give_away(edit tray: Tray, secret: Secret) {
   halo = Splash { at: secret.center, radius: secret.radius * 1.35, strength: 13_000 }
-  halo.each_dose(tray.size(), (index, at, dose) => {
+  halo.each_dose(tray.grid(), (index, at, dose) => {
     _ = tray.pour(index, if (at - halo.at).dot(vec2(3, 1)) < 0 { :acid } else { :alkali }, dose)
   })
 

@@ -9,7 +9,6 @@ import ./hunt { Hunt }
 import ./names
 import ./sea_drawings
 import ./slivers
-import ./splash
 import ./stencil
 import ./surround
 import ./tray { Tray, has_same_liquid }
@@ -86,7 +85,7 @@ pub fn hide(edit tray: Tray, take drawings: List<Drawing>, edit rng: Rng) -> Lis
 fn paint(edit tray: Tray, drawing: Drawing, center: Vec2, turn: Vec2) -> Secret {
   radius = 1 / turn.length()
   var secret = Secret { name: drawing.name, center, radius }
-  splash.each_cell_near(tray.size(), center, radius * 1.5, (index, at) => {
+  tray.grid().each_cell_near(center, radius * 1.5, (index, at) => {
     distance = distance_to(drawing, (at - center).rotate(turn)) * radius
     if -outline_width <= distance <= 0 {
       tray.paint_buffer(index, max_capacity)
@@ -115,11 +114,11 @@ pub fn hide_hunt(edit tray: Tray, hunt: Hunt) -> List<Secret> {
     var low = tray.size(), high = Vec2.zero()
     for index in outline {
       tray.paint_buffer(index, max_capacity)
-      at = vec2(F32(index % tray.width), F32(index / tray.width)) + 0.5
+      at = tray.grid().point_of(index).center()
       (low, high) = (low.min(at), high.max(at))
     }
 
-    shores = surround.of(outline, tray.width, tray.height)
+    shores = surround.of(outline, tray.grid())
     secrets.push(Secret {
       name: names.shown(hunt.sketches[place].name, place),
       center: low.mix(high, 0.5),
@@ -127,7 +126,7 @@ pub fn hide_hunt(edit tray: Tray, hunt: Hunt) -> List<Secret> {
       outline,
       surround: shores.flat_map(shore => shore),
       sides: surround.sides_among(shores),
-      slivers: slivers.among(outline, tray.width, tray.height),
+      slivers: slivers.among(outline, tray.grid()),
     })
   }
 
@@ -207,7 +206,7 @@ pub fn Secret.halo_in(self, tray: Tray) -> List<Size> {
   if @slivers.is_empty() or not @is_reached_in(tray) { return [] }
   @slivers
     .filter(index => tray.cells[index].tint() == 0)
-    .flat_map(index => slivers.widened(index, tray.width, tray.height))
+    .flat_map(index => slivers.widened(index, tray.grid()))
 }
 
 // The cells that keep a secret from being found, if it's nearly found or has melted unseen.

@@ -8,8 +8,8 @@ import ./layout
 import ./hunt { ring }
 import ./link
 import ./looking { draw_path, hue_at, look, open_page, pour_fresh, progress }
-import ./stencil { Point }
 import ./world { World }
+import ./stencil
 
 with test_tabs
 
@@ -166,7 +166,8 @@ test "only a secret's thin parts are widened, once color has reached it and unti
 
   for index in 0..tray.cells.size { _ = tray.pour(index, :acid, 5000) }
   expect thick.halo_in(tray).is_empty() and thin.outline.size == 7
-  expect Set.of(thin.halo_in(tray)) == Set.of(block((48, 56), (0, 4), 60, 40))
+  expect Set.of(thin.halo_in(tray))
+    == Set.of(List.filled_by(9 * 5, k => Size(k / 9 * 60 + 48 + k % 9)))
 
   for index in thin.outline { _ = tray.pour(index, :acid, 56_000) }
   expect thin.halo_in(tray).is_empty()

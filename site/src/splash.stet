@@ -1,47 +1,18 @@
-// How liquid from above is shared out among the cells that it lands on. Places and sizes are
-// measured in cells, from the tray's top left corner.
+// How liquid from above is shared out among the cells that it lands on.
 import math { tau }
 import random { Rng }
-import shading { Vec2, cos, vec2 }
+import shading { Vec2, cos }
 import ./cell { Dose, Liquid, max_strength }
 import ./chance
-import ./shapes
-import ./tray {
-  Tray, added, adds_only, has_as_much_room, has_same_buffer, has_same_liquid, room_for,
-}
-
-pub const brush_radius: F32 = 2.3
-
-// This is enough to soak up one drop that lands right on it, but not two.
-pub const painted_capacity = 40_000
-
-// Calls `visit` with the index and the center of each cell in a circle. The part that's outside the
-// tray has no cells.
-pub fn each_cell_near(size: Vec2, center: Vec2, radius: F32, visit: fn(Size, Vec2)) {
-  (width, height) = (size.x.to_int_clamped(0, 1024), size.y.to_int_clamped(0, 1024))
-  (first, last) = (center - radius, center + radius + 1)
-  for y in first.y.to_int_clamped(0, height)..last.y.to_int_clamped(0, height) {
-    for x in first.x.to_int_clamped(0, width)..last.x.to_int_clamped(0, width) {
-      at = vec2(F32(x), F32(y)) + 0.5
-      if (at - center).length() <= radius { visit(y * width + x, at) }
-    }
-  }
-}
-
-// Calls `visit` with the index of each cell that a stroke of buffer covers.
-pub fn each_cell_along(size: Vec2, from: Vec2, to: Vec2, visit: fn(Size)) {
-  reach = (to - from).length() / 2 + brush_radius
-  each_cell_near(size, from.mix(to, 0.5), reach, (index, at) => {
-    if shapes.line(at, from, to) <= brush_radius { visit(index) }
-  })
-}
+import ./grid { Grid }
+import ./tray { Tray, added, adds_only, has_same_buffer, room_for }
 
 // A splash is shaped like a flower. `strength` is the dose at its center, and `turn` is in radians.
 pub data Splash { at: Vec2, radius: F32, strength: F32, petals: u8 = 0, turn: F32 = 0 }
 
 // Calls `visit` with the index, the center and the dose of each cell that may be under the splash.
-pub fn Splash.each_dose(self, size: Vec2, visit: fn(Size, Vec2, Dose)) {
-  each_cell_near(size, @at, @radius, (index, at) => {
+pub fn Splash.each_dose(self, grid: Grid, visit: fn(Size, Vec2, Dose)) {
+  grid.each_cell_near(@at, @radius, (index, at) => {
     offset = at - @at
     petal = cos(offset.y.atan2(offset.x) * F32(@petals) + @turn)
     share = 1 - offset.length() / (@radius * (0.8 + 0.2 * petal))
@@ -68,7 +39,7 @@ pub fn pour(edit tray: Tray, liquid: Liquid, splash: Splash) {
   claim has_same_buffer(old tray, tray)
   claim adds_only(old tray, tray, liquid == :acid, liquid == :alkali)
 
-  splash.each_dose(tray.size(), (index, _, dose) => { _ = tray.pour(index, liquid, dose) })
+  splash.each_dose(tray.grid(), (index, _, dose) => { _ = tray.pour(index, liquid, dose) })
 }
 
 // Just this much of the liquid went in, and it took up no room that the other had.
@@ -87,7 +58,7 @@ pub fn pour_drop(edit tray: Tray, liquid: Liquid, splash: Splash) {
   claim has_poured(old tray, tray, liquid, min(units_per_drop, old room_for(tray, liquid)))
 
   var doses = List<(Size, Dose)>()
-  splash.each_dose(tray.size(), (index, _, dose) => if dose > 0 { doses.push((index, dose)) })
+  splash.each_dose(tray.grid(), (index, _, dose) => if dose > 0 { doses.push((index, dose)) })
 
   // Each cell takes its part of what's still to be shared, so nothing is lost in rounding.
   var parts = doses.sum(((_, dose)) => Int(dose))
@@ -165,20 +136,4 @@ inline fn top_up(edit tray: Tray, liquid: Liquid, x: Int, y: Size, edit left: Si
   if 0 <= x < tray.width and tray.cells[y * tray.width + x].room_for(liquid) > 0 {
     left -= tray.pour(y * tray.width + x, liquid, left)
   }
-}
-
-// Paints buffer along a line. Returns whether it touched any jelly, even if that had buffer
-// already.
-pub fn paint(edit tray: Tray, from: Vec2, to: Vec2) -> Bool {
-  claim has_same_liquid(old tray, tray)
-  claim result or has_same_buffer(old tray, tray)
-  claim has_as_much_room(old tray, tray)
-
-  var has_touched = false
-  each_cell_along(tray.size(), from, to, index => {
-    tray.paint_buffer(index, painted_capacity)
-    has_touched = true
-  })
-
-  has_touched
 }

@@ -1,3 +1,5 @@
+import shading { vec2 }
+import ./brush { paint, painted_capacity }
 import ./tray { Grain }
 
 test "a splash colors the cells under it, and what's over the edge is lost" {
@@ -8,14 +10,6 @@ test "a splash colors the cells under it, and what's over the edge is lost" {
   poured = tray.alkali_poured
   pour(edit tray, :alkali, Splash { at: vec2(-50, 900), radius: 4, strength: 1000 })
   expect tray.alkali_poured == poured
-}
-
-test "a quick stroke of buffer has no gaps, and paints nothing beside it" {
-  var tray = Tray.new(60, 20, (_, _) => Grain { capacity: 0, ease: 64 })
-  expect paint(edit tray, vec2(-10, 10.5), vec2(50, 10.5))
-  painted = tray.cells.map(cell => cell.capacity == painted_capacity)
-  expect painted[8 * 60..13 * 60].chunks(60).all(row => not row[..50].has(false))
-  expect not painted[..8 * 60].has(true) and not painted[13 * 60..].has(true)
 }
 
 fn bare_tray() -> Tray { Tray.new(60, 60, (_, _) => Grain { capacity: 0, ease: 64 }) }

@@ -3,7 +3,6 @@ import math
 import shading { Vec2, abs, vec2 }
 import ./cell { max_capacity }
 import ./shapes { disc, leaf, repeated }
-import ./splash
 import ./tray { Tray }
 
 const lead_width: F32 = 2.8
@@ -14,11 +13,12 @@ pub fn radius_in(tray: Tray) -> F32 { F32(min(tray.width, tray.height)) * 0.45 }
 pub fn paint(edit tray: Tray) {
   size = tray.size()
   radius = radius_in(tray)
-  splash.each_cell_near(size, size / 2, size.length(), (index, at) => {
+  for index in 0..tray.cells.size {
+    at = tray.grid().point_of(index).center()
     if distance_to_lead((at - size / 2) / radius) * radius <= lead_width / 2 {
       tray.paint_buffer(index, max_capacity)
     }
-  })
+  }
 }
 
 // The rose reaches 1 from its center. Beyond it are ring after ring of arches, out to the walls.

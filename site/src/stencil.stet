@@ -1,23 +1,13 @@
 // Which cells a hunt's strokes cover. It's all in whole numbers, so every browser gets the same.
-import shading { Vec2, floor, vec2 }
+import shading { Vec2 }
+import ./grid { Grid, Point, Side }
 import ./hunt { Hunt, Mark }
-import ./tray { Side }
 
 // Jelly this near a secret takes no paint from a later one, so each has room for color round it.
 pub const clearance = 8
 
 // The secret that's being drawn is `wet`, and those before it are `dry`.
 pub type Spot = bare | wet | dry | shaded
-
-pub data Point { x: Int, y: Int }
-
-// A hand may be far beyond the tray, but no window shows this many cells.
-pub fn Point.under(at: Vec2) -> Point {
-  Point {
-    x: floor(at.x).to_int_clamped(-99_999, 99_999),
-    y: floor(at.y).to_int_clamped(-99_999, 99_999),
-  }
-}
 
 // The spots come in rows from the top, as a tray's cells do. `tip` is where the last mark ended.
 pub type Stencil {
@@ -49,7 +39,9 @@ pub fn Stencil.new(width: Side, height: Side) -> Stencil {
   Stencil { width, height, spots: List.filled(width * height, Spot.bare) }
 }
 
-pub fn Stencil.size(self) -> Vec2 { vec2(F32(@width), F32(@height)) }
+pub fn Stencil.grid(self) -> Grid { Grid { width: @width, height: @height } }
+
+pub fn Stencil.size(self) -> Vec2 { @grid().size() }
 
 // The indexes of each secret's cells.
 pub fn outlines_of(hunt: Hunt) -> List<List<Size>> {

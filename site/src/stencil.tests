@@ -1,5 +1,6 @@
+import shading { vec2 }
+import ./brush
 import ./hunt { Sketch, Stride }
-import ./splash
 import ./tray { Grain, Tray }
 
 type Place = Int where -3 <= it < 33
@@ -19,7 +20,7 @@ test "a stroke covers the cells that the buffer dropper would on a tray in play"
   var at = vec2(F32(scrawl.x), F32(scrawl.y)) + 0.5
   for (right, down) in scrawl.steps {
     from = replace(edit at, at + vec2(F32(right), F32(down)))
-    _ = splash.paint(edit tray, from, at)
+    _ = brush.paint(edit tray, from, at)
   }
 
   outline = outlines_from([scrawl])[0]

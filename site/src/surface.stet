@@ -5,9 +5,9 @@ import graphics { Frame, Texture }
 import shading {
   Camera2d, Quad, Rgb, Rgba, Vec2, abs, exp, noise, rgb, rgba, sin, smoothstep, vec2,
 }
+import ./brush { brush_radius }
 import ./kitchen { shadow_direction }
 import ./shapes
-import ./splash { brush_radius }
 
 const lilac = rgb(0.62, 0.36, 1)
 const ripple_seconds: F32 = 1.6

@@ -1,6 +1,6 @@
 // The jelly that has to show color for a hand-drawn secret to stand out. As for the garden's
 // drawings, that's a band from two to four cells outside it.
-import ./tray { Side }
+import ./grid { Grid, Side }
 
 type Zone = painted | margin | band | beyond
 
@@ -9,15 +9,20 @@ type Zone = painted | margin | band | beyond
 data Field { area: Size = 0, walls: Set<(Int, Int)> = Set(), shore: List<Size> = [] }
 
 // The band's cells, in a list for each stretch of jelly.
-pub fn of(outline: [Size], width: Side, height: Side) -> List<List<Size>> {
-  var zones = List.filled(width * height, Zone.beyond)
+pub fn of(outline: [Size], grid: Grid) -> List<List<Size>> {
+  var zones = List.filled(grid.cell_count(), Zone.beyond)
   for (zone, reach) in [(Zone.band, u8(4)), (:margin, 2), (:painted, 0)] {
-    for center in outline {
-      each_cell_within(width, height, center, reach, index => zones[index] = zone)
+    for painted in outline {
+      middle = grid.point_of(painted)
+      grid.each_cell_round(middle, reach, (index, point) => {
+        if (point.x - middle.x).pow(2) + (point.y - middle.y).pow(2) <= Int(reach) * reach {
+          zones[index] = zone
+        }
+      })
     }
   }
 
-  fields = fields_in(zones, width)
+  fields = fields_in(zones, grid.width)
 
   // Hatching over the whole tray leaves only the jelly between its lines.
   largest = fields.max_by(field => field.area) else return [cells_in(zones, :margin)]
@@ -36,15 +41,6 @@ pub fn of(outline: [Size], width: Side, height: Side) -> List<List<Size>> {
 pub fn sides_among(shores: [List<Size>]) -> List<List<Size>> {
   longest = shores.map(shore => shore.size).max() else 0
   shores.filter(shore => shore.size * 4 >= longest)
-}
-
-fn each_cell_within(width: Side, height: Side, center: Size, radius: u8, visit: fn(Size)) {
-  (column, row) = (center % width, center / width)
-  for y in max(row - radius, 0)..min(row + radius + 1, height) {
-    for x in max(column - radius, 0)..min(column + radius + 1, width) {
-      if (x - column).pow(2) + (y - row).pow(2) <= Int(radius) * radius { visit(y * width + x) }
-    }
-  }
 }
 
 fn cells_in(zones: [Zone], wanted: Zone) -> List<Size> {

@@ -1,7 +1,7 @@
 // The tray is 60 cells by 40.
 fn surround_of(is_painted: fn(Int, Int) -> Bool) -> List<(Int, Int)> {
   cells = List.filled_by(60 * 40, index => Size(index))
-  of(cells.filter(index => is_painted(index % 60, index / 60)), 60, 40)
+  of(cells.filter(index => is_painted(index % 60, index / 60)), Grid { width: 60, height: 40 })
     .flat_map(shore => shore.map(index => (index % 60, index / 60)))
 }
 

@@ -1,9 +1,8 @@
 // A tray of jelly, and the books that it keeps. Other modules can only change a Tray through these
 // methods, so its rules hold whatever they do.
-import shading { Vec2, vec2 }
+import shading { Vec2 }
 import ./cell { Capacity, Cell, Ease, Liquid }
-
-pub type Side = Int where 2 <= it <= 1024
+import ./grid { Grid, Side }
 
 // The cells come in rows from the top.
 pub type Tray {
@@ -43,7 +42,9 @@ pub fn Tray.new(width: Side, height: Side, grain_at: fn(Int, Int) -> Grain) -> T
   Tray { width, height, cells, acid_poured: 0, alkali_poured: 0 }
 }
 
-pub fn Tray.size(self) -> Vec2 { vec2(F32(@width), F32(@height)) }
+pub fn Tray.grid(self) -> Grid { Grid { width: @width, height: @height } }
+
+pub fn Tray.size(self) -> Vec2 { @grid().size() }
 
 // The cell that a place is in, or else the nearest.
 pub fn Tray.index_under(self, at: Vec2) -> Size {

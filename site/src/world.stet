@@ -1,13 +1,15 @@
 // The tray and everything that happens on it. Places are measured in cells, from its top left
 // corner.
 import random { Rng }
-import shading { Vec2, vec2 }
+import shading { Vec2 }
+import ./brush
 import ./cell { Liquid }
 import ./chance
 import ./child { Child, Game }
 import ./dropper { Drop }
 import ./fizz { Fizz }
 import ./grain
+import ./grid { Grid, Side }
 import ./hand { Hand, Use }
 import ./hunt { Hunt }
 import ./lump { Lump }
@@ -18,8 +20,7 @@ import ./secrets { Secret }
 import ./splash
 import ./surface { Surface }
 import ./tray {
-  Side, Tray, added, adds_only, difference, has_as_much_room, has_same_buffer, has_same_liquid,
-  room_for,
+  Tray, added, adds_only, difference, has_as_much_room, has_same_buffer, has_same_liquid, room_for,
 }
 
 pub const step_seconds: F32 = 1.0 / 60.0
@@ -80,8 +81,7 @@ fn poured(
   game: Game,
   prepare: fn(edit Tray, edit Rng) -> List<Secret>,
 ) -> World {
-  veins =
-    List.filled_by(width * height, k => grain.vein_at(vec2(F32(k % width), F32(k / width)), seed))
+  veins = grain.veins_of(Grid { width, height }, seed)
   var tray = Tray.new(width, height, (x, y) => grain.of_vein(veins[y * width + x]))
   var rng = random.new(seed)
   secrets = prepare(edit tray, edit rng)
@@ -422,14 +422,14 @@ fn World.apply(edit self, use: Use, who: Who) -> Bool {
   claim if use.tool == :tester { not result and identical(self, old self) }
 
   // Buffer is painted along the stretch that its dropper covered.
-  claim splash.paint.calls.size == (if use.tool == :buffer { 1 } else { 0 })
-  claim before splash.paint(_, from, to) { identical(from, use.from) and identical(to, use.at) }
+  claim brush.paint.calls.size == (if use.tool == :buffer { 1 } else { 0 })
+  claim before brush.paint(_, from, to) { identical(from, use.from) and identical(to, use.at) }
 
   match use.tool.effect {
     :paint => {
       @surface.wet(use.from, use.at)
-      splash.each_cell_along(@tray.size(), use.from, use.at, index => { _ = @painted.add(index) })
-      return splash.paint(edit @tray, use.from, use.at)
+      brush.each_cell_along(@tray.grid(), use.from, use.at, index => { _ = @painted.add(index) })
+      return brush.paint(edit @tray, use.from, use.at)
     }
     :sense => {}
     _ if not @is_on_jelly(use.at) => {}

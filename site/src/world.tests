@@ -1,4 +1,5 @@
 import math
+import shading { vec2 }
 import ./draft { Draft, draw }
 import ./layout
 import ./tool { Tool }
@@ -68,7 +69,7 @@ type Shower = List<Drips> where it.size <= 8
 // others.
 test "wherever a drop lands, it goes in whole, or else no cell has room for more" (shower: Shower) {
   var world = World.new(24, 24, :plain, 1)
-  _ = splash.paint(edit world.tray, vec2(3, 5), vec2(9, 5))
+  _ = brush.paint(edit world.tray, vec2(3, 5), vec2(9, 5))
   for drips in shower {
     (tool, sign) = if drips.is_acid { (Tool.juice, 1) } else { (Tool.suds, -1) }
     for _ in 0..drips.count {
@@ -187,7 +188,7 @@ test "left alone, the child keeps both colors in the tray, and doodles only a fe
   }
 
   expect two_color_looks >= 14
-  expect 100 < world.tray.cells.count(cell => cell.capacity == splash.painted_capacity) < 1500
+  expect 100 < world.tray.cells.count(cell => cell.capacity == brush.painted_capacity) < 1500
   expect world.may_child_play
 }
 
@@ -235,7 +236,7 @@ test "given time, the child finds every secret" {
 
   // In the second run, one drawing has melted before anyone has seen it.
   if each(false, true) {
-    splash.each_cell_near(world.tray.size(), world.secrets[5].center, 33, (index, _) => {
+    world.tray.grid().each_cell_near(world.secrets[5].center, 33, (index, _) => {
       if world.tray.cells[index].capacity == 60_000 { _ = world.tray.pour(index, :acid, 65_000) }
     })
   }
@@ -321,7 +322,7 @@ test "whatever is done to it, the tray settles to a difference that stays put" (
 }
 
 fn World.is_painted(self, x: Size, y: Size) -> Bool {
-  @tray.cells[y * @tray.width + x].capacity == splash.painted_capacity
+  @tray.cells[y * @tray.width + x].capacity == brush.painted_capacity
 }
 
 test "two taps between steps make two drops, each of the liquid that it was made with" {
@@ -410,7 +411,7 @@ test "the score is taken as the last secret is found, and then stands still" {
 
 test "the tester reads the cell at its tip, and only while it's over the jelly" {
   var world = small_world()
-  world.tray.paint_buffer(20 * 60 + 59, splash.painted_capacity)
+  world.tray.paint_buffer(20 * 60 + 59, brush.painted_capacity)
   _ = world.tray.pour(20 * 60 + 59, :acid, 16_000)
   world.player.tool = :tester
   expect world.reading() is none
