@@ -49,7 +49,7 @@ task play {
 
   var last_frame = await Window.next_frame(), unspent = step_seconds / 4
   var world = fresh_world()
-  readout.carry_over_to(edit world, screen.size())
+  readout.carry_over_to(edit world, screen.viewport_of(world.tray.size()))
   loop {
     now = await Window.next_frame()
 
@@ -64,7 +64,8 @@ task play {
       continue
     }
 
-    input.pass_to(edit world, screen.size())
+    viewport = screen.viewport_of(world.tray.size())
+    input.pass_to(edit world, viewport)
     controls.pass_to(edit world)
     while unspent >= step_seconds {
       if controls.is_making { making.step() } else { world.step() }
@@ -78,12 +79,12 @@ task play {
     // A hunt is made over plain jelly, which takes no steps and is only there to be drawn.
     if controls.is_making and making.work is some(draft) {
       world.player = making.hand
-      scene.draw(world, draft.stencil, canvas, screen.size())
+      scene.draw(world, draft.stencil, canvas, viewport)
     } else {
-      scene.draw(world, none, canvas, screen.size())
+      scene.draw(world, none, canvas, viewport)
     }
 
-    readout.take_from(world, screen.size())
+    readout.take_from(world, viewport)
   }
 }
 

@@ -3,16 +3,13 @@ import shading { Vec2, vec2 }
 import ./draft { Draft, draw }
 import ./grid { Point }
 import ./hunt { ring }
-import ./layout
+import ./layout { Viewport }
 import ./world { World }
 
 pub type Path = List<(Int, Int)>
 
 fn in_cells(pixel: (Int, Int)) -> Vec2 {
-  window = vec2(800, 520)
-  (width, height) = layout.tray_shape(window)
-  camera = layout.camera(window, vec2(F32(width), F32(height)))
-  camera.top_left + vec2(F32(pixel.0), F32(pixel.1)) / window * camera.size
+  Viewport(vec2(800, 520), vec2(281, 134)).place_at(vec2(F32(pixel.0), F32(pixel.1)))
 }
 
 fn hidden(picture: [Path]) -> World {

@@ -2,19 +2,13 @@
 // frame.
 import shading { Vec2, vec2 }
 import ./controls
-import ./hand { Hand }
-import ./layout { Area }
+import ./layout { Area, Viewport }
 import ./making
 import ./pointers { Pointer, Pointers }
 import ./screen
+import ./steering { Move }
 import ./tool { Tool }
 import ./world { World }
-
-// Each press of an arrow moves the hand this many cells.
-const nudge_cells: F32 = 4
-
-// `aim` has a place in the window, in CSS pixels, and `nudge` has a direction.
-pub type Move = aim(Vec2) | nudge(Vec2) | press | release | leave
 
 // Each move is kept with the tool that was chosen when it was made.
 var moves: List<(Tool, Move)> = []
@@ -40,7 +34,7 @@ fn pointer_of(event: PointerEvent) -> Pointer {
   Pointer { id: event.id, at: vec2(F32(event.x), F32(event.y)), is_finger: event.touch }
 }
 
-fn jelly() -> Area { layout.jelly_in(screen.size(), @shown_size) }
+fn jelly() -> Area { screen.viewport_of(@shown_size).jelly() }
 
 pub fn key_down(event: KeyEvent) {
   match event.key {
@@ -85,21 +79,10 @@ fn save(move: Move) {
 // Forgets the moves since the last frame, and takes the hand off the tray.
 pub fn ignore() { @moves = [(controls.chosen_tool, :leave)] }
 
-pub fn pass_to(edit world: World, window: Vec2) {
-  @shown_size = world.tray.size()
+pub fn pass_to(edit world: World, viewport: Viewport) {
+  @shown_size = viewport.tray_size
   for (tool, move) in replace(edit @moves, []) {
     world.player.tool = tool
-    move.steer(edit world.player, window, @shown_size)
-  }
-}
-
-pub fn Move.steer(self, edit hand: Hand, window: Vec2, tray_size: Vec2) {
-  camera = layout.camera(window, tray_size)
-  match self {
-    :aim(at) => hand.aim(camera.top_left + at / window * camera.size)
-    :nudge(way) => hand.aim((hand.at + way * nudge_cells).max(vec2(1, 1)).min(tray_size - 1))
-    :press => hand.press()
-    :release => hand.release()
-    :leave => hand.leave()
+    move.steer(edit world.player, viewport)
   }
 }

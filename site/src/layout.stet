@@ -26,22 +26,32 @@ pub fn tray_shape(window: Vec2) -> (Side, Side) {
   )
 }
 
-// The part of the table that the window shows, with the whole tray centered in the clear area.
-pub fn camera(window: Vec2, tray_size: Vec2) -> Camera2d {
+// How a tray lies in a window. `camera` is the part of the table that the window shows.
+pub type Viewport { window: Vec2, pub readonly tray_size: Vec2, pub readonly camera: Camera2d }
+
+// The whole tray is centered in the clear area.
+pub fn Viewport.new(window: Vec2, tray_size: Vec2) -> Viewport {
   room = clear_area(window)
   cells_per_pixel = ((tray_size + rim_width * 2) / room.size).max_abs_component()
   center = room.top_left + room.size / 2
-  Camera2d { top_left: tray_size / 2 - center * cells_per_pixel, size: window * cells_per_pixel }
+  top_left = tray_size / 2 - center * cells_per_pixel
+  Viewport { window, tray_size, camera: Camera2d { top_left, size: window * cells_per_pixel } }
+}
+
+pub fn Viewport.place_at(self, pixel: Vec2) -> Vec2 {
+  @camera.top_left + pixel / @window * @camera.size
+}
+
+pub fn Viewport.pixel_at(self, place: Vec2) -> Vec2 { @in_pixels(place - @camera.top_left) }
+
+fn Viewport.in_pixels(self, cells: Vec2) -> Vec2 { cells * (@window / @camera.size) }
+
+pub fn Viewport.jelly(self) -> Area {
+  Area { center: @pixel_at(@tray_size / 2), half_size: @in_pixels(@tray_size / 2) }
 }
 
 // A part of the window.
 pub data Area { center: Vec2, half_size: Vec2 }
-
-pub fn jelly_in(window: Vec2, tray_size: Vec2) -> Area {
-  shown = camera(window, tray_size)
-  scale = window / shown.size
-  Area { center: (tray_size / 2 - shown.top_left) * scale, half_size: tray_size / 2 * scale }
-}
 
 pub fn Area.has(self, at: Vec2) -> Bool { @meets(at, at) }
 

@@ -3,16 +3,22 @@ test "the whole tray shows, unstretched, however the window is resized" {
   (width, height) = tray_shape(windows[each(0..5)])
   window = windows[each(0..4)]
   tray_size = vec2(F32(width), F32(height))
-  shown = camera(window, tray_size)
+  shown = Viewport(window, tray_size).camera
   spare = (Vec2.zero() - shown.top_left).min(shown.top_left + shown.size - tray_size)
   expect min(spare.x, spare.y) > rim_width
   expect (shown.size.x / shown.size.y - window.x / window.y).abs() < 0.001
 }
 
 test "the jelly's place in the window is where the tests see it" {
-  Area { center, half_size } = jelly_in(vec2(800, 520), vec2(281, 134))
+  Area { center, half_size } = Viewport(vec2(800, 520), vec2(281, 134)).jelly()
   expect ((center - half_size) - vec2(54, 87)).length() < 2
   expect ((center + half_size) - vec2(746, 416)).length() < 2
+}
+
+test "a pixel is turned into a place on the tray, and back" (x: u8, y: u8) {
+  viewport = Viewport(each(vec2(800, 520), vec2(390, 780)), vec2(281, 134))
+  pixel = vec2(F32(x), F32(y)) * 3
+  expect (viewport.pixel_at(viewport.place_at(pixel)) - pixel).length() < 0.001
 }
 
 type Place = Int where -8 <= it <= 8

@@ -8,10 +8,10 @@ import ./draft { Draft }
 import ./grid { Point }
 import ./hand { Hand }
 import ./hunt { max_secrets, supply }
-import ./input { Move }
 import ./layout
 import ./link
 import ./screen
+import ./steering { Move }
 import ./world { step_seconds }
 
 // The work is kept as a link's code. Another tab may be working on it too.
@@ -60,7 +60,7 @@ fn change(make_change: fn(edit Draft)) {
 pub fn follow(move: Move) {
   size = (@work else return).stencil.size()
   was_pressed = @hand.is_pressed
-  move.steer(edit @hand, screen.size(), size)
+  move.steer(edit @hand, screen.viewport_of(size))
   (cell, is_pressed) = (Point.under(@hand.at), @hand.is_pressed)
   if was_pressed {
     change((edit draft) => draft.follow(cell, is_pressed))

@@ -1,7 +1,7 @@
 // Which of several fingers, pens and mice the hand follows. Places are the window's CSS pixels.
 import shading { Vec2 }
-import ./input { Move }
 import ./layout { Area }
+import ./steering { Move }
 
 pub data Pointer { id: Int, at: Vec2, is_finger: Bool }
 

@@ -1,8 +1,7 @@
 // The tester's reading, which floats beside its tip.
 import shading { Vec2 }
 import widgets/floating
-import ./input { Move }
-import ./layout
+import ./layout { Viewport }
 import ./reading { Reading }
 import ./world { World }
 
@@ -14,9 +13,8 @@ data Shown { said: Reading, tip: Vec2 }
 
 var shown: Shown? = none
 
-pub fn take_from(world: World, window: Vec2) {
-  camera = layout.camera(window, world.tray.size())
-  tip = (world.player.at - camera.top_left) / camera.size * window
+pub fn take_from(world: World, viewport: Viewport) {
+  tip = viewport.pixel_at(world.player.at)
   latest = world.reading().map(said => Shown { said, tip })
   if latest != @shown { @shown = latest }
 }
@@ -25,10 +23,8 @@ pub fn hide() { @shown = none }
 
 // The child may pour a fresh tray under a tester that's kept still, and no move would say where
 // that is.
-pub fn carry_over_to(edit world: World, window: Vec2) {
-  if @shown is some(last) {
-    Move.aim(last.tip).steer(edit world.player, window, world.tray.size())
-  }
+pub fn carry_over_to(edit world: World, viewport: Viewport) {
+  if @shown is some(last) { world.player.aim(viewport.place_at(last.tip)) }
 }
 
 pub view Readout() {

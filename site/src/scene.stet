@@ -7,7 +7,7 @@ import ./dropper
 import ./easel
 import ./jelly
 import ./kitchen
-import ./layout
+import ./layout { Viewport }
 import ./lump
 import ./probe
 import ./shapes
@@ -16,10 +16,10 @@ import ./surface
 import ./world { World }
 
 // There's only a stencil while a hunt is being made.
-pub fn draw(world: World, stencil: read Stencil?, canvas: HTMLCanvasElement, window: Vec2) {
+pub fn draw(world: World, stencil: read Stencil?, canvas: HTMLCanvasElement, viewport: Viewport) {
   var frame = Frame.new(canvas)
   size = world.tray.size()
-  camera = layout.camera(window, size)
+  camera = viewport.camera
   pixel_size = camera.size.y / F32(frame.height)
   dyes = jelly.chart(edit frame, world.tray, world.secrets, gpu.Buffer.of(world.veins))
   top = world.surface.chart(edit frame, size)

@@ -2,6 +2,7 @@
 import browser
 import gpu
 import shading { Vec2, vec2 }
+import ./layout { Viewport }
 
 pub var canvas: HTMLCanvasElement? = none
 pub var has_gpu: Bool? = none
@@ -26,3 +27,5 @@ pub fn size() -> Vec2 {
   shown = @canvas else return vec2(1, 1)
   vec2(F32(max(shown.client_width, 1)), F32(max(shown.client_height, 1)))
 }
+
+pub fn viewport_of(tray_size: Vec2) -> Viewport { Viewport(size(), tray_size) }

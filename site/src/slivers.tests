@@ -4,12 +4,12 @@ import shading { Vec2, direction, vec2 }
 import test_tabs { BrowserTab, becomes_true, css, wait }
 import ./chance
 import ./draft { Draft, draw }
-import ./layout
 import ./hunt { ring }
+import ./layout { Viewport }
 import ./link
 import ./looking { draw_path, hue_at, look, open_page, pour_fresh, progress }
-import ./world { World }
 import ./stencil
+import ./world { World }
 
 with test_tabs
 
@@ -129,10 +129,9 @@ fn is_purple_patch(tab: BrowserTab, x: Int, y: Int) -> Bool {
 
 // Whether this cell is at the middle or the edge of some purple, or is just under the rim from it.
 fn shows_purple(tab: BrowserTab, index: Size) -> Bool {
-  (window, size) = (vec2(800, 520), vec2(281, 134))
-  camera = layout.camera(window, size)
-  cell = (vec2(F32(index % 281), F32(index / 281)) + 0.5).max(vec2(3.5, 3.5)).min(size - 3.5)
-  Point { x, y } = Point.under((cell - camera.top_left) / camera.size * window)
+  grid = Grid { width: 281, height: 134 }
+  cell = grid.point_of(index).center().max(vec2(3.5, 3.5)).min(grid.size() - 3.5)
+  Point { x, y } = Point.under(Viewport(vec2(800, 520), grid.size()).pixel_at(cell))
   [0, -3, 3].any(right => [0, -3, 3].any(down => is_purple_patch(tab, x + right, y + down)))
 }
 
