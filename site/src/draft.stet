@@ -74,31 +74,21 @@ pub fn Draft.undo(edit self) {
   self = Draft.of(earlier)
 }
 
-// Puts the dropper down on this cell. It's never joined to the last stroke, even if nothing said
-// that that one had ended.
-pub fn Draft.begin_stroke(edit self, at: Point) {
-  claim identical(@hunt.sketches[..@place()], old @hunt.sketches[..@place()])
-  claim adds_only_dot(old @hunt.sketches[@place()].marks, @hunt.sketches[@place()].marks, at)
-
-  @stroke = Stroke { at }
-  @step_to(at)
-}
-
-spec fn adds_only_dot(was: [Mark], now: [Mark], at: Point) -> Bool {
-  now == was
-    or (now.size == was.size + 1
-      and now.starts_with(was)
-      and now[was.size] is :start(x, y)
-      and (x, y) == (at.x, at.y))
-}
-
-// Follows a hand, which is over this cell.
+// Follows a hand, which is over this cell. A hand that's pressed begins a stroke unless it's in
+// one, so it begins another after an Undo.
 pub fn Draft.follow(edit self, at: Point, is_pressed: Bool) {
   // Drawing never changes an earlier secret, and paints nothing once the buffer has run out.
   claim identical(@hunt.sketches[..@place()], old @hunt.sketches[..@place()])
   claim if old @buffer_left() == 0 {
     identical(@hunt, old @hunt) and identical(@stencil, old @stencil)
   }
+
+  // A stroke begins with one dot at most, and ends when the hand is lifted.
+  claim if old @stroke is none {
+    adds_only_dot(old @hunt.sketches[@place()].marks, @hunt.sketches[@place()].marks, at)
+  }
+
+  claim is_pressed or @stroke is none
 
   if @stroke is some(stroke) {
     from = stroke.at
@@ -115,6 +105,30 @@ pub fn Draft.follow(edit self, at: Point, is_pressed: Bool) {
   }
 
   if not is_pressed { @stroke = none }
+}
+
+// Ends a stroke where it has got to, for a hand that went away without being lifted.
+pub fn Draft.abandon_stroke(edit self) {
+  claim identical(self, Draft { ..old self, stroke: none })
+
+  @stroke = none
+}
+
+// Puts the dropper down on this cell, with no line from wherever it last was.
+fn Draft.begin_stroke(edit self, at: Point) {
+  claim identical(@hunt.sketches[..@place()], old @hunt.sketches[..@place()])
+  claim adds_only_dot(old @hunt.sketches[@place()].marks, @hunt.sketches[@place()].marks, at)
+
+  @stroke = Stroke { at }
+  @step_to(at)
+}
+
+spec fn adds_only_dot(was: [Mark], now: [Mark], at: Point) -> Bool {
+  now == was
+    or (now.size == was.size + 1
+      and now.starts_with(was)
+      and now[was.size] is :start(x, y)
+      and (x, y) == (at.x, at.y))
 }
 
 // This many parts of a length, to the nearest cell.

@@ -60,6 +60,14 @@ test "a stroke that leaves the tray and comes back is still one stroke" {
   expect not draft.has_stroke()
 }
 
+test "a stroke isn't joined to one that was abandoned" {
+  var draft = Draft(100, 80, 1)
+  draft.follow(Point { x: 20, y: 40 }, true)
+  draft.abandon_stroke()
+  draw(edit draft, [(80, 40)])
+  expect [20, 50, 80].map(x => draft.spot_at(x, 40)) == [:wet, :bare, :wet]
+}
+
 test "a slow stroke costs no more than a quick one, and ends under the hand" {
   var slow = Draft(100, 80, 1), quick = Draft(100, 80, 1)
   draw(edit slow, List.filled_by(620, k => (10 + k / 10, 40 + k % 2 * 2)))

@@ -1,5 +1,5 @@
-// What the person does with the pointer and the arrows. It's saved up here until the world's next
-// frame.
+// Turns the page's pointers and arrows into moves of the hand. A tray in play gets them at its next
+// frame, and a hunt that's being made gets each at once.
 import shading { Vec2, vec2 }
 import ./controls
 import ./layout { Area, Viewport }
@@ -19,14 +19,14 @@ var held = Pointers()
 var shown_size = Vec2.zero()
 
 pub fn pointer_down(event: PointerEvent) {
-  if event.button == 0 { save_all(@held.down(pointer_of(event), jelly())) }
+  if event.button == 0 { send_all(@held.down(pointer_of(event), jelly())) }
 }
 
-pub fn pointer_move(event: PointerEvent) { save_all(@held.move(pointer_of(event), jelly())) }
+pub fn pointer_move(event: PointerEvent) { send_all(@held.move(pointer_of(event), jelly())) }
 
-pub fn pointer_up(event: PointerEvent) { save_all(@held.up(event.id)) }
+pub fn pointer_up(event: PointerEvent) { send_all(@held.up(event.id)) }
 
-pub fn pointer_leave(event: PointerEvent) { save_all(@held.leave(event.id)) }
+pub fn pointer_leave(event: PointerEvent) { send_all(@held.leave(event.id)) }
 
 pub fn is_at_work() -> Bool { @held.is_at_work(jelly()) }
 
@@ -43,8 +43,8 @@ pub fn key_down(event: KeyEvent) {
     "ArrowUp" => nudge(vec2(0, -1))
     "ArrowDown" => nudge(vec2(0, 1))
     " " => if not event.repeat {
-      save(:nudge(Vec2.zero()))
-      save(:press)
+      send(:nudge(Vec2.zero()))
+      send(:press)
     }
     else => return
   }
@@ -52,23 +52,23 @@ pub fn key_down(event: KeyEvent) {
   event.prevent_default()
 }
 
-fn nudge(way: Vec2) { save_all(@held.give_way(jelly()) + [Move.nudge(way)]) }
+fn nudge(way: Vec2) { send_all(@held.give_way(jelly()) + [Move.nudge(way)]) }
 
 pub fn key_up(event: KeyEvent) {
-  if event.key == " " { save(:release) }
+  if event.key == " " { send(:release) }
 }
 
 // A key that's let go somewhere else is never reported.
 pub fn lose_focus() {
   @held = Pointers()
-  save(:leave)
+  send(:leave)
 }
 
-fn save_all(made: [Move]) {
-  for move in made { save(move) }
+fn send_all(made: [Move]) {
+  for move in made { send(move) }
 }
 
-fn save(move: Move) {
+fn send(move: Move) {
   if controls.is_making {
     making.follow(if screen.has_gpu == true { move } else { :leave })
   } else {

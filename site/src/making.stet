@@ -37,7 +37,9 @@ fn empty_draft() -> Draft {
   Draft(width, height, u16(Random.below(65_536)))
 }
 
+// The hand is a new one, so a stroke that the last one left unfinished mustn't be joined to it.
 fn show(take draft: Draft) {
+  draft.abandon_stroke()
   @hand = Hand(draft.stencil.size() / 2)
   @hand.tool = :buffer
   @work = draft
@@ -61,11 +63,11 @@ pub fn follow(move: Move) {
   size = (@work else return).stencil.size()
   was_pressed = @hand.is_pressed
   move.steer(edit @hand, screen.viewport_of(size))
-  (cell, is_pressed) = (Point.under(@hand.at), @hand.is_pressed)
-  if was_pressed {
+
+  // A hand that only hovers leaves the work as it is, and saves nothing.
+  if was_pressed or @hand.is_pressed {
+    (cell, is_pressed) = (Point.under(@hand.at), @hand.is_pressed)
     change((edit draft) => draft.follow(cell, is_pressed))
-  } else if is_pressed {
-    change((edit draft) => draft.begin_stroke(cell))
   }
 }
 

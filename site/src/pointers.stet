@@ -74,19 +74,27 @@ pub fn Pointers.move(edit self, pointer: Pointer, jelly: Area) -> List<Move> {
     return [:aim(pointer.at)]
   }
 
-  if @resting.swap_remove(pointer.id) is some(from) {
-    if not jelly.meets(from, pointer.at) {
-      @resting[pointer.id] = pointer.at
-    } else if not @is_at_work(jelly) {
-      @lead(pointer, is_pressed: true)
-      return [:release, :aim(from), :press, :aim(pointer.at)]
-    }
-  } else if not pointer.is_finger and not @is_at_work(jelly) {
-    @lead(pointer, is_pressed: false)
-    return [:release, :aim(pointer.at)]
+  from = @resting.get(pointer.id) else return @hover(pointer, jelly)
+  if not jelly.meets(from, pointer.at) {
+    @resting[pointer.id] = pointer.at
+    return []
   }
 
-  []
+  // Like a second pointer that lands on the jelly, this one does nothing until it's lifted.
+  if @is_at_work(jelly) {
+    _ = @resting.swap_remove(pointer.id)
+    return []
+  }
+
+  @lead(pointer, is_pressed: true)
+  [:release, :aim(from), :press, :aim(pointer.at)]
+}
+
+// A mouse or a pen takes a hand that's free, just by moving. A finger has to press.
+fn Pointers.hover(edit self, pointer: Pointer, jelly: Area) -> List<Move> {
+  if pointer.is_finger or @is_at_work(jelly) { return [] }
+  @lead(pointer, is_pressed: false)
+  [:release, :aim(pointer.at)]
 }
 
 pub fn Pointers.up(edit self, id: Int) -> List<Move> {
