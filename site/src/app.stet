@@ -1,22 +1,23 @@
 // The page: it steps the world 60 times a second, and draws it on each frame.
 import browser
-import graphics
 import widgets/dialog
 import widgets/tooltips
 import ./controls
+import ./grain
 import ./help
 import ./input
 import ./keys
-import ./layout
 import ./making
 import ./notes
+import ./pace { Pace }
 import ./readout
 import ./scene
 import ./screen
+import ./session
 import ./sharing { BrowserCopier, Copier }
 import ./taps
 import ./tray { Tray }
-import ./world { World, step_seconds }
+import ./world { World }
 
 with Copier = BrowserCopier {}
 
@@ -27,79 +28,73 @@ claim never uses Tray.pour except [World.new, World.step]
 claim never uses Tray.paint_buffer except [World.new, World.of_hunt, World.step]
 
 // The page hears of a person's presses before it decides whether a tray is played out.
-claim before controls.pass_to(_) { input.pass_to called }
-
-fn fresh_world() -> World {
-  notes.start_over()
-  if controls.activity is :hunting(opened) { return World.of_hunt(opened) }
-  if controls.is_making and making.work is some(draft) {
-    return World.new(draft.hunt.width, draft.hunt.height, :plain, draft.hunt.seed)
-  }
-
-  (width, height) = layout.tray_shape(screen.size())
-  var world = World.new(width, height, controls.recipe, u16(Random.below(65_536)))
-  if controls.is_asked_for { world.give_player_a_turn() }
-  world
-}
+claim before session.pass_to(_) { input.pass_to called }
 
 // The world is kept on the CPU, so it outlasts a GPU that's taken away.
 task play {
-  run while screen.canvas is some(canvas)
-  restart on controls.tray_number
+  run while screen.canvas is some(canvas) and not session.is_making
+  restart on session.tray_number
 
-  var last_frame = await Window.next_frame(), unspent = step_seconds / 4
-  var world = fresh_world()
+  var pace = Pace(await Window.next_frame())
+  notes.start_over()
+  var world = session.fresh_world(screen.size())
   readout.carry_over_to(edit world, screen.viewport_of(world.tray.size()))
   loop {
-    now = await Window.next_frame()
-
-    // Steps are all the same length. A hidden tab gets no frames, so the gap is limited.
-    unspent = min(unspent + F32(now - last_frame) / 1000, 4.25 * step_seconds)
-    last_frame = now
-
-    // The world stands still while it can't be seen, and taps mustn't pile up for its return.
-    if screen.has_gpu != true {
-      input.ignore()
-      readout.hide()
-      continue
-    }
-
+    await next_seen_frame(edit pace)
     viewport = screen.viewport_of(world.tray.size())
     input.pass_to(edit world, viewport)
-    controls.pass_to(edit world)
-    while unspent >= step_seconds {
-      if controls.is_making { making.step() } else { world.step() }
-      unspent -= step_seconds
-    }
-
-    controls.take_from(world)
-    notes.take_from(world, now)
-    graphics.resize_to_display(canvas)
-
-    // A hunt is made over plain jelly, which takes no steps and is only there to be drawn.
-    if controls.is_making and making.work is some(draft) {
-      world.player = making.hand
-      scene.draw(world, draft.stencil, canvas, viewport)
-    } else {
-      scene.draw(world, none, canvas, viewport)
-    }
-
+    session.pass_to(edit world)
+    pace.spend(() => world.step())
+    session.take_from(world)
+    notes.take_from(world, pace.now)
+    scene.draw_world(world, canvas, viewport)
     readout.take_from(world, viewport)
+  }
+}
+
+// There's no world while a hunt is being made. Its strokes are drawn over empty jelly.
+task make_hunt {
+  run while screen.canvas is some(canvas) and session.is_making
+  restart on session.tray_number
+
+  var pace = Pace(await Window.next_frame())
+  notes.start_over()
+  shown = making.work else panic("a hunt is being made")
+  veins = grain.veins_of(shown.stencil.grid(), shown.hunt.seed)
+  loop {
+    await next_seen_frame(edit pace)
+    draft = making.work else panic("a hunt is being made")
+    viewport = screen.viewport_of(draft.stencil.size())
+    _ = input.take_moves(viewport)  // Any that are waiting were meant for the last tray.
+    pace.spend(() => making.step())
+    notes.show_empty_jelly()
+    scene.draw_draft(draft.stencil, veins, making.hand, canvas, viewport)
+    readout.hide()
+  }
+}
+
+// Everything stands still while it can't be seen, and taps mustn't pile up for its return.
+fn next_seen_frame(edit pace: Pace) {
+  loop {
+    pace.advance_to(await Window.next_frame())
+    if screen.has_gpu == true { return }
+    input.ignore()
+    readout.hide()
   }
 }
 
 view Page() {
   <main class="light" on.mount={taps.listen_in(element)} on.keydown={keys.press(event)}>
     <Tabletop/>
-    <div class="veil" key={controls.tray_number}></div>
-    <header class.hunting={controls.activity is :hunting(_)}>
+    <div class="veil" key={session.tray_number}></div>
+    <header class.hunting={session.activity is :hunting(_)}>
       <h1>"Red Cabbage Garden"</h1>
-      if controls.is_making { <making.Label/> } else { <notes.Secrets/> }
+      if session.is_making { <making.Label/> } else { <notes.Secrets/> }
       <sharing.CopyLink/>
     </header>
     if screen.has_gpu == false {
       <p class="alert">"This page needs WebGPU."</p>
-    } else if controls.is_making {
+    } else if session.is_making {
       <making.Invitation/>
     } else {
       <notes.Invitation/>
@@ -108,7 +103,7 @@ view Page() {
     <notes.Celebration/>
     <sharing.Messages/>
     <footer>
-      if controls.is_making { <making.Tools/> } else { <controls.Tools/> }
+      if session.is_making { <making.Tools/> } else { <controls.Tools/> }
       <notes.Ledger/>
       <div class="extras">
         <controls.ChildSwitch/>
@@ -125,7 +120,7 @@ view Tabletop() {
   <canvas
     role="application"
     tabindex="0"
-    aria-label="A tray of purple cabbage jelly. Aim with the arrows, and hold Space to {if controls.is_making { "draw" } else { "drip" }}."
+    aria-label="A tray of purple cabbage jelly. Aim with the arrows, and hold Space to {if session.is_making { "draw" } else { "drip" }}."
     on.mount={screen.mount(element)}
     on.pointerdown={input.pointer_down(event)}
     on.pointermove={input.pointer_move(event)}

@@ -1,11 +1,11 @@
 // Turns the page's pointers and arrows into moves of the hand. A tray in play gets them at its next
 // frame, and a hunt that's being made gets each at once.
 import shading { Vec2, vec2 }
-import ./controls
 import ./layout { Area, Viewport }
 import ./making
 import ./pointers { Pointer, Pointers }
 import ./screen
+import ./session
 import ./steering { Move }
 import ./tool { Tool }
 import ./world { World }
@@ -69,19 +69,25 @@ fn send_all(made: [Move]) {
 }
 
 fn send(move: Move) {
-  if controls.is_making {
+  if session.is_making {
     making.follow(if screen.has_gpu == true { move } else { :leave })
   } else {
-    @moves.push((controls.chosen_tool, move))
+    @moves.push((session.chosen_tool, move))
   }
 }
 
 // Forgets the moves since the last frame, and takes the hand off the tray.
-pub fn ignore() { @moves = [(controls.chosen_tool, :leave)] }
+pub fn ignore() { @moves = [(session.chosen_tool, :leave)] }
+
+// Hands over the moves since the last frame, each with its tool. Later pointers are judged by
+// where this frame has the jelly.
+pub fn take_moves(viewport: Viewport) -> List<(Tool, Move)> {
+  @shown_size = viewport.tray_size
+  replace(edit @moves, [])
+}
 
 pub fn pass_to(edit world: World, viewport: Viewport) {
-  @shown_size = viewport.tray_size
-  for (tool, move) in replace(edit @moves, []) {
+  for (tool, move) in take_moves(viewport) {
     world.player.tool = tool
     move.steer(edit world.player, viewport)
   }

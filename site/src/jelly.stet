@@ -7,6 +7,7 @@ import shading {
   vec2,
 }
 import ./colors
+import ./grid { Grid }
 import ./kitchen { beyond_jelly, shadow_direction }
 import ./secrets { Secret }
 import ./shapes { coverage }
@@ -16,19 +17,28 @@ const pith = srgb(0x40224e)
 const ring_count: F32 = 10
 const blur: F32 = 0.4
 
-// A picture with a pixel for each cell. Red has its level, green whether it has any color, blue its
-// vein, and alpha how steeply the level changes there.
-pub fn chart(edit frame: Frame, tray: Tray, hidden: [Secret], veins: gpu.Buffer<F32>) -> Texture {
+// The tint that each cell is drawn with.
+pub fn tints_of(tray: Tray, hidden: [Secret]) -> List<F32> {
   var shown = tray.cells.map(cell => F32(cell.tint()))
   for secret in hidden {
     for index in secret.halo_in(tray) { shown[index] = 0 }
   }
 
-  tints = gpu.Buffer.of(shown)
-  width = u32(tray.width)
+  shown
+}
+
+// A picture with a pixel for each cell. Red has its level, green whether it has any color, blue its
+// vein, and alpha how steeply the level changes there.
+pub fn chart(
+  edit frame: Frame,
+  grid: Grid,
+  tints: gpu.Buffer<F32>,
+  veins: gpu.Buffer<F32>,
+) -> Texture {
+  width = u32(grid.width)
 
   // Levels blend well between cells, which tints wouldn't, as they span four powers of ten.
-  exact = frame.render_to_texture(tray.width, tray.height, transparent, (edit pass) => {
+  exact = frame.render_to_texture(grid.width, grid.height, transparent, (edit pass) => {
     pass.fill(pixel => {
       index = u32(pixel.row()) * width + u32(pixel.column())
       tint = tints.items()[index]
@@ -36,8 +46,8 @@ pub fn chart(edit frame: Frame, tray: Tray, hidden: [Secret], veins: gpu.Buffer<
     })
   })
 
-  size = tray.size()
-  frame.render_to_texture(tray.width, tray.height, transparent, (edit pass) => {
+  size = grid.size()
+  frame.render_to_texture(grid.width, grid.height, transparent, (edit pass) => {
     pass.fill_with_alpha(:replace, pixel => soften(exact, pixel.uv, vec2(blur, blur) / size))
   })
 }

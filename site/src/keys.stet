@@ -1,7 +1,7 @@
 // The keyboard's shortcuts.
 import widgets/shortcuts { Command, Listener }
-import ./controls
 import ./help
+import ./session
 import ./tool { Tool }
 
 pub type Order = choose(Tool) | toggle_child | explain
@@ -23,8 +23,8 @@ pub fn press(event: KeyEvent) {
   if event.repeat { return }
   order = @listener.press(event, commands) else return
   match order {
-    :choose(tool) => controls.choose(tool)
-    :toggle_child => controls.toggle_child()
+    :choose(tool) => session.choose(tool)
+    :toggle_child => session.toggle_child()
     :explain => help.open()
   }
 }

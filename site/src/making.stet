@@ -3,7 +3,6 @@ import icons { Icon }
 import shading
 import storage
 import widgets/dialog
-import ./controls
 import ./draft { Draft }
 import ./grid { Point }
 import ./hand { Hand }
@@ -11,6 +10,7 @@ import ./hunt { max_secrets, supply }
 import ./layout
 import ./link
 import ./screen
+import ./session
 import ./steering { Move }
 import ./world { step_seconds }
 
@@ -43,12 +43,12 @@ fn show(take draft: Draft) {
   @hand = Hand(draft.stencil.size() / 2)
   @hand.tool = :buffer
   @work = draft
-  controls.begin_making()
+  session.begin_making()
 }
 
 fn catch_up() {
   @work = none
-  if controls.activity is :making { open() }
+  if session.activity is :making { open() }
 }
 
 fn change(make_change: fn(edit Draft)) {
@@ -144,7 +144,7 @@ pub view Tools() {
     <button
       class="tool hide"
       disabled={not draft.has_stroke()}
-      on.click={if @work?.finished() is some(hunt) { controls.hide(hunt) }}
+      on.click={if @work?.finished() is some(hunt) { session.hide(hunt) }}
     >
       <Icon name={icons.eye_off}/>"Hide them"
     </button>

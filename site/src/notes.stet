@@ -6,12 +6,14 @@ import ./secrets
 import ./tray { Totals }
 import ./world { World }
 
+const no_liquid = Totals { acid: 0, alkali: 0, salt: 0 }
+
 // `found` has places in `names`, in the order that they were found.
 var names: List<Text> = []
 var found: List<Int> = []
 var final_score: Score? = none
 var has_played = false
-var totals = Totals { acid: 0, alkali: 0, salt: 0 }
+var totals = no_liquid
 
 // The frame time of the next count, in milliseconds.
 var next_count = 0.0
@@ -28,6 +30,10 @@ pub fn take_from(world: World, now: F64) {
   @names = world.secrets.map(secret => secret.name)
   secrets.list_found(edit @found, world.secrets)
   @final_score = world.score
+}
+
+pub fn show_empty_jelly() {
+  if @totals != no_liquid or not @names.is_empty() { (@totals, @names) = (no_liquid, []) }
 }
 
 pub view Invitation() {

@@ -19,7 +19,9 @@ pub fn take_from(world: World, viewport: Viewport) {
   if latest != @shown { @shown = latest }
 }
 
-pub fn hide() { @shown = none }
+pub fn hide() {
+  if @shown is not none { @shown = none }
+}
 
 // The child may pour a fresh tray under a tester that's kept still, and no move would say where
 // that is.

@@ -1,10 +1,11 @@
-// Draws the world, from the tablecloth up.
+// Draws the world, or a hunt that's being made, from the tablecloth up.
 import browser
 import gpu
 import graphics { Frame, RenderPass, Texture }
 import shading { Quad, Vec2 }
 import ./dropper
 import ./easel
+import ./hand { Hand }
 import ./jelly
 import ./kitchen
 import ./layout { Viewport }
@@ -12,33 +13,61 @@ import ./lump
 import ./probe
 import ./shapes
 import ./stencil { Stencil }
-import ./surface
+import ./surface { Surface }
 import ./world { World }
 
-// There's only a stencil while a hunt is being made.
-pub fn draw(world: World, stencil: read Stencil?, canvas: HTMLCanvasElement, viewport: Viewport) {
-  var frame = Frame.new(canvas)
-  size = world.tray.size()
-  camera = viewport.camera
-  pixel_size = camera.size.y / F32(frame.height)
-  dyes = jelly.chart(edit frame, world.tray, world.secrets, gpu.Buffer.of(world.veins))
-  top = world.surface.chart(edit frame, size)
-  strokes = stencil.map(shown => easel.chart(edit frame, shown))
+pub fn draw_world(world: World, canvas: HTMLCanvasElement, viewport: Viewport) {
+  var frame = frame_on(canvas)
+  (grid, pixel_size) = (world.tray.grid(), pixel_size_in(frame, viewport))
+  tints = jelly.tints_of(world.tray, world.secrets)
+  dyes = jelly.chart(edit frame, grid, gpu.Buffer.of(tints), gpu.Buffer.of(world.veins))
+  top = world.surface.chart(edit frame, grid.size())
 
   frame.render_to_screen(shading.white, (edit pass) => {
-    pass.camera = camera
-    draw_tray(edit pass, size, dyes, top, pixel_size)
-    if strokes is some(chart) {
-      pass.fill_with_alpha(
-        :alpha,
-        pixel => easel.color_at(pixel.position_2d(), size, chart, pixel_size),
-      )
-    }
-
+    pass.camera = viewport.camera
+    draw_tray(edit pass, grid.size(), dyes, top, pixel_size)
     draw_bubbles(edit pass, world, pixel_size)
     draw_lumps(edit pass, world, pixel_size)
-    draw_hands(edit pass, world, pixel_size)
+    draw_drops(edit pass, world, pixel_size)
+    draw_droppers(edit pass, world.hands(), pixel_size)
+    draw_probe(edit pass, world.player, pixel_size)
   })
+}
+
+// A hunt that's being made lies on jelly that has no color and no ripples.
+pub fn draw_draft(
+  stencil: Stencil,
+  veins: [F32],
+  hand: Hand,
+  canvas: HTMLCanvasElement,
+  viewport: Viewport,
+) {
+  var frame = frame_on(canvas)
+  (grid, size, pixel_size) = (stencil.grid(), stencil.size(), pixel_size_in(frame, viewport))
+  tints = List.filled(grid.cell_count(), F32(0))
+  dyes = jelly.chart(edit frame, grid, gpu.Buffer.of(tints), gpu.Buffer.of(veins))
+  top = Surface().chart(edit frame, size)
+  strokes = easel.chart(edit frame, stencil)
+
+  frame.render_to_screen(shading.white, (edit pass) => {
+    pass.camera = viewport.camera
+    draw_tray(edit pass, size, dyes, top, pixel_size)
+    pass.fill_with_alpha(
+      :alpha,
+      pixel => easel.color_at(pixel.position_2d(), size, strokes, pixel_size),
+    )
+    draw_droppers(edit pass, [hand], pixel_size)
+  })
+}
+
+fn frame_on(canvas: HTMLCanvasElement) -> Frame {
+  graphics.resize_to_display(canvas)
+  Frame.new(canvas)
+}
+
+// The size of one pixel, in cells.
+fn pixel_size_in(frame: Frame, viewport: Viewport) -> F32 {
+  viewport.camera.size.y / F32(frame.height)
 }
 
 fn draw_tray(edit pass: RenderPass, size: Vec2, dyes: Texture, top: Texture, pixel_size: F32) {
@@ -80,21 +109,27 @@ fn draw_lumps(edit pass: RenderPass, world: World, pixel_size: F32) {
   )
 }
 
-fn draw_hands(edit pass: RenderPass, world: World, pixel_size: F32) {
+fn draw_drops(edit pass: RenderPass, world: World, pixel_size: F32) {
   pass.draw_quads(
     gpu.Buffer.of(world.drops.map(drop => drop.bead())),
     :alpha,
     bead => Quad.square(bead.center, bead.radius + 1),
     (pixel, bead) => bead.color_at(pixel.position_2d(), pixel_size),
   )
+}
+
+fn draw_droppers(edit pass: RenderPass, hands: [Hand], pixel_size: F32) {
   pass.draw_quads(
-    gpu.Buffer.of(world.hands().flat_map(dropper.held_by)),
+    gpu.Buffer.of(hands.flat_map(dropper.held_by)),
     :alpha,
     held => held.quad(),
     (pixel, held) => held.color_at(pixel.position_2d(), pixel_size),
   )
+}
+
+fn draw_probe(edit pass: RenderPass, hand: Hand, pixel_size: F32) {
   pass.draw_quads(
-    gpu.Buffer.of(probe.held_by(world.player)),
+    gpu.Buffer.of(probe.held_by(hand)),
     :alpha,
     held => held.quad(),
     (pixel, held) => held.color_at(pixel.position_2d(), pixel_size),

@@ -4,8 +4,8 @@ import icons { Icon }
 import widgets/dialog
 import widgets/toasts
 import ./address
-import ./controls
 import ./link
+import ./session
 
 // A browser may refuse, or never answer.
 pub port Copier {
@@ -26,7 +26,7 @@ var uncopied: Text? = none
 action copy_link() {
   skip if running
 
-  :hunting(hunt) = controls.activity else return
+  :hunting(hunt) = session.activity else return
   text = link.to(address.of_page(), hunt)
   if await Copier.put(text) is :copied {
     toasts.show("The link is copied. Send it to a friend!", kind: :success)
@@ -36,14 +36,14 @@ action copy_link() {
 }
 
 pub view CopyLink() {
-  if controls.activity is :hunting(_) {
+  if session.activity is :hunting(_) {
     <button class="copy-link" on.click={copy_link()}><Icon name={icons.link}/>"Copy link"</button>
   }
 }
 
 pub view Messages() {
   <div role="alert">
-    if controls.activity is :damaged_link {
+    if session.activity is :damaged_link {
       <p class="ribbon damage">
         <Icon name={icons.unlink}/>"This link is damaged, so here's a garden instead."
       </p>
