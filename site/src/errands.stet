@@ -38,7 +38,7 @@ pub fn find_need(tray: Tray, time: F32, may_peek: Bool, edit rng: Rng) -> Need {
 // One drop to help a drawing out, if any needs it. The tide is slow to get behind a drawing, and
 // too weak to bring back one that has melted.
 pub fn bring_out(tray: Tray, hidden: [Secret], time: F32, edit rng: Rng) -> Errand? {
-  flaws = hidden.flat_map(secret => secret.flaws_in(tray))
+  flaws = hidden.flat_map(secret => flaws_of(secret, tray))
   if flaws.is_empty() { return none }
 
   index = flaws[rng.below(flaws.size)]
@@ -46,6 +46,17 @@ pub fn bring_out(tray: Tray, hidden: [Secret], time: F32, edit rng: Rng) -> Erra
   tint = tray.cells[index].tint()
   wanted = if tint.abs() < visible_tint { shortfall(tray, at, time) } else { -F32(tint) }
   drip(at, if wanted > 0 { :acid } else { :alkali }, 0.1)
+}
+
+// The cells that keep a secret from being found, if it's nearly found or has melted unseen.
+fn flaws_of(secret: Secret, tray: Tray) -> List<Size> {
+  if secret.is_found { return [] }
+  if not secret.is_whole_in(tray) {
+    return secret.outline.filter(index => tray.cells[index].tint() != 0)
+  }
+
+  gaps = secret.surround.cells.filter(index => not secrets.is_colored(tray, index))
+  if gaps.size * 3 <= secret.surround.cells.size { gaps } else { [] }
 }
 
 // The child knows where the drawings are, and tries not to drip right on them.

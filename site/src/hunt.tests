@@ -77,7 +77,7 @@ fn search(edit world: World) {
   width = world.tray.width
   for _ in 0..600 {
     secret = world.secrets.first_where(secret => not secret.is_found) else return
-    gaps = secret.surround.filter(index => world.tray.cells[index].tint() < 90)
+    gaps = secret.surround.cells.filter(index => world.tray.cells[index].tint() < 90)
     index = gaps.first() else panic("it has melted before it was found")
     drip(edit world, :juice, vec2(F32(index % width), F32(index / width)) + 0.5)
     for _ in 0..11 { world.step() }
@@ -148,7 +148,9 @@ fn sight_of(world: World) -> (List<Int>, Vec2) {
 }
 
 fn is_reached(world: World) -> Bool {
-  world.secrets.any(secret => secret.surround.any(index => world.tray.cells[index].balance != 0))
+  world.secrets.any(
+    secret => secret.surround.cells.any(index => world.tray.cells[index].balance != 0)
+  )
 }
 
 test "until color reaches a secret, the jelly and the child do just what they would without it" {

@@ -11,17 +11,18 @@ import ./grid { Grid }
 import ./kitchen { beyond_jelly, shadow_direction }
 import ./secrets { Secret }
 import ./shapes { coverage }
+import ./slivers { Slivers }
 import ./tray { Tray }
 
 const pith = srgb(0x40224e)
 const ring_count: F32 = 10
 const blur: F32 = 0.4
 
-// The tint that each cell is drawn with.
-pub fn tints_of(tray: Tray, hidden: [Secret]) -> List<F32> {
+// The tint that each cell is drawn with. It's purple on the fringe of a sliver.
+pub fn tints_of(tray: Tray, secrets: [Secret], thin: [Slivers]) -> List<F32> {
   var shown = tray.cells.map(cell => F32(cell.tint()))
-  for secret in hidden {
-    for index in secret.halo_in(tray) { shown[index] = 0 }
+  for slivers in thin {
+    for index in slivers.fringe_in(tray, secrets) { shown[index] = 0 }
   }
 
   shown

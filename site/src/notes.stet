@@ -1,8 +1,8 @@
 // What the page says about the world.
 import icons { Icon }
 import ./figures { written }
+import ./finds
 import ./score { Score }
-import ./secrets
 import ./tray { Totals }
 import ./world { World }
 
@@ -28,7 +28,7 @@ pub fn take_from(world: World, now: F64) {
   @totals = world.tray.totals()
   if world.is_touched { @has_played = true }
   @names = world.secrets.map(secret => secret.name)
-  secrets.list_found(edit @found, world.secrets)
+  finds.list_found(edit @found, world.secrets)
   @final_score = world.score
 }
 

@@ -3,7 +3,8 @@ import math
 import random { Rng }
 import shading { Vec2, direction, vec2 }
 import ./cell { Liquid }
-import ./secrets { Drawing, Secret }
+import ./drawings { Drawing, Placed }
+import ./secrets { Secret }
 import ./splash { Splash }
 import ./stained_glass
 import ./tray { Tray }
@@ -30,18 +31,18 @@ pub table drawings_in(recipe: Recipe) -> List<Drawing> {
 
 // Paints a new tray's buffer, and gives it a start, so that there's something to see at once.
 pub fn Recipe.prepare(self, edit tray: Tray, edit rng: Rng) -> List<Secret> {
-  hidden = secrets.hide(edit tray, drawings_in(self), edit rng)
+  placed = drawings.hide(edit tray, drawings_in(self), edit rng)
   match self {
-    :garden | :sea => give_away(edit tray, hidden[1])
+    :garden | :sea => give_away(edit tray, placed[1])
     :glass => {
       stained_glass.paint(edit tray)
       color_rose(edit tray)
     }
-    :plain => return hidden
+    :plain => return []
   }
 
   for _ in 0..90 { tray.spread() }
-  hidden
+  placed.map(drawing => drawing.secret)
 }
 
 fn bloom(edit tray: Tray, liquid: Liquid, at: Vec2, radius: F32, strength: F32) {
@@ -51,8 +52,8 @@ fn bloom(edit tray: Tray, liquid: Liquid, at: Vec2, radius: F32, strength: F32) 
 // One drawing is shown in a bloom that's half pink and half green, and four small ones hint that
 // there are more. They go on spreading for minutes, so they're weak enough to die out before they
 // get round another drawing.
-fn give_away(edit tray: Tray, secret: Secret) {
-  halo = Splash { at: secret.center, radius: secret.radius * 1.35, strength: 13_000 }
+fn give_away(edit tray: Tray, drawing: Placed) {
+  halo = Splash { at: drawing.center, radius: drawing.radius * 1.35, strength: 13_000 }
   halo.each_dose(tray.grid(), (index, at, dose) => {
     _ = tray.pour(index, if (at - halo.at).dot(vec2(3, 1)) < 0 { :acid } else { :alkali }, dose)
   })

@@ -19,7 +19,7 @@ import ./world { World }
 pub fn draw_world(world: World, canvas: HTMLCanvasElement, viewport: Viewport) {
   var frame = frame_on(canvas)
   (grid, pixel_size) = (world.tray.grid(), pixel_size_in(frame, viewport))
-  tints = jelly.tints_of(world.tray, world.secrets)
+  tints = jelly.tints_of(world.tray, world.secrets, world.slivers)
   dyes = jelly.chart(edit frame, grid, gpu.Buffer.of(tints), gpu.Buffer.of(world.veins))
   top = world.surface.chart(edit frame, grid.size())
 

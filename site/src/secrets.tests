@@ -1,4 +1,7 @@
+import random
+import shading { vec2 }
 import ./cell { Dose, Liquid }
+import ./drawings { Drawing }
 import ./layout
 import ./recipes { Recipe }
 import ./tray { Grain }
@@ -17,7 +20,8 @@ test "a secret is found while it's an island: not before, nor once its buffer is
   (width, height) = each((289, 131), (195, 195), (144, 262))
   var tray = Tray.new(width, height, (_, _) => Grain { capacity: 0, ease: 64 })
   var rng = random.new(each(1, 2))
-  hidden = hide(edit tray, each(Drawing.all[..6], Drawing.all[6..]), edit rng)
+  hidden = drawings.hide(edit tray, each(Drawing.all[..6], Drawing.all[6..]), edit rng)
+    .map(placed => placed.secret)
   expect hidden.size == 6 and hidden.all(secret => not is_found_in(secret, tray))
 
   wash(edit tray, :acid, 5000)
@@ -34,7 +38,7 @@ test "a secret is found while it's an island: not before, nor once its buffer is
 test "a trace of color that's drawn as purple doesn't find a secret" {
   var tray = Tray.new(266, 142, (_, _) => Grain { capacity: 0, ease: 64 })
   var rng = random.new(1)
-  hidden = hide(edit tray, Drawing.all[..6], edit rng)
+  hidden = drawings.hide(edit tray, Drawing.all[..6], edit rng).map(placed => placed.secret)
   wash(edit tray, each(Liquid.acid, Liquid.alkali), 40)
   expect hidden.all(secret => not is_found_in(secret, tray))
 }
@@ -46,18 +50,9 @@ test "the faintest color that counts is far from purple" {
   expect colors.at_level(colors.level_of(blue)).b > colors.purple.b * 2
 }
 
-test "no drawing touches another, or the tray's wall" {
-  (width, height) = each((289, 131), (195, 195), (196, 194), (144, 262))
-  var tray = Tray.new(width, height, (_, _) => Grain { capacity: 0, ease: 64 })
-  var rng = random.new(each(0..4))
-  painted = hide(edit tray, each(Drawing.all[..6], Drawing.all[6..]), edit rng)
-    .flat_map(secret => secret.outline)
-  expect Set.of(painted).size == painted.size > 2000
-  expect painted.all(index => 0 < index % width < width - 1 and 0 < index / width < height - 1)
-}
-
 fn percent_round(secret: Secret, tray: Tray, is_counted: fn(Int) -> Bool) -> Int {
-  secret.surround.count(index => is_counted(tray.cells[index].tint())) * 100 / secret.surround.size
+  secret.surround.cells.count(index => is_counted(tray.cells[index].tint())) * 100
+    / secret.surround.cells.size
 }
 
 type Pixels = Int where 200 <= it <= 2000
@@ -100,13 +95,7 @@ test "left alone, the opening colors never get two thirds of the way round anoth
 }
 
 fn two_row_secret() -> Secret {
-  Secret {
-    name: "crab",
-    center: vec2(5, 1),
-    radius: 5,
-    outline: List.filled_by(10, k => k),
-    surround: List.filled_by(10, k => 10 + k),
-  }
+  Secret("crab", List.filled_by(10, k => k), Surround([List.filled_by(10, k => 10 + k)]))
 }
 
 test "a secret needs six tenths of its outline purple, and nine tenths of its surround colored" {
@@ -118,45 +107,4 @@ test "a secret needs six tenths of its outline purple, and nine tenths of its su
   }
 
   expect is_found_in(two_row_secret(), tray) == is_found
-}
-
-test "a secret's flaws are its last gaps, or else the cells of its outline that have melted" {
-  (purple, colored, flaws) =
-    each((6, 6, List<Int>()), (6, 7, [17, 18, 19]), (5, 7, [5, 6, 7, 8, 9]))
-  var tray = Tray.new(10, 2, (_, _) => Grain { capacity: 0, ease: 64 })
-  for index in purple..10 + colored { _ = tray.pour(index, :acid, 500) }
-  expect two_row_secret().flaws_in(tray).map(index => Int(index)) == flaws
-  expect Secret { ..two_row_secret(), is_found: true }.flaws_in(tray).is_empty()
-}
-
-test "two secrets that share a name are each listed, in the order that they were found" {
-  (hidden, shown) = (two_row_secret(), Secret { ..two_row_secret(), is_found: true })
-  var found = List<Int>()
-  list_found(edit found, [hidden, shown, hidden])
-  list_found(edit found, [shown, shown, hidden])
-  expect found == [1, 0]
-}
-
-fn rabbit_row(y: Int) -> Text {
-  places = List.filled_by(32, x => vec2(F32(x) / 15, F32(y) / 7.5) - 1.04)
-  places.map(at => if distance_to(:rabbit, at) <= 0 { "#" } else { "." }).join("")
-}
-
-test "the drawing that's called a rabbit is one" {
-  expect List.filled_by(14, k => rabbit_row(k + 1)).join("\n") == """
-    ......................##........
-    ..............###....###........
-    ...............####..###........
-    ................####.###........
-    .................#######........
-    ...................########.....
-    ..................##########....
-    ...........#################....
-    ........###################.....
-    ......#################.........
-    ...####################.........
-    ..#####################.........
-    ..####.##############...........
-    ........##################......
-    """
 }

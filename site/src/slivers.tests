@@ -158,16 +158,19 @@ test "only a secret's thin parts are widened, once color has reached it and unti
   draft.begin_secret()
   draw(edit draft, [(50, -2), (54, -2)])
   world = World.of_hunt(draft.hunt)
-  (thick, thin) = (world.secrets[0], world.secrets[1])
+  [thin] = world.slivers else panic("the ring has no thin part")
+  outline = world.secrets[1].outline
+  expect thin.place == 1 and outline.size == 7
+
   var tray = copy world.tray
   _ = tray.pour(2 * 60 + 52, :acid, 5000)
-  expect thin.halo_in(tray).is_empty()
+  expect thin.fringe_in(tray, world.secrets).is_empty()
 
+  // By a wall, it's five cells deep.
   for index in 0..tray.cells.size { _ = tray.pour(index, :acid, 5000) }
-  expect thick.halo_in(tray).is_empty() and thin.outline.size == 7
-  expect Set.of(thin.halo_in(tray))
+  expect Set.of(thin.fringe_in(tray, world.secrets))
     == Set.of(List.filled_by(9 * 5, k => Size(k / 9 * 60 + 48 + k % 9)))
 
-  for index in thin.outline { _ = tray.pour(index, :acid, 56_000) }
-  expect thin.halo_in(tray).is_empty()
+  for index in outline { _ = tray.pour(index, :acid, 56_000) }
+  expect thin.fringe_in(tray, world.secrets).is_empty()
 }

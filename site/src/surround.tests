@@ -1,8 +1,10 @@
 // The tray is 60 cells by 40.
 fn surround_of(is_painted: fn(Int, Int) -> Bool) -> List<(Int, Int)> {
   cells = List.filled_by(60 * 40, index => Size(index))
-  of(cells.filter(index => is_painted(index % 60, index / 60)), Grid { width: 60, height: 40 })
-    .flat_map(shore => shore.map(index => (index % 60, index / 60)))
+  of(cells.filter(index => is_painted(index % 60, index / 60)), Grid {
+    width: 60,
+    height: 40,
+  }).cells.map(index => (index % 60, index / 60))
 }
 
 // How far a cell is from (30, y), going round a square.
@@ -51,9 +53,9 @@ test "hatching over the whole tray is surrounded between its lines" {
   expect surround_of((x, _) => x % 3 == 0).size == 40 * 40
 }
 
-test "a side has at least a quarter as much of the band as the longest" {
-  shores = [9, 40, 10].map(size => List.filled(size, Size(0)))
-  expect sides_among(shores).map(side => side.size) == [40, 10]
+test "a large piece has at least a quarter as much of the surround as the longest" {
+  pieces = [9, 40, 10].map(size => List.filled(size, Size(0)))
+  expect Surround(pieces).large_pieces.map(piece => piece.size) == [40, 10]
 }
 
 // A stroke runs across or down, at least eight cells from the walls beside it. Its ends may be

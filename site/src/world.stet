@@ -11,12 +11,15 @@ import ./fizz { Fizz }
 import ./grain
 import ./grid { Grid, Side }
 import ./hand { Hand, Use }
+import ./hiding
 import ./hunt { Hunt }
 import ./lump { Lump }
+import ./reach
 import ./reading { Reading }
 import ./recipes { Recipe }
 import ./score { Score, Who }
 import ./secrets { Secret }
+import ./slivers { Slivers }
 import ./splash
 import ./surface { Surface }
 import ./tray {
@@ -29,13 +32,14 @@ const spreads_per_step = 2
 // When there are this many, laying another takes the oldest away.
 const max_lumps = 16
 
-// `veins` has a number for each cell, which only the picture needs. `tally` counts all the time,
-// and `score` is what it stood at when the last secret was found. `painted` has the cells that a
-// dropper of buffer has gone over, even those whose own buffer was stronger.
+// Only the picture needs `veins`, which has a number for each cell, and `slivers`. `tally` counts
+// all the time, and `score` is what it stood at when the last secret was found. `painted` has the
+// cells that a dropper of buffer has gone over, even those whose own buffer was stronger.
 pub type World {
   pub readonly tray: Tray,
   pub readonly veins: List<F32>,
   pub readonly secrets: List<Secret>,
+  pub readonly slivers: List<Slivers> = [],
   pub player: Hand,
   pub readonly child: Child,
   pub may_child_play: Bool = false,
@@ -65,13 +69,15 @@ pub fn World.of_hunt(hunt: Hunt) -> World {
   claim result.tally == Score {} and result.score is none
   claim result.child.game == :hunting and not result.may_child_play
 
-  poured(
+  var world = poured(
     hunt.width,
     hunt.height,
     hunt.seed,
     :hunting,
-    (edit tray, edit _) => secrets.hide_hunt(edit tray, hunt),
+    (edit tray, edit _) => hiding.hide(edit tray, hunt),
   )
+  world.slivers = slivers.of(world.secrets, world.tray.grid())
+  world
 }
 
 fn poured(
@@ -325,7 +331,7 @@ pub fn World.reading(self) -> Reading? {
   // It's the reading of the cell at the tip, unless that's in a secret that a hunt has to keep.
   spec tip = @tray.index_under(@player.at)
   spec is_kept = @child.game == :hunting and not @painted.has(tip) and any secret in @secrets {
-    secret.outline.has(tip) and secrets.is_untouched(secret, @tray)
+    secret.outline.has(tip) and reach.is_untouched(secret, @tray)
   }
 
   claim if result is some(said) {
@@ -350,7 +356,7 @@ pub fn World.reading(self) -> Reading? {
 fn World.keeps_secret(self, index: Size) -> Bool {
   @child.game == :hunting
     and not @painted.has(index)
-    and @secrets.any(secret => secret.outline.has(index) and not secret.is_reached_in(@tray))
+    and @secrets.any(secret => secret.outline.has(index) and not reach.is_reached(secret, @tray))
 }
 
 spec fn counts_only_for(who: Who, was: Score, now: Score) -> Bool {

@@ -1,6 +1,7 @@
 import math
 import shading { vec2 }
 import ./draft { Draft, draw }
+import ./drawings
 import ./layout
 import ./tool { Tool }
 
@@ -215,13 +216,21 @@ test "a tray of secrets that's left alone still has one found after three minute
   expect world.found().count(is_found => is_found) == 1
 }
 
+// A fresh world's first random choices go to its drawings, so the same seed puts them in the same
+// places.
+fn centers_of_drawings(width: Side, height: Side, recipe: Recipe, seed: u16) -> List<Vec2> {
+  var tray = World.new(width, height, :plain, seed).tray, rng = random.new(seed)
+  drawings.hide(edit tray, recipes.drawings_in(recipe), edit rng).map(placed => placed.center)
+}
+
 test "one ring of drops round a hidden drawing finds it, whichever it is" {
   set_time_limit(10m)
-  fresh = World.new(266, 142, each(Recipe.garden, Recipe.sea), 1)
+  recipe = each(Recipe.garden, Recipe.sea)
+  (fresh, centers) = (World.new(266, 142, recipe, 1), centers_of_drawings(266, 142, recipe, 1))
   for k in [0, 2, 3, 4, 5] {
     var world = copy fresh
     for turn in 0..12 {
-      at = world.secrets[k].center + shading.direction(F32(turn) * math.tau / 12) * 28
+      at = centers[k] + shading.direction(F32(turn) * math.tau / 12) * 28
       world.tap(:juice, at.x, at.y)
     }
 
@@ -236,9 +245,10 @@ test "given time, the child finds every secret" {
 
   // In the second run, one drawing has melted before anyone has seen it.
   if each(false, true) {
-    world.tray.grid().each_cell_near(world.secrets[5].center, 33, (index, _) => {
-      if world.tray.cells[index].capacity == 60_000 { _ = world.tray.pour(index, :acid, 65_000) }
-    })
+    world.tray.grid()
+      .each_cell_near(centers_of_drawings(281, 134, :garden, 1)[5], 33, (index, _) => {
+        if world.tray.cells[index].capacity == 60_000 { _ = world.tray.pour(index, :acid, 65_000) }
+      })
   }
 
   world.may_child_play = true

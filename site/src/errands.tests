@@ -1,0 +1,19 @@
+import ./surround { Surround }
+import ./tray { Grain }
+
+test "a secret's flaws are its last gaps, or else the cells of its outline that have melted" {
+  (purple, colored, flaws) =
+    each((6, 6, List<Int>()), (6, 7, [17, 18, 19]), (5, 7, [5, 6, 7, 8, 9]))
+  fresh = Tray.new(10, 2, (_, _) => Grain { capacity: 0, ease: 64 })
+  var tray = copy fresh
+  var secret =
+    Secret("crab", List.filled_by(10, k => k), Surround([List.filled_by(10, k => 10 + k)]))
+  for index in purple..10 + colored { _ = tray.pour(index, :acid, 500) }
+  expect flaws_of(secret, tray).map(index => Int(index)) == flaws
+
+  // One that has been found has none, whatever has become of it since.
+  var earlier = copy fresh
+  for index in 10..20 { _ = earlier.pour(index, :acid, 500) }
+  secret.look_in(earlier)
+  expect secret.is_found and flaws_of(secret, tray).is_empty()
+}
