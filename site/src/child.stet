@@ -8,7 +8,10 @@ import ./secrets { Secret }
 import ./tray { Tray }
 
 // It waits this many seconds after someone else's turn.
-pub const patience: F32 = 10
+const patience: F32 = 10
+
+// Once it's switched on again, it begins this soon, so that the switch is seen to work.
+const eagerness: F32 = 0.5
 
 // It tires of a tray after this many seconds.
 const attention_span = 180.0
@@ -39,7 +42,12 @@ pub fn Child.new(at: Vec2, game: Game) -> Child { Child { hand: Hand(at), game }
 
 pub fn Child.is_bored(self) -> Bool { @game != :hunting and @seconds_played > attention_span }
 
-pub fn Child.step_aside(edit self, seconds: F32) {
+pub fn Child.give_a_turn(edit self) { @step_aside(patience) }
+
+// This takes the place of each step while it's switched off.
+pub fn Child.sit_out(edit self) { @step_aside(eagerness) }
+
+fn Child.step_aside(edit self, seconds: F32) {
   (@plan, @progress, @seconds_to_wait) = ([], none, seconds)
   @hand.leave()
 }

@@ -1,15 +1,14 @@
 // Draws a glass dropper with a rubber bulb, and the drops that fall from it.
 import shading { Quad, Rgb, Rgba, Vec2, abs, mix, saturate, smoothstep, srgb, vec2, white }
 import ./cell { Liquid }
+import ./drop { Drop, fall_seconds }
 import ./hand { Hand }
 import ./kitchen { shadow_direction }
-import ./score { Who }
 import ./shapes { coverage }
 
 // The tip hovers this far from the place that it's aimed at.
 const hover = vec2(2, -8)
 const length: F32 = 44
-pub const fall_seconds: F32 = 0.16
 
 // `lean` is the direction from the tip to the bulb.
 pub data Dropper {
@@ -94,18 +93,15 @@ pub fn rounded(color: Rgb, across: F32, edge: F32) -> Rgb {
   color * (0.85 - across * 0.3 - smoothstep(-0.7, 0, edge) * 0.2) + gleam * 0.5
 }
 
-// `at` is where it will land.
-pub data Drop { at: Vec2, liquid: Liquid, who: Who, age: F32 = 0 }
-
 // A round bead of liquid, as it's drawn.
 pub data Bead { center: Vec2, radius: F32, color: Rgb }
 
-pub fn Drop.bead(self) -> Bead {
-  fallen = saturate(@age / fall_seconds)
+pub fn bead_of(drop: Drop) -> Bead {
+  fallen = saturate(drop.age / fall_seconds)
   Bead {
-    center: @at + hover * (1 - fallen * fallen),
+    center: drop.at + hover * (1 - fallen * fallen),
     radius: 1 + fallen,
-    color: srgb(contents_of(@liquid)),
+    color: srgb(contents_of(drop.liquid)),
   }
 }
 

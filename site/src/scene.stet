@@ -111,7 +111,7 @@ fn draw_lumps(edit pass: RenderPass, world: World, pixel_size: F32) {
 
 fn draw_drops(edit pass: RenderPass, world: World, pixel_size: F32) {
   pass.draw_quads(
-    gpu.Buffer.of(world.drops.map(drop => drop.bead())),
+    gpu.Buffer.of(world.drops.map(dropper.bead_of)),
     :alpha,
     bead => Quad.square(bead.center, bead.radius + 1),
     (pixel, bead) => bead.color_at(pixel.position_2d(), pixel_size),

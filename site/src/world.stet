@@ -6,7 +6,7 @@ import ./brush
 import ./cell { Liquid }
 import ./chance
 import ./child { Child, Game }
-import ./dropper { Drop }
+import ./drop { Drop, fall_seconds }
 import ./fizz { Fizz }
 import ./grain
 import ./grid { Grid, Side }
@@ -22,6 +22,7 @@ import ./secrets { Secret }
 import ./slivers { Slivers }
 import ./splash
 import ./surface { Surface }
+import ./tester { Tester }
 import ./tray {
   Tray, added, adds_only, difference, has_as_much_room, has_same_buffer, has_same_liquid, room_for,
 }
@@ -32,9 +33,8 @@ const spreads_per_step = 2
 // When there are this many, laying another takes the oldest away.
 const max_lumps = 16
 
-// Only the picture needs `veins`, which has a number for each cell, and `slivers`. `tally` counts
-// all the time, and `score` is what it stood at when the last secret was found. `painted` has the
-// cells that a dropper of buffer has gone over, even those whose own buffer was stronger.
+// `tally` counts all the time, and `score` is what it stood at when the last secret was found. Only
+// the picture needs `veins`, which has a number for each cell, and `slivers`.
 pub type World {
   pub readonly tray: Tray,
   pub readonly veins: List<F32>,
@@ -50,7 +50,7 @@ pub type World {
   pub readonly is_touched: Bool = false,
   pub readonly tally: Score = Score {},
   pub readonly score: Score? = none,
-  painted: Set<Size> = Set(),
+  tester: Tester = Tester(keeps_secrets: false),
   rng: Rng,
 }
   claim @lumps.size <= 16
@@ -68,6 +68,7 @@ pub fn World.of_hunt(hunt: Hunt) -> World {
   claim every secret in result.secrets { not secret.is_found }
   claim result.tally == Score {} and result.score is none
   claim result.child.game == :hunting and not result.may_child_play
+  claim result.tester.keeps_secrets
 
   var world = poured(
     hunt.width,
@@ -76,6 +77,7 @@ pub fn World.of_hunt(hunt: Hunt) -> World {
     :hunting,
     (edit tray, edit _) => hiding.hide(edit tray, hunt),
   )
+  world.tester = Tester(keeps_secrets: true)
   world.slivers = slivers.of(world.secrets, world.tray.grid())
   world
 }
@@ -187,8 +189,8 @@ pub fn World.step(edit self) {
       none
     })
 
-  // A hunt stays a hunt, so it's never played out.
-  claim @child.game == old @child.game
+  // A hunt stays a hunt, so it's never played out, and the tester goes on keeping its secrets.
+  claim @child.game == old @child.game and @tester.keeps_secrets == old @tester.keeps_secrets
 
   @move_hands()
   @land_drops()
@@ -205,8 +207,8 @@ fn World.score_now(self) -> Score? {
   if @score is none and is_all_found { @tally } else { @score }
 }
 
-spec fn is_landing(drop: Drop) -> Bool { drop.age + step_seconds >= dropper.fall_seconds }
-spec fn is_falling(drop: Drop) -> Bool { drop.age + step_seconds < dropper.fall_seconds }
+spec fn is_landing(drop: Drop) -> Bool { drop.age + step_seconds >= fall_seconds }
+spec fn is_falling(drop: Drop) -> Bool { drop.age + step_seconds < fall_seconds }
 
 spec fn landing(drops: [Drop], liquid: Liquid) -> Int {
   drops.count(drop => drop.liquid == liquid and is_landing(drop))
@@ -302,7 +304,7 @@ fn World.move_hands(edit self) {
   if @may_child_play {
     @child.step(@tray, @secrets, @lumps.size, step_seconds, edit @rng)
   } else {
-    @child.step_aside(0.5)
+    @child.sit_out()
   }
 
   _ = @apply_all(@child.hand.step(step_seconds), :child)
@@ -311,7 +313,7 @@ fn World.move_hands(edit self) {
   if has_drawn { @may_child_play = false }
 }
 
-pub fn World.give_player_a_turn(edit self) { @child.step_aside(child.patience) }
+pub fn World.give_player_a_turn(edit self) { @child.give_a_turn() }
 
 // A tray that only the child has played with may be thrown out. One that a person touched never is,
 // and nor is a hunt.
@@ -330,7 +332,7 @@ pub fn World.reading(self) -> Reading? {
 
   // It's the reading of the cell at the tip, unless that's in a secret that a hunt has to keep.
   spec tip = @tray.index_under(@player.at)
-  spec is_kept = @child.game == :hunting and not @painted.has(tip) and any secret in @secrets {
+  spec is_kept = @tester.keeps_secrets and not @tester.painted.has(tip) and any secret in @secrets {
     secret.outline.has(tip) and reach.is_untouched(secret, @tray)
   }
 
@@ -347,16 +349,7 @@ pub fn World.reading(self) -> Reading? {
     return none
   }
 
-  index = @tray.index_under(@player.at)
-  if @keeps_secret(index) { Reading.neither } else { reading.of(@tray.cells[index]) }
-}
-
-// A hunt's secret passes for bare jelly until color reaches it. Where it's been painted over, it
-// passes for that paint, or it would show as a gap in the line.
-fn World.keeps_secret(self, index: Size) -> Bool {
-  @child.game == :hunting
-    and not @painted.has(index)
-    and @secrets.any(secret => secret.outline.has(index) and not reach.is_reached(secret, @tray))
+  @tester.read(@tray, @secrets, @tray.index_under(@player.at))
 }
 
 spec fn counts_only_for(who: Who, was: Score, now: Score) -> Bool {
@@ -434,7 +427,7 @@ fn World.apply(edit self, use: Use, who: Who) -> Bool {
   match use.tool.effect {
     :paint => {
       @surface.wet(use.from, use.at)
-      brush.each_cell_along(@tray.grid(), use.from, use.at, index => { _ = @painted.add(index) })
+      @tester.note_stroke(@tray.grid(), use.from, use.at)
       return brush.paint(edit @tray, use.from, use.at)
     }
     :sense => {}
@@ -500,14 +493,14 @@ fn World.land_drops(edit self) {
     invariant splash.pour_drop.calls.size == (old @drops)[..index].count(is_landing)
 
     drop.age += step_seconds
-    if drop.age >= dropper.fall_seconds {
+    if drop.age >= fall_seconds {
       splash.pour_drop(edit @tray, drop.liquid, splash.of_drop(drop.at, edit @rng))
       @surface.disturb(drop.at)
       @tally.count_drop(drop.who)
     }
   }
 
-  @drops.retain(drop => drop.age < dropper.fall_seconds)
+  @drops.retain(drop => drop.age < fall_seconds)
 }
 
 fn World.dissolve_lumps(edit self) {
