@@ -1,26 +1,14 @@
 // The drawings, the veins and the child's choices are random. What these tests expect has to hold
 // for any of them, so a test looks for such a thing, and doesn't name its place.
 import test_tabs { BrowserTab, becomes_true, css, open_tab, role, wait }
-import ./keys
-import ./looking {
-  Hue, draw_line, hue_at, is_child_on, look, open_garden, open_page, open_plain_tray, pour_fresh,
-  pixel, press_at,
+import ./recipes { Recipe }
+import ./helpers/looking { Hue, hue_at, hues_across, hues_round, look, pixel }
+import ./helpers/page {
+  draw_line, draw_path, drench, figures, finds, found_in, is_child_on, open_garden, open_page,
+  open_plain_tray, pour_fresh, press_at, progress, touch,
 }
-import ./recipes { Recipe, drawings_in }
-import ./tool { Tool }
 
 with test_tabs
-
-// The hues along a row of the picture, with each run of one hue listed once.
-fn hues_across(tab: BrowserTab, from_x: Int, to_x: Int, y: Int) -> List<Hue> {
-  var hues = List<Hue>()
-  for x in from_x..to_x by 3 {
-    hue = hue_at(tab, x, y)
-    if hue is :purple | :pink | :green and hues.last() != hue { hues.push(hue) }
-  }
-
-  hues
-}
 
 // Purple with one color on both sides is buffer, and not just a border.
 fn has_island(hues: [Hue]) -> Bool {
@@ -65,13 +53,6 @@ test "lemon juice turns the jelly pink where it's dripped, and soapy water turns
   expect [hue_at(tab, 100, 130), hue_at(tab, 700, 370)] == [:purple, :purple]
 }
 
-// The hues at a place, and then this far to its left, to its right, above it and below it.
-fn hues_round(tab: BrowserTab, x: Int, y: Int, reach: Int) -> List<Hue> {
-  [(0, 0), (-1, 0), (1, 0), (0, -1), (0, 1)].map(
-    ((right, down)) => hue_at(tab, x + right * reach, y + down * reach)
-  )
-}
-
 // The tray keeps its shape, so it's now small and has wide margins. The places are near two of its
 // corners, where a wrong scale would miss by most.
 test "after the window changes shape, a drop and a dab of buffer land under the pointer" {
@@ -93,7 +74,7 @@ test "after the window changes shape, a drop and a dab of buffer land under the 
   look(tab)
   expect hues_round(tab, drop.0, drop.1, 6) == [Hue.green; 5]
   expect hues_round(tab, drop.0, drop.1, 40)[1..] == [Hue.purple; 4]
-  expect tab.texts(css(".ledger dd")) == ["1.0", "1.0", "0.0"]
+  expect figures(tab) == ["1.0", "1.0", "0.0"]
 
   // A dab is less than five cells across, so this is right to within a few pixels.
   expect hues_round(tab, dab.0, dab.1, 6).map(hue => hue == :purple)
@@ -129,14 +110,12 @@ test "each of several taps between two steps drips the liquid that was chosen wh
   tab = open_plain_tray()
   for (key, x) in [("1", 150), ("1", 400), ("2", 650)] {
     tab.press(key)
-    tab.point_at(css("canvas"), F64(x), 252)
-    tab.pointer_down()
-    tab.pointer_up()
+    draw_path(tab, [(x, 252)])
   }
 
   tab.press("3")
   wait(600ms)
-  expect tab.texts(css(".ledger dd")) == ["2.0", "1.0", "1.0"]
+  expect figures(tab) == ["2.0", "1.0", "1.0"]
 }
 
 test "the chosen dropper follows the pointer, and a drop falls from it" {
@@ -158,8 +137,8 @@ test "the chosen dropper follows the pointer, and a drop falls from it" {
 test "a finger drips too, and a second finger doesn't take its dropper" {
   set_time_limit(10m)
   tab = open_plain_tray()
-  tab.finger_down(css("canvas"), 100, 370)
-  tab.finger_down(css("canvas"), 700, 130, finger: 2)
+  touch(tab, 100, 370)
+  touch(tab, 700, 130, finger: 2)
   wait(500ms)
   tab.finger_up(2)
   tab.finger_up()
@@ -193,7 +172,7 @@ test "what's pressed while there's no GPU is forgotten, and a dropper that was h
   tab.pointer_up()
   for x in [300, 500, 700] { press_at(tab, x, 370) }
   wait(4s)
-  expect tab.texts(css(".ledger dd")) == ["1.0", "0.0", "1.0"]
+  expect figures(tab) == ["1.0", "0.0", "1.0"]
 }
 
 test "buffer glistens, dries to nothing at all, and shows as a purple island in a drop" {
@@ -244,17 +223,11 @@ test "a drop sends a ripple through jelly that it hasn't colored" {
   expect List.filled_by(6, k => pixel(tab, 100, 340 - k * 3)) == before
 }
 
-// The names on the page that belong to this kind of tray.
-fn found_in(tab: BrowserTab, recipe: Recipe) -> List<Text> {
-  tab.texts(css(".secrets li"))
-    .filter(name => drawings_in(recipe).any(drawing => drawing.name == name))
-}
-
 test "dripping over a secret drawing finds it, and a fresh tray hides new ones" {
   set_time_limit(10m)
   tab = open_garden()
   wait(3s)
-  expect tab.texts(css(".secrets p")) == ["1 of 6 secret drawings found"]
+  expect progress(tab) == "1 of 6"
   [given_away] = found_in(tab, :garden) else panic("one is given away")
 
   for y in [110, 170, 230] {
@@ -262,15 +235,15 @@ test "dripping over a secret drawing finds it, and a fresh tray hides new ones" 
   }
 
   wait(2s)
-  expect tab.texts(css(".secrets p")) == ["2 of 6 secret drawings found"]
+  expect progress(tab) == "2 of 6"
   [first, second] = found_in(tab, :garden) else panic("two are found")
   expect first == given_away and second != given_away
-  expect tab.texts(css(".secrets li")) == [first, second, "?", "?", "?", "?"]
+  expect finds(tab) == [first, second, "?", "?", "?", "?"]
 
   pour_fresh(tab, "Secret sea")
   wait(3s)
   look(tab)
-  expect tab.texts(css(".secrets p")) == ["1 of 6 secret drawings found"]
+  expect progress(tab) == "1 of 6"
   expect found_in(tab, :sea).size == 1 and hue_at(tab, 70, 110) == :purple
 
   pour_fresh(tab, "Plain jelly")
@@ -285,15 +258,9 @@ test "finding a garden's last secret gives a score, which a fresh tray takes awa
   tab.click("Lemon juice")
   expect tab.count(css(".score, .confetti")) == 0
 
-  // These all land in one step.
-  for k in 0..17 * 8 {
-    tab.point_at(css("canvas"), F64(72 + k % 17 * 41), F64(108 + k / 17 * 41))
-    tab.pointer_down()
-    tab.pointer_up()
-  }
-
+  drench(tab)
   wait(4s)
-  expect tab.texts(css(".secrets p")) == ["6 of 6 secret drawings found"]
+  expect progress(tab) == "6 of 6"
   expect tab.texts(css(".score")) == ["All found, with 136 drops and 1 lump"]
   expect tab.count(css(".confetti")) == 1
 
@@ -309,7 +276,7 @@ test "a fresh garden and a fresh sea each give one drawing away, in any window" 
   for recipe in ["Secret garden", "Secret sea"] {
     pour_fresh(tab, recipe)
     wait(3s)
-    expect tab.texts(css(".secrets p")) == ["1 of 6 secret drawings found"]
+    expect progress(tab) == "1 of 6"
   }
 }
 
@@ -318,7 +285,7 @@ test "a garden that nobody touches still says 1 of 6 after three minutes" {
   tab = open_garden(1100, 720)
   tab.set_frame_rate(15)
   wait(3m)
-  expect tab.texts(css(".secrets p")) == ["1 of 6 secret drawings found"]
+  expect progress(tab) == "1 of 6"
 }
 
 // Green jelly has less blue in it than foam does, and pink has less green.
@@ -389,8 +356,8 @@ test "the child leaves a tray that a person has just asked for alone for ten sec
   tab.set_frame_rate(20)
   pour_fresh(tab, "Plain jelly")
   wait(9500ms)
-  expect tab.texts(css(".ledger dd")) == ["0.0", "0.0", "0.0"]
-  expect becomes_true(5s, () => tab.texts(css(".ledger dd"))[2] != "0.0")
+  expect figures(tab) == ["0.0", "0.0", "0.0"]
+  expect becomes_true(5s, () => figures(tab)[2] != "0.0")
 }
 
 test "drawing in buffer sends the child away until it's switched on again" {
@@ -404,10 +371,10 @@ test "drawing in buffer sends the child away until it's switched on again" {
 
   tab.set_frame_rate(15)
   wait(1m)
-  expect tab.texts(css(".ledger dd")) == ["0.0", "0.0", "0.0"]
+  expect figures(tab) == ["0.0", "0.0", "0.0"]
 
   tab.click("Play by itself")
-  expect becomes_true(5s, () => tab.texts(css(".ledger dd"))[2] != "0.0") and is_child_on(tab)
+  expect becomes_true(5s, () => figures(tab)[2] != "0.0") and is_child_on(tab)
 
   // This stroke goes over the first, so no cell gets any more buffer.
   tab.set_frame_rate(60)
@@ -429,7 +396,7 @@ test "a dab of buffer from the keyboard sends the child away, from later trays t
   pour_fresh(tab, "Plain jelly")
   tab.set_frame_rate(15)
   wait(15s)
-  expect not is_child_on(tab) and tab.texts(css(".ledger dd")) == ["0.0", "0.0", "0.0"]
+  expect not is_child_on(tab) and figures(tab) == ["0.0", "0.0", "0.0"]
 }
 
 test "choosing the buffer dropper, or dripping, leaves the child to begin ten seconds later" {
@@ -443,8 +410,8 @@ test "choosing the buffer dropper, or dripping, leaves the child to begin ten se
   press_at(tab, 400, 252)
   tab.set_frame_rate(20)
   wait(9500ms)
-  expect is_child_on(tab) and tab.texts(css(".ledger dd")) == ["1.0", "0.0", "1.0"]
-  expect becomes_true(5s, () => tab.texts(css(".ledger dd"))[2] != "1.0") and is_child_on(tab)
+  expect is_child_on(tab) and figures(tab) == ["1.0", "0.0", "1.0"]
+  expect becomes_true(5s, () => figures(tab)[2] != "1.0") and is_child_on(tab)
 }
 
 fn tenths(figure: Str) -> Int {
@@ -455,16 +422,16 @@ test "acid and alkali count down together, and their difference waits for the ne
   set_time_limit(10m)
   tab = open_plain_tray()
   expect tab.texts(css(".ledger dt")) == ["Acid", "Alkali", "Difference"]
-  expect tab.texts(css(".ledger dd")) == ["0.0", "0.0", "0.0"]
+  expect figures(tab) == ["0.0", "0.0", "0.0"]
 
   press_at(tab, 360, 252)
   tab.click("Soapy water")
   for y in [200, 252, 304] { press_at(tab, 440, y) }
   wait(400ms)
-  expect tab.texts(css(".ledger dd")) == ["1.0", "3.0", "−2.0"]
+  expect figures(tab) == ["1.0", "3.0", "−2.0"]
 
   wait(10s)
-  [acid, alkali, difference] = tab.texts(css(".ledger dd")) else panic("there are three figures")
+  [acid, alkali, difference] = figures(tab) else panic("there are three figures")
   expect acid < "1.0" and difference == "−2.0"
   expect tenths(alkali) - tenths(acid) == 20
 }
@@ -474,13 +441,13 @@ test "a drop in a corner counts in full, and one of the other kind cancels it" {
   tab = open_plain_tray()
   press_at(tab, 58, 91)
   wait(400ms)
-  expect tab.texts(css(".ledger dd")) == ["1.0", "0.0", "1.0"]
+  expect figures(tab) == ["1.0", "0.0", "1.0"]
 
   tab.click("Soapy water")
   press_at(tab, 400, 252)
   for _ in 0..10 {
     wait(400ms)
-    expect tab.texts(css(".ledger dd"))[2] == "0.0"
+    expect figures(tab)[2] == "0.0"
   }
 }
 
@@ -493,12 +460,12 @@ test "ten drops in one place count ten, and ten in other places cancel them" {
   }
 
   wait(200ms)
-  expect tab.texts(css(".ledger dd")) == ["10.0", "0.0", "10.0"]
+  expect figures(tab) == ["10.0", "0.0", "10.0"]
 
   tab.click("Soapy water")
   for k in 0..10 { press_at(tab, 60 + k * 75, 95 + k % 2 * 310) }
   wait(400ms)
-  expect tab.texts(css(".ledger dd"))[2] == "0.0"
+  expect figures(tab)[2] == "0.0"
 }
 
 test "a dropper that's held still grows a puddle, and every drop of it counts" {
@@ -510,7 +477,7 @@ test "a dropper that's held still grows a puddle, and every drop of it counts" {
   press_at(tab, 400, 252, 20s)
   tab.point_at(css("canvas"), 780, 60)
   wait(1s)
-  expect tab.texts(css(".ledger dd")) == ["86.0", "0.0", "86.0"]
+  expect figures(tab) == ["86.0", "0.0", "86.0"]
 
   // The middle is at full strength, which is the palest pink.
   tab.set_frame_rate(60)
@@ -526,7 +493,7 @@ test "the figures add up while the two liquids cancel" {
   tab = open_garden()
   for _ in 0..20 {
     wait(200ms)
-    [acid, alkali, difference] = tab.texts(css(".ledger dd")) else panic("there are three figures")
+    [acid, alkali, difference] = figures(tab) else panic("there are three figures")
     expect tenths(acid) - tenths(alkali) == tenths(difference)
   }
 }
@@ -540,7 +507,7 @@ test "a held dropper drips at one pace, whatever the screen's frame rate" {
   // The first drop falls at once, and the rest nearly a quarter of a second apart.
   press_at(tab, 400, 252, 580ms)
   wait(1s)
-  expect tab.texts(css(".ledger dd")) == ["3.0", "0.0", "3.0"]
+  expect figures(tab) == ["3.0", "0.0", "3.0"]
 }
 
 test "stained glass begins as a rose, with purple leads between its colors" {
@@ -551,9 +518,9 @@ test "stained glass begins as a rose, with purple leads between its colors" {
   expect [400, 430, 480, 600].map(x => hue_at(tab, x, 252)) == [:green, :purple, :pink, :purple]
   expect hue_at(tab, 510, 297) == :green
 
-  before = tab.texts(css(".ledger dd"))[2]
+  before = figures(tab)[2]
   tab.click("Play by itself")
-  expect becomes_true(10s, () => tab.texts(css(".ledger dd"))[2] != before)
+  expect becomes_true(10s, () => figures(tab)[2] != before)
 }
 
 // The child's hand starts in the middle of the tray, so at first its dropper is in this square.
@@ -587,7 +554,7 @@ test "left alone, the child finds the garden's secrets, and moves on to the stai
   // It usually has all six by now, and world.tests gives it the time to make sure.
   count = found_in(tab, :garden).size
   expect is_child_on(tab)  // Its own doodles don't send it away.
-  expect count >= 4 and tab.texts(css(".secrets p")) == ["{count} of 6 secret drawings found"]
+  expect count >= 4 and progress(tab) == "{count} of 6"
 
   // A frame takes at most four steps, so at this rate the world's three minutes run a little over.
   wait(10s)
@@ -621,7 +588,7 @@ test "the arrows stop the dropper in a corner of the jelly" {
   tab.press("space")
   wait(1s)
   look(tab)
-  expect tab.texts(css(".ledger dd")) == ["1.0", "0.0", "1.0"]
+  expect figures(tab) == ["1.0", "0.0", "1.0"]
   expect [hue_at(tab, 70, 100), hue_at(tab, 400, 252)] == [:pink, :purple]
 }
 
@@ -637,7 +604,7 @@ test "the tray can be played with the keyboard alone" {
   wait(1s)
   look(tab)
   expect [hue_at(tab, 280, 252), hue_at(tab, 400, 252)] == [:green, :purple]
-  expect tab.texts(css(".ledger dd")) == ["0.0", "1.0", "−1.0"]
+  expect figures(tab) == ["0.0", "1.0", "−1.0"]
   expect not tab.is_visible("Press on the jelly to drip. What's hidden in it?")
 }
 
@@ -702,31 +669,5 @@ test "the help opens at its beginning, in any window" {
     wait(500ms)
     expect tab.bounding_box(css("dialog h2")).y >= tab.bounding_box(css("dialog")).y
     tab.press("escape")
-  }
-}
-
-test "every control is on the screen and clear of its neighbors, in any window" {
-  set_time_limit(10m)
-  tab = open_garden()
-  windows = [
-    (320, 640), (760, 900), (761, 390), (861, 520), (1131, 700), (1201, 700), (1331, 800),
-    (1441, 900),
-  ]
-  for (width, height) in windows {
-    tab.resize(width, height)
-    tools = tab.bounding_boxes(css(".tool"))
-    var boxes = [".tools", ".ledger", ".extras"].map(name => tab.bounding_box(css(name)))
-    boxes += tools + [tab.bounding_box("How it works")]
-    expect boxes.all(box => box.x >= 0 and box.x + box.width <= F64(width))
-    expect boxes.all(box => box.y + box.height <= F64(height))
-    expect boxes[1].x + boxes[1].width <= boxes[2].x
-    expect not tab.overflows_horizontally(css("main > footer"))
-
-    // A finger can press each of the six tools, and its name stays inside it.
-    expect tools.size == 6 and every k, box in tools {
-      box.width >= 44 and (tools[..k] + boxes[1..3]).all(other => not other.overlaps(box))
-    }
-
-    expect Tool.all.all(tool => not tab.overflows_horizontally(tool.label))
   }
 }

@@ -1,12 +1,7 @@
 import ./link
 import ./stencil { Spot }
 import ./world { World }
-
-pub fn draw(edit draft: Draft, path: [(Int, Int)]) {
-  for (x, y) in path { draft.follow(Point { x, y }, true) }
-  (x, y) = path[path.size - 1]
-  draft.follow(Point { x, y }, false)
-}
+import ./helpers/hunts { draw }
 
 fn Draft.spot_at(self, x: Int, y: Int) -> Spot { @stencil.spots[y * @stencil.width + x] }
 

@@ -1,8 +1,8 @@
-import ./tray { Grain }
+import ./helpers/trays { even_tray }
 
 test "no drawing touches another, or the tray's wall" {
   (width, height) = each((289, 131), (195, 195), (196, 194), (144, 262))
-  var tray = Tray.new(width, height, (_, _) => Grain { capacity: 0, ease: 64 })
+  var tray = even_tray(width, height)
   var rng = random.new(each(0..4))
   painted = hide(edit tray, each(Drawing.all[..6], Drawing.all[6..]), edit rng)
     .flat_map(placed => placed.secret.outline)

@@ -1,13 +1,11 @@
-import ./surround { Surround }
-import ./tray { Grain }
+import ./helpers/trays { even_tray, two_row_secret }
 
 test "a secret's flaws are its last gaps, or else the cells of its outline that have melted" {
   (purple, colored, flaws) =
     each((6, 6, List<Int>()), (6, 7, [17, 18, 19]), (5, 7, [5, 6, 7, 8, 9]))
-  fresh = Tray.new(10, 2, (_, _) => Grain { capacity: 0, ease: 64 })
+  fresh = even_tray(10, 2)
   var tray = copy fresh
-  var secret =
-    Secret("crab", List.filled_by(10, k => k), Surround([List.filled_by(10, k => 10 + k)]))
+  var secret = two_row_secret()
   for index in purple..10 + colored { _ = tray.pour(index, :acid, 500) }
   expect flaws_of(secret, tray).map(index => Int(index)) == flaws
 

@@ -1,8 +1,8 @@
 import ./surround { Surround }
-import ./tray { Grain, Tray }
+import ./helpers/trays { even_tray }
 
 test "two secrets that share a name are each listed, in the order that they were found" {
-  var tray = Tray.new(2, 2, (_, _) => Grain { capacity: 0, ease: 64 })
+  var tray = even_tray(2, 2)
   _ = tray.pour(1, :acid, 500)
   hidden = Secret("crab", [0], Surround([[1]]))
   var shown = copy hidden, found = List<Int>()

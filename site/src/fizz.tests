@@ -1,8 +1,8 @@
 import ./cell { Liquid }
-import ./tray { Grain }
+import ./helpers/trays { even_tray }
 
 fn bubbles_after_meeting(other: Liquid) -> List<Bubble> {
-  var tray = Tray.new(40, 40, (_, _) => Grain { capacity: 0, ease: 64 })
+  var tray = even_tray(40, 40)
   for index in 0..1600 {
     _ = tray.pour(index, if index % 40 < 10 { :acid } else { other }, 9000)
   }

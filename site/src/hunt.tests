@@ -1,56 +1,16 @@
 // Hunts, as they're played.
-import math { tau }
-import shading { Vec2, direction, vec2 }
-import ./draft { Draft, draw }
+import shading { Vec2, vec2 }
+import ./draft { Draft }
 import ./reading { Reading }
-import ./tool { Tool }
 import ./world { World }
-
-pub fn ring(x: F32, y: F32, radius: F32) -> List<(Int, Int)> {
-  List
-    .filled_by(41, k => vec2(x, y) + direction(F32(k) / 40 * tau) * radius)
-    .map(at => (at.x.to_int_clamped(-99, 999), at.y.to_int_clamped(-99, 999)))
-}
-
-fn hidden(draft: Draft) -> World {
-  World.of_hunt(draft.finished() else panic("it has a stroke"))
-}
-
-// A ring, a line that touches a wall, and a dot.
-pub fn three_secrets(seed: u16) -> Draft {
-  var draft = Draft(266, 142, seed)
-  draw(edit draft, ring(60, 60, 25))
-  draft.rename("moon")
-  draft.begin_secret()
-  draw(edit draft, [(150, 90), (150, 160)])
-  draft.begin_secret()
-  draw(edit draft, [(220, 40)])
-  draft.rename("ёжик 🦔")
-  draft.begin_secret()
-  draft.rename("nothing")
-  draft
-}
-
-fn run_for(edit world: World, seconds: Int) {
-  for _ in 0..seconds * 60 { world.step() }
-}
-
-fn drip(edit world: World, tool: Tool, at: Vec2) {
-  world.player.tool = tool
-  world.player.aim(at)
-  world.player.press()
-  world.player.release()
-}
-
-fn found_in(world: World) -> List<Text> {
-  world.secrets.filter(secret => secret.is_found).map(secret => secret.name)
-}
+import ./helpers/hunts { draw, hidden, ring, three_secrets }
+import ./helpers/worlds { names_found, run_for, use_tool }
 
 test "a hunt begins with no liquid and no finds, and its buffer is as strong as the garden's" {
   var world = hidden(three_secrets(7))
   run_for(edit world, 1)
   expect world.secrets.map(secret => secret.name) == ["moon", "secret 2", "ёжик 🦔"]
-  expect found_in(world).is_empty() and world.tray.cells.all(cell => cell.balance == 0)
+  expect names_found(world).is_empty() and world.tray.cells.all(cell => cell.balance == 0)
 
   painted = Set.of(world.secrets.flat_map(secret => secret.outline))
   for index, bare in World.new(266, 142, :plain, 7).tray.cells {
@@ -64,22 +24,21 @@ test "a ring is found from the outside, and not from the inside" {
   (radius, found) = each((14, List<Text>()), (35, ["moon"]))
   var world = hidden(three_secrets(1))
   for (x, y) in ring(60, 60, F32(radius))[..40].chunks(2).map(pair => pair[0]) {
-    drip(edit world, :juice, vec2(F32(x), F32(y)))
+    use_tool(edit world, :juice, vec2(F32(x), F32(y)))
   }
 
   run_for(edit world, 2)
-  expect found_in(world) == found
+  expect names_found(world) == found
   expect radius == 14 or world.tray.cells[60 * 266 + 60].tint() == 0
 }
 
 // Drips on purple jelly beside the secrets, as someone who knew them would.
 fn search(edit world: World) {
-  width = world.tray.width
   for _ in 0..600 {
     secret = world.secrets.first_where(secret => not secret.is_found) else return
     gaps = secret.surround.cells.filter(index => world.tray.cells[index].tint() < 90)
     index = gaps.first() else panic("it has melted before it was found")
-    drip(edit world, :juice, vec2(F32(index % width), F32(index / width)) + 0.5)
+    use_tool(edit world, :juice, world.tray.grid().point_of(index).center())
     for _ in 0..11 { world.step() }
   }
 }
@@ -100,33 +59,35 @@ test "every secret that can be hidden can be found, and none is found before" (
   if not draft.has_stroke() { return }
   var world = hidden(draft)
   world.step()
-  expect found_in(world).is_empty()
+  expect names_found(world).is_empty()
 
   search(edit world)
   expect world.score is not none
 }
 
-fn awkward_secret(kind: Int) -> World {
+type Awkward = frame | speck | maze | blot | nest_of_rings
+
+fn Awkward.draft(self) -> Draft {
   var draft = Draft(266, 142, 1)
-  match kind {
-    0 => draw(edit draft, [(0, 0), (265, 0), (265, 141), (0, 141), (0, 0)])
-    1 => draw(edit draft, [(-2, 0)])
-    2 => draw(edit draft, List.filled_by(36, k => ((k + 1) / 2 % 2 * 265, 3 + k / 2 * 8)))
-    3 => draw(edit draft, List.filled_by(140, k => (90 + k % 2 * 60, 30 + k / 2)))
-    else => for k in 0..6 {
+  match self {
+    :frame => draw(edit draft, [(0, 0), (265, 0), (265, 141), (0, 141), (0, 0)])
+    :speck => draw(edit draft, [(-2, 0)])
+    :maze => draw(edit draft, List.filled_by(36, k => ((k + 1) / 2 % 2 * 265, 3 + k / 2 * 8)))
+    :blot => draw(edit draft, List.filled_by(140, k => (90 + k % 2 * 60, 30 + k / 2)))
+    :nest_of_rings => for k in 0..6 {
       draw(edit draft, ring(133, 71, 4 + F32(k) * 13))
       draft.begin_secret()
     }
   }
 
-  hidden(draft)
+  draft
 }
 
 test "a frame, a speck, a maze, a blot and a nest of rings can all be found" {
   set_time_limit(20m)
-  var world = awkward_secret(each(0..5))
+  var world = hidden(each(Awkward.all).draft())
   world.step()
-  expect found_in(world).is_empty()
+  expect names_found(world).is_empty()
 
   search(edit world)
   expect world.score is not none
@@ -215,15 +176,15 @@ test "a secret reads truly once color reaches it, and the others still don't" {
   [moon, line, dot] = copy world.secrets else panic("there are three")
 
   // This drop stops short of the ring.
-  drip(edit world, :juice, vec2(60, 60))
+  use_tool(edit world, :juice, vec2(60, 60))
   for _ in 0..12 { world.step() }
   before = readings(world)
   expect before.has(:sour) and before.all(said => said is :sour | :neither)
 
-  drip(edit world, :juice, vec2(30, 60))
+  use_tool(edit world, :juice, vec2(30, 60))
   run_for(edit world, 1)
   after = readings(world)
-  expect found_in(world).is_empty() and after[60 * 266 + 85] == :empty_buffer
+  expect names_found(world).is_empty() and after[60 * 266 + 85] == :empty_buffer
   expect moon.outline.any(index => after[index] is :buffer(_, :acid))
   expect moon.outline.all(index => after[index] == reading.of(world.tray.cells[index]))
   expect (line.outline + dot.outline).all(index => after[index] == :neither)

@@ -3,25 +3,13 @@ import random { Rng }
 import test_tabs { BrowserTab, becomes_true, css, wait }
 import ./hunt { Sketch, supply }
 import ./link
-import ./looking {
-  figures, gauge, hue_at, is_child_on, is_painted, look, open_easel, open_page, open_plain_tray,
-  pour_fresh,
+import ./helpers/looking { hue_at, is_painted, look }
+import ./helpers/page {
+  figures, gauge, is_child_on, open_easel, open_page, open_plain_tray, pour_fresh, slide, tap_at,
+  touch,
 }
 
 with test_tabs
-
-fn touch(tab: BrowserTab, x: Int, y: Int, finger: Int = 1) {
-  tab.finger_down(css("canvas"), F64(x), F64(y), finger)
-}
-
-fn slide(tab: BrowserTab, x: Int, y: Int, finger: Int = 1) {
-  tab.finger_move(css("canvas"), F64(x), F64(y), finger)
-}
-
-fn tap(tab: BrowserTab, x: Int, y: Int) {
-  touch(tab, x, y)
-  tab.finger_up()
-}
 
 test "a tap makes a dot, though a finger was down when the hunt was hidden" {
   set_time_limit(10m)
@@ -36,7 +24,7 @@ test "a tap makes a dot, though a finger was down when the hunt was hidden" {
   tab.click("Hide them")
   tab.finger_up()
   pour_fresh(tab, "Make a hunt")
-  tap(tab, 150, 350)
+  tap_at(tab, 150, 350)
   expect gauge(tab) == after_line - own_mark - 5
 
   wait(1s)
@@ -49,17 +37,28 @@ type Holder = finger_on_cloth | finger_on_jelly | space_bar
 
 // Each of the page's buttons that a hunt's maker can press, and the other things that can come in
 // the middle of a stroke.
-fn interrupt(tab: BrowserTab, kind: Int) {
-  match kind {
-    0 => for label in ["Fresh tray", "Plain jelly"] { tab.click(label) }
-    1 => for label in ["Fresh tray", "Make a hunt"] { tab.click(label) }
-    2 => for label in ["Start over", "Wipe the jelly"] { tab.click(label) }
-    3 => for label in ["How it works", "Back to the jelly"] { tab.click(label) }
-    4 => tab.click("Hide them")
-    5 => tab.click("Undo")
-    6 => tab.click("Next secret")
-    7 => tab.visit("/#damaged")
-    else => tab.lose_gpu(missing_for: 1s)
+type Interruption =
+  | fresh_tray
+  | making_again
+  | start_over
+  | help
+  | hide_them
+  | undo
+  | next_secret
+  | new_address
+  | lost_gpu
+
+fn Interruption.happen(self, tab: BrowserTab) {
+  match self {
+    :fresh_tray => for label in ["Fresh tray", "Plain jelly"] { tab.click(label) }
+    :making_again => for label in ["Fresh tray", "Make a hunt"] { tab.click(label) }
+    :start_over => for label in ["Start over", "Wipe the jelly"] { tab.click(label) }
+    :help => for label in ["How it works", "Back to the jelly"] { tab.click(label) }
+    :hide_them => tab.click("Hide them")
+    :undo => tab.click("Undo")
+    :next_secret => tab.click("Next secret")
+    :new_address => tab.visit("/#damaged")
+    :lost_gpu => tab.lose_gpu(missing_for: 1s)
   }
 
   wait(100ms)
@@ -70,8 +69,8 @@ test "whatever came while something else was held down, a tap makes just a dot" 
   holder = each(Holder.all)
   tab = open_easel()
   tab.set_frame_rate(15)
-  for kind in 0..9 {
-    tap(tab, 400, 110 + kind * 33)
+  for row, interruption in Interruption.all {
+    tap_at(tab, 400, 110 + row * 33)
 
     // A finger that stays down doesn't give the tray the focus, so the tray never hears it go.
     tab.focus("Fresh tray")
@@ -84,14 +83,14 @@ test "whatever came while something else was held down, a tap makes just a dot" 
       }
     }
 
-    interrupt(tab, kind)
+    interruption.happen(tab)
     if holder == :space_bar { tab.key_up("space") } else { tab.finger_up() }
     wait(2500ms)
     if tab.count(css(".gauge")) == 0 { pour_fresh(tab, "Make a hunt") }
 
     before = gauge(tab)
-    tap(tab, 100, 110 + kind * 33)
-    expect (kind, before - gauge(tab)) == (kind, 5)
+    tap_at(tab, 100, 110 + row * 33)
+    expect (interruption, before - gauge(tab)) == (interruption, 5)
   }
 }
 
@@ -101,7 +100,7 @@ test "a thumb on the cloth or the heading doesn't stop another finger's drops" {
   tab = open_plain_tray()
   tab.finger_down(css(part), x, y, finger: 2)
   tab.finger_move(css(part), x + 20, y + 10, finger: 2)
-  for place in [200, 300, 400] { tap(tab, place, 250) }
+  for place in [200, 300, 400] { tap_at(tab, place, 250) }
   wait(1s)
   expect figures(tab) == ["3.0", "0.0", "3.0"]
 }
@@ -230,7 +229,7 @@ test "a stroke of the keyboard's isn't joined to a tap, or to the mouse" {
     tab.press("up")
     tab.key_down("space")
     before = gauge(tab)
-    if is_tap { tap(tab, 150, 350) } else { Pen.mouse.to(tab, 650, 150) }
+    if is_tap { tap_at(tab, 150, 350) } else { Pen.mouse.to(tab, 650, 150) }
     tab.key_up("space")
     expect before - gauge(tab) == (if is_tap { 5 } else { 0 })
   }
@@ -298,7 +297,7 @@ test "the right button drips nothing, and a touch that the browser cancels lets 
   wait(2s)
   expect figures(tab) == ["1.0", "0.0", "1.0"]
 
-  tap(tab, 600, 250)
+  tap_at(tab, 600, 250)
   wait(1s)
   expect figures(tab) == ["2.0", "0.0", "2.0"]
 }

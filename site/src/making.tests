@@ -1,20 +1,12 @@
-import test_tabs { BrowserTab, TestColor, becomes_true, css, role, wait }
-import ./finding { round_tree, row, tree }
-import ./hunt { ring }
-import ./looking {
-  draw_line, draw_path, figures, gauge, hue_at, is_child_on, is_painted, look, open_easel,
-  open_page, pixel, pour_fresh, press_at, progress, reload,
+import test_tabs { becomes_true, css, wait }
+import ./helpers/hunts { ring, round_tree, row, tree }
+import ./helpers/looking { hue_at, is_painted, look, picture, pixel }
+import ./helpers/page {
+  draw_line, draw_path, drip_round_moon, figures, finds, gauge, hide_three_secrets, is_child_on,
+  open_easel, open_page, pour_fresh, press_at, progress, reload, slide, touch,
 }
 
 with test_tabs
-
-// The dropper is put out of the way first.
-fn picture(tab: BrowserTab) -> List<TestColor> {
-  tab.point_at(css("canvas"), 5, 200)
-  wait(50ms)
-  look(tab)
-  List.filled_by(60, k => pixel(tab, 200 + k % 10 * 30, 140 + k / 10 * 40))
-}
 
 test "a drawing stays in sight, nothing drips on it, and typing its name presses no shortcut" {
   set_time_limit(20m)
@@ -83,8 +75,8 @@ test "a stroke leaves a gap round another secret, and Undo takes strokes back, a
 test "a finger and the keyboard draw too, and nothing does while there's no GPU" {
   set_time_limit(10m)
   tab = open_easel()
-  tab.finger_down(css("canvas"), 100, 370)
-  tab.finger_move(css("canvas"), 200, 370)
+  touch(tab, 100, 370)
+  slide(tab, 200, 370)
   tab.finger_up()
   tab.focus(css("canvas"))
   for _ in 0..10 { tab.press("up") }
@@ -157,27 +149,6 @@ test "work outlasts another tray, though the browser has no room to keep it" {
   pour_fresh(tab, "Make a hunt")
   expect gauge(tab) == supply - 5
 }
-
-// The tab is 1100 by 720.
-fn hide_three_secrets(tab: BrowserTab) {
-  draw_path(tab, ring(300, 300, 90))
-  tab.type("Name of secret 1", "moon")
-  tab.click("Next secret")
-  draw_path(tab, [(600, 500), (600, 640)])
-  tab.click("Next secret")
-  draw_path(tab, [(850, 250)])
-  tab.type("Name of secret 3", "ёжик 🦔")
-  tab.click("Next secret")
-  tab.click("Hide them")
-  wait(300ms)
-}
-
-fn drip_round_moon(tab: BrowserTab) {
-  for pair in ring(300, 300, 125).chunks(2) { draw_path(tab, [pair[0]]) }
-  wait(2s)
-}
-
-fn finds(tab: BrowserTab) -> List<Text> { tab.texts(css(".secrets li")) }
 
 test "hidden secrets show nothing, until each is found and gives its name" {
   set_time_limit(20m)
@@ -331,46 +302,4 @@ test "two secrets may share a name, and the score counts the drops that found th
   wait(1s)
   expect figures(tab)[0] == "8.0"
   expect tab.texts(css(".score")) == ["All found, with 3 drops and 0 lumps"]
-}
-
-fn fits(tab: BrowserTab, parts: Str, width: Int, height: Int) -> Bool {
-  boxes = tab.bounding_boxes(css(parts))
-  boxes.size >= 6 and every k, box in boxes {
-    box.x >= 0
-      and box.x + box.width <= F64(width)
-      and box.y >= 0
-      and box.y + box.height <= F64(height)
-      and boxes[..k].all(other => not other.overlaps(box))
-  }
-}
-
-test "making, hunting and the score fit any window, with long names" {
-  set_time_limit(10m)
-  windows = [(320, 640), (390, 780), (760, 900), (761, 390), (1131, 700), (1331, 800)]
-  tab = open_easel()
-  for k in 0..6 {
-    if k > 0 { tab.click("Next secret") }
-    draw_path(tab, [(100 + k * 100, 250)])
-    tab.type(css(".label input"), "a very long name no{k}")
-  }
-
-  for (width, height) in windows {
-    tab.resize(width, height)
-    expect fits(tab, "h1, .label input, .gauge, .tool, .ledger, .extras", width, height)
-    expect tab.bounding_box(css(".label input")).width > 100
-  }
-
-  tab.resize(800, 520)
-  tab.click("Hide them")
-  wait(100ms)
-  for k in 0..6 { press_at(tab, 100 + k * 100, 250) }
-  wait(2s)
-  (row, newest) = (tab.bounding_box(css(".secrets ul")), tab.bounding_box(css(".found:last-child")))
-  expect progress(tab) == "6 of 6" and newest.x >= row.x
-  expect newest.x + newest.width <= row.x + row.width + 1
-
-  for (width, height) in windows {
-    tab.resize(width, height)
-    expect fits(tab, "h1, .secrets p, .copy-link, .score, .tools, .extras", width, height)
-  }
 }

@@ -1,15 +1,11 @@
 import random
 import shading { vec2 }
-import ./cell { Dose, Liquid }
+import ./cell { Liquid }
 import ./drawings { Drawing }
 import ./layout
 import ./recipes { Recipe }
-import ./tray { Grain }
 import ./world { World }
-
-fn wash(edit tray: Tray, liquid: Liquid, dose: Dose) {
-  for index in 0..tray.cells.size { _ = tray.pour(index, liquid, dose) }
-}
+import ./helpers/trays { even_tray, two_row_secret, wash }
 
 fn is_found_in(take secret: Secret, tray: Tray) -> Bool {
   secret.look_in(tray)
@@ -18,7 +14,7 @@ fn is_found_in(take secret: Secret, tray: Tray) -> Bool {
 
 test "a secret is found while it's an island: not before, nor once its buffer is used up" {
   (width, height) = each((289, 131), (195, 195), (144, 262))
-  var tray = Tray.new(width, height, (_, _) => Grain { capacity: 0, ease: 64 })
+  var tray = even_tray(width, height)
   var rng = random.new(each(1, 2))
   hidden = drawings.hide(edit tray, each(Drawing.all[..6], Drawing.all[6..]), edit rng)
     .map(placed => placed.secret)
@@ -36,7 +32,7 @@ test "a secret is found while it's an island: not before, nor once its buffer is
 }
 
 test "a trace of color that's drawn as purple doesn't find a secret" {
-  var tray = Tray.new(266, 142, (_, _) => Grain { capacity: 0, ease: 64 })
+  var tray = even_tray(266, 142)
   var rng = random.new(1)
   hidden = drawings.hide(edit tray, Drawing.all[..6], edit rng).map(placed => placed.secret)
   wash(edit tray, each(Liquid.acid, Liquid.alkali), 40)
@@ -94,14 +90,10 @@ test "left alone, the opening colors never get two thirds of the way round anoth
   }
 }
 
-fn two_row_secret() -> Secret {
-  Secret("crab", List.filled_by(10, k => k), Surround([List.filled_by(10, k => 10 + k)]))
-}
-
 test "a secret needs six tenths of its outline purple, and nine tenths of its surround colored" {
   (purple, colored, tint, is_found) =
     each((6, 9, 90, true), (5, 10, 90, false), (10, 8, 90, false), (10, 10, 89, false))
-  var tray = Tray.new(10, 2, (_, _) => Grain { capacity: 0, ease: 64 })
+  var tray = even_tray(10, 2)
   for index in purple..10 + colored {
     _ = tray.pour(index, :alkali, if index < 10 { 1 } else { tint })
   }

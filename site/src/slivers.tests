@@ -3,13 +3,15 @@ import random
 import shading { Vec2, direction, vec2 }
 import test_tabs { BrowserTab, becomes_true, css, wait }
 import ./chance
-import ./draft { Draft, draw }
-import ./hunt { ring }
+import ./draft { Draft }
 import ./layout { Viewport }
 import ./link
-import ./looking { draw_path, hue_at, look, open_page, pour_fresh, progress }
 import ./stencil
 import ./world { World }
+import ./helpers/hunts { dot_in_ring, draw, ring }
+import ./helpers/looking { Hue, hue_at, look }
+import ./helpers/page { draw_path, open_easel, open_page, percent_of, progress, said, said_at }
+import ./helpers/trays { wash }
 
 with test_tabs
 
@@ -26,9 +28,8 @@ fn purple_down(tab: BrowserTab, x: Int, y: Int) -> Int {
 
 test "a line along the edge of the shading shows in purple, wherever it's still buffer" {
   set_time_limit(10m)
-  (liquid, color) = each(("Lemon juice", looking.Hue.pink), ("Soapy water", looking.Hue.green))
-  tab = open_page("/", 800, 520)
-  pour_fresh(tab, "Make a hunt")
+  (liquid, color) = each(("Lemon juice", Hue.pink), ("Soapy water", Hue.green))
+  tab = open_easel()
   draw_path(tab, [(250, 200), (550, 200)])
   tab.click("Next secret")
   tab.type("Name of secret 2", "worm")
@@ -47,14 +48,10 @@ test "a line along the edge of the shading shows in purple, wherever it's still 
   look(tab)
   places = [310, 355, 400, 445, 490]
   expect places.all(x => purple_down(tab, x, 226) >= 5 and hue_at(tab, x, 236) != :purple)
-  for x in places {
-    tab.point_at(css("canvas"), F64(x), 226)
-    wait(34ms)
-    expect tab.texts(css(".reading"))[0].starts_with("Buffer")
-  }
+  for x in places { expect said_at(tab, x, 226).starts_with("Buffer") }
 
   // Once it has melted, it's gone.
-  expect becomes_true(30s, () => not tab.texts(css(".reading"))[0].starts_with("Buffer"))
+  expect becomes_true(30s, () => said(tab) != "" and not said(tab).starts_with("Buffer"))
   wait(3s)
   look_with_tester(tab)
   expect hue_at(tab, 445, 226) == color
@@ -62,7 +59,7 @@ test "a line along the edge of the shading shows in purple, wherever it's still 
 
 test "a dot in a small ring shows in purple, from a link that was sent long ago" {
   set_time_limit(10m)
-  tab = open_page("/#AuEZCGD9CxxC3BibNGEEKJCHHVWWjjsmluuwpaa__xCsBi__BrhNME", 800, 520)
+  tab = open_page(dot_in_ring, 800, 520)
   tab.click(each("Lemon juice", "Soapy water"))
   look(tab)
   expect progress(tab) == "0 of 2" and every x in 360..440 { hue_at(tab, x, 250) == :purple }
@@ -88,16 +85,8 @@ test "a widened sliver's fringe is drawn purple, but the tester reads the cell t
   wait(1s)
   look_with_tester(tab)
   expect [224, 226].all(y => hue_at(tab, 410, y) == :purple)
-
-  tab.point_at(css("canvas"), 410, 224)
-  wait(34ms)
-  expect tab.texts(css(".reading")) == ["Sour"]
-
-  tab.point_at(css("canvas"), 410, 226)
-  wait(34ms)
-  said = tab.texts(css(".reading"))[0]
-  expect said.starts_with("Buffer, ") and said.ends_with("% full of acid")
-  expect not said.contains("100%")
+  expect said_at(tab, 410, 224) == "Sour"
+  expect percent_of("acid", said_at(tab, 410, 226)) is some(1..=99)
 }
 
 fn draw_between(edit draft: Draft, from: Vec2, to: Vec2) {
@@ -167,7 +156,7 @@ test "only a secret's thin parts are widened, once color has reached it and unti
   expect thin.fringe_in(tray, world.secrets).is_empty()
 
   // By a wall, it's five cells deep.
-  for index in 0..tray.cells.size { _ = tray.pour(index, :acid, 5000) }
+  wash(edit tray, :acid, 5000)
   expect Set.of(thin.fringe_in(tray, world.secrets))
     == Set.of(List.filled_by(9 * 5, k => Size(k / 9 * 60 + 48 + k % 9)))
 

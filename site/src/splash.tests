@@ -1,9 +1,9 @@
 import shading { vec2 }
 import ./brush { paint, painted_capacity }
-import ./tray { Grain }
+import ./helpers/trays { even_tray }
 
 test "a splash colors the cells under it, and what's over the edge is lost" {
-  var tray = Tray.new(30, 20, (_, _) => Grain { capacity: 0, ease: 64 })
+  var tray = even_tray(30, 20)
   pour(edit tray, :alkali, Splash { at: vec2(28.5, 5.5), radius: 4, strength: 1000 })
   expect [28, 26, 24, 0].map(x => tray.cells[5 * 30 + x].tint()) == [-1000, -500, 0, 0]
 
@@ -12,10 +12,8 @@ test "a splash colors the cells under it, and what's over the edge is lost" {
   expect tray.alkali_poured == poured
 }
 
-fn bare_tray() -> Tray { Tray.new(60, 60, (_, _) => Grain { capacity: 0, ease: 64 }) }
-
 test "on open jelly, a drop is its splash to within half a percent, cell by cell" (seed: u8) {
-  var dripped = bare_tray(), splashed = bare_tray(), rng = random.new(seed)
+  var dripped = even_tray(60, 60), splashed = even_tray(60, 60), rng = random.new(seed)
   drop = of_drop(vec2(15, 15) + chance.point(edit rng, vec2(10, 10)), edit rng)
   pour_drop(edit dripped, :acid, drop)
   pour(edit splashed, :acid, drop)
@@ -27,7 +25,7 @@ test "on open jelly, a drop is its splash to within half a percent, cell by cell
 }
 
 test "a drop that just reaches a wall doesn't use up the buffer that it lands on" (seed: u8) {
-  var tray = bare_tray(), rng = random.new(seed)
+  var tray = even_tray(60, 60), rng = random.new(seed)
   _ = paint(edit tray, vec2(0, 30.5), vec2(20, 30.5))
   pour_drop(edit tray, :acid, of_drop(vec2(5, 30), edit rng))
   expect tray.cells.all(cell => cell.capacity == 0 or cell.tint() == 0)
@@ -37,7 +35,7 @@ type Place = Int where 0 <= it < 60
 
 // Nothing spreads here, so all of the color beyond a drop's petals has overflowed.
 test "what doesn't fit under a drop goes to the nearest cells that have room" (x: Place, y: Place) {
-  var tray = bare_tray(), rng = random.new(1)
+  var tray = even_tray(60, 60), rng = random.new(1)
   at = vec2(F32(x), F32(y)) + 0.5
   for _ in 0..20 { pour_drop(edit tray, :alkali, of_drop(at, edit rng)) }
 
@@ -52,7 +50,7 @@ test "what doesn't fit under a drop goes to the nearest cells that have room" (x
 }
 
 test "a drop finds the last cell with room, in the far corner, and fills it" {
-  var tray = bare_tray(), rng = random.new(1)
+  var tray = even_tray(60, 60), rng = random.new(1)
   for index in 1..3600 { _ = tray.pour(index, :acid, max_strength) }
   tray.paint_buffer(0, painted_capacity)
   _ = tray.pour(0, :alkali, 70_000)

@@ -1,7 +1,7 @@
 import shading { vec2 }
 import ./brush
 import ./hunt { Sketch, Stride }
-import ./tray { Grain, Tray }
+import ./helpers/trays { even_tray }
 
 type Place = Int where -3 <= it < 33
 data Scrawl { x: Place, y: Place, steps: [(Stride, Stride); 6] }
@@ -16,7 +16,7 @@ fn outlines_from(scrawls: [Scrawl]) -> List<List<Size>> {
 }
 
 test "a stroke covers the cells that the buffer dropper would on a tray in play" (scrawl: Scrawl) {
-  var tray = Tray.new(30, 30, (_, _) => Grain { capacity: 0, ease: 64 })
+  var tray = even_tray(30, 30)
   var at = vec2(F32(scrawl.x), F32(scrawl.y)) + 0.5
   for (right, down) in scrawl.steps {
     from = replace(edit at, at + vec2(F32(right), F32(down)))

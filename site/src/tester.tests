@@ -1,26 +1,13 @@
 // The tester, on the page.
 import test_tabs { BoundingBox, BrowserTab, becomes_true, css, wait }
-import ./hunt { ring }
-import ./looking {
-  draw_line, draw_path, figures, hue_at, is_child_on, look, open_garden, open_page, open_plain_tray,
-  pixel, pour_fresh, press_at, progress,
+import ./helpers/hunts { ring }
+import ./helpers/looking { hue_at, look, pixel }
+import ./helpers/page {
+  draw_line, draw_path, drip_round_moon, figures, is_child_on, open_easel, open_garden, open_page,
+  open_plain_tray, percent_of, pour_fresh, press_at, progress, said, said_at, touch,
 }
 
 with test_tabs
-
-// It's empty if there's no reading.
-fn said(tab: BrowserTab) -> Text { tab.texts(css(".reading")).join("") }
-
-fn said_at(tab: BrowserTab, x: Int, y: Int) -> Text {
-  tab.point_at(css("canvas"), F64(x), F64(y))
-  wait(34ms)
-  said(tab)
-}
-
-// The percentage in a reading of buffer that holds this liquid.
-fn percent_of(liquid: Str, words: Str) -> Int? {
-  (try (try words.strip_prefix("Buffer, ")).strip_suffix("% full of {liquid}")).to_int()
-}
 
 test "the tester is a probe that follows the pointer, and puts nothing on the jelly" {
   set_time_limit(10m)
@@ -112,8 +99,7 @@ test "a line of buffer is empty, fills with acid and melts, and then does the sa
 
 test "a hunt's ring reads Neither until it's reached, and testing it leaves the score alone" {
   set_time_limit(20m)
-  tab = open_page("/", 1100, 720)
-  pour_fresh(tab, "Make a hunt")
+  tab = open_easel(1100, 720)
   draw_path(tab, ring(300, 300, 90))
   tab.click("Hide them")
   wait(300ms)
@@ -121,8 +107,7 @@ test "a hunt's ring reads Neither until it's reached, and testing it leaves the 
   expect every x in 0..10 { said_at(tab, 380 + x * 3, 300) == "Neither" }
 
   tab.press("1")
-  for pair in ring(300, 300, 125).chunks(2) { draw_path(tab, [pair[0]]) }
-  wait(2s)
+  drip_round_moon(tab)
   (score, before) = (tab.texts(css(".score")), figures(tab))
   expect progress(tab) == "1 of 1" and score == ["All found, with 21 drops and 0 lumps"]
 
@@ -183,7 +168,7 @@ test "on a phone, the reading is inside the window and clear of the finger, unti
   pour_fresh(tab, "Plain jelly")
   for (x, y) in [(20, 102), (300, 102), (20, 494), (300, 494)] {
     tab.tap("Tester")
-    tab.finger_down(css("canvas"), F64(x), F64(y))
+    touch(tab, x, y)
     wait(34ms)
     expect said(tab) == "Neither" and is_well_placed(tab, x, y)
 
@@ -194,12 +179,12 @@ test "on a phone, the reading is inside the window and clear of the finger, unti
     // The reading grows to its longest while the finger keeps still.
     for tool in ["Secret buffer", "Soapy water"] {
       tab.tap(tool)
-      tab.finger_down(css("canvas"), F64(x), F64(y))
+      touch(tab, x, y)
       tab.finger_up()
     }
 
     tab.tap("Tester")
-    tab.finger_down(css("canvas"), F64(x), F64(y))
+    touch(tab, x, y)
     wait(34ms)
     expect said(tab) == "Buffer, empty" and is_well_placed(tab, x, y)
     expect becomes_true(1s, () => said(tab) != "Buffer, empty") and is_well_placed(tab, x, y)

@@ -1,8 +1,5 @@
 import ./cell { Dose }
-
-fn even_tray(width: Side, height: Side) -> Tray {
-  Tray.new(width, height, (_, _) => Grain { capacity: 0, ease: 64 })
-}
+import ./helpers/trays { even_tray }
 
 fn spread_times(edit tray: Tray, times: Size) {
   for _ in 0..times { tray.spread() }

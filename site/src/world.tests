@@ -1,47 +1,20 @@
 import math
 import shading { vec2 }
-import ./draft { Draft, draw }
-import ./drawings
+import ./draft { Draft }
 import ./layout
 import ./tool { Tool }
-
-// A real tray takes a test too long to run for minutes, so most of these use a small one. What
-// they expect has to hold for any seed, so that a change in the random choices can't break them.
-fn small_world(seed: u16 = 1) -> World { World.new(60, 40, :plain, seed) }
-
-fn World.run_for(edit self, seconds: u16) {
-  for _ in 0..Int(seconds) * 60 { @step() }
-}
-
-fn World.tap(edit self, tool: Tool, x: F32, y: F32) {
-  @player.tool = tool
-  @player.aim(vec2(x, y))
-  @player.press()
-  @player.release()
-  @step()
-}
-
-fn World.difference(self) -> Int { @tray.totals().acid - @tray.totals().alkali }
-
-// How much the difference moves in each of the next steps.
-fn World.changes(edit self, steps: Size) -> List<Int> {
-  var changes = List<Int>()
-  for _ in 0..steps {
-    before = @difference()
-    @step()
-    changes.push(@difference() - before)
-  }
-
-  changes
+import ./helpers/hunts { draw, hidden }
+import ./helpers/worlds {
+  centers_of_drawings, changes, difference_in, run_for, small_world, tap, use_tool, which_found,
 }
 
 test "a drop adds nothing while it falls, and then one drop's worth, once" {
   (tool, sign) = each((Tool.juice, 1), (Tool.suds, -1))
   var world = small_world()
-  world.tap(tool, 30, 20)
-  expect world.difference() == 0
+  tap(edit world, tool, 30, 20)
+  expect difference_in(world) == 0
 
-  changes = world.changes(60)
+  changes = changes(edit world, 60)
   expect changes.count(change => change != 0) == 1
   expect changes[8] * sign == splash.units_per_drop
 }
@@ -53,13 +26,13 @@ test "a tray that's full of acid takes no more, but takes a whole drop of alkali
   }
 
   full = world.tray.totals()
-  world.tap(:juice, 12, 8)
-  world.run_for(1)
+  tap(edit world, :juice, 12, 8)
+  run_for(edit world, 1)
   expect world.tray.totals() == full and world.drops.is_empty()
 
-  world.tap(:suds, 12, 8)
-  world.run_for(1)
-  expect world.difference() == full.acid - splash.units_per_drop
+  tap(edit world, :suds, 12, 8)
+  run_for(edit world, 1)
+  expect difference_in(world) == full.acid - splash.units_per_drop
 }
 
 type Place = Int where 0 <= it < 48
@@ -74,8 +47,8 @@ test "wherever a drop lands, it goes in whole, or else no cell has room for more
   for drips in shower {
     (tool, sign) = if drips.is_acid { (Tool.juice, 1) } else { (Tool.suds, -1) }
     for _ in 0..drips.count {
-      world.tap(tool, F32(drips.x) / 2, F32(drips.y) / 2)
-      change = world.changes(10).sum() * sign
+      tap(edit world, tool, F32(drips.x) / 2, F32(drips.y) / 2)
+      change = changes(edit world, 10).sum() * sign
       is_full = world.tray.cells.all(cell => cell.tint() * sign == 60_000)
       expect change == splash.units_per_drop or (is_full and 0 <= change < splash.units_per_drop)
     }
@@ -85,47 +58,47 @@ test "wherever a drop lands, it goes in whole, or else no cell has room for more
 test "a lump adds a little at every step for 40 seconds, and less as it shrinks" {
   (tool, sign) = each((Tool.slice, 1), (Tool.bar, -1))
   var world = small_world()
-  world.tap(tool, 30, 20)
-  changes = world.changes(41 * 60).map(change => change * sign)
+  tap(edit world, tool, 30, 20)
+  changes = changes(edit world, 41 * 60).map(change => change * sign)
   expect changes[..2398].all(change => change > 0) and changes[2401..].all(change => change == 0)
   expect changes[0] > changes[30 * 60] > changes[39 * 60]
 }
 
 test "a lump adds its liquid until it's gone, and then the difference stays as it is" {
   var world = small_world()
-  world.tap(:slice, 10, 20)
-  world.run_for(38)
-  late = world.difference()
-  world.run_for(3)
-  gone = world.difference()
+  tap(edit world, :slice, 10, 20)
+  run_for(edit world, 38)
+  late = difference_in(world)
+  run_for(edit world, 3)
+  gone = difference_in(world)
   expect world.lumps.is_empty() and 0 < late < gone
 
-  world.run_for(5)
-  expect world.difference() == gone
+  run_for(edit world, 5)
+  expect difference_in(world) == gone
 }
 
 test "a lemon's border advances, and retreats when a bar of soap is laid" {
   var world = small_world(each(1, 2, 3, 4))
-  world.tap(:slice, 5, 20)
-  world.run_for(1)
+  tap(edit world, :slice, 5, 20)
+  run_for(edit world, 1)
   expect world.tray.cells[20 * 60 + 45].tint() == 0
 
   // The veins decide how long that takes.
   for _ in 0..20 {
-    if world.tray.cells[20 * 60 + 45].tint() == 0 { world.run_for(1) }
+    if world.tray.cells[20 * 60 + 45].tint() == 0 { run_for(edit world, 1) }
   }
 
   expect world.tray.cells[20 * 60 + 45].tint() > 0
 
-  world.tap(:bar, 58, 20)
-  world.run_for(8)
+  tap(edit world, :bar, 58, 20)
+  run_for(edit world, 8)
   expect world.tray.cells[20 * 60 + 45].tint() < 0 < world.tray.cells[20 * 60 + 10].tint()
 }
 
 test "what misses the tray adds nothing" (tool: Tool) {
   var world = small_world()
-  for (x, y) in [(-4, 20), (30, 44), (64, 20), (30, -4)] { world.tap(tool, F32(x), F32(y)) }
-  world.run_for(1)
+  for (x, y) in [(-4, 20), (30, 44), (64, 20), (30, -4)] { tap(edit world, tool, F32(x), F32(y)) }
+  run_for(edit world, 1)
   expect world.tray.cells == small_world().tray.cells
 }
 
@@ -136,7 +109,7 @@ test "plain jelly starts empty, and is a weak buffer all over" (seed: u16) {
 
 test "one lump too many takes the oldest away" {
   var world = small_world()
-  for k in 0..=max_lumps { world.tap(:bar, F32(k), 20) }
+  for k in 0..=max_lumps { tap(edit world, :bar, F32(k), 20) }
   expect world.lumps.size == max_lumps and world.lumps[0].at.x == 1
 }
 
@@ -146,13 +119,13 @@ fn World.share_of(self, is_counted: fn(Int) -> Bool) -> F64 {
 
 test "the child waits while someone else plays, and does nothing when it may not" {
   var world = small_world()
-  world.run_for(5)
+  run_for(edit world, 5)
   world.may_child_play = true
-  world.tap(:buffer, 30, -9)  // This misses the jelly, so it doesn't send the child away.
-  world.run_for(9)
+  tap(edit world, :buffer, 30, -9)  // This misses the jelly, so it doesn't send the child away.
+  run_for(edit world, 9)
   expect world.tray.acid_poured + world.tray.alkali_poured == 0
 
-  world.run_for(4)
+  run_for(edit world, 4)
   expect world.tray.acid_poured + world.tray.alkali_poured > 0
 }
 
@@ -161,7 +134,7 @@ test "when a person draws, the child's drops still land and its lumps still lie 
   world.may_child_play = true
   while world.drops.is_empty() { world.step() }
   (drops, lumps) = (world.drops.size, world.lumps.size)
-  world.tap(:buffer, 30, 20)
+  tap(edit world, :buffer, 30, 20)
   expect not world.may_child_play and world.drops.size == drops and world.lumps.size == lumps > 0
 }
 
@@ -170,7 +143,7 @@ test "the child waits while a person who has laid a lump still holds on" {
   world.may_child_play = true
   world.player.tool = :slice
   world.player.press()
-  world.run_for(15)
+  run_for(edit world, 15)
   expect world.lumps.size == 1
 }
 
@@ -182,7 +155,7 @@ test "left alone, the child keeps both colors in the tray, and doodles only a fe
   // By chance, one color may all but vanish for a moment.
   var two_color_looks = 0
   for _ in 0..18 {
-    world.run_for(10)
+    run_for(edit world, 10)
     if world.share_of(tint => tint > 0) > 0.05 and world.share_of(tint => tint < 0) > 0.05 {
       two_color_looks += 1
     }
@@ -193,14 +166,12 @@ test "left alone, the child keeps both colors in the tray, and doodles only a fe
   expect world.may_child_play
 }
 
-fn World.found(self) -> List<Bool> { @secrets.map(secret => secret.is_found) }
-
 test "a tray of secrets opens with the second one given away, and no other" {
   set_time_limit(5m)
   (width, height, recipe) = each((281, 134, Recipe.garden), (144, 262, Recipe.sea))
   var world = World.new(width, height, recipe, each(1, 2))
-  world.run_for(3)
-  expect world.found() == [false, true, false, false, false, false]
+  run_for(edit world, 3)
+  expect which_found(world) == [false, true, false, false, false, false]
 }
 
 test "a tray of secrets that's left alone still has one found after three minutes" {
@@ -209,18 +180,11 @@ test "a tray of secrets that's left alone still has one found after three minute
   (width, height) = layout.tray_shape(window)
   (recipe, seed) = each((Recipe.garden, 4), (Recipe.sea, 3))
   var world = World.new(width, height, recipe, u16(seed))
-  world.run_for(3)
-  expect world.found().count(is_found => is_found) == 1
+  run_for(edit world, 3)
+  expect which_found(world).count(is_found => is_found) == 1
 
-  world.run_for(177)
-  expect world.found().count(is_found => is_found) == 1
-}
-
-// A fresh world's first random choices go to its drawings, so the same seed puts them in the same
-// places.
-fn centers_of_drawings(width: Side, height: Side, recipe: Recipe, seed: u16) -> List<Vec2> {
-  var tray = World.new(width, height, :plain, seed).tray, rng = random.new(seed)
-  drawings.hide(edit tray, recipes.drawings_in(recipe), edit rng).map(placed => placed.center)
+  run_for(edit world, 177)
+  expect which_found(world).count(is_found => is_found) == 1
 }
 
 test "one ring of drops round a hidden drawing finds it, whichever it is" {
@@ -231,11 +195,11 @@ test "one ring of drops round a hidden drawing finds it, whichever it is" {
     var world = copy fresh
     for turn in 0..12 {
       at = centers[k] + shading.direction(F32(turn) * math.tau / 12) * 28
-      world.tap(:juice, at.x, at.y)
+      tap(edit world, :juice, at.x, at.y)
     }
 
-    world.run_for(4)
-    expect world.found()[k]
+    run_for(edit world, 4)
+    expect which_found(world)[k]
   }
 }
 
@@ -253,10 +217,10 @@ test "given time, the child finds every secret" {
 
   world.may_child_play = true
   for _ in 0..600 {
-    if world.found().has(false) { world.run_for(1) }
+    if which_found(world).has(false) { run_for(edit world, 1) }
   }
 
-  expect world.found() == [true; 6]
+  expect which_found(world) == [true; 6]
 }
 
 test "in stained glass, the child only drips, and colors panes that were bare" {
@@ -264,8 +228,8 @@ test "in stained glass, the child only drips, and colors panes that were bare" {
   var played = World.new(140, 80, :glass, each(1, 2))
   var untouched = copy played
   played.may_child_play = true
-  played.run_for(20)
-  untouched.run_for(20)
+  run_for(edit played, 20)
+  run_for(edit untouched, 20)
   expect played.share_of(tint => tint != 0) > untouched.share_of(tint => tint != 0) + 0.05
   expect played.lumps.is_empty()
   expect played.tray.cells.map(cell => cell.capacity)
@@ -275,8 +239,8 @@ test "in stained glass, the child only drips, and colors panes that were bare" {
 test "each pane of stained glass keeps its color to itself for a while" {
   set_time_limit(5m)
   var world = World.new(289, 131, :glass, 1)
-  world.tap(:suds, 222, 65)
-  world.run_for(3)
+  tap(edit world, :suds, 222, 65)
+  run_for(edit world, 3)
   row = world.tray.cells[65 * 289..66 * 289].map(cell => cell.tint())
   expect row[176] > 0 and row[212] < 0 and row[232] < 0 and row[250..].all(tint => tint == 0)
 }
@@ -285,20 +249,20 @@ test "the child tires of a tray after three minutes, but never of one that a per
   set_time_limit(5m)
   var alone = small_world(), shared = small_world(), still = small_world()
   (alone.may_child_play, shared.may_child_play) = (true, true)
-  shared.tap(:juice, 30, 20)
-  alone.run_for(175)
+  tap(edit shared, :juice, 30, 20)
+  run_for(edit alone, 175)
   expect not alone.is_played_out()
 
-  alone.run_for(10)
-  shared.run_for(200)
-  still.run_for(200)
+  run_for(edit alone, 10)
+  run_for(edit shared, 200)
+  run_for(edit still, 200)
   expect alone.is_played_out() and not shared.is_played_out() and not still.is_played_out()
 }
 
 test "a press saves a tray that the child has just tired of, before any step has seen it" {
   var world = World.new(24, 16, :plain, 1)
   world.may_child_play = true
-  world.run_for(181)
+  run_for(edit world, 181)
   expect world.is_played_out()
 
   world.player.press()
@@ -314,9 +278,9 @@ test "whatever is done to it, the tray settles to a difference that stays put" (
 ) {
   var world = World.new(24, 16, :plain, 1)
   world.may_child_play = true
-  world.run_for(3)
+  run_for(edit world, 3)
   for stroke in strokes {
-    world.tap(stroke.tool, F32(stroke.from.0), F32(stroke.from.1))
+    tap(edit world, stroke.tool, F32(stroke.from.0), F32(stroke.from.1))
     world.player.press()
     world.player.aim(vec2(F32(stroke.to.0), F32(stroke.to.1)))
     world.step()
@@ -325,10 +289,10 @@ test "whatever is done to it, the tray settles to a difference that stays put" (
   world.player.leave()
   world.may_child_play = false
   world.lumps = []
-  world.run_for(1)
-  settled = world.difference()
-  world.run_for(1)
-  expect world.difference() == settled == world.tray.acid_poured - world.tray.alkali_poured
+  run_for(edit world, 1)
+  settled = difference_in(world)
+  run_for(edit world, 1)
+  expect difference_in(world) == settled == world.tray.acid_poured - world.tray.alkali_poured
 }
 
 fn World.is_painted(self, x: Size, y: Size) -> Bool {
@@ -338,10 +302,7 @@ fn World.is_painted(self, x: Size, y: Size) -> Bool {
 test "two taps between steps make two drops, each of the liquid that it was made with" {
   var world = small_world()
   for (tool, x) in [(Tool.juice, 15), (Tool.suds, 45)] {
-    world.player.tool = tool
-    world.player.aim(vec2(F32(x), 20))
-    world.player.press()
-    world.player.release()
+    use_tool(edit world, tool, vec2(F32(x), 20))
   }
 
   world.player.tool = :bar
@@ -379,12 +340,12 @@ test "changing to buffer in the middle of a drag doesn't paint the way that the 
 test "the tally has a person's drops once they've landed, and nothing that missed the jelly" {
   var world = small_world()
   for (tool, y) in [(Tool.juice, 20), (:suds, 20), (:suds, -9), (:bar, 20), (:slice, -9)] {
-    world.tap(tool, 30, F32(y))
+    tap(edit world, tool, 30, F32(y))
   }
 
   expect world.tally == Score { lumps: 1 }
 
-  world.run_for(1)
+  run_for(edit world, 1)
   expect world.tally == Score { drops: 2, lumps: 1 } and world.score is none
 }
 
@@ -398,14 +359,14 @@ test "the child's drops and lumps count as help, and not as the person's" {
 
   expect world.tally.has_child_helped
 
-  world.run_for(20)
+  run_for(edit world, 20)
   expect world.tally == Score { has_child_helped: true }
 }
 
 test "the score is taken as the last secret is found, and then stands still" {
   var world = World.new(90, 60, each(Recipe.garden, Recipe.sea), 1)
-  world.tap(:slice, 1, 1)
-  while world.found().has(false) {
+  tap(edit world, :slice, 1, 1)
+  while which_found(world).has(false) {
     expect world.score is none
     for index in 0..90 * 60 { _ = world.tray.pour(index, :acid, 100) }
     world.step()
@@ -413,9 +374,9 @@ test "the score is taken as the last secret is found, and then stands still" {
 
   expect world.score == Score { lumps: 1 }
 
-  world.tap(:juice, 45, 30)
+  tap(edit world, :juice, 45, 30)
   world.may_child_play = true
-  world.run_for(15)
+  run_for(edit world, 15)
   expect world.score == Score { lumps: 1 } and world.tally.drops == 1
 }
 
@@ -463,7 +424,7 @@ test "the tester senses a hunt's secret once plain color touches it, on any side
   (right, down) = each((1, 0), (-1, 0), (0, 1), (0, -1))
   var draft = Draft(20, 20, 1)
   draw(edit draft, [(10, 10)])
-  var world = World.of_hunt(draft.finished() else panic("it has a stroke"))
+  var world = hidden(draft)
   world.player.tool = :tester
   world.player.aim(vec2(10.5, 10.5))
 
