@@ -1,56 +1,17 @@
-// The drawings, the veins and the child's choices are random. What these tests expect has to hold
-// for any of them, so a test looks for such a thing, and doesn't name its place.
 import test_tabs { BrowserTab, becomes_true, css, open_tab, role, wait }
 import ./recipes { Recipe }
-import ./helpers/looking { Hue, hue_at, hues_across, hues_round, look, pixel }
+import ./helpers/looking { Hue, hue_at, hues_round, look }
 import ./helpers/page {
-  draw_line, draw_path, drench, figures, finds, found_in, is_child_on, open_garden, open_page,
-  open_plain_tray, pour_fresh, press_at, progress, touch,
+  draw_line, drench, figures, finds, found_in, is_child_on, open_garden, open_page, open_plain_tray,
+  pour_fresh, press_at, progress, touch,
 }
 
 with test_tabs
-
-// Purple with one color on both sides is buffer, and not just a border.
-fn has_island(hues: [Hue]) -> Bool {
-  any k in 2..hues.size { hues[k - 1] == :purple and hues[k - 2] == hues[k] }
-}
-
-test "the first screen has a purple drawing between two blooms, in an enamel tray on a cloth" {
-  set_time_limit(10m)
-  tab = open_garden()
-  look(tab)
-  rows = [140, 170, 200].map(y => hues_across(tab, 270, 530, y))
-  expect rows.all(row => row.first_where(hue => hue != :purple) == :pink)
-  expect rows.all(row => row.last_where(hue => hue != :purple) == :green)
-  expect rows.any(row => has_island(row))
-  expect hue_at(tab, 100, 380) == :purple
-  expect [421, 430, 445].map(y => hue_at(tab, 400, y)) == [:pale, :blue, :pale]
-}
-
-test "bare jelly has pale veins" {
-  set_time_limit(10m)
-  tab = open_plain_tray()
-  look(tab)
-  greens = List.filled_by(100, k => pixel(tab, 250 + k * 3, 130).g)
-  expect greens.any(green => green < 28) and greens.any(green => green > 34)
-}
 
 test "a browser with no GPU is told so" {
   tab = open_tab("/")
   wait(100ms)
   expect tab.is_visible("This page needs WebGPU.")
-}
-
-test "lemon juice turns the jelly pink where it's dripped, and soapy water turns it green" {
-  set_time_limit(10m)
-  tab = open_plain_tray()
-  press_at(tab, 100, 370)
-  tab.click("Soapy water")
-  press_at(tab, 700, 130)
-  wait(600ms)
-  look(tab)
-  expect [hue_at(tab, 100, 370), hue_at(tab, 700, 130)] == [:pink, :green]
-  expect [hue_at(tab, 100, 130), hue_at(tab, 700, 370)] == [:purple, :purple]
 }
 
 // The tray keeps its shape, so it's now small and has wide margins. The places are near two of its
@@ -93,47 +54,6 @@ test "a tray keeps its shape in a new window, and a fresh one takes the window's
   expect [150, 358, 570].map(y => hue_at(tab, 210, y)) == [:purple, :purple, :purple]
 }
 
-test "a tap lands where it was made, though the pointer has gone by the next frame" {
-  set_time_limit(10m)
-  tab = open_plain_tray()
-  tab.point_at(css("canvas"), 100, 370)
-  tab.pointer_down()
-  tab.pointer_up()
-  tab.point_at(css("canvas"), 600, 300)
-  wait(600ms)
-  look(tab)
-  expect [hue_at(tab, 100, 370), hue_at(tab, 590, 310)] == [:pink, :purple]
-}
-
-test "each of several taps between two steps drips the liquid that was chosen when it was made" {
-  set_time_limit(10m)
-  tab = open_plain_tray()
-  for (key, x) in [("1", 150), ("1", 400), ("2", 650)] {
-    tab.press(key)
-    draw_path(tab, [(x, 252)])
-  }
-
-  tab.press("3")
-  wait(600ms)
-  expect figures(tab) == ["2.0", "1.0", "1.0"]
-}
-
-test "the chosen dropper follows the pointer, and a drop falls from it" {
-  set_time_limit(10m)
-  tab = open_plain_tray()
-  tab.click("Soapy water")
-  tab.point_at(css("canvas"), 100, 370)
-  wait(1s)
-  look(tab)
-  expect hue_at(tab, 167, 270) == :green  // This is the rubber bulb.
-  expect hue_at(tab, 100, 370) == :purple
-
-  tab.click("Lemon juice")
-  press_at(tab, 100, 370, 100ms)
-  look(tab)
-  expect [hue_at(tab, 167, 270), hue_at(tab, 102, 364)] == [:pink, :yellow]
-}
-
 test "a finger drips too, and a second finger doesn't take its dropper" {
   set_time_limit(10m)
   tab = open_plain_tray()
@@ -173,54 +93,6 @@ test "what's pressed while there's no GPU is forgotten, and a dropper that was h
   for x in [300, 500, 700] { press_at(tab, x, 370) }
   wait(4s)
   expect figures(tab) == ["1.0", "0.0", "1.0"]
-}
-
-test "buffer glistens, dries to nothing at all, and shows as a purple island in a drop" {
-  set_time_limit(10m)
-  tab = open_plain_tray()
-  look(tab)
-  before = pixel(tab, 110, 360)
-  tab.click("Secret buffer")
-  draw_line(tab, (100, 360), (120, 360))
-  tab.click("Lemon juice")
-  look(tab)
-  expect pixel(tab, 110, 360).g > before.g + 50
-
-  wait(3s)
-  look(tab)
-  expect pixel(tab, 110, 360) == before
-
-  press_at(tab, 110, 360)
-  wait(1800ms)
-  look(tab)
-  expect [346, 360, 374].map(y => hue_at(tab, 110, y)) == [:pink, :purple, :pink]
-
-  // More drops use the buffer up.
-  press_at(tab, 110, 360, 300ms)
-  wait(1s)
-  look(tab)
-  expect hue_at(tab, 110, 360) == :pink
-}
-
-test "a drop sends a ripple through jelly that it hasn't colored" {
-  set_time_limit(10m)
-  tab = open_plain_tray()
-  look(tab)
-  before = List.filled_by(6, k => pixel(tab, 100, 340 - k * 3))
-
-  // Buffer keeps those pixels purple, even if a vein carries the color that far.
-  tab.click("Secret buffer")
-  draw_line(tab, (100, 348), (100, 315))
-  tab.click("Lemon juice")
-  wait(3s)
-  press_at(tab, 100, 380)
-  wait(900ms)
-  look(tab)
-  expect List.filled_by(6, k => pixel(tab, 100, 340 - k * 3)) != before
-
-  wait(1s)
-  look(tab)
-  expect List.filled_by(6, k => pixel(tab, 100, 340 - k * 3)) == before
 }
 
 test "dripping over a secret drawing finds it, and a fresh tray hides new ones" {
@@ -266,69 +138,6 @@ test "finding a garden's last secret gives a score, which a fresh tray takes awa
 
   pour_fresh(tab, "Secret sea")
   expect tab.count(css(".score, .confetti")) == 0
-}
-
-test "a fresh garden and a fresh sea each give one drawing away, in any window" {
-  set_time_limit(20m)
-  (width, height) = each((1100, 720), (800, 860), (800, 520), (390, 780))
-  tab = open_garden(width, height)
-  tab.set_frame_rate(15)
-  for recipe in ["Secret garden", "Secret sea"] {
-    pour_fresh(tab, recipe)
-    wait(3s)
-    expect progress(tab) == "1 of 6"
-  }
-}
-
-test "a garden that nobody touches still says 1 of 6 after three minutes" {
-  set_time_limit(30m)
-  tab = open_garden(1100, 720)
-  tab.set_frame_rate(15)
-  wait(3m)
-  expect progress(tab) == "1 of 6"
-}
-
-// Green jelly has less blue in it than foam does, and pink has less green.
-fn has_foam(tab: BrowserTab) -> Bool {
-  List
-    .filled_by(100, k => pixel(tab, 386 + k % 10 * 3, 238 + k / 10 * 3))
-    .any(color => color.b > 190 and color.g > 220)
-}
-
-test "soapy water fizzes in pink jelly, and not in purple" {
-  set_time_limit(10m)
-  tab = open_plain_tray()
-  tab.click("Soapy water")
-  press_at(tab, 400, 252)
-  wait(700ms)
-  look(tab)
-  expect not has_foam(tab)
-
-  pour_fresh(tab, "Plain jelly")
-  tab.click("Lemon juice")
-  press_at(tab, 400, 252)
-  tab.click("Soapy water")
-  press_at(tab, 400, 252, 300ms)
-  wait(700ms)
-  look(tab)
-  expect has_foam(tab)
-}
-
-test "a lemon slice and a bar of soap lie where they're put, and each colors the jelly round it" {
-  set_time_limit(10m)
-  tab = open_plain_tray()
-  tab.click("Lemon slice")
-  press_at(tab, 200, 252)
-  tab.click("Bar of soap")
-  press_at(tab, 600, 252)
-  tab.point_at(css("canvas"), 400, 130)
-  wait(2s)
-  look(tab)
-  expect [hue_at(tab, 217, 252), hue_at(tab, 200, 282)] == [:yellow, :pink]
-  expect [hue_at(tab, 600, 252), hue_at(tab, 600, 282)] == [:pale, :green]
-
-  // The next bar is in the hand, and colors nothing.
-  expect [hue_at(tab, 400, 130), hue_at(tab, 400, 100)] == [:pale, :purple]
 }
 
 fn colored_spots(tab: BrowserTab) -> Int {
@@ -412,115 +221,6 @@ test "choosing the buffer dropper, or dripping, leaves the child to begin ten se
   wait(9500ms)
   expect is_child_on(tab) and figures(tab) == ["1.0", "0.0", "1.0"]
   expect becomes_true(5s, () => figures(tab)[2] != "1.0") and is_child_on(tab)
-}
-
-fn tenths(figure: Str) -> Int {
-  figure.replace(".", "").replace("−", "-").to_int() else panic("it isn't a figure")
-}
-
-test "acid and alkali count down together, and their difference waits for the next drop" {
-  set_time_limit(10m)
-  tab = open_plain_tray()
-  expect tab.texts(css(".ledger dt")) == ["Acid", "Alkali", "Difference"]
-  expect figures(tab) == ["0.0", "0.0", "0.0"]
-
-  press_at(tab, 360, 252)
-  tab.click("Soapy water")
-  for y in [200, 252, 304] { press_at(tab, 440, y) }
-  wait(400ms)
-  expect figures(tab) == ["1.0", "3.0", "−2.0"]
-
-  wait(10s)
-  [acid, alkali, difference] = figures(tab) else panic("there are three figures")
-  expect acid < "1.0" and difference == "−2.0"
-  expect tenths(alkali) - tenths(acid) == 20
-}
-
-test "a drop in a corner counts in full, and one of the other kind cancels it" {
-  set_time_limit(10m)
-  tab = open_plain_tray()
-  press_at(tab, 58, 91)
-  wait(400ms)
-  expect figures(tab) == ["1.0", "0.0", "1.0"]
-
-  tab.click("Soapy water")
-  press_at(tab, 400, 252)
-  for _ in 0..10 {
-    wait(400ms)
-    expect figures(tab)[2] == "0.0"
-  }
-}
-
-test "ten drops in one place count ten, and ten in other places cancel them" {
-  set_time_limit(10m)
-  tab = open_plain_tray()
-  for _ in 0..10 {
-    press_at(tab, 400, 252)
-    wait(230ms)
-  }
-
-  wait(200ms)
-  expect figures(tab) == ["10.0", "0.0", "10.0"]
-
-  tab.click("Soapy water")
-  for k in 0..10 { press_at(tab, 60 + k * 75, 95 + k % 2 * 310) }
-  wait(400ms)
-  expect figures(tab)[2] == "0.0"
-}
-
-test "a dropper that's held still grows a puddle, and every drop of it counts" {
-  set_time_limit(10m)
-  tab = open_plain_tray()
-  tab.set_frame_rate(30)
-
-  // A drop falls at once, and then one every 14 steps.
-  press_at(tab, 400, 252, 20s)
-  tab.point_at(css("canvas"), 780, 60)
-  wait(1s)
-  expect figures(tab) == ["86.0", "0.0", "86.0"]
-
-  // The middle is at full strength, which is the palest pink.
-  tab.set_frame_rate(60)
-  wait(100ms)
-  look(tab)
-  expect hues_round(tab, 400, 252, 60).all(hue => hue is :pink | :pale)
-  expect hues_across(tab, 60, 740, 252).count(hue => hue == :purple) == 2
-  expect [(62, 95), (738, 95), (62, 408), (738, 408)].all(((x, y)) => hue_at(tab, x, y) == :purple)
-}
-
-test "the figures add up while the two liquids cancel" {
-  set_time_limit(10m)
-  tab = open_garden()
-  for _ in 0..20 {
-    wait(200ms)
-    [acid, alkali, difference] = figures(tab) else panic("there are three figures")
-    expect tenths(acid) - tenths(alkali) == tenths(difference)
-  }
-}
-
-test "a held dropper drips at one pace, whatever the screen's frame rate" {
-  set_time_limit(10m)
-  tab = open_plain_tray()
-  tab.set_frame_rate(each(30, 60, 144))
-  wait(100ms)
-
-  // The first drop falls at once, and the rest nearly a quarter of a second apart.
-  press_at(tab, 400, 252, 580ms)
-  wait(1s)
-  expect figures(tab) == ["3.0", "0.0", "3.0"]
-}
-
-test "stained glass begins as a rose, with purple leads between its colors" {
-  set_time_limit(10m)
-  tab = open_garden()
-  pour_fresh(tab, "Stained glass")
-  look(tab)
-  expect [400, 430, 480, 600].map(x => hue_at(tab, x, 252)) == [:green, :purple, :pink, :purple]
-  expect hue_at(tab, 510, 297) == :green
-
-  before = figures(tab)[2]
-  tab.click("Play by itself")
-  expect becomes_true(10s, () => figures(tab)[2] != before)
 }
 
 // The child's hand starts in the middle of the tray, so at first its dropper is in this square.

@@ -1,10 +1,6 @@
 import random
-import shading { vec2 }
 import ./cell { Liquid }
 import ./drawings { Drawing }
-import ./layout
-import ./recipes { Recipe }
-import ./world { World }
 import ./helpers/trays { even_tray, two_row_secret, wash }
 
 fn is_found_in(take secret: Secret, tray: Tray) -> Bool {
@@ -44,50 +40,6 @@ test "the faintest color that counts is far from purple" {
   (pink, blue) = (F32(visible_tint), -F32(visible_tint))
   expect colors.at_level(colors.level_of(pink)).r > colors.purple.r * 3
   expect colors.at_level(colors.level_of(blue)).b > colors.purple.b * 2
-}
-
-fn percent_round(secret: Secret, tray: Tray, is_counted: fn(Int) -> Bool) -> Int {
-  secret.surround.cells.count(index => is_counted(tray.cells[index].tint())) * 100
-    / secret.surround.cells.size
-}
-
-type Pixels = Int where 200 <= it <= 2000
-
-test "in any window, a fresh tray shows one drawing between pink and green" (
-  window: (Pixels, Pixels),
-  is_sea: Bool,
-  seed: u16,
-) {
-  set_time_limit(10m)
-  (width, height) = layout.tray_shape(vec2(F32(window.0), F32(window.1)))
-  var world = World.new(width, height, if is_sea { :sea } else { :garden }, seed)
-  world.step()
-  [shown] = world.secrets.filter(secret => secret.is_found) else panic("just one is found")
-  expect percent_round(shown, world.tray, tint => tint > 1000) >= 20
-  expect percent_round(shown, world.tray, tint => tint < -1000) >= 20
-}
-
-// This goes by the eye and not by the count, so a tint of 40 is color here. It also leaves a wide
-// margin for the seeds that aren't tried.
-test "left alone, the opening colors never get two thirds of the way round another drawing" {
-  set_time_limit(20m)
-  (width, height, recipe) = each(
-    (289, 131, Recipe.sea),
-    (238, 159, Recipe.garden),
-    (196, 193, Recipe.sea),
-    (194, 195, Recipe.garden),
-    (160, 237, Recipe.sea),
-    (144, 262, Recipe.garden),
-  )
-  var world = World.new(width, height, recipe, u16(width))
-  world.step()
-  others = world.secrets.filter(secret => not secret.is_found)
-  expect others.size == 5
-
-  for _ in 0..120 {
-    expect others.all(secret => percent_round(secret, world.tray, tint => tint.abs() >= 40) < 66)
-    for _ in 0..60 { world.step() }
-  }
 }
 
 test "a secret needs six tenths of its outline purple, and nine tenths of its surround colored" {

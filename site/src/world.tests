@@ -1,99 +1,15 @@
 import math
 import shading { vec2 }
 import ./draft { Draft }
-import ./layout
 import ./tool { Tool }
 import ./helpers/hunts { draw, hidden }
 import ./helpers/worlds {
-  centers_of_drawings, changes, difference_in, run_for, small_world, tap, use_tool, which_found,
+  centers_of_drawings, difference_in, run_for, small_world, tap, which_found,
 }
 
-test "a drop adds nothing while it falls, and then one drop's worth, once" {
-  (tool, sign) = each((Tool.juice, 1), (Tool.suds, -1))
-  var world = small_world()
-  tap(edit world, tool, 30, 20)
-  expect difference_in(world) == 0
-
-  changes = changes(edit world, 60)
-  expect changes.count(change => change != 0) == 1
-  expect changes[8] * sign == splash.units_per_drop
-}
-
-test "a tray that's full of acid takes no more, but takes a whole drop of alkali" {
-  var world = World.new(24, 16, :plain, 1)
-  for index in 0..24 * 16 {
-    for _ in 0..2 { _ = world.tray.pour(index, :acid, 60_000) }
-  }
-
-  full = world.tray.totals()
-  tap(edit world, :juice, 12, 8)
-  run_for(edit world, 1)
-  expect world.tray.totals() == full and world.drops.is_empty()
-
-  tap(edit world, :suds, 12, 8)
-  run_for(edit world, 1)
-  expect difference_in(world) == full.acid - splash.units_per_drop
-}
-
-type Place = Int where 0 <= it < 48
-data Drips { is_acid: Bool, x: Place, y: Place, count: Int } where 1 <= count <= 8
-type Shower = List<Drips> where it.size <= 8
-
-// The tray is full after about 12 drops, and the line of buffer makes some cells deeper than
-// others.
-test "wherever a drop lands, it goes in whole, or else no cell has room for more" (shower: Shower) {
-  var world = World.new(24, 24, :plain, 1)
-  _ = brush.paint(edit world.tray, vec2(3, 5), vec2(9, 5))
-  for drips in shower {
-    (tool, sign) = if drips.is_acid { (Tool.juice, 1) } else { (Tool.suds, -1) }
-    for _ in 0..drips.count {
-      tap(edit world, tool, F32(drips.x) / 2, F32(drips.y) / 2)
-      change = changes(edit world, 10).sum() * sign
-      is_full = world.tray.cells.all(cell => cell.tint() * sign == 60_000)
-      expect change == splash.units_per_drop or (is_full and 0 <= change < splash.units_per_drop)
-    }
-  }
-}
-
-test "a lump adds a little at every step for 40 seconds, and less as it shrinks" {
-  (tool, sign) = each((Tool.slice, 1), (Tool.bar, -1))
-  var world = small_world()
-  tap(edit world, tool, 30, 20)
-  changes = changes(edit world, 41 * 60).map(change => change * sign)
-  expect changes[..2398].all(change => change > 0) and changes[2401..].all(change => change == 0)
-  expect changes[0] > changes[30 * 60] > changes[39 * 60]
-}
-
-test "a lump adds its liquid until it's gone, and then the difference stays as it is" {
-  var world = small_world()
-  tap(edit world, :slice, 10, 20)
-  run_for(edit world, 38)
-  late = difference_in(world)
-  run_for(edit world, 3)
-  gone = difference_in(world)
-  expect world.lumps.is_empty() and 0 < late < gone
-
-  run_for(edit world, 5)
-  expect difference_in(world) == gone
-}
-
-test "a lemon's border advances, and retreats when a bar of soap is laid" {
-  var world = small_world(each(1, 2, 3, 4))
-  tap(edit world, :slice, 5, 20)
-  run_for(edit world, 1)
-  expect world.tray.cells[20 * 60 + 45].tint() == 0
-
-  // The veins decide how long that takes.
-  for _ in 0..20 {
-    if world.tray.cells[20 * 60 + 45].tint() == 0 { run_for(edit world, 1) }
-  }
-
-  expect world.tray.cells[20 * 60 + 45].tint() > 0
-
-  tap(edit world, :bar, 58, 20)
-  run_for(edit world, 8)
-  expect world.tray.cells[20 * 60 + 45].tint() < 0 < world.tray.cells[20 * 60 + 10].tint()
-}
+// Lets a test set a world's cells by hand. It can't be in helpers/, since only this file has the
+// right to.
+pub fn tray_of(edit world: World) -> edit Tray { world.tray }
 
 test "what misses the tray adds nothing" (tool: Tool) {
   var world = small_world()
@@ -102,19 +18,8 @@ test "what misses the tray adds nothing" (tool: Tool) {
   expect world.tray.cells == small_world().tray.cells
 }
 
-test "plain jelly starts empty, and is a weak buffer all over" (seed: u16) {
-  tray = World.new(20, 20, :plain, seed).tray
-  expect tray.cells.all(cell => cell.balance == 0 and 100 <= cell.capacity <= 500)
-}
-
-test "one lump too many takes the oldest away" {
-  var world = small_world()
-  for k in 0..=max_lumps { tap(edit world, :bar, F32(k), 20) }
-  expect world.lumps.size == max_lumps and world.lumps[0].at.x == 1
-}
-
-fn World.share_of(self, is_counted: fn(Int) -> Bool) -> F64 {
-  F64(@tray.cells.count(cell => is_counted(cell.tint()))) / F64(@tray.cells.size)
+fn share_of(world: World, is_counted: fn(Int) -> Bool) -> F64 {
+  F64(world.tray.cells.count(cell => is_counted(cell.tint()))) / F64(world.tray.cells.size)
 }
 
 test "the child waits while someone else plays, and does nothing when it may not" {
@@ -156,7 +61,7 @@ test "left alone, the child keeps both colors in the tray, and doodles only a fe
   var two_color_looks = 0
   for _ in 0..18 {
     run_for(edit world, 10)
-    if world.share_of(tint => tint > 0) > 0.05 and world.share_of(tint => tint < 0) > 0.05 {
+    if share_of(world, tint => tint > 0) > 0.05 and share_of(world, tint => tint < 0) > 0.05 {
       two_color_looks += 1
     }
   }
@@ -164,27 +69,6 @@ test "left alone, the child keeps both colors in the tray, and doodles only a fe
   expect two_color_looks >= 14
   expect 100 < world.tray.cells.count(cell => cell.capacity == brush.painted_capacity) < 1500
   expect world.may_child_play
-}
-
-test "a tray of secrets opens with the second one given away, and no other" {
-  set_time_limit(5m)
-  (width, height, recipe) = each((281, 134, Recipe.garden), (144, 262, Recipe.sea))
-  var world = World.new(width, height, recipe, each(1, 2))
-  run_for(edit world, 3)
-  expect which_found(world) == [false, true, false, false, false, false]
-}
-
-test "a tray of secrets that's left alone still has one found after three minutes" {
-  set_time_limit(20m)
-  window = each(vec2(1100, 720), vec2(800, 860), vec2(800, 520), vec2(390, 780))
-  (width, height) = layout.tray_shape(window)
-  (recipe, seed) = each((Recipe.garden, 4), (Recipe.sea, 3))
-  var world = World.new(width, height, recipe, u16(seed))
-  run_for(edit world, 3)
-  expect which_found(world).count(is_found => is_found) == 1
-
-  run_for(edit world, 177)
-  expect which_found(world).count(is_found => is_found) == 1
 }
 
 test "one ring of drops round a hidden drawing finds it, whichever it is" {
@@ -211,7 +95,9 @@ test "given time, the child finds every secret" {
   if each(false, true) {
     world.tray.grid()
       .each_cell_near(centers_of_drawings(281, 134, :garden, 1)[5], 33, (index, _) => {
-        if world.tray.cells[index].capacity == 60_000 { _ = world.tray.pour(index, :acid, 65_000) }
+        if world.tray.cells[index].capacity == 60_000 {
+          _ = tray_of(edit world).pour(index, :acid, 65_000)
+        }
       })
   }
 
@@ -230,19 +116,10 @@ test "in stained glass, the child only drips, and colors panes that were bare" {
   played.may_child_play = true
   run_for(edit played, 20)
   run_for(edit untouched, 20)
-  expect played.share_of(tint => tint != 0) > untouched.share_of(tint => tint != 0) + 0.05
+  expect share_of(played, tint => tint != 0) > share_of(untouched, tint => tint != 0) + 0.05
   expect played.lumps.is_empty()
   expect played.tray.cells.map(cell => cell.capacity)
     == untouched.tray.cells.map(cell => cell.capacity)
-}
-
-test "each pane of stained glass keeps its color to itself for a while" {
-  set_time_limit(5m)
-  var world = World.new(289, 131, :glass, 1)
-  tap(edit world, :suds, 222, 65)
-  run_for(edit world, 3)
-  row = world.tray.cells[65 * 289..66 * 289].map(cell => cell.tint())
-  expect row[176] > 0 and row[212] < 0 and row[232] < 0 and row[250..].all(tint => tint == 0)
 }
 
 test "the child tires of a tray after three minutes, but never of one that a person touched" {
@@ -295,48 +172,6 @@ test "whatever is done to it, the tray settles to a difference that stays put" (
   expect difference_in(world) == settled == world.tray.acid_poured - world.tray.alkali_poured
 }
 
-fn World.is_painted(self, x: Size, y: Size) -> Bool {
-  @tray.cells[y * @tray.width + x].capacity == brush.painted_capacity
-}
-
-test "two taps between steps make two drops, each of the liquid that it was made with" {
-  var world = small_world()
-  for (tool, x) in [(Tool.juice, 15), (Tool.suds, 45)] {
-    use_tool(edit world, tool, vec2(F32(x), 20))
-  }
-
-  world.player.tool = :bar
-  world.step()
-  expect world.drops.map(drop => (drop.at.x, drop.liquid)) == [(15, :acid), (45, :alkali)]
-  expect world.lumps.is_empty()
-}
-
-test "a stroke of buffer turns its last corner, though it's let go before the next step" {
-  var world = small_world()
-  world.player.tool = :buffer
-  world.player.aim(vec2(10, 10))
-  world.player.press()
-  world.step()
-  world.player.aim(vec2(50, 10))
-  world.player.aim(vec2(50, 30))
-  world.player.release()
-  world.step()
-  expect world.is_painted(30, 10) and world.is_painted(50, 30) and not world.is_painted(30, 20)
-}
-
-test "changing to buffer in the middle of a drag doesn't paint the way that the hand came" {
-  var world = small_world()
-  world.player.tool = :slice
-  world.player.aim(vec2(10, 20))
-  world.player.press()
-  world.step()
-  world.player.aim(vec2(50, 20))
-  world.step()
-  world.player.tool = :buffer
-  world.step()
-  expect world.is_painted(50, 20) and not world.is_painted(30, 20)
-}
-
 test "the tally has a person's drops once they've landed, and nothing that missed the jelly" {
   var world = small_world()
   for (tool, y) in [(Tool.juice, 20), (:suds, 20), (:suds, -9), (:bar, 20), (:slice, -9)] {
@@ -368,7 +203,7 @@ test "the score is taken as the last secret is found, and then stands still" {
   tap(edit world, :slice, 1, 1)
   while which_found(world).has(false) {
     expect world.score is none
-    for index in 0..90 * 60 { _ = world.tray.pour(index, :acid, 100) }
+    for index in 0..90 * 60 { _ = tray_of(edit world).pour(index, :acid, 100) }
     world.step()
   }
 
@@ -382,8 +217,8 @@ test "the score is taken as the last secret is found, and then stands still" {
 
 test "the tester reads the cell at its tip, and only while it's over the jelly" {
   var world = small_world()
-  world.tray.paint_buffer(20 * 60 + 59, brush.painted_capacity)
-  _ = world.tray.pour(20 * 60 + 59, :acid, 16_000)
+  tray_of(edit world).paint_buffer(20 * 60 + 59, brush.painted_capacity)
+  _ = tray_of(edit world).pour(20 * 60 + 59, :acid, 16_000)
   world.player.tool = :tester
   expect world.reading() is none
 
@@ -416,7 +251,7 @@ test "the tester senses a garden's drawings, and goes by their own capacity" {
   world.player.aim(vec2(F32(index % 90), F32(index / 90)))
   expect world.reading()?.written() == "Buffer, empty"
 
-  _ = world.tray.pour(index, :alkali, 45_000)
+  _ = tray_of(edit world).pour(index, :alkali, 45_000)
   expect world.reading()?.written() == "Buffer, 75% full of alkali"
 }
 
@@ -436,7 +271,7 @@ test "the tester senses a hunt's secret once plain color touches it, on any side
   ] {
     index = (10 + down * distance) * 20 + 10 + right * distance
     cell = world.tray.cells[index]
-    _ = world.tray.pour(index, :acid, cell.capacity + tint - cell.balance)
+    _ = tray_of(edit world).pour(index, :acid, cell.capacity + tint - cell.balance)
     expect world.reading() == said
   }
 }

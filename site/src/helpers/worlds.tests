@@ -32,7 +32,7 @@ pub fn tap(edit world: World, tool: Tool, x: F32, y: F32) {
 pub fn difference_in(world: World) -> Int { world.tray.totals().acid - world.tray.totals().alkali }
 
 // How much the difference moves in each of the next steps.
-pub fn changes(edit world: World, steps: Size) -> List<Int> {
+pub fn changes_over(edit world: World, steps: Size) -> List<Int> {
   var moved = List<Int>()
   for _ in 0..steps {
     before = difference_in(world)
