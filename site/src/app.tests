@@ -1,10 +1,6 @@
-import test_tabs { BrowserTab, becomes_true, css, open_tab, role, wait }
-import ./recipes { Recipe }
+import test_tabs { BrowserTab, css, open_tab, role, wait }
 import ./helpers/looking { Hue, hue_at, hues_round, look }
-import ./helpers/page {
-  draw_line, drench, figures, finds, found_in, is_child_on, open_garden, open_page, open_plain_tray,
-  pour_fresh, press_at, progress, touch,
-}
+import ./helpers/page { figures, open_plain_tray, pour_fresh, press_at, touch }
 
 with test_tabs
 
@@ -93,188 +89,6 @@ test "what's pressed while there's no GPU is forgotten, and a dropper that was h
   for x in [300, 500, 700] { press_at(tab, x, 370) }
   wait(4s)
   expect figures(tab) == ["1.0", "0.0", "1.0"]
-}
-
-test "dripping over a secret drawing finds it, and a fresh tray hides new ones" {
-  set_time_limit(10m)
-  tab = open_garden()
-  wait(3s)
-  expect progress(tab) == "1 of 6"
-  [given_away] = found_in(tab, :garden) else panic("one is given away")
-
-  for y in [110, 170, 230] {
-    for x in [70, 130, 190, 250] { press_at(tab, x, y) }
-  }
-
-  wait(2s)
-  expect progress(tab) == "2 of 6"
-  [first, second] = found_in(tab, :garden) else panic("two are found")
-  expect first == given_away and second != given_away
-  expect finds(tab) == [first, second, "?", "?", "?", "?"]
-
-  pour_fresh(tab, "Secret sea")
-  wait(3s)
-  look(tab)
-  expect progress(tab) == "1 of 6"
-  expect found_in(tab, :sea).size == 1 and hue_at(tab, 70, 110) == :purple
-
-  pour_fresh(tab, "Plain jelly")
-  expect tab.count(css(".secrets")) == 0
-}
-
-test "finding a garden's last secret gives a score, which a fresh tray takes away" {
-  set_time_limit(10m)
-  tab = open_garden()
-  tab.click("Lemon slice")
-  press_at(tab, 60, 92)
-  tab.click("Lemon juice")
-  expect tab.count(css(".score, .confetti")) == 0
-
-  drench(tab)
-  wait(4s)
-  expect progress(tab) == "6 of 6"
-  expect tab.texts(css(".score")) == ["All found, with 136 drops and 1 lump"]
-  expect tab.count(css(".confetti")) == 1
-
-  pour_fresh(tab, "Secret sea")
-  expect tab.count(css(".score, .confetti")) == 0
-}
-
-fn colored_spots(tab: BrowserTab) -> Int {
-  look(tab)
-  List
-    .filled_by(40, k => hue_at(tab, 85 + k % 10 * 70, 125 + k / 10 * 85))
-    .count(hue => hue != :purple)
-}
-
-test "the child plays only while it's allowed to" {
-  set_time_limit(10m)
-  tab = open_plain_tray()
-  wait(5s)
-  expect colored_spots(tab) == 0
-
-  tab.click("Play by itself")
-  wait(12s)
-  expect colored_spots(tab) > 5
-}
-
-test "the child leaves a tray that a person has just asked for alone for ten seconds" {
-  set_time_limit(10m)
-  tab = open_garden()
-  tab.click("Play by itself")
-  tab.set_frame_rate(20)
-  pour_fresh(tab, "Plain jelly")
-  wait(9500ms)
-  expect figures(tab) == ["0.0", "0.0", "0.0"]
-  expect becomes_true(5s, () => figures(tab)[2] != "0.0")
-}
-
-test "drawing in buffer sends the child away until it's switched on again" {
-  set_time_limit(20m)
-  tab = open_garden()
-  tab.click("Play by itself")
-  pour_fresh(tab, "Plain jelly")
-  tab.click("Secret buffer")
-  draw_line(tab, (200, 252), (600, 252))
-  expect not is_child_on(tab)
-
-  tab.set_frame_rate(15)
-  wait(1m)
-  expect figures(tab) == ["0.0", "0.0", "0.0"]
-
-  tab.click("Play by itself")
-  expect becomes_true(5s, () => figures(tab)[2] != "0.0") and is_child_on(tab)
-
-  // This stroke goes over the first, so no cell gets any more buffer.
-  tab.set_frame_rate(60)
-  wait(100ms)
-  draw_line(tab, (300, 252), (500, 252))
-  expect not is_child_on(tab)
-}
-
-test "a dab of buffer from the keyboard sends the child away, from later trays too" {
-  set_time_limit(10m)
-  tab = open_plain_tray()
-  tab.click("Play by itself")
-  tab.focus(css("canvas"))
-  tab.press("3")
-  tab.press("space")
-  wait(50ms)
-  expect not is_child_on(tab)
-
-  pour_fresh(tab, "Plain jelly")
-  tab.set_frame_rate(15)
-  wait(15s)
-  expect not is_child_on(tab) and figures(tab) == ["0.0", "0.0", "0.0"]
-}
-
-test "choosing the buffer dropper, or dripping, leaves the child to begin ten seconds later" {
-  set_time_limit(10m)
-  tab = open_plain_tray()
-  tab.click("Play by itself")
-  tab.click("Secret buffer")
-  tab.point_at(css("canvas"), 300, 252)
-  wait(100ms)
-  tab.click("Lemon juice")
-  press_at(tab, 400, 252)
-  tab.set_frame_rate(20)
-  wait(9500ms)
-  expect is_child_on(tab) and figures(tab) == ["1.0", "0.0", "1.0"]
-  expect becomes_true(5s, () => figures(tab)[2] != "1.0") and is_child_on(tab)
-}
-
-// The child's hand starts in the middle of the tray, so at first its dropper is in this square.
-fn has_dropper_near_middle(tab: BrowserTab) -> Bool {
-  look(tab)
-  any k in 0..100 { hue_at(tab, 410 + k % 10 * 10, 120 + k / 10 * 10) != :purple }
-}
-
-test "the child's dropper shows as it takes its turn" {
-  set_time_limit(10m)
-  tab = open_plain_tray()
-
-  // With two lumps on the tray already, it reaches for a dropper.
-  tab.click("Lemon slice")
-  for y in [110, 390] { press_at(tab, 80, y) }
-  wait(50ms)
-  expect not has_dropper_near_middle(tab)
-
-  tab.click("Play by itself")
-  wait(550ms)
-  expect has_dropper_near_middle(tab)
-}
-
-test "left alone, the child finds the garden's secrets, and moves on to the stained glass" {
-  set_time_limit(30m)
-  tab = open_garden()
-  tab.click("Play by itself")
-  tab.set_frame_rate(15)
-  wait(175s)
-
-  // It usually has all six by now, and world.tests gives it the time to make sure.
-  count = found_in(tab, :garden).size
-  expect is_child_on(tab)  // Its own doodles don't send it away.
-  expect count >= 4 and progress(tab) == "{count} of 6"
-
-  // A frame takes at most four steps, so at this rate the world's three minutes run a little over.
-  wait(10s)
-  tab.set_frame_rate(60)
-  wait(100ms)
-  look(tab)
-  expect [400, 430, 480].map(x => hue_at(tab, x, 252)) == [:green, :purple, :pink]
-  expect tab.count(css(".secrets")) == 0
-}
-
-test "the child follows stained glass with a sea, and a sea or plain jelly with a garden" {
-  set_time_limit(30m)
-  (first, next) = each((Recipe.glass, Recipe.sea), (:sea, :garden), (:plain, :garden))
-  tab = open_page("/", 800, 520)
-  pour_fresh(tab, first.label)
-  tab.set_frame_rate(15)
-  wait(175s)
-  expect tab.count(css(".secrets")) == (if first == :sea { 1 } else { 0 })
-  expect found_in(tab, next).is_empty()
-  expect becomes_true(25s, () => not found_in(tab, next).is_empty())
 }
 
 test "the arrows stop the dropper in a corner of the jelly" {

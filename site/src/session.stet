@@ -37,10 +37,10 @@ pub fn fresh_world(window: Vec2) -> World {
 
 pub fn pass_to(edit world: World) {
   // The page never throws out a tray that a person has touched, unless they ask.
-  claim before pour_fresh(_) { not (old world).is_touched and (old world).player.is_idle() }
+  claim before follow_recipe(_) { not (old world).is_touched and (old world).player.is_idle() }
 
   (world.player.tool, world.may_child_play) = (@chosen_tool, @may_child_play)
-  if world.is_played_out() { pour_fresh(recipes.after(@recipe), is_asked_for: false) }
+  if world.is_played_out() { follow_recipe(recipes.after(@recipe), is_asked_for: false) }
 }
 
 // A step may have sent the child away.
@@ -55,7 +55,7 @@ pub fn toggle_child() {
   if not @is_making { @may_child_play = not @may_child_play }
 }
 
-pub fn ask_for(choice: Recipe) { pour_fresh(choice, is_asked_for: true) }
+pub fn ask_for(choice: Recipe) { follow_recipe(choice, is_asked_for: true) }
 
 pub fn begin_making() {
   address.clear()
@@ -69,7 +69,7 @@ pub fn hide(hunt: Hunt) {
   open_hunt(code)
 }
 
-fn pour_fresh(choice: Recipe, is_asked_for: Bool) {
+fn follow_recipe(choice: Recipe, is_asked_for: Bool) {
   address.clear()
   (@recipe, @is_asked_for) = (choice, is_asked_for)
   begin(:following_recipe)
@@ -93,7 +93,7 @@ task follow_address {
     if address.code() is some(code) {
       open_hunt(code)
     } else if @activity is :hunting(_) | :damaged_link {
-      pour_fresh(:garden, is_asked_for: false)
+      follow_recipe(:garden, is_asked_for: false)
     }
 
     await Window.wait_for(["popstate"])

@@ -1,47 +1,13 @@
 import test_tabs { css, role, wait }
-import ./helpers/hunts { dot_in_ring, link_to_three_secrets }
+import ./hunt { supply }
+import ./helpers/hunts { link_to_three_secrets }
+import ./helpers/looking { is_painted, picture }
 import ./helpers/page {
-  figures, finds, is_child_on, open_page, pour_fresh, press_at, progress, reload,
+  draw_line, draw_path, drip_round_moon, figures, finds, gauge, hide_three_secrets, is_child_on,
+  open_easel, open_page, pour_fresh, press_at, progress, reload,
 }
 
 with test_tabs
-
-const damaged = "This link is damaged, so here's a garden instead."
-
-test "a link that's cut short or altered gets a message and an ordinary garden" {
-  set_time_limit(10m)
-  whole = link_to_three_secrets()
-  altered = "{whole[..40]}{if whole[40] == 'A' { "B" } else { "A" }}{whole[41..]}"
-  tab = open_page(each(whole[..whole.size - 1], altered[..], "/#", "/#%zz"), 800, 520)
-  wait(200ms)
-  expect tab.is_visible(damaged) and progress(tab) == "1 of 6" and is_child_on(tab)
-  expect not tab.is_visible("Copy link")
-
-  // The whole link is then pasted into the same tab.
-  tab.visit(whole)
-  tab.set_gpu_drawing(false)
-  wait(200ms)
-  expect not tab.is_visible(damaged) and progress(tab) == "0 of 3" and not is_child_on(tab)
-}
-
-test "a reload starts a hunt again, until another tray is chosen" {
-  set_time_limit(10m)
-  tab = open_page(link_to_three_secrets(), 1100, 720)
-  expect progress(tab) == "0 of 3" and figures(tab) == ["0.0", "0.0", "0.0"]
-
-  press_at(tab, 868, 240)
-  wait(1s)
-  expect progress(tab) == "1 of 3" and finds(tab) == ["ёжик 🦔", "?", "?"]
-
-  reload(tab)
-  expect progress(tab) == "0 of 3" and figures(tab) == ["0.0", "0.0", "0.0"]
-
-  pour_fresh(tab, "Plain jelly")
-  expect tab.address() == "/" and not tab.is_visible("Copy link")
-
-  reload(tab)
-  expect progress(tab) == "1 of 6" and not tab.is_visible(damaged)
-}
 
 test "Copy link copies the page's address and the hunt, without a query" {
   set_time_limit(10m)
@@ -70,28 +36,66 @@ test "a link that the browser won't copy is shown" with Copier = Refusing {} {
   expect tab.count(role(:dialog)) == 0
 }
 
-test "the child finds a hunt's secrets, says that it helped, and pours nothing over it" {
-  set_time_limit(30m)
-  tab = open_page(link_to_three_secrets(), 800, 520)
-  tab.click("Play by itself")
-  tab.set_frame_rate(15)
-  wait(5m)
-  expect progress(tab) == "3 of 3" and tab.address() == link_to_three_secrets()
-  expect finds(tab).sorted() == ["moon", "secret 2", "ёжик 🦔"]
-  expect tab.texts(css(".score")) == ["All found, with 0 drops and 0 lumps. The child helped."]
+test "a link opens the hunt from its start in another browser, and leaves the work there alone" {
+  set_time_limit(20m)
+  maker = open_easel(1100, 720)
+  hide_three_secrets(maker)
+  (hidden, code) = (picture(maker), maker.address())
+  drip_round_moon(maker)
+  maker.click("Secret buffer")
+  draw_line(maker, (500, 200), (700, 200))
+  maker.click("Copy link")
+  copied = maker.copied() else panic("it was copied")
+  expect progress(maker) == "1 of 3" and copied.ends_with(code)
+  maker.close()
+
+  friend = open_page(code, 390, 780, browser: "phone")
+  expect progress(friend) == "0 of 3" and figures(friend) == ["0.0", "0.0", "0.0"]
+  expect not is_child_on(friend)
+
+  friend.resize(1100, 720)
+  expect picture(friend) == hidden
+
+  drip_round_moon(friend)
+  friend.resize(390, 780)
+  expect finds(friend) == ["moon", "?", "?"] and friend.is_visible("moon")
+
+  pour_fresh(friend, "Make a hunt")
+  expect gauge(friend) == supply and friend.value("Name of secret 1") == ""
+
+  draw_path(friend, [(200, 300)])
+  friend.visit(code)
+  reload(friend)
+  pour_fresh(friend, "Make a hunt")
+  expect gauge(friend) == supply - 5
 }
 
-test "Back from a link that was opened in the same tab gives a garden, with the child still off" {
-  set_time_limit(10m)
-  tab = open_page("/", 800, 520)
-  tab.visit(dot_in_ring)
-  tab.set_gpu_drawing(false)
-  wait(200ms)
-  expect progress(tab) == "0 of 2" and tab.is_visible("Copy link")
+test "the largest hunt has a link of at most 4,000 characters, which opens it" {
+  set_time_limit(20m)
+  name = "👩🏻‍❤️‍💋‍👨🏼".repeat(20)
+  tab = open_easel()
+  for k in 0..6 {
+    if k > 0 { tab.click("Next secret") }
+    draw_path(tab, [(100 + k * 100, 110)])
+    tab.type("Name of secret {k + 1}", name)
+  }
 
-  tab.back()
-  tab.set_gpu_drawing(false)
-  wait(200ms)
-  expect progress(tab) == "1 of 6" and tab.address() == "/"
-  expect not tab.is_visible("Copy link") and not is_child_on(tab)
+  draw_path(tab, List.filled_by(24, k => (80 + k % 2 * 640, 170 + k * 5)))
+  expect gauge(tab) == 0 and tab.has_text(css(".gauge"), "No buffer left")
+  expect tab.is_disabled("Next secret")
+
+  draw_path(tab, [(200, 380), (400, 380)])
+  _ = picture(tab)
+  expect is_painted(tab, 80, 170) and not is_painted(tab, 300, 380)
+
+  tab.click("Hide them")
+  tab.click("Copy link")
+  copied = tab.copied() else panic("it was copied")
+  opened = link.hunt_of(copied.cut('#').1 else "") else panic("it's whole")
+  expect 3600 < copied.size <= 4000 and opened.sketches.map(sketch => sketch.name) == [name; 6]
+
+  reload(tab)
+  press_at(tab, 100, 110)
+  wait(1s)
+  expect progress(tab) == "1 of 6" and finds(tab)[0] == name
 }

@@ -13,7 +13,30 @@ import ./helpers/looking { Hue, hue_at, look }
 import ./helpers/page { draw_path, open_easel, open_page, percent_of, progress, said, said_at }
 import ./helpers/trays { wash }
 
-with test_tabs
+test "only a secret's thin parts are widened, once color has reached it and until they melt" {
+  var draft = Draft(60, 40, 1)
+  draw(edit draft, ring(20, 20, 12))
+  draft.begin_secret()
+  draw(edit draft, [(50, -2), (54, -2)])
+  world = World.of_hunt(draft.hunt)
+  [thin] = world.slivers else panic("the ring has no thin part")
+  outline = world.secrets[1].outline
+  expect thin.place == 1 and outline.size == 7
+
+  var tray = copy world.tray
+  _ = tray.pour(2 * 60 + 52, :acid, 5000)
+  expect thin.fringe_in(tray, world.secrets).is_empty()
+
+  // By a wall, it's five cells deep.
+  wash(edit tray, :acid, 5000)
+  expect Set.of(thin.fringe_in(tray, world.secrets))
+    == Set.of(List.filled_by(9 * 5, k => Size(k / 9 * 60 + 48 + k % 9)))
+
+  for index in outline { _ = tray.pour(index, :acid, 56_000) }
+  expect thin.fringe_in(tray, world.secrets).is_empty()
+}
+
+// On the page.
 
 // The tester is much smaller than a dropper, and is put beside the tray.
 fn look_with_tester(tab: BrowserTab) {
@@ -26,7 +49,8 @@ fn purple_down(tab: BrowserTab, x: Int, y: Int) -> Int {
   List.filled_by(17, k => hue_at(tab, x, y - 8 + k)).count(hue => hue == :purple)
 }
 
-test "a line along the edge of the shading shows in purple, wherever it's still buffer" {
+test "a line along the edge of the shading shows in purple, wherever it's still buffer"
+    with test_tabs {
   set_time_limit(10m)
   (liquid, color) = each(("Lemon juice", Hue.pink), ("Soapy water", Hue.green))
   tab = open_easel()
@@ -57,7 +81,7 @@ test "a line along the edge of the shading shows in purple, wherever it's still 
   expect hue_at(tab, 445, 226) == color
 }
 
-test "a dot in a small ring shows in purple, from a link that was sent long ago" {
+test "a dot in a small ring shows in purple, from a link that was sent long ago" with test_tabs {
   set_time_limit(10m)
   tab = open_page(dot_in_ring, 800, 520)
   tab.click(each("Lemon juice", "Soapy water"))
@@ -72,7 +96,8 @@ test "a dot in a small ring shows in purple, from a link that was sent long ago"
   expect [388, 412].all(x => hue_at(tab, x, 250) != :purple)
 }
 
-test "a widened sliver's fringe is drawn purple, but the tester reads the cell that's there" {
+test "a widened sliver's fringe is drawn purple, but the tester reads the cell that's there"
+    with test_tabs {
   set_time_limit(10m)
   code = "BnEZCGD9CxxBvBNttttttttttttttttttttmtttttttttttttttttttt__xCDBWtttttttmtttttttttttttmtttttt_AB3ABvAByABt_1ZA_JP"
   world = World.of_hunt(link.hunt_of(code) else panic("it's whole"))
@@ -124,7 +149,7 @@ fn shows_purple(tab: BrowserTab, index: Size) -> Bool {
   [0, -3, 3].any(right => [0, -3, 3].any(down => is_purple_patch(tab, x + right, y + down)))
 }
 
-test "all of any secret that has just been found shows in purple" {
+test "all of any secret that has just been found shows in purple" with test_tabs {
   set_time_limit(20m)
   seed = u16(each(0..4))
   hunt = grazing_strokes(seed).finished() else panic("it has strokes")
@@ -139,27 +164,4 @@ test "all of any secret that has just been found shows in purple" {
   for outline in stencil.outlines_of(hunt) {
     for k in 0..outline.size by outline.size / 12 + 1 { expect shows_purple(tab, outline[k]) }
   }
-}
-
-test "only a secret's thin parts are widened, once color has reached it and until they melt" {
-  var draft = Draft(60, 40, 1)
-  draw(edit draft, ring(20, 20, 12))
-  draft.begin_secret()
-  draw(edit draft, [(50, -2), (54, -2)])
-  world = World.of_hunt(draft.hunt)
-  [thin] = world.slivers else panic("the ring has no thin part")
-  outline = world.secrets[1].outline
-  expect thin.place == 1 and outline.size == 7
-
-  var tray = copy world.tray
-  _ = tray.pour(2 * 60 + 52, :acid, 5000)
-  expect thin.fringe_in(tray, world.secrets).is_empty()
-
-  // By a wall, it's five cells deep.
-  wash(edit tray, :acid, 5000)
-  expect Set.of(thin.fringe_in(tray, world.secrets))
-    == Set.of(List.filled_by(9 * 5, k => Size(k / 9 * 60 + 48 + k % 9)))
-
-  for index in outline { _ = tray.pour(index, :acid, 56_000) }
-  expect thin.fringe_in(tray, world.secrets).is_empty()
 }
