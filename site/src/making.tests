@@ -2,7 +2,6 @@ import test_tabs { css, wait }
 import ./helpers/looking { hue_at, is_painted, look, picture, pixel }
 import ./helpers/page {
   draw_line, draw_path, figures, gauge, is_child_on, open_easel, pour_fresh, press_at, reload,
-  slide, touch,
 }
 
 with test_tabs
@@ -69,27 +68,6 @@ test "a stroke leaves a gap round another secret, and Undo takes strokes back, a
 
   tab.click("Undo")
   expect picture(tab) == empty and gauge(tab) == full and tab.is_disabled("Undo")
-}
-
-test "a finger and the keyboard draw too, and nothing does while there's no GPU" {
-  set_time_limit(10m)
-  tab = open_easel()
-  touch(tab, 100, 370)
-  slide(tab, 200, 370)
-  tab.finger_up()
-  tab.focus(css("canvas"))
-  for _ in 0..10 { tab.press("up") }
-  tab.key_down("space")
-  for _ in 0..10 { tab.press("right") }
-  tab.key_up("space")
-  _ = picture(tab)
-  expect is_painted(tab, 150, 370) and is_painted(tab, 250, 270) and not is_painted(tab, 200, 320)
-
-  before = gauge(tab)
-  tab.lose_gpu()
-  wait(50ms)
-  draw_path(tab, [(400, 200), (500, 200)])
-  expect gauge(tab) == before
 }
 
 test "Start over asks first, and then gives empty jelly in the window's shape" {

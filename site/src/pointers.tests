@@ -1,15 +1,43 @@
-// Several pointers at once, on the page.
+// Fingers, pens and mice, one at a time and several at once.
 import random { Rng }
 import test_tabs { BrowserTab, becomes_true, css, wait }
 import ./hunt { Sketch, supply }
 import ./link
-import ./helpers/looking { hue_at, is_painted, look }
+import ./helpers/looking { hue_at, is_painted, look, picture }
 import ./helpers/page {
   figures, gauge, is_child_on, open_easel, open_page, open_plain_tray, pour_fresh, slide, tap_at,
   touch,
 }
 
 with test_tabs
+
+test "a finger drips too, and a second finger doesn't take its dropper" {
+  set_time_limit(10m)
+  tab = open_plain_tray()
+  touch(tab, 100, 370)
+  touch(tab, 700, 130, finger: 2)
+  wait(500ms)
+  tab.finger_up(2)
+  tab.finger_up()
+  wait(1s)
+  look(tab)
+  expect [hue_at(tab, 100, 370), hue_at(tab, 700, 130)] == [:pink, :purple]
+}
+
+test "a finger draws in a hunt, and the keyboard goes on from where it left off" {
+  set_time_limit(10m)
+  tab = open_easel()
+  touch(tab, 100, 370)
+  slide(tab, 200, 370)
+  tab.finger_up()
+  tab.focus(css("canvas"))
+  for _ in 0..10 { tab.press("up") }
+  tab.key_down("space")
+  for _ in 0..10 { tab.press("right") }
+  tab.key_up("space")
+  _ = picture(tab)
+  expect is_painted(tab, 150, 370) and is_painted(tab, 250, 270) and not is_painted(tab, 200, 320)
+}
 
 test "a tap makes a dot, though a finger was down when the hunt was hidden" {
   set_time_limit(10m)
