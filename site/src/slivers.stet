@@ -12,6 +12,12 @@ const dim_border = 2
 pub data Slivers { place: Size, cells: List<Size> }
 
 pub fn of(secrets: [Secret], grid: Grid) -> List<Slivers> {
+  // Each is part of the secret that it waits on.
+  claim every slivers in result {
+    slivers.place < secrets.size
+      and every index in slivers.cells { secrets[slivers.place].outline.has(index) }
+  }
+
   List
     .filled_by(secrets.size, place => Slivers { place, cells: among(secrets[place].outline, grid) })
     .filter(slivers => not slivers.cells.is_empty())
