@@ -1,4 +1,5 @@
-// The page: it steps the world 60 times a second, and draws it on each frame.
+// The page. It steps the world 60 times a second and draws it on each frame, or else it draws the
+// hunt that's being made.
 import browser
 import widgets/dialog
 import widgets/tooltips

@@ -2,8 +2,8 @@ import shading { vec2 }
 import ./tool { Tool }
 import ./helpers/worlds { difference_in, run_for, small_world, tap }
 
-// Lets a test set a world's cells by hand. It can't be in helpers/, since only this file has the
-// right to.
+// Lets a test set a world's cells by hand. It can't be in helpers/, since only the world's own
+// tests may change its tray.
 pub fn tray_of(edit world: World) -> edit Tray { world.tray }
 
 test "what misses the tray adds nothing" (tool: Tool) {

@@ -48,7 +48,7 @@ pub fn link_to_three_secrets() -> Text {
 // A link that was sent long ago. Its second secret is a dot at (400, 250), inside the first.
 pub const dot_in_ring = "/#AuEZCGD9CxxC3BibNGEEKJCHHVWWjjsmluuwpaa__xCsBi__BrhNME"
 
-// The pictures below are in pixels, in a window of 800 by 520.
+// From here on, places are pixels in a window of 800 by 520.
 pub fn in_cells(pixel: (Int, Int)) -> Vec2 {
   Viewport(vec2(800, 520), vec2(281, 134)).place_at(vec2(F32(pixel.0), F32(pixel.1)))
 }

@@ -7,7 +7,7 @@ import ../recipes { Recipe }
 import ../tool { Tool }
 import ../world { World }
 
-// A real tray takes a test too long to run for minutes, so most of these use a small one. What
+// A real tray takes a test too long to run for minutes, so most tests use a small one. What
 // they expect has to hold for any seed, so that a change in the random choices can't break them.
 pub fn small_world(seed: u16 = 1) -> World { World.new(60, 40, :plain, seed) }
 

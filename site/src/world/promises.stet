@@ -101,7 +101,7 @@ spec fn needs_a_use_for_each_addition(was: World, now: World) -> Bool {
   now.drops.size + now.lumps.size <= was.drops.size + was.lumps.size + World.apply.calls.size
 }
 
-// Neither hand does anything unbidden.
+// No tool is used while both hands are idle, and a child that's off takes no step.
 spec fn leaves_idle_hands_alone(was: World) -> Bool {
   (if is_left_alone(was) { World.apply never called })
     and (if not was.may_child_play { Child.step never called })
